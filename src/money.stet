@@ -1,0 +1,12 @@
+// Amounts of money, which are exact to the fen.
+
+pub type Yuan = Decimal(2)
+pub type Money = Yuan where it >= 0
+pub type Price = Yuan where it > 0
+
+// Writes an amount as an advertisement would, such as "199" or "59.9".
+pub fn figure(amount: Yuan) -> Text { amount.text().without_trailing_zeros() }
+
+expect figure(100) == "100"
+expect figure(59.90) == "59.9"
+expect figure(0) == "0"
