@@ -1,0 +1,71 @@
+// The products, samples and gift sets that records and offers refer to by SKU.
+import json { Json }
+import ./calendar { Count }
+import ./invalid { Invalid }
+import ./measure { Measure }
+
+pub data Product {
+  line: Text? = none,  // Products of one line differ only in size.
+  size: Measure? = none,
+  is_sample: Bool = false,
+  contents: Map<Text, Count> = Map(),  // For a gift set, how many it holds of each SKU.
+}
+
+pub Product is Json { is_sample as "sample" }
+
+pub type Catalog { products: Map<Text, Product> }
+
+pub fn Catalog.new(take products: Map<Text, Product>) -> Catalog {
+  for sku, product in products {
+    if flaw(product, products) is some(reason) {
+      fail Invalid { message: "product {sku}: {reason}" }
+    }
+  }
+
+  Catalog { products }
+}
+
+fn flaw(product: Product, products: Map<Text, Product>) -> Text? {
+  if product.line is some(line) {
+    size = product.size else return "it has a line, so it needs a size"
+    if not product.contents.is_empty() { return "a gift set can't have a line" }
+
+    // A size in another unit would silently drop out of a comparison of all sizes.
+    if products.any(
+      (_, other) => other.line == line and other.size is some(its) and its.unit != size.unit
+    ) {
+      return "the sizes of {line} are in different units"
+    }
+  }
+
+  for sku, _ in product.contents {
+    item = products.get(sku) else return "it holds {sku}, which isn't a product"
+    if not item.contents.is_empty() { return "it holds {sku}, which is a gift set itself" }
+  }
+
+  none
+}
+
+pub fn Catalog.has(self, sku: Str) -> Bool { @products.has(sku) }
+
+pub fn Catalog.product(self, sku: Str) -> read Product {
+  @products.get(sku) else panic("a SKU is checked when it's read")
+}
+
+// A single product counts as a set that holds just itself.
+pub fn Catalog.contents(self, sku: Str) -> Map<Text, Count> {
+  var contents = copy @product(sku).contents
+  if contents.is_empty() { contents[sku] = 1 }
+  contents
+}
+
+pub data Sibling { sku: Text, size: Measure }
+
+// Returns the other products of this one's line.
+pub fn Catalog.siblings(self, sku: Str) -> List<Sibling> {
+  line = @product(sku).line else return []
+  @products.filter_map((other_sku, other) => {
+    if other_sku == sku or other.line != line { return none }
+    Sibling { sku: other_sku, size: other.size else panic("a product in a line has a size") }
+  })
+}
