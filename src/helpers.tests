@@ -11,3 +11,8 @@ pub fn refusal<T: Owned, E: Shown>(attempt: fn() -> T fails E) -> Text {
   _ = attempt() catch e { return "{e}" }
   "accepted"
 }
+
+pub const prices_header: Str = "sku,channel,from,to,price,coupon,minimum_spend\n"
+
+pub const sales_header: Str =
+  "sku,channel,date,price,units,refunded,coupon,minimum_spend,audience\n"

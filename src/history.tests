@@ -1,0 +1,67 @@
+import ./helpers { january, prices_header, refusal, sales_header }
+
+fn history(prices: Str, sales: Str) -> History {
+  var records = History.new(["serum"], ["tmall"])
+  records.read_prices(prices_header + prices)
+  records.read_sales(sales_header + sales)
+  records
+}
+
+fn first_days(records: History) -> List<Text> {
+  days = records.days("serum", ["tmall"], Window { first: january(1), end: january(4) })
+  days.map(day => if day.price is some(price) { "{day.sales} at {price}" } else { "off sale" })
+}
+
+test "prices and sales are taken after their coupons and refunds" {
+  records = history(
+    """
+      serum,tmall,2027-01-01,2027-01-02,220,20,
+      serum,tmall,2027-01-03,2027-01-03,,,
+      """,
+    "serum, tmall ,2027-01-02,200,5,2,30,300,everyone",
+  )
+  expect first_days(records) == ["0 at 200.00", "3 at 180.00", "off sale"]
+  expect not records.was_sold_before("serum", january(2))
+  expect records.was_sold_before("serum", january(3))
+}
+
+test "private deals, free gifts and refunded orders aren't sales" {
+  terms = each("99,5,,,,staff", "200,5,,50,,members", "0,5,,,,everyone", "999,5,5,,,everyone")
+  records = history("serum,tmall,2027-01-01,2027-01-03,200,,", "serum,tmall,2027-01-01,{terms}")
+  expect first_days(records)[0] == "0 at 200.00"
+  expect not records.was_sold_before("serum", january(9))
+}
+
+test "a bad row is refused with its line" {
+  expect refusal(() => history("serum,tmall,2027-01-02,2027-01-01,9,,", ""))
+    == "line 2: it ends before it starts"
+
+  (row, message) = each(
+    ("sreum,tmall,2027-01-01,9,1,,,,everyone", "line 3: sreum isn't one of the products"),
+    ("serum,Tmall,2027-01-01,9,1,,,,everyone", "line 3: Tmall isn't one of the channels"),
+    ("serum,tmall,2027-01-01,9,1,2,,,everyone", "line 3: more units were refunded than sold"),
+    (
+      "serum,tmall,2027-01-01,9,9223372036854775807,,,,everyone",
+      "line 3: there are too many units to count",
+    ),
+  )
+  expect refusal(() => history("", "serum,tmall,2027-01-01,9,1,,,,everyone\n{row}")) == message
+}
+
+test "a misnamed coupon column isn't taken to mean no coupons" {
+  var records = history("", "")
+  source = sales_header.replace("coupon", "voucher") + "serum,tmall,2027-01-01,9,1,,5,,everyone"
+  expect refusal(() => records.read_sales(source))
+    == "coupon: there's no column with this name (no field matches 'voucher'), on line 2"
+}
+
+test "a cell that doesn't fit its column is refused" {
+  (terms, column) = each(
+    ("9.999,1,,,,everyone", "price"),
+    ("-9,1,,,,everyone", "price"),
+    ("9,-1,,,,everyone", "units"),
+    ("9,1,,,,vip", "audience"),
+  )
+  message = refusal(() => history("", "serum,tmall,2027-01-01,{terms}"))
+  expect message.starts_with("{column}: ") and message.contains("on line 2")
+}
