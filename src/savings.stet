@@ -2,7 +2,7 @@
 // the price or the value that the records support as a comparison.
 import ./money { Money, Price }
 
-type Tenths = Decimal(1)
+pub type Tenths = Decimal(1)
 
 // Tenths are needed for a discount such as 6.18折, which is 38.2% off.
 pub type Percent = Tenths where 0 < it <= 100
