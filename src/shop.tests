@@ -4,6 +4,7 @@ import ./campaign { Campaign, Offer, Plan, Platform }
 import ./catalog { Product }
 import ./comparison { Rule }
 import ./helpers { january, size }
+import ./history { Sale }
 import ./money { Price }
 
 pub fn offer(sku: Str, price: Price, claims: [Text] = []) -> Offer {
@@ -27,3 +28,24 @@ pub fn plan(take only: Offer) -> Plan {
 }
 
 pub fn tmall(of: Plan) -> edit Platform { of.platforms.get("tmall") else panic("it's in the plan") }
+
+// Sells two a day on these days of January.
+pub fn sell(
+  edit campaign: Campaign,
+  sku: Str,
+  first: Int,
+  last: Int,
+  price: Price,
+  channel: Str = "tmall",
+) {
+  for day in first..=last {
+    campaign.history.add_sale(Sale {
+      sku,
+      channel,
+      date: january(day),
+      price,
+      units: 2,
+      audience: :everyone,
+    })
+  }
+}

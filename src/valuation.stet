@@ -1,0 +1,185 @@
+// Values what's on offer from the comparison prices of products that were really sold.
+import ./calendar { Count }
+import ./campaign { Campaign, Promotion }
+import ./catalog { Sibling }
+import ./comparison
+import ./invalid { Invalid }
+import ./measure { Measure }
+import ./money { Money }
+import ./savings { Percent }
+import ./timeline { Day }
+
+// What a saving is measured against.
+pub type Benchmark = own_price | contents | size(Measure)
+
+// Why the records give an item no value.
+pub type Lack =
+  | never_sold
+  | not_held
+  | unrecorded
+  | no_sample_rule
+  | no_other_size
+  | sizes_not_compared
+
+pub data Sizes { sold: Measure, wanted: Measure } where sold.unit == wanted.unit
+
+// The comparison price that an item's value comes from, and how the one is turned into the other.
+pub data Source { sku: Text, price: Money, sizes: Sizes? = none, percent: Percent = 100 }
+
+pub type Appraisal = valued(Source) | unvalued(Lack)
+pub data Item { sku: Text, quantity: Count, appraisal: Appraisal }
+
+pub fn appraise(campaign: Campaign, promotion: Promotion, benchmark: Benchmark) -> List<Item> {
+  claim if succeeds {
+    every item in result { is_justified(campaign, promotion, item.sku, item.appraisal) }
+  }
+
+  sku = promotion.offer.sku
+  match benchmark {
+    :own_price => [Item { sku, quantity: 1, appraisal: by_own_sales(campaign, promotion, sku) }]
+    :size(size) => [Item { sku, quantity: 1, appraisal: by_size(campaign, promotion, size) }]
+    :contents => {
+      var items = List<Item>()
+      for held, quantity in campaign.catalog.contents(sku) {
+        items.push(Item { sku: held, quantity, appraisal: as_content(campaign, promotion, held) })
+      }
+
+      items
+    }
+  }
+}
+
+// A value has to come from something that was sold, and an unsold sample's also needs a rule.
+spec fn is_justified(
+  campaign: Campaign,
+  promotion: Promotion,
+  sku: Str,
+  appraisal: Appraisal,
+) -> Bool {
+  :valued(source) = appraisal else return true
+  start = promotion.offer.from
+  campaign.history.was_sold_before(source.sku, start)
+    and (campaign.history.was_sold_before(sku, start)
+      or not campaign.catalog.product(sku).is_sample
+      or promotion.platform.unsold_sample_percent == source.percent)
+}
+
+pub fn lookback_days(campaign: Campaign, promotion: Promotion, sku: Str) -> List<Day> {
+  campaign.history.days(sku, promotion.channels, promotion.lookback)
+}
+
+fn by_own_sales(campaign: Campaign, promotion: Promotion, sku: Str) -> Appraisal {
+  if not campaign.history.was_sold_before(sku, promotion.offer.from) {
+    return :unvalued(:never_sold)
+  }
+
+  match comparison.establish(
+    lookback_days(campaign, promotion, sku),
+    promotion.platform.comparison,
+  ) {
+    :established(price) => :valued(Source { sku, price })
+    :not_held => :unvalued(:not_held)
+    :unrecorded => :unvalued(:unrecorded)
+  }
+}
+
+fn as_content(campaign: Campaign, promotion: Promotion, sku: Str) -> Appraisal {
+  if not is_unsold_sample(campaign, promotion, sku) {
+    return by_own_sales(campaign, promotion, sku)
+  }
+
+  by_siblings(campaign, promotion, sku, campaign.catalog.siblings(sku))
+}
+
+fn by_size(campaign: Campaign, promotion: Promotion, size: Measure) -> Appraisal {
+  if not promotion.platform.compares_sizes { return :unvalued(:sizes_not_compared) }
+  sku = promotion.offer.sku
+  by_siblings(
+    campaign,
+    promotion,
+    sku,
+    campaign.catalog.siblings(sku).filter(other => other.size == size),
+  )
+}
+
+fn is_unsold_sample(campaign: Campaign, promotion: Promotion, sku: Str) -> Bool {
+  campaign.catalog.product(sku).is_sample
+    and not campaign.history.was_sold_before(sku, promotion.offer.from)
+}
+
+// Values a product by whichever of these sizes is cheapest per unit. This is the only way to a
+// value without sales of its own, so the rule on samples is applied here.
+fn by_siblings(
+  campaign: Campaign,
+  promotion: Promotion,
+  sku: Str,
+  siblings: [Sibling],
+) -> Appraisal {
+  claim if succeeds { is_justified(campaign, promotion, sku, result) }
+
+  var percent: Percent = 100
+  if is_unsold_sample(campaign, promotion, sku) {
+    percent = promotion.platform.unsold_sample_percent else return :unvalued(:no_sample_rule)
+  }
+
+  var sources = List<Source>()
+  for sibling in siblings {
+    invariant every source in sources {
+      source.percent == percent
+        and campaign.history.was_sold_before(source.sku, promotion.offer.from)
+    }
+
+    // A dear sachet mustn't set the unit price of a whole line.
+    if campaign.catalog.product(sibling.sku).is_sample { continue }
+    :valued(own) = by_own_sales(campaign, promotion, sibling.sku) else continue
+    wanted = campaign.catalog.product(sku).size else panic("a product in a line has a size")
+    sources.push(Source { ..own, sizes: Sizes { sold: sibling.size, wanted }, percent })
+  }
+
+  cheapest = sources.min_by(source => source.value()) else return :unvalued(:no_other_size)
+  :valued(cheapest)
+}
+
+fn too_large() -> Invalid { Invalid { message: "a value is too large to work out" } }
+
+pub fn Source.value(self) -> Money {
+  claim if succeeds { result.units == unit_value(self) }
+
+  var whole = @price
+  if @sizes is some(sizes) {
+    whole = measure.pro_rata(@price, sizes.sold, sizes.wanted) else fail too_large()
+  }
+
+  whole.mul_div(@percent.units, 1000, :down) else panic("a share is no more than the whole")
+}
+
+// An item with no value adds nothing.
+pub fn total(items: [Item]) -> Money {
+  claim if succeeds { result.units == items.sum(item => item_value(item)) }
+
+  var sum: Money = 0
+  for at, item in items {
+    invariant sum.units == items[..at].sum(each => item_value(each))
+
+    :valued(source) = item.appraisal else continue
+    value = source.value().mul_div(item.quantity, 1, :down) else fail too_large()
+    sum = sum.checked_add(value) else fail too_large()
+  }
+
+  sum
+}
+
+// In fen. Both divisions round down.
+spec fn unit_value(source: Source) -> Int {
+  whole = if source.sizes is some(sizes) {
+    source.price.units * sizes.wanted.amount.units / sizes.sold.amount.units
+  } else {
+    source.price.units
+  }
+
+  whole * source.percent.units / 1000
+}
+
+spec fn item_value(item: Item) -> Int {
+  if item.appraisal is :valued(source) { unit_value(source) * item.quantity } else { 0 }
+}
