@@ -1,0 +1,64 @@
+// Looks for anything that stands against calling an offer the lowest price of a period.
+import ./calendar { Count }
+import ./money { Money, Price }
+import ./timeline { Day }
+import ./valuation { Sizes }
+
+pub type Period = this_year | days(Count)
+pub type Scope = this_size | all_sizes
+
+// One product's days in the period. `sizes` is none for the product that's on offer.
+pub data Rival { sku: Text, sizes: Sizes?, days: List<Day> }
+
+pub type Standing = lowest | undercut | unrecorded | no_sales
+
+pub fn standing(rivals: [Rival], pay: Price) -> Standing {
+  spec was_cheaper = any rival in rivals {
+    any day in rival.days {
+      day.price is some(price) and is_cheaper(price, rival.sizes, pay)
+    }
+  }
+
+  spec has_gap = any rival in rivals {
+    any day in rival.days { day.unrecorded.size > 0 }
+  }
+
+  spec was_sold = any rival in rivals {
+    any day in rival.days { day.sales > 0 }
+  }
+
+  claim (result is :undercut) == was_cheaper
+  claim (result is :lowest) == (was_sold and not was_cheaper and not has_gap)
+
+  if rivals.any(rival => rival.days.any(day => rival.undercuts(day, pay))) { return :undercut }
+  if rivals.any(rival => rival.days.any(day => not day.is_recorded())) { return :unrecorded }
+  if rivals.all(rival => rival.days.all(day => day.sales == 0)) { return :no_sales }
+  :lowest
+}
+
+// Unit prices are compared by cross-multiplying, so that nothing is rounded.
+pub fn Rival.undercuts(self, day: Day, pay: Price) -> Bool {
+  price = day.price else return false
+  sizes = @sizes else return price < pay
+  i128(price.units) * sizes.wanted.amount.units < i128(pay.units) * sizes.sold.amount.units
+}
+
+spec fn is_cheaper(price: Money, sizes: Sizes?, pay: Price) -> Bool {
+  if sizes is some(both) {
+    price.units * both.wanted.amount.units / both.sold.amount.units < pay.units
+  } else {
+    price < pay
+  }
+}
+
+// Returns the most days, counting back from the end, in which this is the lowest price.
+pub fn longest_run(rivals: [Rival], pay: Price) -> Count? {
+  count = try Count.of(try rivals.map(rival => rival.clear_days(pay)).min())
+  recent = rivals.map(rival => Rival { ..rival, days: rival.days.last_items(count) })
+  if standing(recent, pay) is :lowest { count } else { none }
+}
+
+fn Rival.clear_days(self, pay: Price) -> Size {
+  obstacle = @days.find_last_where(day => @undercuts(day, pay) or not day.is_recorded())
+  if obstacle is some(at) { @days.size - at - 1 } else { @days.size }
+}
