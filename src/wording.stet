@@ -1,0 +1,156 @@
+// Reads and writes claims in the words that an advertisement uses, in English or in Chinese.
+import ./calendar { Count }
+import ./lowest { Period, Scope }
+import ./measure { Measure }
+import ./money { Price, Yuan, figure }
+import ./savings { Percent, Saving, Tenths }
+import ./valuation { Benchmark }
+
+pub type Claim = saving(Saving, Benchmark) | lowest(Period, Scope)
+pub type Language = english | chinese
+pub data Wording { meaning: Claim, language: Language }
+
+// A # stands for a figure. The last three are qualifiers, which follow a claim in parentheses.
+table Phrase       | english: Str              | chinese: Str {
+  half_price       | "half price"              | "半价"
+  percent_off      | "#% off"                  | "#折"
+  amount_off       | "¥# off"                  | "直降#元"
+  was              | "was ¥#"                  | "原价#元"
+  worth            | "worth ¥#"                | "价值#元"
+  lowest_this_year | "lowest this year"        | "今年最低价"
+  lowest_in_days   | "lowest in # days"        | "#天最低价"
+  separately       | "vs. buying separately"   | "对比单买"
+  other_size       | "unit price vs. #"        | "按单价对比#"
+  all_sizes        | "unit price of all sizes" | "所有规格单价"
+}
+
+fn Language.template(self, phrase: Phrase) -> Str {
+  match self {
+    :english => phrase.english
+    :chinese => phrase.chinese
+  }
+}
+
+fn Language.fill(self, phrase: Phrase, value: Str = "") -> Text {
+  @template(phrase).replace("#", value)
+}
+
+fn Language.figure_in(self, phrase: Phrase, text: Str) -> Str? {
+  (before, after) = @template(phrase).cut('#')
+  (try text.strip_prefix(before)).strip_suffix(try after)
+}
+
+// Returns none unless the whole text is understood, since any other word could change its meaning.
+pub fn parse(text: Str) -> Wording? {
+  plain = text.lower_ascii().replace("（", "(").replace("）", ")").replace("￥", "¥")
+  (headline, rest) = plain.trim().cut('(')
+  qualifier = if rest is some(inside) { try inside.strip_suffix(")") } else { "" }
+  for language in Language.all {
+    if language.read_claim(headline.trim(), qualifier.trim()) is some(meaning) {
+      return Wording { meaning, language }
+    }
+  }
+
+  none
+}
+
+fn Language.read_claim(self, headline: Str, qualifier: Str) -> Claim? {
+  if @read_period(headline) is some(period) {
+    if qualifier.is_empty() { return :lowest(period, :this_size) }
+    return if qualifier == @template(:all_sizes) { :lowest(period, :all_sizes) } else { none }
+  }
+
+  saving = try @read_saving(headline)
+  if qualifier.is_empty() { return :saving(saving, implied_benchmark(saving)) }
+  if saving is :was(_) { return none }  // Only a product's own price can be what it was.
+  if qualifier == @template(:separately) { return :saving(saving, :contents) }
+  :saving(saving, :size(try Measure.read(try @figure_in(:other_size, qualifier))))
+}
+
+fn implied_benchmark(saving: Saving) -> Benchmark {
+  if saving is :worth(_) { :contents } else { :own_price }
+}
+
+fn Language.read_period(self, text: Str) -> Period? {
+  if text == @template(:lowest_this_year) { return :this_year }
+  :days(try Count.of(try (try @figure_in(:lowest_in_days, text)).to_int()))
+}
+
+fn Language.read_saving(self, text: Str) -> Saving? {
+  if text == @template(:half_price) { return :percent_off(50) }
+  if @figure_in(:amount_off, text) is some(digits) { return :amount_off(try read_price(digits)) }
+  if @figure_in(:was, text) is some(digits) { return :was(try read_price(digits)) }
+  if @figure_in(:worth, text) is some(digits) { return :worth(try read_price(digits)) }
+
+  rate = try @figure_in(:percent_off, text)
+  percent = match self {
+    :english => Tenths.read(rate)
+    :chinese => read_zhe(rate)
+  }
+
+  :percent_off(try Percent.of(try percent))
+}
+
+fn read_price(text: Str) -> Price? {
+  digits = text.replace(",", "")
+  price = try Price.of(try Yuan.read(digits))
+  if text == digits or text == digits.with_commas() { price } else { none }
+}
+
+// A Chinese discount counts the tenths that are paid, so 8.5折 is 15% off.
+type Zhe = Decimal(2)
+
+// That discount is also written as 85折 or 八五折.
+fn read_zhe(text: Str) -> Tenths? {
+  var digits: Text = text
+  for at, numeral in "一二三四五六七八九".char_list() {
+    digits = digits.replace("{numeral}", "{at + 1}")
+  }
+
+  if digits.bytes is ['1'..='9', '1'..='9'] { digits.insert(1, ".") }
+
+  zhe = try Zhe.read(digits)
+  if 0 <= zhe < 10 { Tenths.units(1000 - zhe.units) } else { none }
+}
+
+pub fn Language.write(self, meaning: Claim) -> Text {
+  match meaning {
+    :lowest(period, :this_size) => @write_period(period)
+    :lowest(period, :all_sizes) => @qualify(@write_period(period), @template(:all_sizes))
+    :saving(saving, :size(size)) => @qualify(@write_saving(saving), @fill(:other_size, "{size}"))
+    :saving(saving, :contents) if implied_benchmark(saving) is not :contents =>
+      @qualify(@write_saving(saving), @template(:separately))
+    :saving(saving, _) => @write_saving(saving)
+  }
+}
+
+fn Language.qualify(self, headline: Str, qualifier: Str) -> Text {
+  match self {
+    :english => "{headline} ({qualifier})"
+    :chinese => "{headline}（{qualifier}）"
+  }
+}
+
+fn Language.write_period(self, period: Period) -> Text {
+  match period {
+    :this_year => @fill(:lowest_this_year)
+    :days(count) => @fill(:lowest_in_days, "{count}")
+  }
+}
+
+fn Language.write_saving(self, saving: Saving) -> Text {
+  match saving {
+    :percent_off(percent) if percent == 50 => @fill(:half_price)
+    :percent_off(percent) => {
+      rate = match self {
+        :english => percent.text()
+        :chinese => Zhe.units(1000 - percent.units).text()
+      }
+
+      @fill(:percent_off, rate.without_trailing_zeros())
+    }
+    :amount_off(amount) => @fill(:amount_off, figure(amount))
+    :was(former) => @fill(:was, figure(former))
+    :worth(value) => @fill(:worth, figure(value))
+  }
+}

@@ -1,0 +1,78 @@
+import ./helpers { size }
+
+test "each claim has its words in both languages" {
+  (meaning, english, chinese) = each(
+    (Claim.saving(:percent_off(50), :own_price), "half price", "半价"),
+    (Claim.saving(:percent_off(38.2), :own_price), "38.2% off", "6.18折"),
+    (
+      Claim.saving(:percent_off(30), :size(size("30ml"))),
+      "30% off (unit price vs. 30ml)",
+      "7折（按单价对比30ml）",
+    ),
+    (
+      Claim.saving(:amount_off(59.9), :contents),
+      "¥59.9 off (vs. buying separately)",
+      "直降59.9元（对比单买）",
+    ),
+    (Claim.saving(:was(400), :own_price), "was ¥400", "原价400元"),
+    (Claim.saving(:worth(1299), :contents), "worth ¥1299", "价值1299元"),
+    (Claim.lowest(:this_year, :this_size), "lowest this year", "今年最低价"),
+    (
+      Claim.lowest(:days(30), :all_sizes),
+      "lowest in 30 days (unit price of all sizes)",
+      "30天最低价（所有规格单价）",
+    ),
+  )
+  expect Language.english.write(meaning) == english
+  expect Language.chinese.write(meaning) == chinese
+  expect parse(english) == Wording { meaning, language: :english }
+  expect parse(chinese) == Wording { meaning, language: :chinese }
+}
+
+test "common spellings are understood" {
+  expect parse(each("85折", "八五折", "8.5折", " 15% OFF "))?.meaning
+    == :saving(:percent_off(15), :own_price)
+  expect parse("Worth ￥1,299")?.meaning == :saving(:worth(1299), :contents)
+}
+
+test "anything else isn't guessed at" {
+  expect parse(each("", "全网最低价", "less than half price", "half price (ish)", "半价（对比单买"))
+    is none
+  expect parse(each("10折", "50折", "-1折", "101% off", "0% off", "worth ¥12,99")) is none
+  expect parse(each("lowest in 0 days", "was ¥9 (vs. buying separately)", "今年最低价（对比单买）"))
+    is none
+}
+
+test "every percentage reads back as it was written" {
+  for tenths in 1..=1000 {
+    meaning = Claim.saving(:percent_off(Tenths.units(tenths)), :own_price)
+    for language in Language.all { expect parse(language.write(meaning))?.meaning == meaning }
+  }
+}
+
+test "any claim that has a wording reads back" (
+  price: Price,
+  other: Measure,
+  period: Period,
+  scope: Scope,
+  language: Language,
+) {
+  for meaning in [
+    Claim.saving(:was(price), :own_price),
+    Claim.saving(:worth(price), :size(other)),
+    Claim.saving(:amount_off(price), :contents),
+    Claim.lowest(period, scope),
+  ] {
+    expect parse(language.write(meaning)) == Wording { meaning, language }
+  }
+}
+
+test "whatever is understood means the same once it's rewritten" (
+  value: Text,
+  phrase: Phrase,
+  language: Language,
+) {
+  if parse(language.fill(phrase, value)) is some(wording) {
+    expect parse(wording.language.write(wording.meaning)) == wording
+  }
+}
