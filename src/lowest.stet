@@ -1,5 +1,6 @@
 // Looks for anything that stands against calling an offer the lowest price of a period.
 import ./calendar { Count }
+import ./comparison { Rule }
 import ./money { Money, Price }
 import ./timeline { Day }
 import ./valuation { Sizes }
@@ -10,9 +11,9 @@ pub type Scope = this_size | all_sizes
 // One product's days in the period. `sizes` is none for the product that's on offer.
 pub data Rival { sku: Text, sizes: Sizes?, days: List<Day> }
 
-pub type Standing = lowest | undercut | unrecorded | no_sales
+pub type Standing = lowest | undercut | unrecorded | not_held
 
-pub fn standing(rivals: [Rival], pay: Price) -> Standing {
+pub fn standing(rivals: [Rival], pay: Price, rule: Rule) -> Standing {
   spec was_cheaper = any rival in rivals {
     any day in rival.days {
       day.price is some(price) and is_cheaper(price, rival.sizes, pay)
@@ -23,16 +24,15 @@ pub fn standing(rivals: [Rival], pay: Price) -> Standing {
     any day in rival.days { day.unrecorded.size > 0 }
   }
 
-  spec was_sold = any rival in rivals {
-    any day in rival.days { day.sales > 0 }
-  }
-
+  spec has_stretch = any rival in rivals { comparison.establish(rival.days, rule) != :not_held }
   claim (result is :undercut) == was_cheaper
-  claim (result is :lowest) == (was_sold and not was_cheaper and not has_gap)
+  claim (result is :lowest) == (has_stretch and not was_cheaper and not has_gap)
 
   if rivals.any(rival => rival.days.any(day => rival.undercuts(day, pay))) { return :undercut }
   if rivals.any(rival => rival.days.any(day => not day.is_recorded())) { return :unrecorded }
-  if rivals.all(rival => rival.days.all(day => day.sales == 0)) { return :no_sales }
+
+  // Without this, a two-day rise would be enough for "lowest in 2 days".
+  if rivals.all(rival => comparison.establish(rival.days, rule) is :not_held) { return :not_held }
   :lowest
 }
 
@@ -52,10 +52,10 @@ spec fn is_cheaper(price: Money, sizes: Sizes?, pay: Price) -> Bool {
 }
 
 // Returns the most days, counting back from the end, in which this is the lowest price.
-pub fn longest_run(rivals: [Rival], pay: Price) -> Count? {
+pub fn longest_run(rivals: [Rival], pay: Price, rule: Rule) -> Count? {
   count = try Count.of(try rivals.map(rival => rival.clear_days(pay)).min())
   recent = rivals.map(rival => Rival { ..rival, days: rival.days.last_items(count) })
-  if standing(recent, pay) is :lowest { count } else { none }
+  if standing(recent, pay, rule) is :lowest { count } else { none }
 }
 
 fn Rival.clear_days(self, pay: Price) -> Size {
