@@ -1,6 +1,9 @@
 // Looks for anything that stands against calling an offer the lowest price of a period.
-import ./calendar { Count }
+import time { Date }
+import ./calendar { Count, Window }
+import ./campaign { Campaign, Promotion }
 import ./comparison { Rule }
+import ./invalid { Invalid }
 import ./money { Money, Price }
 import ./timeline { Day }
 import ./valuation { Sizes }
@@ -10,6 +13,39 @@ pub type Scope = this_size | all_sizes
 
 // One product's days in the period. `sizes` is none for the product that's on offer.
 pub data Rival { sku: Text, sizes: Sizes?, days: List<Day> }
+
+pub fn Period.before(self, start: Date) -> Window {
+  match self {
+    :this_year => calendar.year_so_far(start)
+    :days(count) => calendar.days_before(start, count)
+      else fail Invalid { message: "{count} days goes back before the calendar begins" }
+  }
+}
+
+// Returns the product on offer, and any other sizes that the claim takes in. Samples aren't sizes.
+pub fn find_rivals(
+  campaign: Campaign,
+  promotion: Promotion,
+  scope: Scope,
+  window: Window,
+) -> List<Rival> {
+  sku = promotion.offer.sku
+  var rivals: List<Rival> = [
+    Rival { sku, sizes: none, days: campaign.history.days(sku, promotion.channels, window) },
+  ]
+  if scope is :this_size { return rivals }
+  for other in campaign.catalog.siblings(sku) {
+    if campaign.catalog.product(other.sku).is_sample { continue }
+    wanted = campaign.catalog.product(sku).size else panic("a product in a line has a size")
+    rivals.push(Rival {
+      sku: other.sku,
+      sizes: Sizes { sold: other.size, wanted },
+      days: campaign.history.days(other.sku, promotion.channels, window),
+    })
+  }
+
+  rivals
+}
 
 pub type Standing = lowest | undercut | unrecorded | not_held
 
@@ -36,9 +72,12 @@ pub fn standing(rivals: [Rival], pay: Price, rule: Rule) -> Standing {
   :lowest
 }
 
+fn Rival.undercuts(self, day: Day, pay: Price) -> Bool {
+  day.price is some(price) and @is_cheaper_at(price, pay)
+}
+
 // Unit prices are compared by cross-multiplying, so that nothing is rounded.
-pub fn Rival.undercuts(self, day: Day, pay: Price) -> Bool {
-  price = day.price else return false
+pub fn Rival.is_cheaper_at(self, price: Money, pay: Price) -> Bool {
   sizes = @sizes else return price < pay
   i128(price.units) * sizes.wanted.amount.units < i128(pay.units) * sizes.sold.amount.units
 }

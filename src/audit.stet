@@ -1,0 +1,150 @@
+// The library's entry point, which gives a verdict on each claim in a campaign.
+import ./calendar { Window }
+import ./campaign { Campaign, Offer, Promotion }
+import ./invalid { Invalid }
+import ./lowest { Period, Rival, Scope, Standing }
+import ./money { Money, Price }
+import ./savings { Saving }
+import ./spans { Contradiction, Gap }
+import ./valuation { Benchmark, Item, Sizes }
+import ./wording { Claim }
+
+pub type Verdict =
+  | supported
+  | overstated  // The records contradict the claim.
+  | unproven    // They don't go far enough to settle it.
+
+pub type Grounds =
+  | compared(items: List<Item>, total: Money)
+  | searched(Window, Standing)
+  | not_understood
+
+pub data Judgment {
+  verdict: Verdict,
+  grounds: Grounds,
+  contradictions: List<Contradiction> = [],
+  gaps: List<Gap> = [],
+}
+
+pub data Finding { claim_text: Text, judgment: Judgment }
+
+pub data Review { promotion: Promotion, findings: List<Finding> }
+
+// Returns a review of each offer, with a finding for each of its claims, in their order.
+pub fn review(campaign: Campaign) -> List<Review> {
+  campaign.promotions.map(promotion => {
+    findings = promotion.offer.claims.map(text => examine(campaign, promotion, text)) catch e {
+      fail Invalid { message: "offer {promotion.offer.id}: {e}" }
+    }
+
+    Review { promotion, findings }
+  })
+}
+
+fn examine(campaign: Campaign, promotion: Promotion, claim_text: Str) -> Finding {
+  worded = wording.parse(claim_text) else return Finding {
+    claim_text,
+    judgment: Judgment { verdict: :unproven, grounds: :not_understood },
+  }
+
+  judgment = match worded.meaning {
+    :saving(saving, benchmark) => judge_saving(campaign, promotion, saving, benchmark)
+    :lowest(period, scope) => judge_lowest(campaign, promotion, period, scope)
+  }
+
+  Finding { claim_text, judgment }
+}
+
+fn judge_saving(
+  campaign: Campaign,
+  promotion: Promotion,
+  saving: Saving,
+  benchmark: Benchmark,
+) -> Judgment {
+  claim if succeeds {
+    result.grounds is :compared(_, value)
+      and (result.verdict is :supported) == savings.is_true(saving, promotion.pay, value)
+  }
+
+  items = valuation.appraise(campaign, promotion, benchmark)
+  total = valuation.total(items)
+  grounds = Grounds.compared(items, total)
+  if saving.holds(promotion.pay, total) { return Judgment { verdict: :supported, grounds } }
+
+  // An item with no value might have made up the difference.
+  if items.any(item => item.appraisal is :unvalued(_)) {
+    gaps = items.flat_map(item => gaps_behind(campaign, promotion, item))
+    return Judgment { verdict: :unproven, grounds, gaps }
+  }
+
+  Judgment {
+    verdict: :overstated,
+    grounds,
+    contradictions: days_against(campaign, promotion, saving, items),
+  }
+}
+
+fn gaps_behind(campaign: Campaign, promotion: Promotion, item: Item) -> List<Gap> {
+  if item.appraisal is not :unvalued(:not_held | :unrecorded) { return [] }
+  spans.gaps(item.sku, valuation.lookback_days(campaign, promotion, item.sku), promotion.channels)
+}
+
+// A day contradicts a saving that fails with that day's price in place of the comparison price.
+fn days_against(
+  campaign: Campaign,
+  promotion: Promotion,
+  saving: Saving,
+  items: [Item],
+) -> List<Contradiction> {
+  var skus = Set<Text>(), found = List<Contradiction>()
+  for item in items {
+    if item.appraisal is :valued(source) { skus.add(source.sku) }
+  }
+
+  for sku in skus {
+    days = valuation.lookback_days(campaign, promotion, sku)
+    found += spans.contradictions(
+      sku,
+      days,
+      price => not saving.holds(promotion.pay, total_at(items, sku, price)),
+    )
+  }
+
+  found
+}
+
+fn total_at(items: [Item], sku: Str, price: Money) -> Money {
+  var repriced = copy items
+  for edit item in repriced {
+    if edit item.appraisal is :valued(source) and source.sku == sku { source.price = price }
+  }
+
+  valuation.total(repriced)
+}
+
+fn judge_lowest(
+  campaign: Campaign,
+  promotion: Promotion,
+  period: Period,
+  scope: Scope,
+) -> Judgment {
+  window = period.before(promotion.offer.from)
+  rivals = lowest.find_rivals(campaign, promotion, scope, window)
+  standing = lowest.standing(rivals, promotion.pay, promotion.platform.comparison)
+  Judgment {
+    verdict: match standing {
+      :lowest => :supported
+      :undercut => :overstated
+      :unrecorded | :not_held => :unproven
+    },
+    grounds: :searched(window, standing),
+    contradictions: rivals.flat_map(
+      rival => spans.contradictions(
+        rival.sku,
+        rival.days,
+        price => rival.is_cheaper_at(price, promotion.pay),
+      )
+    ),
+    gaps: rivals.flat_map(rival => spans.gaps(rival.sku, rival.days, promotion.channels)),
+  }
+}
