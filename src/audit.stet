@@ -6,6 +6,7 @@ import ./lowest { Period, Rival, Scope, Standing }
 import ./money { Money, Price }
 import ./savings { Saving }
 import ./spans { Contradiction, Gap }
+import ./suggestion
 import ./valuation { Benchmark, Item, Sizes }
 import ./wording { Claim }
 
@@ -26,7 +27,11 @@ pub data Judgment {
   gaps: List<Gap> = [],
 }
 
-pub data Finding { claim_text: Text, judgment: Judgment }
+pub data Finding {
+  claim_text: Text,
+  judgment: Judgment,
+  strongest_wording: Text? = none,  // It's in the claim's language.
+}
 
 pub data Review { promotion: Promotion, findings: List<Finding> }
 
@@ -52,7 +57,12 @@ fn examine(campaign: Campaign, promotion: Promotion, claim_text: Str) -> Finding
     :lowest(period, scope) => judge_lowest(campaign, promotion, period, scope)
   }
 
-  Finding { claim_text, judgment }
+  strongest = suggestion.strongest(campaign, promotion, worded.meaning)
+  Finding {
+    claim_text,
+    judgment,
+    strongest_wording: strongest.map(best => worded.language.write(best)),
+  }
 }
 
 fn judge_saving(

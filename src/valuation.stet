@@ -102,6 +102,14 @@ fn by_size(campaign: Campaign, promotion: Promotion, size: Measure) -> Appraisal
   )
 }
 
+// Returns the other size whose comparison price is lowest per unit, which flatters the offer least.
+pub fn cheapest_size(campaign: Campaign, promotion: Promotion) -> Measure? {
+  sku = promotion.offer.sku
+  :valued(source) =
+    by_siblings(campaign, promotion, sku, campaign.catalog.siblings(sku)) else return none
+  source.sizes?.sold
+}
+
 fn is_unsold_sample(campaign: Campaign, promotion: Promotion, sku: Str) -> Bool {
   campaign.catalog.product(sku).is_sample
     and not campaign.history.was_sold_before(sku, promotion.offer.from)
