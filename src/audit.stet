@@ -46,6 +46,10 @@ pub fn review(campaign: Campaign) -> List<Review> {
   })
 }
 
+pub fn count(reviews: [Review], verdict: Verdict) -> Int {
+  reviews.sum(each => each.findings.count(finding => finding.judgment.verdict == verdict))
+}
+
 fn examine(campaign: Campaign, promotion: Promotion, claim_text: Str) -> Finding {
   worded = wording.parse(claim_text) else return Finding {
     claim_text,

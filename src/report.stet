@@ -1,0 +1,111 @@
+// Puts findings into words.
+import printf
+import time { Date }
+import ./audit { Finding, Grounds, Review, Verdict }
+import ./calendar { Window }
+import ./campaign { Promotion }
+import ./comparison { Rule }
+import ./lowest { Standing }
+import ./money { figure }
+import ./spans { Contradiction, Gap }
+import ./valuation { Item, Lack }
+
+pub fn as_text(reviews: [Review]) -> Text {
+  var lines = List<Text>()
+  for review in reviews {
+    offer = review.promotion.offer
+    pay = figure(review.promotion.pay)
+    lines.push("{offer.id}: {offer.sku} on {offer.platform} for ¥{pay} from {offer.from}")
+    for finding in review.findings { lines += finding_lines(finding, review.promotion) }
+    lines.push("")
+  }
+
+  lines.push(
+    Verdict.all.map(verdict => "{audit.count(reviews, verdict)} {verdict.name}").join(", ")
+  )
+  lines.map(line => printf.replace_control_chars(line) + "\n").join("")
+}
+
+fn finding_lines(finding: Finding, promotion: Promotion) -> List<Text> {
+  judgment = finding.judgment
+  var lines: List<Text> = ["  {judgment.verdict.name.upper_ascii()}: {finding.claim_text}"]
+  for reason in reasons(judgment.grounds, promotion) { lines.push("    {reason}") }
+  for run in judgment.contradictions {
+    lines.push("    contradicted by {describe_contradiction(run)}")
+  }
+
+  for gap in judgment.gaps { lines.push("    no record for {describe_gap(gap)}") }
+  lines.push("    strongest wording: {finding.strongest_wording else "none"}")
+  lines
+}
+
+fn describe_contradiction(run: Contradiction) -> Text {
+  "{dates(run.from, run.to)}: {run.sku} on {run.channel}, as low as ¥{figure(run.lowest_price)}"
+}
+
+fn describe_gap(gap: Gap) -> Text { "{dates(gap.from, gap.to)}: {gap.sku} on {gap.channel}" }
+
+fn dates(from: Date, to: Date) -> Text {
+  if from == to { "{from}" } else { "{from} to {to}" }
+}
+
+fn reasons(grounds: Grounds, promotion: Promotion) -> List<Text> {
+  rule = promotion.platform.comparison
+  match grounds {
+    :not_understood => ["this isn't a wording that can be checked"]
+    :searched(window, standing) => [describe_search(window, standing, rule)]
+    :compared(items, total) => {
+      var lines = items.map(item => describe_item(item, rule))
+      if items.any(item => item.appraisal is :valued(_)) {
+        lines.push("compared with ¥{figure(total)}")
+      }
+
+      lines
+    }
+  }
+}
+
+fn describe_search(window: Window, standing: Standing, rule: Rule) -> Text {
+  found = match standing {
+    :lowest => "no price was lower"
+    :undercut => "there was a lower price"
+    :unrecorded => "records are missing"
+    :not_held => describe_not_held(rule)
+  }
+
+  "{found} in the {window.size().with_noun("day", "days")} before the offer"
+}
+
+fn describe_not_held(rule: Rule) -> Text {
+  days = rule.minimum_days.with_noun("day", "days")
+  "no price held for {days} and {rule.minimum_sales.with_noun("sale", "sales")}"
+}
+
+fn describe_item(item: Item, rule: Rule) -> Text {
+  name = if item.quantity == 1 { item.sku } else { "{item.quantity} x {item.sku}" }
+  match item.appraisal {
+    :unvalued(lack) => "{name}: no value, as {describe_lack(lack, rule)}"
+    :valued(source) => {
+      price = "¥{figure(source.price)}"
+      sizes = source.sizes else return "{name}: comparison price {price}"
+      share = if source.percent == 100 {
+        ""
+      } else {
+        "{source.percent.text().without_trailing_zeros()}% of "
+      }
+
+      "{name}: {sizes.wanted} at {share}the unit price of {source.sku} ({price} for {sizes.sold})"
+    }
+  }
+}
+
+fn describe_lack(lack: Lack, rule: Rule) -> Text {
+  match lack {
+    :never_sold => "it was never sold to an ordinary customer"
+    :not_held => describe_not_held(rule)
+    :unrecorded => "records are missing"
+    :no_sample_rule => "it's a sample that was never sold, and the platform has no rule for those"
+    :no_other_size => "no full size to compare it with has a comparison price"
+    :sizes_not_compared => "the platform doesn't allow sizes to be compared"
+  }
+}

@@ -1,0 +1,32 @@
+import ./campaign { Campaign }
+import ./shop
+
+fn reviews() -> List<Review> {
+  var plan = shop.plan(shop.offer("set", 200, ["价值400元", "lowest this year", "=1\u{1b}"]))
+  shop.tmall(edit plan).unsold_sample_percent = 50
+  var campaign = Campaign.new(plan)
+  shop.sell(edit campaign, "small", 1, 10, 300)
+  audit.review(campaign)
+}
+
+test "the report gives each verdict with its reasons and dates" {
+  expect as_text(reviews()) == """
+    sale: set on tmall for ¥200 from 2027-01-11
+      OVERSTATED: 价值400元
+        small: comparison price ¥300
+        2 x sample: 5ml at 50% of the unit price of small (¥300 for 30ml)
+        compared with ¥350
+        contradicted by 2027-01-01 to 2027-01-10: small on tmall, as low as ¥300
+        strongest wording: 价值350元
+      UNPROVEN: lowest this year
+        records are missing in the 10 days before the offer
+        no record for 2027-01-01 to 2027-01-10: set on tmall
+        strongest wording: 42.8% off (vs. buying separately)
+      UNPROVEN: =1\u{fffd}
+        this isn't a wording that can be checked
+        strongest wording: none
+
+    0 supported, 1 overstated, 2 unproven
+
+    """
+}
