@@ -12,6 +12,7 @@ data Options {
   campaign: cli.File,  // the products, platform rules and offers, in JSON
   prices: cli.File,    // the price list, in CSV
   sales: cli.File,     // the sales, in CSV
+  csv: Bool,           // write a row for each claim, for a spreadsheet
 }
 
 Options is cli.Cli { campaign as "CAMPAIGN", prices as "PRICES", sales as "SALES" }
@@ -35,9 +36,8 @@ fn stop(exit_code: u8, message: Str) -> u8 {
 fn main() -> u8 {
   options = cli.read<Options>("claims") catch e { return cli.report(e) }
   reviews = review_files(options) catch e { return stop(2, e.message) }
-  io.with_stdout(add => add(report.as_text(reviews))) catch e {
-    return stop(3, "the report is incomplete: {e}")
-  }
+  output = if options.csv { report.as_csv(reviews) } else { report.as_text(reviews) }
+  io.with_stdout(add => add(output)) catch e { return stop(3, "the report is incomplete: {e}") }
 
   if audit.count(reviews, :overstated) + audit.count(reviews, :unproven) == 0 { 0 } else { 1 }
 }

@@ -23,6 +23,13 @@ test "the example gives its report, and exits with 1" with scenarios {
   })
 }
 
+test "--csv gives a header and a row for each claim" with scenarios {
+  with_example(() => {
+    rows = run_command("--csv campaign prices sales").stdout
+    expect rows.starts_with("\u{feff}offer,sku,") and rows.lines().size == 9
+  })
+}
+
 test "the exit code is 0 only if every claim is supported" with scenarios {
   (text, exit_code) = each(("7折", 0), ("6折", 1), ("史低", 1))
   with_example(() => {

@@ -1,4 +1,5 @@
 // Puts findings into words.
+import csv
 import printf
 import time { Date }
 import ./audit { Finding, Grounds, Review, Verdict }
@@ -37,6 +38,37 @@ fn finding_lines(finding: Finding, promotion: Promotion) -> List<Text> {
   for gap in judgment.gaps { lines.push("    no record for {describe_gap(gap)}") }
   lines.push("    strongest wording: {finding.strongest_wording else "none"}")
   lines
+}
+
+const columns: List<Text> = [
+  "offer", "sku", "platform", "pay", "claim", "verdict", "strongest_wording", "reasons",
+  "contradicted_by", "no_record_for",
+]
+
+// Gives a row to each claim. The byte-order mark lets Excel read the Chinese.
+pub fn as_csv(reviews: [Review]) -> Text {
+  var sheet = csv.Writer.for_people(',')
+  sheet.write_row(columns)
+  for review in reviews {
+    offer = review.promotion.offer
+    for finding in review.findings {
+      judgment = finding.judgment
+      sheet.write_row([
+        offer.id,
+        offer.sku,
+        offer.platform,
+        review.promotion.pay.text(),
+        finding.claim_text,
+        judgment.verdict.name,
+        finding.strongest_wording else "",
+        reasons(judgment.grounds, review.promotion).join("; "),
+        judgment.contradictions.map(describe_contradiction).join("; "),
+        judgment.gaps.map(describe_gap).join("; "),
+      ])
+    }
+  }
+
+  "\u{feff}{sheet.take_text()}"
 }
 
 fn describe_contradiction(run: Contradiction) -> Text {

@@ -30,3 +30,12 @@ test "the report gives each verdict with its reasons and dates" {
 
     """
 }
+
+test "the spreadsheet has a row for each claim, and no formulas" {
+  rows = csv.rows(as_csv(reviews()), ',')
+  expect rows.size == 4 and rows.all(row => row.size == columns.size)
+  expect rows[1][..7].join("|") == "sale|set|tmall|200.00|价值400元|overstated|价值350元"
+  expect rows[1][8] == "2027-01-01 to 2027-01-10: small on tmall, as low as ¥300"
+  expect rows[2][9] == "2027-01-01 to 2027-01-10: set on tmall"
+  expect rows[3][4].starts_with("'=")
+}
