@@ -1,0 +1,34 @@
+#!/bin/sh
+# Checks 900 claims against a year of sales of 300 products on three channels, in a million rows.
+set -eu
+
+awk 'BEGIN {
+  split("tmall jd douyin", channel)
+  split("31 28 31 30 31 30 31 31 30 31 30 30", days_in)
+  print "sku,channel,from,to,price,coupon,minimum_spend" > "prices.csv"
+  print "sku,channel,date,price,units,refunded,coupon,minimum_spend,audience" > "sales.csv"
+  for (p = 1; p <= 300; p++) {
+    comma = p > 1 ? "," : ""
+    products = products comma sprintf("\"p%d\": {\"line\": \"l%d\", \"size\": \"50ml\"}", p, p % 100)
+    offers = offers comma sprintf("{\"id\": \"o%d\", \"sku\": \"p%d\", ", p, p) \
+      "\"platform\": \"tmall\", \"from\": \"2027-12-31\", \"to\": \"2027-12-31\", \"price\": 190, " \
+      "\"claims\": [\"half price\", \"40% off\", \"lowest this year (unit price of all sizes)\"]}"
+    for (c = 1; c <= 3; c++) {
+      printf "p%d,%s,2027-01-01,2027-12-30,400,,\n", p, channel[c] > "prices.csv"
+      for (m = 1; m <= 12; m++) for (d = 1; d <= days_in[m]; d++) for (k = 1; k <= 3; k++)
+        printf "p%d,%s,2027-%02d-%02d,400,2,,%d,,everyone\n", p, channel[c], m, d, 10 * k > "sales.csv"
+    }
+  }
+  print "{\"channels\": [\"tmall\", \"jd\", \"douyin\"], \"platforms\": {\"tmall\": {" \
+    "\"other_channels\": [\"jd\", \"douyin\"], \"comparison\": {\"lookback_days\": 364, " \
+    "\"minimum_days\": 180, \"minimum_sales\": 100, \"basis\": \"lowest\"}}}, " \
+    "\"products\": {" products "}, \"offers\": [" offers "]}" > "campaign.json"
+}'
+
+code=0
+"$PROGRAM" campaign.json prices.csv sales.csv > out || code=$?
+test "$code" = 1
+test "$(tail -n 1 out)" = "600 supported, 300 overstated, 0 unproven"
+
+# The best coupon brought the price to 370, and 190 is 48.64% less.
+test "$(grep -c 'strongest wording: 48.6% off' out)" = 600
