@@ -145,20 +145,21 @@ fn judge_lowest(
   window = period.before(promotion.offer.from)
   rivals = lowest.find_rivals(campaign, promotion, scope, window)
   standing = lowest.standing(rivals, promotion.pay, promotion.platform.comparison)
+  verdict: Verdict = match standing {
+    :lowest => :supported
+    :undercut => :overstated
+    :unrecorded | :not_held => :unproven
+  }
+
+  earlier = rivals.flat_map(rival => {
+    spans.contradictions(rival.sku, rival.days, price => rival.is_cheaper_at(price, promotion.pay))
+  })
+
+  alongside = lowest.cheaper_offers(campaign, promotion, rivals)
   Judgment {
-    verdict: match standing {
-      :lowest => :supported
-      :undercut => :overstated
-      :unrecorded | :not_held => :unproven
-    },
+    verdict: if alongside.is_empty() { verdict } else { :overstated },
     grounds: :searched(window, standing),
-    contradictions: rivals.flat_map(
-      rival => spans.contradictions(
-        rival.sku,
-        rival.days,
-        price => rival.is_cheaper_at(price, promotion.pay),
-      )
-    ),
+    contradictions: earlier + alongside,
     gaps: rivals.flat_map(rival => spans.gaps(rival.sku, rival.days, promotion.channels)),
   }
 }

@@ -1,6 +1,7 @@
 import ./campaign { Offer }
 import ./coupons { Coupon }
 import ./helpers { january }
+import ./money { Yuan }
 import ./shop
 
 fn verdicts(campaign: Campaign) -> List<Text> {
@@ -54,7 +55,31 @@ test "an earlier offer in the campaign counts against a later one" {
   plan.offers.push(Offer { ..shop.offer("small", 180), id: "presale", from: january(9) })
   var campaign = Campaign.new(plan)
   shop.sell(edit campaign, "small", 1, 10, 400)
-  expect verdicts(campaign) == ["overstated, small tmall 9-10"]
+  expect verdicts(campaign) == ["overstated, small tmall 9-10, small tmall 11-12"]
+}
+
+test "an offer isn't the lowest while a cheaper one runs beside it" {
+  (platform, from, price, expected) = each(
+    ("tmall", 12, 199, "overstated, small tmall 12-12"),
+    ("tmall", 11, 200, "supported"),
+    ("tmall", 13, 199, "supported"),
+    ("jd", 11, 199, "supported"),
+  )
+  var plan = shop.plan(shop.offer("small", 200, ["lowest this year"]))
+  plan.platforms["jd"] = shop.tmall(plan)
+  plan.offers.push(Offer {
+    ..shop.offer("small", Yuan(price)),
+    id: "flash",
+    platform,
+    from: january(from),
+    to: january(20),
+  })
+
+  var campaign = Campaign.new(plan)
+  shop.sell(edit campaign, "small", 1, 10, 400)
+  expect verdicts(campaign) == [expected]
+  expect review(campaign)[0].findings[0].strongest_wording
+    == if expected == "supported" { "lowest this year" } else { "half price" }
 }
 
 test "a smaller bottle at a lower price may not be the lowest unit price" {

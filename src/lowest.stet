@@ -5,6 +5,7 @@ import ./campaign { Campaign, Promotion }
 import ./comparison { Rule }
 import ./invalid { Invalid }
 import ./money { Money, Price }
+import ./spans { Contradiction }
 import ./timeline { Day }
 import ./valuation { Sizes }
 
@@ -45,6 +46,23 @@ pub fn find_rivals(
   }
 
   rivals
+}
+
+// Returns the days on which another offer in the campaign will be cheaper while this one runs.
+pub fn cheaper_offers(
+  campaign: Campaign,
+  promotion: Promotion,
+  rivals: [Rival],
+) -> List<Contradiction> {
+  campaign.promotions.filter_map(other => {
+    rival = try rivals.first_where(each => each.sku == other.offer.sku)
+    channel = other.offer.platform
+    from = max(other.offer.from, promotion.offer.from)
+    to = min(other.offer.to, promotion.offer.to)
+    if from > to or not promotion.channels.has(channel) { return none }
+    if not rival.is_cheaper_at(other.pay, promotion.pay) { return none }
+    Contradiction { sku: rival.sku, channel, from, to, lowest_price: other.pay }
+  })
 }
 
 pub type Standing = lowest | undercut | unrecorded | not_held
