@@ -19,3 +19,24 @@
    day of the period is missing from the records.
 5. A coupon never makes a saving look larger than it is for an ordinary customer.
 6. Any wording that is suggested to us would itself pass the check.
+
+## Other rules
+
+- A day's price is the lowest that any ordinary customer paid or was offered, not an average.
+- A past coupon such as "50 off 300" is shared out pro rata if the item cost less than 300. An offer
+  can't advertise such a coupon, and its other coupons apply in the order that they're listed.
+- A row at ¥0 is a free gift. It isn't a sale, and nor is a private deal or a fully refunded row, so a
+  sample with only those has never been sold.
+- In a set, a sample that has been sold is valued by its own sales alone. No sample sets another
+  size's price.
+- History ends on the day before an offer starts, and "this year" is the calendar year of its start.
+- An earlier offer in the campaign is part of a later one's price history. A cheaper offer that runs at
+  the same time, on a channel that counts, contradicts "lowest". So check rival drafts separately.
+- A "lowest" claim's period has to meet the platform's duration and sales count too.
+- A claim that understates is supported, but a "was" price has to be above the offer's.
+- If an item in a set has no value, a claim that the other items don't bear out is unproven, and not
+  overstated. Selling a set isn't a sale of its items, and a set can't hold another.
+- Percentages go to a tenth. The strongest wording keeps the claim's kind and language, and otherwise
+  falls back on a percentage off. For "lowest" it looks back a year, or the claim's period if longer.
+- A record with an unknown SKU or channel stops the run, since skipping it could hide a lower price.
+  Every CSV column has to be there, even if it's blank, and extra columns are ignored.
