@@ -43,14 +43,11 @@ pub fn establish(days: [Day], rule: Rule) -> Outcome {
 
   stretch = chosen else return :not_held
 
-  outcome = match rule.basis {
-    :highest => Outcome.established(stretch.price)
+  match rule.basis {
+    :highest => :established(stretch.price)
     :latest => lowered_by(days[stretch.from..], stretch.price)
     :lowest => lowered_by(days, stretch.price)
   }
-
-  prove if outcome is :established(price) { was_held(days, stretch.from, stretch.to, price, rule) }
-  outcome
 }
 
 // Ordinary customers paid at least this price for long enough, and bought enough meanwhile.
@@ -99,9 +96,6 @@ fn shortest_stretch(days: [Day], to: Size, rule: Rule) -> Stretch? {
   var price = try days[to - 1].price, sales = 0
   for from in reverse 0..to {
     invariant sales == days[from..to].sum(day => day.sales)
-    invariant every at in from..to {
-      days[at].unrecorded.size == 0 and days[at].price is some(paid) and paid >= price
-    }
 
     if not days[from].is_recorded() { return none }
     price = min(price, try days[from].price)

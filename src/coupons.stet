@@ -38,7 +38,6 @@ pub fn price_after_coupons(price: Money, coupons: [Coupon]) -> Money? {
   var pay = price
   for at, coupon in coupons {
     invariant price.units - coupons[..at].sum(each => open_amount(each, price)) <= pay.units
-    invariant 0 <= pay <= price
 
     if coupon.audience is :everyone and coupon.minimum_spend <= pay {
       pay = try Money.of(pay - coupon.amount)

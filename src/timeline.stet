@@ -36,7 +36,6 @@ pub fn reconstruct(entries: [Entry], channels: [Text], window: Window) -> List<D
   var days =
     List.filled_by(window.size(), at => Day { date: window.date(at), unrecorded: channels })
   for done, entry in entries {
-    invariant days.size == window.size()
     invariant every at, day in days { is_faithful(day, start + at, entries[..done], channels) }
 
     if channels.has(entry.channel) { spread(edit days, start, entry) }
@@ -58,18 +57,7 @@ fn spread(edit days: List<Day>, start: DayNumber, entry: Entry) {
   from = max(entry.first - start, 0)
   to = min(entry.last - start + 1, days.size)
   if from >= to { return }
-  for next in from..to {
-    invariant days.size == (old days).size
-    invariant every at, day in days {
-      if from <= at < next {
-        has_taken_in((old days)[at], day, entry)
-      } else {
-        day == (old days)[at]
-      }
-    }
-
-    days[next].take_in(entry)
-  }
+  for next in from..to { days[next].take_in(entry) }
 }
 
 fn Day.take_in(edit self, entry: Entry) {

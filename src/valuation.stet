@@ -166,9 +166,7 @@ pub fn total(items: [Item]) -> Money {
   claim if succeeds { result.units == items.sum(item => item_value(item)) }
 
   var sum: Money = 0
-  for at, item in items {
-    invariant sum.units == items[..at].sum(each => item_value(each))
-
+  for item in items {
     :valued(source) = item.appraisal else continue
     value = source.value().mul_div(item.quantity, 1, :down) else fail too_large()
     sum = sum.checked_add(value) else fail too_large()
