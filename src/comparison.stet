@@ -31,6 +31,10 @@ pub fn establish(days: [Day], rule: Rule) -> Outcome {
     every day in days { day.is_recorded() and costs_no_less(day, price) }
   }
 
+  claim if result is :unrecorded {
+    any day in days { day.unrecorded.size > 0 }
+  }
+
   claim if result is :not_held {
     every to in 1..=days.size { has_no_stretch(days, to, rule) }
   }
