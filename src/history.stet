@@ -115,6 +115,7 @@ fn each_row<Row: csv.Csv + Owned>(source: Str, add: fn(Row) fails Invalid) {
   }
 }
 
+// The SKU has to be one that the history was made with, here and in `was_sold_before`.
 pub fn History.days(self, sku: Str, channels: [Text], window: Window) -> List<Day> {
   timeline.reconstruct(@entries_of(sku), channels, window)
 }
