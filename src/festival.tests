@@ -1,0 +1,134 @@
+// Cases from a campaign for 11 and 12 November, from its records to its report.
+import ./audit
+import ./campaign { Campaign, Offer, Plan, Platform }
+import ./catalog { Product }
+import ./comparison { Rule }
+import ./helpers { date, prices_header, sales_header, size }
+import ./money { Price }
+import ./report
+import ./shop
+
+fn plan(sku: Str, price: Price, claim_text: Str) -> Plan {
+  rule = Rule { lookback_days: 30, minimum_days: 7, minimum_sales: 20, basis: :lowest }
+  from = date("2027-11-11")
+  to = date("2027-11-12")
+  Plan {
+    channels: ["tmall", "jd"],
+    platforms: Map.of_pairs([("tmall", Platform { comparison: rule, unsold_sample_percent: 100 })]),
+    products: Map.of_pairs([
+      ("s5", Product { line: "serum", size: size("5ml"), is_sample: true }),
+      ("s30", Product { line: "serum", size: size("30ml") }),
+      ("s75", Product { line: "serum", size: size("75ml") }),
+      ("set", Product { contents: Map.of_pairs([("s30", 1), ("s5", 6)]) }),
+    ]),
+    offers: [Offer { id: "sale", sku, platform: "tmall", from, to, price, claims: [claim_text] }],
+  }
+}
+
+// A bottle that's listed on tmall from New Year's Day, and sold there on 2 November.
+data Bottle { sku: Text, price: Int, until: Text = "2027-11-10", units: Int = 50 }
+
+const s30 = Bottle { sku: "s30", price: 300 }
+const s75 = Bottle { sku: "s75", price: 450 }
+
+fn stocked(planned: Plan, bottles: [Bottle]) -> Campaign {
+  var campaign = Campaign.new(planned)
+  for each in bottles {
+    listing = "{each.sku},tmall,2027-01-01,{each.until},{each.price},,"
+    sale = "{each.sku},tmall,2027-11-02,{each.price},{each.units},,,,everyone"
+    campaign.history.read_prices(prices_header + listing)
+    campaign.history.read_sales(sales_header + sale)
+  }
+
+  campaign
+}
+
+// What the report says about the first offer's claim.
+fn finding(campaign: Campaign) -> Text {
+  text = report.as_text(audit.review(campaign)[..1])
+  text.lines().filter(line => line.starts_with(" ")).map(line => line.trim()).join("\n")
+}
+
+fn gift_set(bottles: [Bottle]) -> Text { finding(stocked(plan("set", 300, "worth ¥600"), bottles)) }
+
+test "a sample has no value while a bottle that we've sold has a day missing" {
+  expect gift_set([s30, Bottle { ..s75, until: "2027-11-09", units: each(50, 19) }]) == """
+    UNPROVEN: worth ¥600
+    s30: comparison price ¥300
+    6 x s5: no value, as records are missing
+    compared with ¥300
+    no record for 2027-11-10: s75 on tmall
+    strongest wording: worth ¥300
+    """
+}
+
+test "a cheaper bottle sets a sample's value, however few it sold" {
+  expect gift_set([s30, Bottle { ..s75, units: each(50, 19) }]) == """
+    OVERSTATED: worth ¥600
+    s30: comparison price ¥300
+    6 x s5: 5ml at the unit price of s75 (¥450 for 75ml)
+    compared with ¥480
+    contradicted by 2027-10-12 to 2027-11-10: s30 on tmall, as low as ¥300
+    contradicted by 2027-10-12 to 2027-11-10: s75 on tmall, as low as ¥450
+    strongest wording: worth ¥480
+    """
+}
+
+test "a bottle that's no cheaper, or was never sold, leaves a sample's value alone" {
+  others: List<Bottle> = each(
+    [Bottle { ..s75, price: 900, units: 19 }],
+    [Bottle { ..s75, price: 750, units: 19 }],
+    [Bottle { ..s75, units: 0 }],
+    [],
+  )
+  expect gift_set(others + [s30]) == """
+    SUPPORTED: worth ¥600
+    s30: comparison price ¥300
+    6 x s5: 5ml at the unit price of s30 (¥300 for 30ml)
+    compared with ¥600
+    strongest wording: worth ¥600
+    """
+}
+
+test "a sample has no value unless some bottle has a comparison price" {
+  expect gift_set([Bottle { ..s30, units: 19 }, Bottle { ..s75, units: 19 }]) == """
+    UNPROVEN: worth ¥600
+    s30: no value, as no price held for 7 days and 20 sales
+    6 x s5: no value, as no full size to compare it with has a comparison price
+    strongest wording: none
+    """
+}
+
+test "a bottle's missing days are listed once, however many items they leave without a value" {
+  bottles = [Bottle { ..s30, until: "2027-11-08" }, Bottle { ..s75, until: "2027-11-09" }]
+  expect gift_set(bottles) == """
+    UNPROVEN: worth ¥600
+    s30: no value, as records are missing
+    6 x s5: no value, as records are missing
+    no record for 2027-11-09 to 2027-11-10: s30 on tmall
+    no record for 2027-11-10: s75 on tmall
+    strongest wording: none
+    """
+}
+
+fn sample_alone(claim_text: Str, large: Bottle) -> Text {
+  var planned = plan("s5", 25, claim_text)
+  shop.tmall(edit planned).compares_sizes = true
+  finding(stocked(planned, [s30, large]))
+}
+
+test "a claim that names a size goes by that size's comparison price alone" {
+  thin = each(Bottle { ..s75, units: 19 }, Bottle { ..s75, until: "2027-11-09" })
+  expect sample_alone("half price (unit price vs. 30ml)", thin).starts_with("SUPPORTED")
+  expect sample_alone("10% off (unit price vs. 75ml)", thin) == """
+    UNPROVEN: 10% off (unit price vs. 75ml)
+    s5: no value, as no full size to compare it with has a comparison price
+    strongest wording: half price (unit price vs. 30ml)
+    """
+}
+
+test "thin records don't get a dearer size suggested for a sample" {
+  thin = each(Bottle { ..s75, units: 19 }, Bottle { ..s75, until: "2027-11-09" })
+  expect sample_alone("half price", s75).ends_with("wording: 16.6% off (unit price vs. 75ml)")
+  expect sample_alone("half price", thin).ends_with("wording: none")
+}
