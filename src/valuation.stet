@@ -34,6 +34,12 @@ pub fn appraise(campaign: Campaign, promotion: Promotion, benchmark: Benchmark) 
     every item in result { is_justified(campaign, promotion, item.sku, item.appraisal) }
   }
 
+  claim if succeeds and benchmark is :contents {
+    every item in result {
+      overlooks_no_size(campaign, promotion, item.sku, item.appraisal)
+    }
+  }
+
   sku = promotion.offer.sku
   match benchmark {
     :own_price => [Item { sku, quantity: 1, appraisal: by_own_sales(campaign, promotion, sku) }]
@@ -62,6 +68,48 @@ spec fn is_justified(
     and (campaign.history.was_sold_before(sku, start)
       or not campaign.catalog.product(sku).is_sample
       or promotion.platform.unsold_sample_percent == source.percent)
+}
+
+// An unsold sample is worth no more than any full size that was sold would make it.
+spec fn overlooks_no_size(
+  campaign: Campaign,
+  promotion: Promotion,
+  sku: Str,
+  appraisal: Appraisal,
+) -> Bool {
+  :valued(source) = appraisal else return true
+  start = promotion.offer.from
+  sample = campaign.catalog.product(sku)
+  if not sample.is_sample or campaign.history.was_sold_before(sku, start) { return true }
+  every other in campaign.catalog.siblings(sku) {
+    campaign.catalog.product(other.sku).is_sample
+      or not campaign.history.was_sold_before(other.sku, start)
+      or is_no_cheaper(campaign, promotion, other, source)
+  }
+}
+
+// Without a comparison price, it takes every day's record to show that a size is no cheaper.
+spec fn is_no_cheaper(
+  campaign: Campaign,
+  promotion: Promotion,
+  other: Sibling,
+  source: Source,
+) -> Bool {
+  days = lookback_days(campaign, promotion, other.sku)
+  if comparison.establish(days, promotion.platform.comparison) is :established(price) {
+    return gives_no_less(price, other.size, source)
+  }
+
+  every day in days {
+    day.is_recorded()
+      and if day.price is some(price) { gives_no_less(price, other.size, source) } else { true }
+  }
+}
+
+spec fn gives_no_less(price: Money, sold: Measure, source: Source) -> Bool {
+  sizes = source.sizes else return false
+  whole = price.units * sizes.wanted.amount.units / sold.amount.units
+  unit_value(source) <= whole * source.percent.units / 1000
 }
 
 pub fn lookback_days(campaign: Campaign, promotion: Promotion, sku: Str) -> List<Day> {

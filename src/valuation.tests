@@ -1,5 +1,8 @@
 import ./campaign { Platform }
-import ./helpers { size }
+import ./comparison { Basis }
+import ./helpers { january, size }
+import ./history { Listing }
+import ./money { Yuan }
 import ./shop
 
 // The small bottle has sold at ¥10 for each ml, and the large one at ¥8.
@@ -61,4 +64,55 @@ test "a value that's too large is refused" {
   var campaign = offering("set", _ => {})
   shop.sell(edit campaign, "sample", 1, 10, 90_000_000_000_000_000)
   expect value(campaign, :contents) fails Invalid { .. }
+}
+
+// The ways that a bottle's records can stand. Only a steady seller has a comparison price.
+type Records = steady | few_sales | day_missing | sold_elsewhere | off_sale | never_sold
+type PerMl = Int where 1 <= it <= 20
+data Bottle { records: Records, yuan_per_ml: PerMl }
+
+fn Bottle.record(self, edit campaign: Campaign, sku: Str, ml: Int) {
+  price = Yuan(@yuan_per_ml * ml)
+  row = Listing { sku, channel: "tmall", from: january(1), to: january(10), price: price + 50 }
+  match @records {
+    :steady => shop.sell(edit campaign, sku, 1, 10, price)
+    :few_sales => {
+      campaign.history.add_listing(row)
+      shop.sell(edit campaign, sku, 4, 4, price)
+    }
+    :day_missing => {
+      campaign.history.add_listing(Listing { ..row, to: january(9) })
+      shop.sell(edit campaign, sku, 4, 4, price)
+    }
+    :sold_elsewhere => shop.sell(edit campaign, sku, 1, 10, price, "jd")
+    :off_sale => {
+      campaign.history.add_listing(Listing { ..row, price: none })
+      shop.sell(edit campaign, sku, 1, 10, price, "jd")
+    }
+    :never_sold => campaign.history.add_listing(Listing { ..row, to: january(9) })
+  }
+}
+
+test "an unsold sample's value accounts for every bottle that was sold" (
+  bottles: [Bottle; 3],
+  basis: Basis,
+) {
+  var plan = shop.plan(shop.offer("sample", 1))
+  shop.tmall(edit plan).comparison.basis = basis
+  shop.tmall(edit plan).unsold_sample_percent = 40  // So its 5ml are worth 2ml of a bottle.
+  var campaign = Campaign.new(plan)
+  bottles[0].record(edit campaign, "small", 30)
+  bottles[1].record(edit campaign, "large", 50)
+  bottles[2].record(edit campaign, "jumbo", 100)
+
+  priced = bottles.filter(each => each.records is :steady | :few_sales)
+  expected = if bottles.any(each => each.records is :day_missing | :sold_elsewhere) {
+    "0.00 unrecorded"
+  } else if priced.any(each => each.records is :steady) {
+    "{2 * priced.map(each => each.yuan_per_ml).sorted()[0]}.00"
+  } else {
+    "0.00 no_other_size"
+  }
+
+  expect value(campaign, :contents) == expected
 }
