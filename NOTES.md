@@ -2,6 +2,9 @@
 
 ## Open questions
 
+- **May a suggestion name a dearer size for a never-sold sample that's offered alone?** Not if a size
+  without a comparison price lowers the sample's value or leaves it with none. But claims that name a
+  size themselves go by comparison prices alone, and so do their suggestions.
 - **How are days that haven't happened yet to be judged?** Claims are written weeks before they run.
   The price list is taken at its word for those days, and they have no sales, so the check should be
   run again on the eve of the festival.
@@ -19,6 +22,8 @@
    day of the period is missing from the records.
 5. A coupon never makes a saving look larger than it is for an ordinary customer.
 6. Any wording that is suggested to us would itself pass the check.
+7. A never-sold sample is never valued by a dearer size because a cheaper one that we've sold lacks
+   records or sales.
 
 ## Other rules
 
@@ -29,6 +34,13 @@
   sample with only those has never been sold.
 - In a set, a sample that has been sold is valued by its own sales alone. No sample sets another
   size's price.
+- A never-sold sample's value accounts for every full size of its line that an ordinary customer bought
+  before the offer, on any channel, unless the claim names a size:
+  - One with a comparison price counts at that price, and wins a tie with one without.
+  - One without, and with a lookback day missing on a channel that counts, leaves the sample with no
+    value. An unproven claim lists that size's missing dates, once.
+  - One without, but fully recorded, counts at its lowest price in the lookback, or not at all if it
+    was off sale throughout. It can only lower the value: some full size needs a comparison price.
 - History ends on the day before an offer starts, and "this year" is the calendar year of its start.
 - An earlier offer in the campaign is part of a later one's price history. A cheaper offer that runs at
   the same time, on a channel that counts, contradicts "lowest". So check rival drafts separately.

@@ -35,7 +35,7 @@ their claims, and the `platforms`, which are the channels that offers run on. Pr
 | `comparison.basis` | `lowest` price in the lookback, lowest since the `latest` stretch began, or `highest` that held throughout any stretch. |
 | `other_channels` | Channels whose records count as well. Optional. |
 | `compares_sizes` | Whether a saving may be measured against another size. Off unless set. |
-| `unsold_sample_percent` | Values a sample that was never sold at this share of the cheapest full size's unit price. Without it, such a sample has no value. |
+| `unsold_sample_percent` | Values a sample that was never sold at this share of the cheapest full size's unit price. Every full size that was sold is accounted for, even one with no comparison price. Without this setting, such a sample has no value. |
 
 **The [price list](example/prices.csv)** has the price, and any coupon, that was open to everyone. A
 blank price means "not on sale". It should run to the eve of each offer, since a day with no price
@@ -91,6 +91,9 @@ These are proved for every call that returns:
 - Prices for other sizes are rounded down, and a set's total is the sum of its items' values.
 - Every value comes from a product that was sold, and an unsold sample's also needs the platform's
   rule. Finding whether something was sold is only tested.
+- An unsold sample in a set is worth no more than any full size that was sold would make it, at that
+  size's comparison price. If such a size has none, the sample has a value only if the size's whole
+  lookback is recorded, and no day's price would make it less. Finding a line's sizes is only tested.
 - The days before an offer support "lowest" exactly when none was cheaper, none is missing and they
   include a stretch. Finding cheaper offers that run at the same time is only tested.
 - A past price after a coupon is no more than its share of any basket that could use the coupon. An

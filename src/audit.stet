@@ -87,8 +87,7 @@ fn judge_saving(
 
   // An item with no value might have made up the difference.
   if items.any(item => item.appraisal is :unvalued(_)) {
-    gaps = items.flat_map(item => gaps_behind(campaign, promotion, item))
-    return Judgment { verdict: :unproven, grounds, gaps }
+    return Judgment { verdict: :unproven, grounds, gaps: gaps_behind(campaign, promotion, items) }
   }
 
   Judgment {
@@ -98,9 +97,11 @@ fn judge_saving(
   }
 }
 
-fn gaps_behind(campaign: Campaign, promotion: Promotion, item: Item) -> List<Gap> {
-  if item.appraisal is not :unvalued(:not_held | :unrecorded) { return [] }
-  spans.gaps(item.sku, valuation.lookback_days(campaign, promotion, item.sku), promotion.channels)
+fn gaps_behind(campaign: Campaign, promotion: Promotion, items: [Item]) -> List<Gap> {
+  skus = Set.of(items.flat_map(item => valuation.lacking_records(campaign, promotion, item)))
+  skus.keys().flat_map(sku => {
+    spans.gaps(sku, valuation.lookback_days(campaign, promotion, sku), promotion.channels)
+  })
 }
 
 // A day contradicts a saving that fails with that day's price in place of the comparison price.

@@ -13,10 +13,10 @@ pub fn strongest(campaign: Campaign, promotion: Promotion, written: Claim) -> Cl
     :lowest(period, scope) => longest_lowest(campaign, promotion, period, scope)
   }
 
-  same_kind else any_percentage(campaign, promotion)
+  same_kind else any_percentage(campaign, promotion, written)
 }
 
-fn any_percentage(campaign: Campaign, promotion: Promotion) -> Claim? {
+fn any_percentage(campaign: Campaign, promotion: Promotion, written: Claim) -> Claim? {
   kind = Saving.percent_off(100)
   if strongest_saving(campaign, promotion, kind, :own_price) is some(own) { return own }
 
@@ -24,7 +24,12 @@ fn any_percentage(campaign: Campaign, promotion: Promotion) -> Claim? {
   benchmark: Benchmark = if is_set {
     :contents
   } else {
-    :size(try valuation.cheapest_size(campaign, promotion))
+    size = try valuation.cheapest_size(campaign, promotion)
+
+    // Only a claim that names a size may pass over the sizes that have no comparison price.
+    names_size = written is :saving(_, :size(_))
+    if not names_size and valuation.flatters_sample(campaign, promotion, size) { return none }
+    :size(size)
   }
 
   strongest_saving(campaign, promotion, kind, benchmark)

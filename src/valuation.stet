@@ -23,7 +23,7 @@ pub type Lack =
 
 pub data Sizes { sold: Measure, wanted: Measure } where sold.unit == wanted.unit
 
-// The comparison price that an item's value comes from, and how the one is turned into the other.
+// The price that an item's value comes from, and how the one is turned into the other.
 pub data Source { sku: Text, price: Money, sizes: Sizes? = none, percent: Percent = 100 }
 
 pub type Appraisal = valued(Source) | unvalued(Lack)
@@ -100,9 +100,13 @@ spec fn is_no_cheaper(
     return gives_no_less(price, other.size, source)
   }
 
+  was_never_cheaper(days, other.size, source)
+}
+
+spec fn was_never_cheaper(days: [Day], sold: Measure, source: Source) -> Bool {
   every day in days {
     day.is_recorded()
-      and if day.price is some(price) { gives_no_less(price, other.size, source) } else { true }
+      and if day.price is some(price) { gives_no_less(price, sold, source) } else { true }
   }
 }
 
@@ -136,7 +140,80 @@ fn as_content(campaign: Campaign, promotion: Promotion, sku: Str) -> Appraisal {
     return by_own_sales(campaign, promotion, sku)
   }
 
-  by_siblings(campaign, promotion, sku, campaign.catalog.siblings(sku))
+  as_unsold_sample(campaign, promotion, sku)
+}
+
+// A size that has no comparison price can lower the value or leave it unknown, but can't give one.
+fn as_unsold_sample(campaign: Campaign, promotion: Promotion, sku: Str) -> Appraisal {
+  claim if succeeds { is_justified(campaign, promotion, sku, result) }
+  claim if succeeds { overlooks_no_size(campaign, promotion, sku, result) }
+
+  var appraisal = by_siblings(campaign, promotion, sku, campaign.catalog.siblings(sku))
+  if appraisal is :unvalued(:no_sample_rule) { return appraisal }
+
+  spec at_first = appraisal
+  others = unestablished_sizes(campaign, promotion, sku)
+  for done, other in others {
+    invariant if appraisal is :valued(source) {
+      at_first is :valued(before)
+        and is_lowered(before, source)
+        and campaign.history.was_sold_before(source.sku, promotion.offer.from)
+        and every each in others[..done] {
+          was_never_cheaper(lookback_days(campaign, promotion, each.sku), each.size, source)
+        }
+    }
+
+    days = lookback_days(campaign, promotion, other.sku)
+    if not days.all(day => day.is_recorded()) { return :unvalued(:unrecorded) }
+    if appraisal is :valued(source) { appraisal = :valued(source.lowered_by(other, days)) }
+  }
+
+  appraisal
+}
+
+// Goes by the other size's lowest price in these days, if that's cheaper per unit.
+fn Source.lowered_by(self, other: Sibling, days: [Day]) -> Source {
+  claim if succeeds {
+    is_lowered(self, result) and (result.sku == @sku or result.sku == other.sku)
+  }
+
+  claim if succeeds {
+    every day in days {
+      if day.price is some(price) { gives_no_less(price, other.size, result) }
+    }
+  }
+
+  wanted = @sizes?.wanted else panic("an unsold sample is valued by another size")
+  price = days.filter_map(day => day.price).min() else return self
+  rival = Source {
+    sku: other.sku,
+    price,
+    sizes: Sizes { sold: other.size, wanted },
+    percent: @percent,
+  }
+
+  if rival.value() < @value() { rival } else { self }
+}
+
+spec fn is_lowered(before: Source, after: Source) -> Bool {
+  unit_value(after) <= unit_value(before)
+    and after.percent == before.percent
+    and after.sizes?.wanted == before.sizes?.wanted
+}
+
+// Returns the other full sizes that were sold, on any channel, but have no comparison price.
+fn unestablished_sizes(campaign: Campaign, promotion: Promotion, sku: Str) -> List<Sibling> {
+  campaign.catalog.siblings(sku).filter(other => {
+    not campaign.catalog.product(other.sku).is_sample
+      and by_own_sales(campaign, promotion, other.sku) is :unvalued(:not_held | :unrecorded)
+  })
+}
+
+// Returns the products whose missing days, if they have any, may be why this item has no value.
+pub fn lacking_records(campaign: Campaign, promotion: Promotion, item: Item) -> List<Text> {
+  if item.appraisal is not :unvalued(:not_held | :unrecorded) { return [] }
+  if not is_unsold_sample(campaign, promotion, item.sku) { return [item.sku] }
+  unestablished_sizes(campaign, promotion, item.sku).map(other => other.sku)
 }
 
 fn by_size(campaign: Campaign, promotion: Promotion, size: Measure) -> Appraisal {
@@ -158,6 +235,14 @@ pub fn cheapest_size(campaign: Campaign, promotion: Promotion) -> Measure? {
   source.sizes?.sold
 }
 
+// Whether the offer is of an unsold sample, which this size would value above what the records of
+// its whole line allow.
+pub fn flatters_sample(campaign: Campaign, promotion: Promotion, size: Measure) -> Bool {
+  is_unsold_sample(campaign, promotion, promotion.offer.sku)
+    and total(appraise(campaign, promotion, :size(size)))
+      > total(appraise(campaign, promotion, :contents))
+}
+
 fn is_unsold_sample(campaign: Campaign, promotion: Promotion, sku: Str) -> Bool {
   campaign.catalog.product(sku).is_sample
     and not campaign.history.was_sold_before(sku, promotion.offer.from)
@@ -172,6 +257,14 @@ fn by_siblings(
   siblings: [Sibling],
 ) -> Appraisal {
   claim if succeeds { is_justified(campaign, promotion, sku, result) }
+  claim if succeeds and result is :valued(source) {
+    every other in siblings {
+      if not campaign.catalog.product(other.sku).is_sample
+          and by_own_sales(campaign, promotion, other.sku) is :valued(own) {
+        gives_no_less(own.price, other.size, source)
+      }
+    }
+  }
 
   var percent: Percent = 100
   if is_unsold_sample(campaign, promotion, sku) {
@@ -179,9 +272,20 @@ fn by_siblings(
   }
 
   var sources = List<Source>()
-  for sibling in siblings {
+  for done, sibling in siblings {
+    invariant every other in siblings[..done] {
+      if not campaign.catalog.product(other.sku).is_sample
+          and by_own_sales(campaign, promotion, other.sku) is :valued(own) {
+        any source in sources {
+          source.price == own.price and source.sizes?.sold == other.size
+        }
+      }
+    }
+
     invariant every source in sources {
       source.percent == percent
+        and source.sizes is some(sizes)
+        and campaign.catalog.product(sku).size == sizes.wanted
         and campaign.history.was_sold_before(source.sku, promotion.offer.from)
     }
 
@@ -193,6 +297,7 @@ fn by_siblings(
   }
 
   cheapest = sources.min_by(source => source.value()) else return :unvalued(:no_other_size)
+  prove every source in sources { unit_value(cheapest) <= unit_value(source) }
   :valued(cheapest)
 }
 
