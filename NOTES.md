@@ -5,12 +5,6 @@
 - **May a suggestion name a dearer size for a never-sold sample that's offered alone?** Not if a size
   without a comparison price lowers the sample's value or leaves it with none. But claims that name a
   size themselves go by comparison prices alone, and so do their suggestions.
-- **How are days that haven't happened yet to be judged?** Claims are written weeks before they run.
-  The price list is taken at its word for those days, and they have no sales, so the check should be
-  run again on the eve of the festival.
-- **Who is an ordinary customer?** Only someone whose price and coupon were open to everyone. If a
-  platform regards free membership as ordinary, those sales have to be entered as `everyone`.
-- **Does matching an earlier low count as "lowest"?** It does. Only a lower price contradicts it.
 
 ## Rules that must always hold
 
@@ -27,6 +21,11 @@
 
 ## Other rules
 
+- The price list is taken at its word for days that haven't happened yet. They have no sales, so the
+  check should be run again on the eve of the festival.
+- An ordinary customer is one whose price and coupon were open to everyone. If a platform regards free
+  membership as ordinary, those sales have to be entered as `everyone`.
+- Matching an earlier low counts as "lowest". Only a lower price contradicts it.
 - A day's price is the lowest that any ordinary customer paid or was offered, not an average.
 - A past coupon such as "50 off 300" is shared out pro rata if the item cost less than 300. An offer
   can't advertise such a coupon, and its other coupons apply in the order that they're listed.
