@@ -132,3 +132,41 @@ test "thin records don't get a dearer size suggested for a sample" {
   expect sample_alone("half price", s75).ends_with("wording: 16.6% off (unit price vs. 75ml)")
   expect sample_alone("half price", thin).ends_with("wording: none")
 }
+
+// s30 is offered at ¥150, and jd counts as well. These rows are added to the price list.
+fn lowest_beside(rows: Str) -> Text {
+  var planned = plan("s30", 150, "lowest this year")
+  shop.tmall(edit planned).other_channels = ["jd"]
+  var campaign = stocked(planned, [s30, s75])
+  campaign.history.read_prices("{prices_header}s30,jd,2027-01-01,2027-11-10,300,,\n{rows}")
+  finding(campaign)
+}
+
+test "an offer isn't the lowest while the price list has it cheaper" {
+  (row, contradiction) = each(
+    ("2027-11-12,2027-11-20,99,,", "2027-11-12: s30 on jd, as low as ¥99"),
+    ("2027-11-11,2027-11-12,160,20,", "2027-11-11 to 2027-11-12: s30 on jd, as low as ¥140"),
+    ("2027-11-11,2027-11-11,160,20,160", "2027-11-11: s30 on jd, as low as ¥140"),
+    ("2027-11-11,2027-11-11,160,200,", "2027-11-11: s30 on jd, as low as ¥0"),
+  )
+  expect lowest_beside("s30,jd,{row}") == """
+    OVERSTATED: lowest this year
+    no price was lower in the 314 days before the offer
+    contradicted by {contradiction}
+    strongest wording: half price
+    """
+}
+
+test "a row that's later, no cheaper, off sale or needs a fuller basket doesn't contradict it" {
+  row = each(
+    "2027-11-13,2027-11-20,99,,",
+    "2027-11-12,2027-11-20,150,,",
+    "2027-11-11,2027-11-12,,,",
+    "2027-11-11,2027-11-12,160,50,300",
+  )
+  expect lowest_beside("s30,jd,{row}") == """
+    SUPPORTED: lowest this year
+    no price was lower in the 314 days before the offer
+    strongest wording: lowest this year
+    """
+}
