@@ -1,6 +1,7 @@
 import ./campaign { Offer }
 import ./coupons { Coupon }
 import ./helpers { january }
+import ./history { Listing }
 import ./money { Yuan }
 import ./shop
 
@@ -120,4 +121,83 @@ test "thin records and unknown words are unproven" {
   expect verdicts(campaign) == ["unproven", "unproven"]
   shop.sell(edit campaign, "small", 9, 20, 400)
   expect verdicts(campaign) == ["unproven, no tmall 1-8", "unproven"]
+}
+
+// A row of the price list that starts on the offer's first day or later. Amounts are in hundreds.
+type Sku = small | large | sample
+type Channel = tmall | jd
+type Few = Int where 0 <= it <= 2
+type Hundreds = Int where 1 <= it <= 5
+
+data Row {
+  sku: Sku,
+  channel: Channel,
+  starts_after: Few,
+  more_days: Few,
+  price: Hundreds?,
+  coupon: Few,
+  minimum_spend: Hundreds?,
+}
+
+fn Row.listing(self) -> Listing {
+  Listing {
+    sku: @sku.name,
+    channel: @channel.name,
+    from: january(11 + @starts_after),
+    to: january(11 + @starts_after + @more_days),
+    price: @price.map(price => Price(100 * price)),
+    coupon: Yuan(100 * @coupon),
+    minimum_spend: @minimum_spend.map(spend => Money(100 * spend)),
+  }
+}
+
+// What the row says against 30ml for ¥300, on 11 and 12 January.
+fn Row.against(self, jd_counts: Bool, all_sizes: Bool) -> Contradiction? {
+  if @starts_after > 1 or (@channel is :jd and not jd_counts) { return none }
+  price = try @price
+  pay = if price >= (@minimum_spend else 0) { max(price - @coupon, 0) } else { price }
+  is_cheaper = match @sku {
+    :small => pay < 3
+    :large => all_sizes and pay < 5
+    :sample => false
+  }
+
+  if not is_cheaper { return none }
+  Contradiction {
+    sku: @sku.name,
+    channel: @channel.name,
+    from: january(11 + @starts_after),
+    to: january(if @starts_after + @more_days == 0 { 11 } else { 12 }),
+    lowest_price: Yuan(100 * pay),
+  }
+}
+
+test "lowest is supported or suggested exactly when no row is cheaper during the offer" (
+  rows: List<Row>,
+  jd_counts: Bool,
+  all_sizes: Bool,
+) {
+  scope = if all_sizes { " (unit price of all sizes)" } else { "" }
+  var plan =
+    shop.plan(shop.offer("small", 300, ["lowest this year{scope}", "lowest in 5 days{scope}"]))
+  if jd_counts { shop.tmall(edit plan).other_channels = ["jd"] }
+
+  // Neither the offer's own basket coupon nor the sales while it runs may count against it.
+  plan.offers[0].coupons = [Coupon { amount: 50, minimum_spend: 400, audience: :everyone }]
+  var campaign = Campaign.new(plan)
+  for sku in ["small", "large", "jumbo"] {
+    for channel in Channel.all { shop.sell(edit campaign, sku, 1, 10, 1200, channel.name) }
+    shop.sell(edit campaign, sku, 11, 12, 1)
+  }
+
+  for row in rows { campaign.history.add_listing(row.listing()) }
+  expected = rows.filter_map(row => row.against(jd_counts, all_sizes))
+  for finding in review(campaign)[0].findings {
+    found = finding.judgment.contradictions
+    expect found.size == expected.size
+    expect found.all(run => expected.has(run)) and expected.all(run => found.has(run))
+    expect finding.judgment.verdict == if expected.is_empty() { :supported } else { :overstated }
+    expect finding.strongest_wording
+      == if expected.is_empty() { "lowest this year{scope}" } else { "75% off" }
+  }
 }
