@@ -18,6 +18,8 @@
 6. Any wording that is suggested to us would itself pass the check.
 7. A never-sold sample is never valued by a dearer size because a cheaper one that we've sold lacks
    records or sales.
+8. Nothing is called lowest while the price list shows it cheaper during the offer, on a channel that
+   counts.
 
 ## Other rules
 
@@ -43,6 +45,10 @@
 - History ends on the day before an offer starts, and "this year" is the calendar year of its start.
 - An earlier offer in the campaign is part of a later one's price history. A cheaper offer that runs at
   the same time, on a channel that counts, contradicts "lowest". So check rival drafts separately.
+- A cheaper price-list row contradicts "lowest" on the days that it shares with the offer. On those days
+  its coupon counts only if the item alone meets the minimum spend, and a coupon above the price makes
+  it ¥0. Each row is reported by itself, unless another offer gives the very same line.
+- Sales from an offer's first day on are ignored, and its own days need no price-list rows.
 - A "lowest" claim's period has to meet the platform's duration and sales count too.
 - A claim that understates is supported, but a "was" price has to be above the offer's.
 - If an item in a set has no value, a claim that the other items don't bear out is unproven, and not

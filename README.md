@@ -39,7 +39,8 @@ their claims, and the `platforms`, which are the channels that offers run on. Pr
 
 **The [price list](example/prices.csv)** has the price, and any coupon, that was open to everyone. A
 blank price means "not on sale". It should run to the eve of each offer, since a day with no price
-row, ordinary sale or planned offer is a gap in the records.
+row, ordinary sale or planned offer is a gap in the records. The offer's own days need no rows, but a
+cheaper one there contradicts "lowest".
 
 **The [sales](example/sales.csv)** have the price of one unit before its coupon. The `audience` is who
 could get those terms: `everyone`, `members`, `new_customers`, `staff` or `wholesale`. Only `everyone`
@@ -96,6 +97,9 @@ These are proved for every call that returns:
   lookback is recorded, and no day's price would make it less. Finding a line's sizes is only tested.
 - The days before an offer support "lowest" exactly when none was cheaper, none is missing and they
   include a stretch. Finding cheaper offers that run at the same time is only tested.
+- "Lowest" is never supported while a price-list row for one of the sizes that were looked at is cheaper
+  during the offer, on a channel that counts. That it isn't suggested then is only tested, as is that
+  no other row counts against it.
 - A past price after a coupon is no more than its share of any basket that could use the coupon. An
   offer is lowered by no more than the coupons that are open to everyone and that its price qualifies
   for. Private deals, free gifts and fully refunded rows never enter the history.

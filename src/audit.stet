@@ -143,6 +143,14 @@ fn judge_lowest(
   period: Period,
   scope: Scope,
 ) -> Judgment {
+  claim if succeeds and result.verdict is :supported {
+    lowest.lists_nothing_cheaper(
+      campaign,
+      promotion,
+      lowest.find_rivals(campaign, promotion, scope, period.before(promotion.offer.from)),
+    )
+  }
+
   window = period.before(promotion.offer.from)
   rivals = lowest.find_rivals(campaign, promotion, scope, window)
   standing = lowest.standing(rivals, promotion.pay, promotion.platform.comparison)
@@ -156,7 +164,7 @@ fn judge_lowest(
     spans.contradictions(rival.sku, rival.days, price => rival.is_cheaper_at(price, promotion.pay))
   })
 
-  alongside = lowest.cheaper_offers(campaign, promotion, rivals)
+  alongside = lowest.cheaper_alongside(campaign, promotion, rivals)
   Judgment {
     verdict: if alongside.is_empty() { verdict } else { :overstated },
     grounds: :searched(window, standing),

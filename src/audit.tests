@@ -1,6 +1,6 @@
 import ./campaign { Offer }
 import ./coupons { Coupon }
-import ./helpers { january }
+import ./helpers { january, prices_header }
 import ./history { Listing }
 import ./money { Yuan }
 import ./shop
@@ -81,6 +81,15 @@ test "an offer isn't the lowest while a cheaper one runs beside it" {
   expect verdicts(campaign) == [expected]
   expect review(campaign)[0].findings[0].strongest_wording
     == if expected == "supported" { "lowest this year" } else { "half price" }
+}
+
+test "a cheaper offer that's on the price list too is reported once" {
+  var plan = shop.plan(shop.offer("small", 200, ["lowest this year"]))
+  plan.offers.push(Offer { ..shop.offer("small", 99), id: "flash" })
+  var campaign = Campaign.new(plan)
+  shop.sell(edit campaign, "small", 1, 10, 400)
+  campaign.history.read_prices(prices_header + "small,tmall,2027-01-11,2027-01-12,99,,")
+  expect verdicts(campaign) == ["overstated, small tmall 11-12"]
 }
 
 test "a smaller bottle at a lower price may not be the lowest unit price" {

@@ -73,7 +73,7 @@ pub fn Campaign.new(plan: Plan) -> Campaign {
     {
       if ids.has(offer.id) { fail Invalid { message: "another offer has that id" } }
       ids.add(offer.id)
-      history.add_listing(as_listing(offer))
+      history.add_to_days(as_listing(offer))
       promotions.push(promotion(offer, plan.platforms))
     } catch e {
       fail Invalid { message: "offer {offer.id}: {e}" }

@@ -18,6 +18,13 @@ pub data Listing {
   minimum_spend: Money? = none,
 }
 
+// What this item costs by itself, with no share of a basket's coupon, as an offer is priced.
+pub fn Listing.price_alone(self) -> Money? {
+  price = try @price
+  if price < (@minimum_spend else 0) { return price }
+  paid_with_coupon(price, @coupon else 0, 0)
+}
+
 // Units that were sold on one day on the same terms.
 pub data Sale {
   sku: Text,
@@ -36,15 +43,31 @@ Sale is csv.Csv
 
 pub type History {
   channels: Set<Text>,
-  entries: Map<Text, List<Entry>>,  // By SKU.
-  total_sales: Units = 0,           // While this fits an Int, so does any sum of sales.
+  entries: Map<Text, List<Entry>>,     // By SKU.
+  listings: Map<Text, List<Listing>>,  // The price list's own rows, by SKU.
+  total_sales: Units = 0,              // While this fits an Int, so does any sum of sales.
 }
 
 pub fn History.new(skus: [Text], channels: [Text]) -> History {
-  History { channels: Set.of(channels), entries: Map.of(skus, sku => (sku, List<Entry>())) }
+  History {
+    channels: Set.of(channels),
+    entries: Map.of(skus, sku => (sku, List<Entry>())),
+    listings: Map.of(skus, sku => (sku, List<Listing>())),
+  }
 }
 
 pub fn History.add_listing(edit self, listing: Listing) {
+  claim if succeeds {
+    @price_list(listing.sku) == (old self).price_list(listing.sku) + [listing]
+  }
+
+  @add_to_days(listing)
+  edit rows = @listings.get(listing.sku) else panic("a SKU is checked when it's read")
+  rows.push(listing)
+}
+
+// Makes a price part of its days' history without putting it on the price list, as for an offer.
+pub fn History.add_to_days(edit self, listing: Listing) {
   @check_names(listing.sku, listing.channel)
   if listing.to < listing.from { fail Invalid { message: "it ends before it starts" } }
 
@@ -115,9 +138,13 @@ fn each_row<Row: csv.Csv + Owned>(source: Str, add: fn(Row) fails Invalid) {
   }
 }
 
-// The SKU has to be one that the history was made with, here and in `was_sold_before`.
+// The SKU has to be one that the history was made with, here and in the functions below.
 pub fn History.days(self, sku: Str, channels: [Text], window: Window) -> List<Day> {
   timeline.reconstruct(@entries_of(sku), channels, window)
+}
+
+pub fn History.price_list(self, sku: Str) -> read List<Listing> {
+  @listings.get(sku) else panic("a SKU is checked when it's read")
 }
 
 // Whether an ordinary customer had bought and kept one, on any channel.

@@ -3,6 +3,7 @@ import time { Date }
 import ./calendar { Count, Window }
 import ./campaign { Campaign, Promotion }
 import ./comparison { Rule }
+import ./history { Listing }
 import ./invalid { Invalid }
 import ./money { Money, Price }
 import ./spans { Contradiction }
@@ -48,21 +49,74 @@ pub fn find_rivals(
   rivals
 }
 
-// Returns the days on which another offer in the campaign will be cheaper while this one runs.
-pub fn cheaper_offers(
+// Returns the days on which another offer or the price list is cheaper while this offer runs.
+pub fn cheaper_alongside(
   campaign: Campaign,
   promotion: Promotion,
   rivals: [Rival],
 ) -> List<Contradiction> {
-  campaign.promotions.filter_map(other => {
-    rival = try rivals.first_where(each => each.sku == other.offer.sku)
-    channel = other.offer.platform
-    from = max(other.offer.from, promotion.offer.from)
-    to = min(other.offer.to, promotion.offer.to)
-    if from > to or not promotion.channels.has(channel) { return none }
-    if not rival.is_cheaper_at(other.pay, promotion.pay) { return none }
-    Contradiction { sku: rival.sku, channel, from, to, lowest_price: other.pay }
+  claim if result.is_empty() { lists_nothing_cheaper(campaign, promotion, rivals) }
+
+  offers = campaign.promotions.filter_map(other => {
+    offer = other.offer
+    rival = try rivals.first_where(each => each.sku == offer.sku)
+    rival.clash(promotion, offer.platform, offer.from, offer.to, other.pay)
   })
+
+  var listed = List<Contradiction>()
+  for done, rival in rivals {
+    invariant if offers.is_empty() and listed.is_empty() {
+      lists_nothing_cheaper(campaign, promotion, rivals[..done])
+    }
+
+    rows = campaign.history.price_list(rival.sku)
+    for at, row in rows {
+      invariant if offers.is_empty() and listed.is_empty() {
+        every each in rows[..at] { not beats(each, rival.sizes, promotion) }
+      }
+
+      price = row.price_alone() else continue
+      run = rival.clash(promotion, row.channel, row.from, row.to, price) else continue
+      if not offers.has(run) { listed.push(run) }  // An offer may be on the price list too.
+    }
+  }
+
+  offers + listed
+}
+
+// Returns the days that a price shares with the offer, if it's cheaper and its channel counts.
+fn Rival.clash(
+  self,
+  promotion: Promotion,
+  channel: Str,
+  first: Date,
+  last: Date,
+  price: Money,
+) -> Contradiction? {
+  from = max(first, promotion.offer.from)
+  to = min(last, promotion.offer.to)
+  if from > to or not promotion.channels.has(channel) { return none }
+  if not @is_cheaper_at(price, promotion.pay) { return none }
+  Contradiction { sku: @sku, channel, from, to, lowest_price: price }
+}
+
+// The price list shows no lower price during the offer, on a channel that counts.
+pub spec fn lists_nothing_cheaper(
+  campaign: Campaign,
+  promotion: Promotion,
+  rivals: [Rival],
+) -> Bool {
+  every rival in rivals {
+    every row in campaign.history.price_list(rival.sku) { not beats(row, rival.sizes, promotion) }
+  }
+}
+
+spec fn beats(row: Listing, sizes: Sizes?, promotion: Promotion) -> Bool {
+  price = row.price else return false
+  saved: Money = if price >= (row.minimum_spend else 0) { row.coupon else 0 } else { 0 }
+  promotion.channels.has(row.channel)
+    and max(row.from, promotion.offer.from) <= min(row.to, promotion.offer.to)
+    and (saved >= price or is_cheaper(price - saved, sizes, promotion.pay))
 }
 
 pub type Standing = lowest | undercut | unrecorded | not_held

@@ -59,7 +59,7 @@ fn longest_lowest(
   }
 
   rivals = lowest.find_rivals(campaign, promotion, scope, window)
-  if not lowest.cheaper_offers(campaign, promotion, rivals).is_empty() { return none }
+  if not lowest.cheaper_alongside(campaign, promotion, rivals).is_empty() { return none }
   count = try lowest.longest_run(rivals, promotion.pay, promotion.platform.comparison)
   :lowest(
     if count == calendar.year_so_far(start).size() { :this_year } else { :days(count) },
