@@ -64,11 +64,7 @@ pub fn cheaper_alongside(
   })
 
   var listed = List<Contradiction>()
-  for done, rival in rivals {
-    invariant if offers.is_empty() and listed.is_empty() {
-      lists_nothing_cheaper(campaign, promotion, rivals[..done])
-    }
-
+  for rival in rivals {
     rows = campaign.history.price_list(rival.sku)
     for at, row in rows {
       invariant if offers.is_empty() and listed.is_empty() {
