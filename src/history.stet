@@ -1,6 +1,6 @@
 // The price list and the sales, reduced to what they say about ordinary customers.
 import csv
-import time { Date }
+import time { Date, DayNumber }
 import ./calendar { Window }
 import ./coupons { Audience, paid_with_coupon }
 import ./invalid { Invalid }
@@ -18,11 +18,24 @@ pub data Listing {
   minimum_spend: Money? = none,
 }
 
-// What this item costs by itself, with no share of a basket's coupon, as an offer is priced.
-pub fn Listing.price_alone(self) -> Money? {
+// A row of the price list, priced as an offer is: by itself, with no share of a basket's coupon.
+pub data Quote { channel: Text, first: DayNumber, last: DayNumber, pay: Money }
+
+fn Listing.quote(self) -> Quote? {
+  claim if @price is some(listed) {
+    result is some(quote)
+      and quote.channel == @channel
+      and quote.first == @from.day_number()
+      and quote.last == @to.day_number()
+      and quote.pay <= listed
+      and (listed < (@minimum_spend else 0)
+        or quote.pay.units == max(listed.units - (@coupon else 0).units, 0))
+  }
+
   price = try @price
-  if price < (@minimum_spend else 0) { return price }
-  paid_with_coupon(price, @coupon else 0, 0)
+  coupon: Money = if price < (@minimum_spend else 0) { 0 } else { @coupon else 0 }
+  pay = paid_with_coupon(price, coupon, 0)
+  Quote { channel: @channel, first: @from.day_number(), last: @to.day_number(), pay }
 }
 
 // Units that were sold on one day on the same terms.
@@ -43,27 +56,27 @@ Sale is csv.Csv
 
 pub type History {
   channels: Set<Text>,
-  entries: Map<Text, List<Entry>>,     // By SKU.
-  listings: Map<Text, List<Listing>>,  // The price list's own rows, by SKU.
-  total_sales: Units = 0,              // While this fits an Int, so does any sum of sales.
+  entries: Map<Text, List<Entry>>,  // By SKU.
+  quotes: Map<Text, List<Quote>>,   // By SKU.
+  total_sales: Units = 0,           // While this fits an Int, so does any sum of sales.
 }
 
 pub fn History.new(skus: [Text], channels: [Text]) -> History {
   History {
     channels: Set.of(channels),
     entries: Map.of(skus, sku => (sku, List<Entry>())),
-    listings: Map.of(skus, sku => (sku, List<Listing>())),
+    quotes: Map.of(skus, sku => (sku, List<Quote>())),
   }
 }
 
 pub fn History.add_listing(edit self, listing: Listing) {
-  claim if succeeds {
-    @price_list(listing.sku) == (old self).price_list(listing.sku) + [listing]
+  claim if succeeds and listing.quote() is some(quote) {
+    @price_list(listing.sku) == (old self).price_list(listing.sku) + [quote]
   }
 
   @add_to_days(listing)
-  edit rows = @listings.get(listing.sku) else panic("a SKU is checked when it's read")
-  rows.push(listing)
+  edit rows = @quotes.get(listing.sku) else panic("a SKU is checked when it's read")
+  if listing.quote() is some(quote) { rows.push(quote) }
 }
 
 // Makes a price part of its days' history without putting it on the price list, as for an offer.
@@ -143,8 +156,8 @@ pub fn History.days(self, sku: Str, channels: [Text], window: Window) -> List<Da
   timeline.reconstruct(@entries_of(sku), channels, window)
 }
 
-pub fn History.price_list(self, sku: Str) -> read List<Listing> {
-  @listings.get(sku) else panic("a SKU is checked when it's read")
+pub fn History.price_list(self, sku: Str) -> read List<Quote> {
+  @quotes.get(sku) else panic("a SKU is checked when it's read")
 }
 
 // Whether an ordinary customer had bought and kept one, on any channel.

@@ -1,9 +1,9 @@
 // Looks for anything that stands against calling an offer the lowest price of a period.
-import time { Date }
+import time { Date, DayNumber }
 import ./calendar { Count, Window }
 import ./campaign { Campaign, Promotion }
 import ./comparison { Rule }
-import ./history { Listing }
+import ./history { Quote }
 import ./invalid { Invalid }
 import ./money { Money, Price }
 import ./spans { Contradiction }
@@ -60,7 +60,13 @@ pub fn cheaper_alongside(
   offers = campaign.promotions.filter_map(other => {
     offer = other.offer
     rival = try rivals.first_where(each => each.sku == offer.sku)
-    rival.clash(promotion, offer.platform, offer.from, offer.to, other.pay)
+    rival.clash(
+      promotion,
+      offer.platform,
+      offer.from.day_number(),
+      offer.to.day_number(),
+      other.pay,
+    )
   })
 
   var listed = List<Contradiction>()
@@ -71,8 +77,7 @@ pub fn cheaper_alongside(
         every each in rows[..at] { not beats(each, rival.sizes, promotion) }
       }
 
-      price = row.price_alone() else continue
-      run = rival.clash(promotion, row.channel, row.from, row.to, price) else continue
+      run = rival.clash(promotion, row.channel, row.first, row.last, row.pay) else continue
       if not offers.has(run) { listed.push(run) }  // An offer may be on the price list too.
     }
   }
@@ -85,15 +90,21 @@ fn Rival.clash(
   self,
   promotion: Promotion,
   channel: Str,
-  first: Date,
-  last: Date,
+  first: DayNumber,
+  last: DayNumber,
   price: Money,
 ) -> Contradiction? {
-  from = max(first, promotion.offer.from)
-  to = min(last, promotion.offer.to)
+  from = max(first, promotion.offer.from.day_number())
+  to = min(last, promotion.offer.to.day_number())
   if from > to or not promotion.channels.has(channel) { return none }
   if not @is_cheaper_at(price, promotion.pay) { return none }
-  Contradiction { sku: @sku, channel, from, to, lowest_price: price }
+  Contradiction {
+    sku: @sku,
+    channel,
+    from: Date.from_day_number(from),
+    to: Date.from_day_number(to),
+    lowest_price: price,
+  }
 }
 
 // The price list shows no lower price during the offer, on a channel that counts.
@@ -107,12 +118,11 @@ pub spec fn lists_nothing_cheaper(
   }
 }
 
-spec fn beats(row: Listing, sizes: Sizes?, promotion: Promotion) -> Bool {
-  price = row.price else return false
-  saved: Money = if price >= (row.minimum_spend else 0) { row.coupon else 0 } else { 0 }
+spec fn beats(row: Quote, sizes: Sizes?, promotion: Promotion) -> Bool {
+  offer = promotion.offer
   promotion.channels.has(row.channel)
-    and max(row.from, promotion.offer.from) <= min(row.to, promotion.offer.to)
-    and (saved >= price or is_cheaper(price - saved, sizes, promotion.pay))
+    and max(row.first, offer.from.day_number()) <= min(row.last, offer.to.day_number())
+    and is_cheaper(row.pay, sizes, promotion.pay)
 }
 
 pub type Standing = lowest | undercut | unrecorded | not_held
