@@ -60,8 +60,38 @@ pub type History {
   quotes: Map<Text, List<Quote>>,   // By SKU.
   total_sales: Units = 0,           // While this fits an Int, so does any sum of sales.
 }
+  // Nothing that has been recorded is ever changed or lost.
+  claim every method { keeps_all(old self, self) }
+
+pub spec fn History.records(self, sku: Str) -> [Entry] {
+  if @entries.get(sku) is some(found) { found } else { [] }
+}
+
+pub spec fn History.listed(self, sku: Str) -> [Quote] {
+  if @quotes.get(sku) is some(found) { found } else { [] }
+}
+
+spec fn keeps_all(before: History, after: History) -> Bool {
+  every sku: Text {
+    before.records(sku).is_prefix_of(after.records(sku))
+      and before.listed(sku).is_prefix_of(after.listed(sku))
+  }
+}
+
+// One entry has been added to this product's records, and none to any other's.
+spec fn gains_entry(before: History, after: History, sku: Str) -> Bool {
+  after.records(sku).last() is some(entry)
+    and after.records(sku) == before.records(sku) + [entry]
+    and every other: Text {
+      other == sku or after.records(other) == before.records(other)
+    }
+}
 
 pub fn History.new(skus: [Text], channels: [Text]) -> History {
+  claim every sku: Text {
+    result.records(sku).is_empty() and result.listed(sku).is_empty()
+  }
+
   History {
     channels: Set.of(channels),
     entries: Map.of(skus, sku => (sku, List<Entry>())),
@@ -71,8 +101,10 @@ pub fn History.new(skus: [Text], channels: [Text]) -> History {
 
 pub fn History.add_listing(edit self, listing: Listing) {
   claim if succeeds and listing.quote() is some(quote) {
-    @price_list(listing.sku) == (old self).price_list(listing.sku) + [quote]
+    @listed(listing.sku) == (old self).listed(listing.sku) + [quote]
   }
+
+  claim if succeeds { gains_listing(old self, self, listing) }
 
   @add_to_days(listing)
   edit rows = @quotes.get(listing.sku) else panic("a SKU is checked when it's read")
@@ -81,6 +113,10 @@ pub fn History.add_listing(edit self, listing: Listing) {
 
 // Makes a price part of its days' history without putting it on the price list, as for an offer.
 pub fn History.add_to_days(edit self, listing: Listing) {
+  claim succeeds == ((old self).knows(listing.sku, listing.channel) and listing.from <= listing.to)
+  claim if succeeds { gains_listing(old self, self, listing) } else { identical(self, old self) }
+  claim identical(@quotes, old @quotes)
+
   @check_names(listing.sku, listing.channel)
   if listing.to < listing.from { fail Invalid { message: "it ends before it starts" } }
 
@@ -94,11 +130,62 @@ pub fn History.add_to_days(edit self, listing: Listing) {
   })
 }
 
+// A listing gives its own days a price, and is never taken for a sale.
+spec fn gains_listing(before: History, after: History, listing: Listing) -> Bool {
+  gains_entry(before, after, listing.sku)
+    and after.records(listing.sku).last() is some(entry)
+    and entry.channel == listing.channel
+    and entry.first == listing.from.day_number()
+    and entry.last == listing.to.day_number()
+    and entry.sales == 0
+    and if listing.price is some(price) {
+      entry.price == paid_with_coupon(price, listing.coupon else 0, listing.minimum_spend else 0)
+    } else {
+      entry.price is none
+    }
+}
+
+spec fn Sale.kept(self) -> Int { @units - (@refunded else 0) }
+
+spec fn Sale.is_ordinary(self) -> Bool { @audience is :everyone and @price > 0 and @kept() > 0 }
+
+spec fn gains_sale(before: History, after: History, sale: Sale) -> Bool {
+  gains_entry(before, after, sale.sku)
+    and after.records(sale.sku).last() is some(entry)
+    and entry.channel == sale.channel
+    and entry.first == sale.date.day_number()
+    and entry.last == sale.date.day_number()
+    and entry.sales == sale.kept()
+    and entry.price == paid_with_coupon(sale.price, sale.coupon else 0, sale.minimum_spend else 0)
+}
+
 pub fn History.add_sale(edit self, sale: Sale) {
+  // Every ordinary sale is recorded, once, since dropping it could hide a lower price.
+  claim if succeeds and sale.is_ordinary() { gains_sale(old self, self, sale) }
+
   // Private deals, free gifts and orders that were all refunded are evidence of nothing.
   claim if sale.audience != :everyone or sale.price == 0 or (sale.refunded else 0) >= sale.units {
     identical(self, old self)
   }
+
+  // So a product counts as sold from the day after its first ordinary sale, and no sooner.
+  claim if succeeds {
+    every date: Date {
+      @has_sale_before(sale.sku, date)
+        == ((old self).has_sale_before(sale.sku, date)
+          or (sale.is_ordinary() and sale.date.day_number() < date.day_number()))
+    }
+  }
+
+  // Only a faulty row is refused, and that changes nothing.
+  claim if fails {
+    identical(self, old self)
+      and (not @knows(sale.sku, sale.channel)
+        or sale.kept() < 0
+        or @total_sales + sale.kept() > Int.max_value())
+  }
+
+  claim identical(@quotes, old @quotes)
 
   @check_names(sale.sku, sale.channel)
   kept = Units.of(sale.units - (sale.refunded else 0))
@@ -116,6 +203,10 @@ pub fn History.add_sale(edit self, sale: Sale) {
   })
 }
 
+spec fn History.knows(self, sku: Str, channel: Str) -> Bool {
+  @entries.has(sku) and @channels.has(channel)
+}
+
 // A misspelled name is refused, because skipping its record could hide a lower price.
 fn History.check_names(self, sku: Str, channel: Str) {
   if not @entries.has(sku) { fail Invalid { message: "{sku} isn't one of the products" } }
@@ -124,20 +215,43 @@ fn History.check_names(self, sku: Str, channel: Str) {
   }
 }
 
-fn History.record(edit self, sku: Str, take entry: Entry) { @entries_of(sku).push(entry) }
+fn History.record(edit self, sku: Str, take entry: Entry) {
+  edit entries = @entries.get(sku) else panic("a SKU is checked when it's read")
+  entries.push(entry)
+}
 
-fn History.entries_of(self, sku: Str) -> edit List<Entry> {
+fn History.entries_of(self, sku: Str) -> read List<Entry> {
   @entries.get(sku) else panic("a SKU is checked when it's read")
 }
 
 // Adds the rows of a CSV price list. If one is refused, those before it stay added.
 pub fn History.read_prices(edit self, source: Str) {
+  // No row is skipped, and no refusal is swallowed.
+  claim if succeeds {
+    after csv.Reader.decode<Listing>(_, _) returned row {
+      History.add_listing(listing: row) returned _
+    }
+  }
+
+  claim if succeeds { has_read_all(History.add_listing.calls.size) }
+
   each_row<Listing>(source, listing => @add_listing(listing))
 }
 
 // Adds the rows of a CSV file of sales. If one is refused, those before it stay added.
 pub fn History.read_sales(edit self, source: Str) {
+  claim if succeeds {
+    after csv.Reader.decode<Sale>(_, _) returned row { History.add_sale(sale: row) returned _ }
+  }
+
+  claim if succeeds { has_read_all(History.add_sale.calls.size) }
+
   each_row<Sale>(source, sale => @add_sale(sale))
+}
+
+// The reader got to the end of its text, after the header and this many rows.
+spec fn has_read_all(rows: Int) -> Bool {
+  last csv.Reader.next returned false and csv.Reader.next.calls.size == rows + 2
 }
 
 fn each_row<Row: csv.Csv + Owned>(source: Str, add: fn(Row) fails Invalid) {
@@ -157,10 +271,18 @@ pub fn History.days(self, sku: Str, channels: [Text], window: Window) -> List<Da
 }
 
 pub fn History.price_list(self, sku: Str) -> read List<Quote> {
+  claim result == @listed(sku)
+
   @quotes.get(sku) else panic("a SKU is checked when it's read")
 }
 
 // Whether an ordinary customer had bought and kept one, on any channel.
 pub fn History.was_sold_before(self, sku: Str, date: Date) -> Bool {
+  claim result == @has_sale_before(sku, date)
+
   @entries_of(sku).any(entry => entry.sales > 0 and entry.first < date.day_number())
+}
+
+pub spec fn History.has_sale_before(self, sku: Str, date: Date) -> Bool {
+  any entry in @records(sku) { entry.sales >= 1 and entry.first < date.day_number() }
 }
