@@ -13,9 +13,11 @@ pub data Product {
 
 pub Product is Json { is_sample as "sample" }
 
-pub type Catalog { products: Map<Text, Product> }
+pub type Catalog { pub readonly products: Map<Text, Product> }
 
 pub fn Catalog.new(take products: Map<Text, Product>) -> Catalog {
+  claim if succeeds { identical(result.products, products) }
+
   for sku, product in products {
     if flaw(product, products) is some(reason) {
       fail Invalid { message: "product {sku}: {reason}" }
@@ -54,18 +56,43 @@ pub fn Catalog.product(self, sku: Str) -> read Product {
 
 // A single product counts as a set that holds just itself.
 pub fn Catalog.contents(self, sku: Str) -> Map<Text, Count> {
+  claim every item: Text { (result.get(item) else 0) == @quantity_in(sku, item) }
+
   var contents = copy @product(sku).contents
   if contents.is_empty() { contents[sku] = 1 }
   contents
+}
+
+pub spec fn Catalog.quantity_in(self, sku: Str, item: Str) -> Int {
+  product = @products.get(sku) else return 0
+  if product.contents.size > 0 { return product.contents.get(item) else 0 }
+  if item == sku { 1 } else { 0 }
 }
 
 pub data Sibling { sku: Text, size: Measure }
 
 // Returns the other products of this one's line.
 pub fn Catalog.siblings(self, sku: Str) -> List<Sibling> {
+  claim every other in result {
+    @is_other_size(sku, other.sku) and @size_of(other.sku) == other.size
+  }
+
+  // None is left out.
+  claim every other: Text {
+    if @is_other_size(sku, other) {
+      any found in result { found.sku == other }
+    }
+  }
+
   line = @product(sku).line else return []
   @products.filter_map((other_sku, other) => {
     if other_sku == sku or other.line != line { return none }
     Sibling { sku: other_sku, size: other.size else panic("a product in a line has a size") }
   })
 }
+
+pub spec fn Catalog.is_other_size(self, sku: Str, other: Str) -> Bool {
+  other != sku and @products.get(sku)?.line is some(line) and @products.get(other)?.line == line
+}
+
+pub spec fn Catalog.size_of(self, sku: Str) -> Measure? { @products.get(sku)?.size }
