@@ -16,6 +16,8 @@ pub fn Window.date(self, at: Size) -> Date {
 
 // Returns none if the window would begin before the calendar does.
 pub fn days_before(end: Date, count: Count) -> Window? {
+  claim if result is some(window) { window.end == end and window.size() == count }
+
   Window { first: try end.plus_days(-count), end }
 }
 

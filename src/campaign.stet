@@ -39,13 +39,21 @@ pub data Plan {
 Plan is Json
 
 // An offer that has been checked, with the terms on which its claims are judged.
-pub data Promotion {
-  offer: Offer,
-  pay: Price,
-  platform: Platform,
-  channels: List<Text>,
-  lookback: Window,
+pub type Promotion {
+  pub readonly offer: Offer,
+  pub readonly pay: Price,
+  pub readonly platform: Platform,
+  pub readonly channels: List<Text>,
+  pub readonly lookback: Window,
 }
+  // What's paid is the offer's price, less the coupons that any customer can use on it alone.
+  claim coupons.price_after_coupons(@offer.price, @offer.coupons) is some(left) and left == @pay
+  // The channels are the offer's own and those that its platform counts, and no others.
+  claim every channel: Text {
+    @channels.has(channel) == (channel == @offer.platform or @platform.other_channels.has(channel))
+  }
+  // The lookback is as long as the platform says, and ends on the eve of the offer.
+  claim @lookback.end == @offer.from and @lookback.size() == @platform.comparison.lookback_days
 
 pub type Campaign {
   pub readonly catalog: Catalog,
@@ -58,6 +66,18 @@ pub fn Campaign.from_json(source: Str) -> Campaign {
 }
 
 pub fn Campaign.new(plan: Plan) -> Campaign {
+  claim if succeeds { identical(result.catalog.products, plan.products) }
+
+  // Each offer is judged under the rules of its own platform.
+  claim if succeeds { are_planned(result.promotions, plan.offers, plan.platforms) }
+
+  // Each offer is part of a later one's history, but none is a sale or a row of the price list.
+  claim if succeeds {
+    every each in result.promotions { is_in_history(each, result.history) }
+  }
+
+  claim if succeeds { has_offers_alone(result.history) }
+
   for name, platform in plan.platforms {
     for channel in counted_channels(name, platform) {
       if not plan.channels.has(channel) {
@@ -69,18 +89,46 @@ pub fn Campaign.new(plan: Plan) -> Campaign {
   catalog = Catalog.new(plan.products)
   var history = History.new(plan.products.keys(), plan.channels)
   var promotions = List<Promotion>(), ids = Set<Text>()
-  for offer in plan.offers {
+  for done, offer in plan.offers {
+    invariant are_planned(promotions, plan.offers[..done], plan.platforms)
+    invariant every each in promotions { is_in_history(each, history) }
+    invariant has_offers_alone(history)
+
     {
       if ids.has(offer.id) { fail Invalid { message: "another offer has that id" } }
       ids.add(offer.id)
       history.add_to_days(as_listing(offer))
+      prove every each in promotions { is_in_history(each, history) }
       promotions.push(promotion(offer, plan.platforms))
+      prove is_in_history(promotions[promotions.size - 1], history)
     } catch e {
       fail Invalid { message: "offer {offer.id}: {e}" }
     }
   }
 
   Campaign { catalog, promotions, history }
+}
+
+spec fn are_planned(promotions: [Promotion], offers: [Offer], rules: Map<Text, Platform>) -> Bool {
+  promotions.size == offers.size and every at, each in promotions {
+    each.offer == offers[at] and rules.get(each.offer.platform) == each.platform
+  }
+}
+
+spec fn is_in_history(planned: Promotion, history: History) -> Bool {
+  any entry in history.records(planned.offer.sku) {
+    entry.channel == planned.offer.platform
+      and entry.first == planned.offer.from.day_number()
+      and entry.last == planned.offer.to.day_number()
+      and entry.price is some(price)
+      and price <= planned.pay
+  }
+}
+
+spec fn has_offers_alone(history: History) -> Bool {
+  every sku: Text {
+    history.listed(sku).is_empty() and every entry in history.records(sku) { entry.sales == 0 }
+  }
 }
 
 fn counted_channels(name: Str, platform: Platform) -> List<Text> {
@@ -90,6 +138,12 @@ fn counted_channels(name: Str, platform: Platform) -> List<Text> {
 }
 
 fn promotion(offer: Offer, platforms: Map<Text, Platform>) -> Promotion {
+  claim if succeeds {
+    result.offer == offer
+      and platforms.get(offer.platform) == result.platform
+      and result.pay.units >= offer.price.units - open_total(offer.coupons, offer.price)
+  }
+
   platform = platforms.get(offer.platform)
     else fail Invalid { message: "{offer.platform} isn't one of the platforms" }
   left = coupons.price_after_coupons(offer.price, offer.coupons)
@@ -103,8 +157,15 @@ fn promotion(offer: Offer, platforms: Map<Text, Platform>) -> Promotion {
 // By the time that a later offer starts, this one is history, and its customers may have filled a
 // basket to get every coupon that was open to them.
 fn as_listing(offer: Offer) -> Listing {
+  claim result.sku == offer.sku and result.channel == offer.platform
+  claim result.from == offer.from and result.to == offer.to
+  claim result.price == offer.price and result.minimum_spend is none
+  claim open_total(offer.coupons, offer.price) <= (result.coupon else 0).units <= offer.price.units
+
   var left: Money = offer.price
-  for coupon in offer.coupons {
+  for at, coupon in offer.coupons {
+    invariant left.units <= offer.price.units - open_total(offer.coupons[..at], offer.price)
+
     if coupon.audience is not :everyone { continue }
     saved = offer.price - coupons.paid_with_coupon(offer.price, coupon.amount, coupon.minimum_spend)
     left -= min(saved, left)  // A coupon gives no change.
@@ -118,4 +179,9 @@ fn as_listing(offer: Offer) -> Listing {
     price: offer.price,
     coupon: offer.price - left,
   }
+}
+
+// In fen, the most that these coupons can take off the item by itself.
+spec fn open_total(listed: [Coupon], price: Price) -> Int {
+  min(listed.sum(coupon => coupons.open_amount(coupon, price)), price.units)
 }

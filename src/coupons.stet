@@ -47,6 +47,6 @@ pub fn price_after_coupons(price: Money, coupons: [Coupon]) -> Money? {
   pay
 }
 
-spec fn open_amount(coupon: Coupon, price: Money) -> Int {
+pub spec fn open_amount(coupon: Coupon, price: Money) -> Int {
   if coupon.audience != :everyone or price < coupon.minimum_spend { 0 } else { coupon.amount.units }
 }
