@@ -1,8 +1,10 @@
 // Finds the price that a platform's rule lets an advertisement compare with.
 import json { Json }
-import ./calendar { Count }
+import ./calendar { Count, Window }
 import ./money { Money }
-import ./timeline { Day }
+import ./timeline { Day, Evidence }
+
+part proofs/comparison
 
 // A stretch is a run of recorded days on sale, which meets the rule's duration and sales count.
 pub type Basis =
@@ -138,4 +140,19 @@ pub proof fn a_brief_rise_gains_nothing(
   require every at, day in days { from <= at < to or (day.price else usual) <= usual }
 
   claim if establish(days, rule) is :established(price) { price <= usual }
+}
+
+// The records show at least this price on each of enough consecutive days, with enough sales.
+pub spec fn held_from(evidence: Evidence, first: Int, end: Int, price: Money, rule: Rule) -> Bool {
+  end - first >= rule.minimum_days
+    and range_list(first, end).sum(day => evidence.sales(day)) >= rule.minimum_sales
+    and every day in first..end {
+      evidence.is_complete(day) and evidence.price(day) is some(paid) and paid >= price
+    }
+}
+
+pub spec fn held_within(evidence: Evidence, window: Window, price: Money, rule: Rule) -> Bool {
+  any first in window.first.day_number()..window.end.day_number() {
+    any end in first..=window.end.day_number() { held_from(evidence, first, end, price, rule) }
+  }
 }

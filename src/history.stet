@@ -5,7 +5,7 @@ import ./calendar { Window }
 import ./coupons { Audience, paid_with_coupon }
 import ./invalid { Invalid }
 import ./money { Money, Price }
-import ./timeline { Day, Entry, Units }
+import ./timeline { Day, Entry, Evidence, Units }
 
 // The price that anyone could pay on a channel, from one date to another, inclusive.
 pub data Listing {
@@ -65,6 +65,10 @@ pub type History {
 
 pub spec fn History.records(self, sku: Str) -> [Entry] {
   if @entries.get(sku) is some(found) { found } else { [] }
+}
+
+pub spec fn History.evidence(self, sku: Str, channels: [Text]) -> Evidence {
+  Evidence { entries: @records(sku), channels }
 }
 
 pub spec fn History.listed(self, sku: Str) -> [Quote] {
@@ -267,6 +271,8 @@ fn each_row<Row: csv.Csv + Owned>(source: Str, add: fn(Row) fails Invalid) {
 
 // The SKU has to be one that the history was made with, here and in the functions below.
 pub fn History.days(self, sku: Str, channels: [Text], window: Window) -> List<Day> {
+  claim @evidence(sku, channels).shows(result, window)
+
   timeline.reconstruct(@entries_of(sku), channels, window)
 }
 

@@ -24,6 +24,41 @@ pub data Day {
 
 pub fn Day.is_recorded(self) -> Bool { @unrecorded.is_empty() }
 
+// A product's records and the channels that count. Claims about verdicts are stated in its terms,
+// in which a day is its day number.
+pub spec data Evidence { entries: List<Entry>, channels: List<Text> }
+
+// The least that an ordinary customer paid or could pay that day.
+pub spec fn Evidence.price(self, day: Int) -> Money? {
+  opaque
+
+  claim is_least(result, day, @entries, @channels)
+
+  least_price(day, @entries, @channels)
+}
+
+pub spec fn Evidence.sales(self, day: Int) -> Int {
+  opaque
+
+  @entries.sum(entry => if bears_on(entry, day, @channels) { entry.sales } else { 0 })
+}
+
+pub spec fn Evidence.is_complete(self, day: Int) -> Bool {
+  opaque
+
+  every channel in @channels { has_record(channel, day, @entries) }
+}
+
+// These are the window's days, just as the records have them.
+pub spec fn Evidence.shows(self, days: [Day], window: Window) -> Bool {
+  start = window.first.day_number()
+  days.size == window.end.day_number() - start and every at, day in days {
+    day.price == @price(start + at)
+      and day.sales == @sales(start + at)
+      and (day.unrecorded.size == 0) == @is_complete(start + at)
+  }
+}
+
 pub fn reconstruct(entries: [Entry], channels: [Text], window: Window) -> List<Day> {
   claim result.size == window.size()
 
@@ -32,6 +67,8 @@ pub fn reconstruct(entries: [Entry], channels: [Text], window: Window) -> List<D
     is_faithful(day, window.first.day_number() + at, entries, channels)
   }
 
+  claim Evidence { entries, channels }.shows(result, window)
+
   start = window.first.day_number()
   var days =
     List.filled_by(window.size(), at => Day { date: window.date(at), unrecorded: channels })
@@ -39,6 +76,15 @@ pub fn reconstruct(entries: [Entry], channels: [Text], window: Window) -> List<D
     invariant every at, day in days { is_faithful(day, start + at, entries[..done], channels) }
 
     if channels.has(entry.channel) { spread(edit days, start, entry) }
+  }
+
+  spec evidence = Evidence { entries, channels }
+  prove every at, day in days {
+    day.price == evidence.price(start + at)
+      and day.sales == evidence.sales(start + at)
+      and (day.unrecorded.size == 0) == evidence.is_complete(start + at)
+  } by {
+    a_faithful_day_is_exact(day, start + at, evidence)
   }
 
   days
@@ -89,22 +135,55 @@ spec fn has_taken_in(before: Day, after: Day, entry: Entry) -> Bool {
     and every channel in before.unrecorded {
       channel == entry.channel or after.unrecorded.has(channel)
     }
+    and every channel in after.unrecorded {
+      channel != entry.channel and before.unrecorded.has(channel)
+    }
+}
+
+spec fn is_least(price: Money?, number: Int, entries: [Entry], channels: [Text]) -> Bool {
+  is_lowest = every entry in entries {
+    if bears_on(entry, number, channels) { is_at_most(price, entry.price) }
+  }
+
+  is_real = price is none
+    or any entry in entries { bears_on(entry, number, channels) and entry.price == price }
+
+  is_lowest and is_real
+}
+
+spec fn least_price(number: Int, entries: [Entry], channels: [Text]) -> Money? {
+  claim is_least(result, number, entries, channels)
+
+  entry = entries.last() else return none
+  earlier = least_price(number, entries[..entries.size - 1], channels)
+  is_lower = bears_on(entry, number, channels) and not is_at_most(earlier, entry.price)
+  if is_lower { entry.price } else { earlier }
+}
+
+spec fn has_record(channel: Str, number: Int, entries: [Entry]) -> Bool {
+  any entry in entries { covers(entry, number) and entry.channel == channel }
 }
 
 spec fn is_faithful(day: Day, number: Int, entries: [Entry], channels: [Text]) -> Bool {
-  is_lowest = every entry in entries {
-    if bears_on(entry, number, channels) { is_at_most(day.price, entry.price) }
-  }
-
-  is_real = day.price is none or any entry in entries {
-    bears_on(entry, number, channels) and entry.price == day.price
-  }
-
   shows_gaps = every channel in channels {
-    day.unrecorded.has(channel)
-      or any entry in entries { covers(entry, number) and entry.channel == channel }
+    day.unrecorded.has(channel) or has_record(channel, number, entries)
+  }
+
+  has_real_gaps = every channel in day.unrecorded {
+    channels.has(channel) and not has_record(channel, number, entries)
   }
 
   sales = entries.sum(entry => if bears_on(entry, number, channels) { entry.sales } else { 0 })
-  is_lowest and is_real and shows_gaps and day.sales == sales
+  is_least(day.price, number, entries, channels)
+    and shows_gaps
+    and has_real_gaps
+    and day.sales == sales
+}
+
+proof fn a_faithful_day_is_exact(day: Day, number: Int, evidence: Evidence) {
+  require is_faithful(day, number, evidence.entries, evidence.channels)
+
+  claim day.price == evidence.price(number)
+  claim day.sales == evidence.sales(number)
+  claim (day.unrecorded.size == 0) == evidence.is_complete(number)
 }

@@ -1,0 +1,53 @@
+// Carries what is proved of a list of days over to the records that it came from.
+part of comparison
+
+// What `establish` finds in a window's days is true of the records themselves.
+pub proof fn outcome_is_on_record(days: [Day], rule: Rule, evidence: Evidence, window: Window) {
+  require evidence.shows(days, window)
+
+  claim if establish(days, rule) returns outcome {
+    (outcome is not :not_held) == held_within(evidence, window, 0, rule)
+      and if outcome is :established(price) { held_within(evidence, window, price, rule) }
+  }
+
+  spec start = window.first.day_number()
+  prove every price: Money {
+    every from in 0..days.size {
+      every to in from..=days.size {
+        if was_held(days, from, to, price, rule) {
+          held_within(evidence, window, price, rule) and held_within(evidence, window, 0, rule)
+        }
+      }
+    }
+  } by {
+    same_stretch(days, evidence, window, from, to, price, rule)
+    prove held_from(evidence, start + from, start + to, 0, rule)
+  }
+
+  prove every first in start..start + days.size {
+    every end in first..=start + days.size {
+      if held_from(evidence, first, end, 0, rule) { not has_no_stretch(days, end - start, rule) }
+    }
+  } by {
+    same_stretch(days, evidence, window, first - start, end - start, 0, rule)
+  }
+}
+
+proof fn same_stretch(
+  days: [Day],
+  evidence: Evidence,
+  window: Window,
+  from: Int,
+  to: Int,
+  price: Money,
+  rule: Rule,
+) {
+  require evidence.shows(days, window), 0 <= from <= to <= days.size
+
+  spec start = window.first.day_number()
+  claim was_held(days, from, to, price, rule)
+    == held_from(evidence, start + from, start + to, price, rule)
+
+  prove days[from..to].sum(day => day.sales)
+    == range_list(start + from, start + to).sum(day => evidence.sales(day))
+}
