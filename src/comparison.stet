@@ -1,7 +1,7 @@
 // Finds the price that a platform's rule lets an advertisement compare with.
 import json { Json }
 import ./calendar { Count, Window }
-import ./money { Money }
+import ./money { Money, Yuan }
 import ./timeline { Day, Evidence }
 
 part proofs/comparison
@@ -41,6 +41,12 @@ pub fn establish(days: [Day], rule: Rule) -> Outcome {
     every to in 1..=days.size { has_no_stretch(days, to, rule) }
   }
 
+  // It's the highest price that the basis allows, and there's none only if it allows none.
+  claim if result is :established(price) { is_allowed(days, price, rule) }
+  claim every other: Money {
+    if is_allowed(days, other, rule) { result is :established(price) and price >= other }
+  }
+
   stretches = shortest_stretches(days, rule)
   chosen = match rule.basis {
     :highest => stretches.max_by(each => each.price)
@@ -66,6 +72,30 @@ pub spec fn was_held(days: [Day], from: Int, to: Int, price: Money, rule: Rule) 
     }
 }
 
+spec fn is_allowed(days: [Day], price: Money, rule: Rule) -> Bool {
+  any from in 0..days.size {
+    any to in from..=days.size {
+      was_held(days, from, to, price, rule)
+        and stays_from(days, rule.basis.counts_from(0, from, days.size), price)
+    }
+  }
+}
+
+// Besides a stretch's own days, each day from this one to the window's end counts.
+spec fn Basis.counts_from(self, window_start: Int, stretch_start: Int, window_end: Int) -> Int {
+  match self {
+    :highest => window_end
+    :latest => stretch_start
+    :lowest => window_start
+  }
+}
+
+spec fn stays_from(days: [Day], from: Int, price: Money) -> Bool {
+  every at, day in days {
+    at < from or (day.unrecorded.size == 0 and costs_no_less(day, price))
+  }
+}
+
 spec fn has_no_stretch(days: [Day], to: Int, rule: Rule) -> Bool {
   every from in 0..to { not was_held(days, from, to, 0, rule) }
 }
@@ -76,6 +106,23 @@ spec fn costs_no_less(day: Day, price: Money) -> Bool {
 
 data Stretch { from: Size, to: Size, price: Money }
 
+spec fn Stretch.has_its_price(self, days: [Day]) -> Bool {
+  any at, day in days { at >= @from and day.price == @price }
+}
+
+// Each stretch that ends here starts no later than the last of these, and is no dearer than one.
+spec fn stands_for(stretches: [Stretch], days: [Day], to: Int, rule: Rule) -> Bool {
+  every from in 0..to {
+    every price: Money {
+      if was_held(days, from, to, price, rule) {
+        stretches.last() is some(latest)
+          and latest.from >= from
+          and any each in stretches { each.price >= price }
+      }
+    }
+  }
+}
+
 // Returns the shortest stretch that ends on each day. A longer one can't have a higher price.
 fn shortest_stretches(days: [Day], rule: Rule) -> List<Stretch> {
   claim every each in result { was_held(days, each.from, each.to, each.price, rule) }
@@ -83,9 +130,25 @@ fn shortest_stretches(days: [Day], rule: Rule) -> List<Stretch> {
     every to in 1..=days.size { has_no_stretch(days, to, rule) }
   }
 
+  claim every each in result { each.has_its_price(days) }
+  claim every to in 1..=days.size { stands_for(result, days, to, rule) }
+
   var stretches = List<Stretch>()
   for last in 0..days.size {
-    if shortest_stretch(days, last + 1, rule) is some(stretch) { stretches.push(stretch) }
+    invariant every each in stretches {
+      each.to <= last and was_held(days, each.from, each.to, each.price, rule)
+    }
+
+    invariant every to in 1..=last { stands_for(stretches, days, to, rule) }
+
+    if shortest_stretch(days, last + 1, rule) is some(stretch) {
+      prove if stretches.last() is some(earlier) and earlier.from > stretch.from {
+        was_held(days, earlier.from, last + 1, 0, rule)
+      }
+
+      prove if stretches.last() is some(earlier) { earlier.from <= stretch.from }
+      stretches.push(stretch)
+    }
   }
 
   stretches
@@ -98,6 +161,14 @@ fn shortest_stretch(days: [Day], to: Size, rule: Rule) -> Stretch? {
   }
 
   claim if result is none { has_no_stretch(days, to, rule) }
+  claim if result is some(stretch) { stretch.to == to and stretch.has_its_price(days) }
+  claim every start in 0..to {
+    every other: Money {
+      if was_held(days, start, to, other, rule) {
+        result is some(stretch) and stretch.from >= start and stretch.price >= other
+      }
+    }
+  }
 
   var price = try days[to - 1].price, sales = 0
   for from in reverse 0..to {
@@ -117,6 +188,12 @@ fn shortest_stretch(days: [Day], to: Size, rule: Rule) -> Stretch? {
 fn lowered_by(days: [Day], price: Money) -> Outcome {
   claim if result is :established(lowest) {
     lowest <= price and every day in days { day.is_recorded() and costs_no_less(day, lowest) }
+  }
+
+  claim if result is :established(lowest) {
+    lowest == price or any day in days { day.price == lowest }
+  } else {
+    result is :unrecorded and any day in days { day.unrecorded.size > 0 }
   }
 
   var lowest = price
@@ -155,4 +232,43 @@ pub spec fn held_within(evidence: Evidence, window: Window, price: Money, rule: 
   any first in window.first.day_number()..window.end.day_number() {
     any end in first..=window.end.day_number() { held_from(evidence, first, end, price, rule) }
   }
+}
+
+// The price held for a stretch, and no other day that the basis counts is cheaper or missing.
+pub spec fn allows(evidence: Evidence, window: Window, price: Money, rule: Rule) -> Bool {
+  start = window.first.day_number()
+  stop = window.end.day_number()
+  any first in start..stop {
+    any end in first..=stop {
+      held_from(evidence, first, end, price, rule)
+        and evidence.stays_at(price, rule.basis.counts_from(start, first, stop), stop)
+    }
+  }
+}
+
+// The highest price that the rule allows, or none if it allows none.
+pub spec fn price_on_record(evidence: Evidence, window: Window, rule: Rule) -> Money? {
+  opaque
+
+  claim if result is some(found) { allows(evidence, window, found, rule) }
+  claim every other: Money {
+    if allows(evidence, window, other, rule) { result is some(found) and found >= other }
+  }
+
+  highest_allowed(evidence, window, rule, Yuan.units(Int.max_value()))
+}
+
+spec fn highest_allowed(evidence: Evidence, window: Window, rule: Rule, limit: Money) -> Money? {
+  opaque
+
+  decreases limit.units
+  claim if result is some(found) { allows(evidence, window, found, rule) }
+  claim every other: Money {
+    if other <= limit and allows(evidence, window, other, rule) {
+      result is some(found) and found >= other
+    }
+  }
+
+  if allows(evidence, window, limit, rule) { return limit }
+  if limit == 0 { none } else { highest_allowed(evidence, window, rule, limit - 0.01) }
 }

@@ -49,6 +49,11 @@ pub spec fn Evidence.is_complete(self, day: Int) -> Bool {
   every channel in @channels { has_record(channel, day, @entries) }
 }
 
+// No day from `first` up to `end` is missing or has a lower price.
+pub spec fn Evidence.stays_at(self, price: Money, first: Int, end: Int) -> Bool {
+  every day in first..end { @is_complete(day) and (@price(day) else price) >= price }
+}
+
 // These are the window's days, just as the records have them.
 pub spec fn Evidence.shows(self, days: [Day], window: Window) -> Bool {
   start = window.first.day_number()

@@ -51,3 +51,66 @@ proof fn same_stretch(
   prove days[from..to].sum(day => day.sales)
     == range_list(start + from, start + to).sum(day => evidence.sales(day))
 }
+
+pub proof fn price_is_on_record(days: [Day], rule: Rule, evidence: Evidence, window: Window) {
+  require evidence.shows(days, window)
+
+  claim if establish(days, rule) returns outcome {
+    price_on_record(evidence, window, rule)
+      == if outcome is :established(price) { some(price) } else { none }
+  }
+
+  prove every price: Money {
+    is_allowed(days, price, rule) == allows(evidence, window, price, rule)
+  } by {
+    same_allowance(days, evidence, window, price, rule)
+  }
+}
+
+proof fn same_allowance(days: [Day], evidence: Evidence, window: Window, price: Money, rule: Rule) {
+  require evidence.shows(days, window)
+
+  claim is_allowed(days, price, rule) == allows(evidence, window, price, rule)
+
+  spec start = window.first.day_number()
+  spec stop = window.end.day_number()
+  prove every from in 0..days.size {
+    every to in from..=days.size {
+      if was_held(days, from, to, price, rule)
+          and stays_from(days, rule.basis.counts_from(0, from, days.size), price) {
+        allows(evidence, window, price, rule)
+      }
+    }
+  } by {
+    same_stretch(days, evidence, window, from, to, price, rule)
+    same_rest(days, evidence, window, from, price, rule.basis)
+  }
+
+  prove every first in start..stop {
+    every end in first..=stop {
+      if held_from(evidence, first, end, price, rule)
+          and evidence.stays_at(price, rule.basis.counts_from(start, first, stop), stop) {
+        is_allowed(days, price, rule)
+      }
+    }
+  } by {
+    same_stretch(days, evidence, window, first - start, end - start, price, rule)
+    same_rest(days, evidence, window, first - start, price, rule.basis)
+  }
+}
+
+proof fn same_rest(
+  days: [Day],
+  evidence: Evidence,
+  window: Window,
+  from: Int,
+  price: Money,
+  basis: Basis,
+) {
+  require evidence.shows(days, window), 0 <= from <= days.size
+
+  spec start = window.first.day_number()
+  spec stop = window.end.day_number()
+  claim stays_from(days, basis.counts_from(0, from, days.size), price)
+    == evidence.stays_at(price, basis.counts_from(start, start + from, stop), stop)
+}
