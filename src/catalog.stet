@@ -96,3 +96,10 @@ pub spec fn Catalog.is_other_size(self, sku: Str, other: Str) -> Bool {
 }
 
 pub spec fn Catalog.size_of(self, sku: Str) -> Measure? { @products.get(sku)?.size }
+
+pub spec fn Catalog.is_sample(self, sku: Str) -> Bool { @products.get(sku)?.is_sample else false }
+
+// The other product is in this one's line, and isn't a sample.
+pub spec fn Catalog.is_full_size(self, sku: Str, other: Str) -> Bool {
+  @is_other_size(sku, other) and not @is_sample(other)
+}

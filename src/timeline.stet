@@ -54,6 +54,18 @@ pub spec fn Evidence.stays_at(self, price: Money, first: Int, end: Int) -> Bool 
   every day in first..end { @is_complete(day) and (@price(day) else price) >= price }
 }
 
+pub spec fn Evidence.has_gap(self, window: Window) -> Bool {
+  opaque
+
+  any day in window.first.day_number()..window.end.day_number() { not @is_complete(day) }
+}
+
+pub spec fn Evidence.had_price(self, price: Money, window: Window) -> Bool {
+  opaque
+
+  any day in window.first.day_number()..window.end.day_number() { @price(day) == price }
+}
+
 // These are the window's days, just as the records have them.
 pub spec fn Evidence.shows(self, days: [Day], window: Window) -> Bool {
   start = window.first.day_number()
@@ -191,4 +203,13 @@ proof fn a_faithful_day_is_exact(day: Day, number: Int, evidence: Evidence) {
   claim day.price == evidence.price(number)
   claim day.sales == evidence.sales(number)
   claim (day.unrecorded.size == 0) == evidence.is_complete(number)
+}
+
+pub proof fn days_tell_all(days: [Day], evidence: Evidence, window: Window) {
+  require evidence.shows(days, window)
+
+  claim evidence.has_gap(window) == any day in days { day.unrecorded.size > 0 }
+  claim every price: Money {
+    evidence.had_price(price, window) == any day in days { day.price == price }
+  }
 }

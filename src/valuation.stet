@@ -9,6 +9,8 @@ import ./money { Money }
 import ./savings { Percent }
 import ./timeline { Day }
 
+part value_rules, proofs/valuation
+
 // What a saving is measured against.
 pub type Benchmark = own_price | contents | size(Measure)
 
@@ -30,6 +32,7 @@ pub type Appraisal = valued(Source) | unvalued(Lack)
 pub data Item { sku: Text, quantity: Count, appraisal: Appraisal }
 
 pub fn appraise(campaign: Campaign, promotion: Promotion, benchmark: Benchmark) -> List<Item> {
+  claim if succeeds { are_right(campaign, promotion, benchmark, result) }
   claim if succeeds {
     every item in result { is_justified(campaign, promotion, item.sku, item.appraisal) }
   }
@@ -46,7 +49,16 @@ pub fn appraise(campaign: Campaign, promotion: Promotion, benchmark: Benchmark) 
     :size(size) => [Item { sku, quantity: 1, appraisal: by_size(campaign, promotion, size) }]
     :contents => {
       var items = List<Item>()
-      for held, quantity in campaign.catalog.contents(sku) {
+      contents = campaign.catalog.contents(sku)
+      for held, quantity in contents {
+        invariant every item in items {
+          is_right(campaign, promotion, benchmark, item.sku, item.appraisal)
+        }
+
+        invariant every each: Text {
+          quantity_of(each, items) == if _rest.has(each) { 0 } else { contents.get(each) else 0 }
+        }
+
         items.push(Item { sku: held, quantity, appraisal: as_content(campaign, promotion, held) })
       }
 
@@ -55,80 +67,25 @@ pub fn appraise(campaign: Campaign, promotion: Promotion, benchmark: Benchmark) 
   }
 }
 
-// A value has to come from something that was sold, and an unsold sample's also needs a rule.
-spec fn is_justified(
-  campaign: Campaign,
-  promotion: Promotion,
-  sku: Str,
-  appraisal: Appraisal,
-) -> Bool {
-  :valued(source) = appraisal else return true
-  start = promotion.offer.from
-  campaign.history.was_sold_before(source.sku, start)
-    and (campaign.history.was_sold_before(sku, start)
-      or not campaign.catalog.product(sku).is_sample
-      or promotion.platform.unsold_sample_percent == source.percent)
-}
-
-// An unsold sample is worth no more than any full size that was sold would make it.
-spec fn overlooks_no_size(
-  campaign: Campaign,
-  promotion: Promotion,
-  sku: Str,
-  appraisal: Appraisal,
-) -> Bool {
-  :valued(source) = appraisal else return true
-  start = promotion.offer.from
-  sample = campaign.catalog.product(sku)
-  if not sample.is_sample or campaign.history.was_sold_before(sku, start) { return true }
-  every other in campaign.catalog.siblings(sku) {
-    campaign.catalog.product(other.sku).is_sample
-      or not campaign.history.was_sold_before(other.sku, start)
-      or is_no_cheaper(campaign, promotion, other, source)
-  }
-}
-
-// Without a comparison price, it takes every day's record to show that a size is no cheaper.
-spec fn is_no_cheaper(
-  campaign: Campaign,
-  promotion: Promotion,
-  other: Sibling,
-  source: Source,
-) -> Bool {
-  days = lookback_days(campaign, promotion, other.sku)
-  if comparison.establish(days, promotion.platform.comparison) is :established(price) {
-    return gives_no_less(price, other.size, source)
-  }
-
-  was_never_cheaper(days, other.size, source)
-}
-
-spec fn was_never_cheaper(days: [Day], sold: Measure, source: Source) -> Bool {
-  every day in days {
-    day.is_recorded()
-      and if day.price is some(price) { gives_no_less(price, sold, source) } else { true }
-  }
-}
-
-spec fn gives_no_less(price: Money, sold: Measure, source: Source) -> Bool {
-  sizes = source.sizes else return false
-  whole = price.units * sizes.wanted.amount.units / sold.amount.units
-  unit_value(source) <= whole * source.percent.units / 1000
-}
-
 pub fn lookback_days(campaign: Campaign, promotion: Promotion, sku: Str) -> List<Day> {
   campaign.history.days(sku, promotion.channels, promotion.lookback)
 }
 
 fn by_own_sales(campaign: Campaign, promotion: Promotion, sku: Str) -> Appraisal {
+  claim goes_by_own_price(campaign, promotion, sku, result)
+  claim if result is :unvalued(lack) {
+    (lack is :not_held | :unrecorded) == was_sold(campaign, promotion, sku)
+  }
+
   if not campaign.history.was_sold_before(sku, promotion.offer.from) {
     return :unvalued(:never_sold)
   }
 
-  match comparison.establish(
-    lookback_days(campaign, promotion, sku),
-    promotion.platform.comparison,
-  ) {
+  days = lookback_days(campaign, promotion, sku)
+  rule = promotion.platform.comparison
+  spec evidence = campaign.history.evidence(sku, promotion.channels)
+  proof comparison.price_is_on_record(days, rule, evidence, promotion.lookback)
+  match comparison.establish(days, rule) {
     :established(price) => :valued(Source { sku, price })
     :not_held => :unvalued(:not_held)
     :unrecorded => :unvalued(:unrecorded)
@@ -136,6 +93,8 @@ fn by_own_sales(campaign: Campaign, promotion: Promotion, sku: Str) -> Appraisal
 }
 
 fn as_content(campaign: Campaign, promotion: Promotion, sku: Str) -> Appraisal {
+  claim if succeeds { is_right(campaign, promotion, :contents, sku, result) }
+
   if not is_unsold_sample(campaign, promotion, sku) {
     return by_own_sales(campaign, promotion, sku)
   }
@@ -145,10 +104,9 @@ fn as_content(campaign: Campaign, promotion: Promotion, sku: Str) -> Appraisal {
 
 // A size that has no comparison price can lower the value or leave it unknown, but can't give one.
 fn as_unsold_sample(campaign: Campaign, promotion: Promotion, sku: Str) -> Appraisal {
-  claim if succeeds { is_justified(campaign, promotion, sku, result) }
-  claim if succeeds { overlooks_no_size(campaign, promotion, sku, result) }
+  claim if succeeds { goes_by_whole_line(campaign, promotion, sku, result) }
 
-  var appraisal = by_siblings(campaign, promotion, sku, campaign.catalog.siblings(sku))
+  var appraisal = by_siblings(campaign, promotion, sku)
   if appraisal is :unvalued(:no_sample_rule) { return appraisal }
 
   spec at_first = appraisal
@@ -157,15 +115,37 @@ fn as_unsold_sample(campaign: Campaign, promotion: Promotion, sku: Str) -> Appra
     invariant if appraisal is :valued(source) {
       at_first is :valued(before)
         and is_lowered(before, source)
-        and campaign.history.was_sold_before(source.sku, promotion.offer.from)
-        and every each in others[..done] {
-          was_never_cheaper(lookback_days(campaign, promotion, each.sku), each.size, source)
-        }
+        and is_scaled(campaign, promotion, sku, source)
+        and has_real_price(campaign, promotion, source)
+    } else {
+      at_first is :unvalued(_)
+    }
+
+    invariant if appraisal is :valued(source) {
+      every each in others[..done] { is_no_cheaper(campaign, promotion, each.sku, source) }
     }
 
     days = lookback_days(campaign, promotion, other.sku)
-    if not days.all(day => day.is_recorded()) { return :unvalued(:unrecorded) }
-    if appraisal is :valued(source) { appraisal = :valued(source.lowered_by(other, days)) }
+    proof timeline.days_tell_all(
+      days,
+      campaign.history.evidence(other.sku, promotion.channels),
+      promotion.lookback,
+    )
+    if not days.all(day => day.is_recorded()) {
+      prove leaves_unknown(campaign, promotion, sku, other.sku)
+      return :unvalued(:unrecorded)
+    }
+
+    if appraisal is :valued(source) {
+      lowered = source.lowered_by(other, days)
+      proof lowering_keeps_it_cheapest(campaign, promotion, source, lowered)
+      prove is_no_cheaper(campaign, promotion, other.sku, lowered)
+      appraisal = :valued(lowered)
+    }
+  }
+
+  proof if at_first is :valued(before) and appraisal is :valued(source) {
+    lowering_keeps_it_cheapest(campaign, promotion, before, source)
   }
 
   appraisal
@@ -174,7 +154,11 @@ fn as_unsold_sample(campaign: Campaign, promotion: Promotion, sku: Str) -> Appra
 // Goes by the other size's lowest price in these days, if that's cheaper per unit.
 fn Source.lowered_by(self, other: Sibling, days: [Day]) -> Source {
   claim if succeeds {
-    is_lowered(self, result) and (result.sku == @sku or result.sku == other.sku)
+    is_lowered(self, result)
+      and (result == self
+        or (result.sku == other.sku
+          and result.sizes?.sold == other.size
+          and any day in days { day.price == result.price }))
   }
 
   claim if succeeds {
@@ -203,6 +187,17 @@ spec fn is_lowered(before: Source, after: Source) -> Bool {
 
 // Returns the other full sizes that were sold, on any channel, but have no comparison price.
 fn unestablished_sizes(campaign: Campaign, promotion: Promotion, sku: Str) -> List<Sibling> {
+  claim every other in result {
+    is_unestablished(campaign, promotion, sku, other.sku)
+      and campaign.catalog.size_of(other.sku) == other.size
+  }
+
+  claim every other: Text {
+    if is_unestablished(campaign, promotion, sku, other) {
+      any found in result { found.sku == other }
+    }
+  }
+
   campaign.catalog.siblings(sku).filter(other => {
     not campaign.catalog.product(other.sku).is_sample
       and by_own_sales(campaign, promotion, other.sku) is :unvalued(:not_held | :unrecorded)
@@ -218,20 +213,12 @@ pub fn lacking_records(campaign: Campaign, promotion: Promotion, item: Item) -> 
 
 fn by_size(campaign: Campaign, promotion: Promotion, size: Measure) -> Appraisal {
   if not promotion.platform.compares_sizes { return :unvalued(:sizes_not_compared) }
-  sku = promotion.offer.sku
-  by_siblings(
-    campaign,
-    promotion,
-    sku,
-    campaign.catalog.siblings(sku).filter(other => other.size == size),
-  )
+  by_siblings(campaign, promotion, promotion.offer.sku, size)
 }
 
 // Returns the other size whose comparison price is lowest per unit, which flatters the offer least.
 pub fn cheapest_size(campaign: Campaign, promotion: Promotion) -> Measure? {
-  sku = promotion.offer.sku
-  :valued(source) =
-    by_siblings(campaign, promotion, sku, campaign.catalog.siblings(sku)) else return none
+  :valued(source) = by_siblings(campaign, promotion, promotion.offer.sku) else return none
   source.sizes?.sold
 }
 
@@ -248,22 +235,17 @@ fn is_unsold_sample(campaign: Campaign, promotion: Promotion, sku: Str) -> Bool 
     and not campaign.history.was_sold_before(sku, promotion.offer.from)
 }
 
-// Values a product by whichever of these sizes is cheapest per unit. This is the only way to a
-// value without sales of its own, so the rule on samples is applied here.
+// Values a product by the named size, or else by whichever is cheapest per unit. This is the only
+// way to a value without sales of its own, so the rule on samples is applied here.
 fn by_siblings(
   campaign: Campaign,
   promotion: Promotion,
   sku: Str,
-  siblings: [Sibling],
+  named: Measure? = none,
 ) -> Appraisal {
-  claim if succeeds { is_justified(campaign, promotion, sku, result) }
-  claim if succeeds and result is :valued(source) {
-    every other in siblings {
-      if not campaign.catalog.product(other.sku).is_sample
-          and by_own_sales(campaign, promotion, other.sku) is :valued(own) {
-        gives_no_less(own.price, other.size, source)
-      }
-    }
+  claim if succeeds { goes_by_cheapest(campaign, promotion, sku, named, result) }
+  claim if succeeds and result is :unvalued(:no_sample_rule) {
+    share(campaign, promotion, sku) is none
   }
 
   var percent: Percent = 100
@@ -271,23 +253,22 @@ fn by_siblings(
     percent = promotion.platform.unsold_sample_percent else return :unvalued(:no_sample_rule)
   }
 
+  siblings = campaign.catalog.siblings(sku)
   var sources = List<Source>()
   for done, sibling in siblings {
     invariant every other in siblings[..done] {
-      if not campaign.catalog.product(other.sku).is_sample
-          and by_own_sales(campaign, promotion, other.sku) is :valued(own) {
-        any source in sources {
-          source.price == own.price and source.sizes?.sold == other.size
-        }
+      if can_value(campaign, promotion, sku, named, other.sku) {
+        any source in sources { source.sku == other.sku }
       }
     }
 
     invariant every source in sources {
-      source.percent == percent
-        and source.sizes is some(sizes)
-        and campaign.catalog.product(sku).size == sizes.wanted
-        and campaign.history.was_sold_before(source.sku, promotion.offer.from)
+      is_scaled(campaign, promotion, sku, source)
+        and can_value(campaign, promotion, sku, named, source.sku)
+        and comparison_price(campaign, promotion, source.sku) == source.price
     }
+
+    if named is some(size) and sibling.size != size { continue }
 
     // A dear sachet mustn't set the unit price of a whole line.
     if campaign.catalog.product(sibling.sku).is_sample { continue }
@@ -296,9 +277,19 @@ fn by_siblings(
     sources.push(Source { ..own, sizes: Sizes { sold: sibling.size, wanted }, percent })
   }
 
-  cheapest = sources.min_by(source => source.value()) else return :unvalued(:no_other_size)
-  prove every source in sources { unit_value(cheapest) <= unit_value(source) }
-  :valued(cheapest)
+  if cheapest(sources) is some(source) { :valued(source) } else { :unvalued(:no_other_size) }
+}
+
+fn cheapest(sources: [Source]) -> Source? {
+  claim if succeeds {
+    if result is some(best) {
+      sources.has(best) and every source in sources { unit_value(best) <= unit_value(source) }
+    } else {
+      sources.is_empty()
+    }
+  }
+
+  sources.min_by(source => source.value())
 }
 
 fn too_large() -> Invalid { Invalid { message: "a value is too large to work out" } }
