@@ -143,17 +143,14 @@ fn judge_lowest(
   period: Period,
   scope: Scope,
 ) -> Judgment {
-  claim if succeeds and result.verdict is :supported {
-    lowest.lists_nothing_cheaper(
-      campaign,
-      promotion,
-      lowest.find_rivals(campaign, promotion, scope, period.before(promotion.offer.from)),
-    )
+  claim if succeeds {
+    is_right_on_lowest(campaign, promotion, period, scope, result)
   }
 
   window = period.before(promotion.offer.from)
   rivals = lowest.find_rivals(campaign, promotion, scope, window)
   standing = lowest.standing(rivals, promotion.pay, promotion.platform.comparison)
+  proof lowest.standing_is_on_record(campaign, promotion, scope, window, rivals)
   verdict: Verdict = match standing {
     :lowest => :supported
     :undercut => :overstated
@@ -171,4 +168,19 @@ fn judge_lowest(
     contradictions: earlier + alongside,
     gaps: rivals.flat_map(rival => spans.gaps(rival.sku, rival.days, promotion.channels)),
   }
+}
+
+spec fn is_right_on_lowest(
+  campaign: Campaign,
+  promotion: Promotion,
+  period: Period,
+  scope: Scope,
+  judgment: Judgment,
+) -> Bool {
+  :searched(window, _) = judgment.grounds else return false
+  is_undercut = lowest.was_undercut(campaign, promotion, scope, window)
+    or lowest.is_undercut_meanwhile(campaign, promotion, scope)
+  period.is_window(promotion.offer.from, window)
+    and (judgment.verdict is :supported) == lowest.is_true(campaign, promotion, scope, window)
+    and (judgment.verdict is :overstated) == is_undercut
 }

@@ -10,6 +10,8 @@ import ./spans { Contradiction }
 import ./timeline { Day }
 import ./valuation { Sizes }
 
+part lowest_rules, proofs/lowest
+
 pub type Period = this_year | days(Count)
 pub type Scope = this_size | all_sizes
 
@@ -17,6 +19,8 @@ pub type Scope = this_size | all_sizes
 pub data Rival { sku: Text, sizes: Sizes?, days: List<Day> }
 
 pub fn Period.before(self, start: Date) -> Window {
+  claim if succeeds { @is_window(start, result) }
+
   match self {
     :this_year => calendar.year_so_far(start)
     :days(count) => calendar.days_before(start, count)
@@ -31,6 +35,9 @@ pub fn find_rivals(
   scope: Scope,
   window: Window,
 ) -> List<Rival> {
+  claim are_rivals(campaign, promotion, scope, result)
+  claim have_days(campaign, promotion, window, result)
+
   sku = promotion.offer.sku
   var rivals: List<Rival> = [
     Rival { sku, sizes: none, days: campaign.history.days(sku, promotion.channels, window) },
@@ -49,15 +56,96 @@ pub fn find_rivals(
   rivals
 }
 
+// These are all the products that the claim takes in and no others, each with its right sizes.
+pub spec fn are_rivals(
+  campaign: Campaign,
+  promotion: Promotion,
+  scope: Scope,
+  rivals: [Rival],
+) -> Bool {
+  none_is_left_out = every sku: Text {
+    if counts(campaign, promotion, scope, sku) {
+      any rival in rivals { rival.sku == sku }
+    }
+  }
+
+  none_is_left_out and every rival in rivals {
+    counts(campaign, promotion, scope, rival.sku)
+      and has_its_sizes(campaign, promotion, rival.sku, rival.sizes)
+  }
+}
+
+spec fn has_its_sizes(campaign: Campaign, promotion: Promotion, sku: Str, sizes: Sizes?) -> Bool {
+  both = sizes else return sku == promotion.offer.sku
+  sku != promotion.offer.sku
+    and campaign.catalog.size_of(sku) == both.sold
+    and campaign.catalog.size_of(promotion.offer.sku) == both.wanted
+}
+
+pub spec fn have_days(
+  campaign: Campaign,
+  promotion: Promotion,
+  window: Window,
+  rivals: [Rival],
+) -> Bool {
+  every rival in rivals {
+    campaign.history.evidence(rival.sku, promotion.channels).shows(rival.days, window)
+  }
+}
+
 // Returns the days on which another offer or the price list is cheaper while this offer runs.
 pub fn cheaper_alongside(
   campaign: Campaign,
   promotion: Promotion,
   rivals: [Rival],
 ) -> List<Contradiction> {
-  claim if result.is_empty() { lists_nothing_cheaper(campaign, promotion, rivals) }
+  claim every scope: Scope {
+    if are_rivals(campaign, promotion, scope, rivals) {
+      result.is_empty() == not is_undercut_meanwhile(campaign, promotion, scope)
+    }
+  } by {
+    rivals_compare_rightly(campaign, promotion, scope, rivals)
+  }
 
-  offers = campaign.promotions.filter_map(other => {
+  offers = cheaper_offers(campaign, promotion, rivals)
+  var listed = List<Contradiction>()
+  for done, rival in rivals {
+    invariant if offers.is_empty() {
+      listed.is_empty() == lists_nothing_cheaper(campaign, promotion, rivals[..done])
+    }
+
+    rows = campaign.history.price_list(rival.sku)
+    for at, row in rows {
+      invariant if offers.is_empty() {
+        listed.is_empty()
+          == (lists_nothing_cheaper(campaign, promotion, rivals[..done])
+            and every each in rows[..at] { not beats(each, rival.sizes, promotion) })
+      }
+
+      run = rival.clash(promotion, row.channel, row.first, row.last, row.pay) else continue
+      if not offers.has(run) { listed.push(run) }  // An offer may be on the price list too.
+    }
+  }
+
+  offers + listed
+}
+
+fn cheaper_offers(
+  campaign: Campaign,
+  promotion: Promotion,
+  rivals: [Rival],
+) -> List<Contradiction> {
+  claim every scope: Scope {
+    if are_rivals(campaign, promotion, scope, rivals) {
+      result.is_empty() == every other in campaign.promotions {
+        not is_cheaper_offer(campaign, promotion, scope, other)
+      }
+    }
+  } by {
+    rivals_compare_rightly(campaign, promotion, scope, rivals)
+  }
+
+  campaign.promotions.filter_map(other => {
     offer = other.offer
     rival = try rivals.first_where(each => each.sku == offer.sku)
     rival.clash(
@@ -68,21 +156,6 @@ pub fn cheaper_alongside(
       other.pay,
     )
   })
-
-  var listed = List<Contradiction>()
-  for rival in rivals {
-    rows = campaign.history.price_list(rival.sku)
-    for at, row in rows {
-      invariant if offers.is_empty() and listed.is_empty() {
-        every each in rows[..at] { not beats(each, rival.sizes, promotion) }
-      }
-
-      run = rival.clash(promotion, row.channel, row.first, row.last, row.pay) else continue
-      if not offers.has(run) { listed.push(run) }  // An offer may be on the price list too.
-    }
-  }
-
-  offers + listed
 }
 
 // Returns the days that a price shares with the offer, if it's cheaper and its channel counts.
@@ -94,6 +167,9 @@ fn Rival.clash(
   last: DayNumber,
   price: Money,
 ) -> Contradiction? {
+  claim (result is not none)
+    == (runs_beside(promotion, channel, first, last) and is_cheaper(price, @sizes, promotion.pay))
+
   from = max(first, promotion.offer.from.day_number())
   to = min(last, promotion.offer.to.day_number())
   if from > to or not promotion.channels.has(channel) { return none }
@@ -107,21 +183,15 @@ fn Rival.clash(
   }
 }
 
-// The price list shows no lower price during the offer, on a channel that counts.
-pub spec fn lists_nothing_cheaper(
-  campaign: Campaign,
-  promotion: Promotion,
-  rivals: [Rival],
-) -> Bool {
+// No row for one of these sizes is cheaper during the offer, on a channel that counts.
+spec fn lists_nothing_cheaper(campaign: Campaign, promotion: Promotion, rivals: [Rival]) -> Bool {
   every rival in rivals {
-    every row in campaign.history.price_list(rival.sku) { not beats(row, rival.sizes, promotion) }
+    every row in campaign.history.listed(rival.sku) { not beats(row, rival.sizes, promotion) }
   }
 }
 
 spec fn beats(row: Quote, sizes: Sizes?, promotion: Promotion) -> Bool {
-  offer = promotion.offer
-  promotion.channels.has(row.channel)
-    and max(row.first, offer.from.day_number()) <= min(row.last, offer.to.day_number())
+  runs_beside(promotion, row.channel, row.first, row.last)
     and is_cheaper(row.pay, sizes, promotion.pay)
 }
 

@@ -1,0 +1,116 @@
+// What "lowest" means, in terms of the records and the catalog. None of this runs.
+part of lowest
+
+// The window is this period, for an offer that starts on this date.
+pub spec fn Period.is_window(self, start: Date, window: Window) -> Bool {
+  window.end == start and match self {
+    :this_year =>
+      window.first.year == start.year and window.first.month == 1 and window.first.day == 1
+    :days(count) => window.first.day_number() + count == start.day_number()
+  }
+}
+
+pub spec fn is_true(
+  campaign: Campaign,
+  promotion: Promotion,
+  scope: Scope,
+  window: Window,
+) -> Bool {
+  not was_undercut(campaign, promotion, scope, window)
+    and not is_undercut_meanwhile(campaign, promotion, scope)
+    and not lacks_records(campaign, promotion, scope, window)
+    and has_a_stretch(campaign, promotion, scope, window)
+}
+
+// An ordinary customer paid less, or could have, on a day of the period.
+pub spec fn was_undercut(
+  campaign: Campaign,
+  promotion: Promotion,
+  scope: Scope,
+  window: Window,
+) -> Bool {
+  opaque
+
+  any sku: Text {
+    counts(campaign, promotion, scope, sku) and any price: Money {
+      campaign.history.evidence(sku, promotion.channels).had_price(price, window)
+        and costs_less(campaign, promotion, sku, price)
+    }
+  }
+}
+
+// The price list or another offer is cheaper while this one runs, on a channel that counts.
+pub spec fn is_undercut_meanwhile(campaign: Campaign, promotion: Promotion, scope: Scope) -> Bool {
+  opaque
+
+  is_listed_cheaper = any sku: Text {
+    counts(campaign, promotion, scope, sku) and any row in campaign.history.listed(sku) {
+      runs_beside(promotion, row.channel, row.first, row.last)
+        and costs_less(campaign, promotion, sku, row.pay)
+    }
+  }
+
+  is_listed_cheaper
+    or any other in campaign.promotions { is_cheaper_offer(campaign, promotion, scope, other) }
+}
+
+spec fn is_cheaper_offer(
+  campaign: Campaign,
+  promotion: Promotion,
+  scope: Scope,
+  other: Promotion,
+) -> Bool {
+  offer = other.offer
+  counts(campaign, promotion, scope, offer.sku)
+    and runs_beside(promotion, offer.platform, offer.from.day_number(), offer.to.day_number())
+    and costs_less(campaign, promotion, offer.sku, other.pay)
+}
+
+spec fn lacks_records(
+  campaign: Campaign,
+  promotion: Promotion,
+  scope: Scope,
+  window: Window,
+) -> Bool {
+  opaque
+
+  any sku: Text {
+    counts(campaign, promotion, scope, sku)
+      and campaign.history.evidence(sku, promotion.channels).has_gap(window)
+  }
+}
+
+spec fn has_a_stretch(
+  campaign: Campaign,
+  promotion: Promotion,
+  scope: Scope,
+  window: Window,
+) -> Bool {
+  opaque
+
+  any sku: Text {
+    evidence = campaign.history.evidence(sku, promotion.channels)
+    counts(campaign, promotion, scope, sku)
+      and comparison.held_within(evidence, window, 0, promotion.platform.comparison)
+  }
+}
+
+spec fn counts(campaign: Campaign, promotion: Promotion, scope: Scope, sku: Str) -> Bool {
+  sku == promotion.offer.sku
+    or (scope is :all_sizes and campaign.catalog.is_full_size(promotion.offer.sku, sku))
+}
+
+// Another size is compared by its exact unit price.
+spec fn costs_less(campaign: Campaign, promotion: Promotion, sku: Str, price: Money) -> Bool {
+  opaque
+
+  if sku == promotion.offer.sku { return price < promotion.pay }
+  ours = campaign.catalog.size_of(promotion.offer.sku) else return false
+  theirs = campaign.catalog.size_of(sku) else return false
+  price.units * ours.amount.units / theirs.amount.units < promotion.pay.units
+}
+
+spec fn runs_beside(promotion: Promotion, channel: Str, first: Int, last: Int) -> Bool {
+  promotion.channels.has(channel)
+    and max(first, promotion.offer.from.day_number()) <= min(last, promotion.offer.to.day_number())
+}

@@ -1,0 +1,73 @@
+// Carries what is proved of a list of rivals over to the catalog and the records.
+part of lowest
+
+proof fn rivals_compare_rightly(
+  campaign: Campaign,
+  promotion: Promotion,
+  scope: Scope,
+  rivals: [Rival],
+) {
+  require are_rivals(campaign, promotion, scope, rivals)
+
+  claim every rival in rivals {
+    every price: Money {
+      is_cheaper(price, rival.sizes, promotion.pay)
+        == costs_less(campaign, promotion, rival.sku, price)
+    }
+  }
+}
+
+pub proof fn standing_is_on_record(
+  campaign: Campaign,
+  promotion: Promotion,
+  scope: Scope,
+  window: Window,
+  rivals: [Rival],
+) {
+  require are_rivals(campaign, promotion, scope, rivals),
+    have_days(campaign, promotion, window, rivals)
+
+  spec rule = promotion.platform.comparison
+  claim if standing(rivals, promotion.pay, rule) returns found {
+    (found is :undercut) == was_undercut(campaign, promotion, scope, window)
+  }
+
+  claim if standing(rivals, promotion.pay, rule) returns found and found is not :undercut {
+    (found is :lowest)
+      == (has_a_stretch(campaign, promotion, scope, window)
+        and not lacks_records(campaign, promotion, scope, window))
+  }
+
+  rivals_compare_rightly(campaign, promotion, scope, rivals)
+  prove every rival in rivals {
+    evidence = campaign.history.evidence(rival.sku, promotion.channels)
+    evidence.has_gap(window) == (any day in rival.days { day.unrecorded.size > 0 })
+      and every price: Money {
+        evidence.had_price(price, window) == any day in rival.days { day.price == price }
+      }
+  } by {
+    timeline.days_tell_all(
+      rival.days,
+      campaign.history.evidence(rival.sku, promotion.channels),
+      window,
+    )
+  }
+
+  prove every rival in rivals {
+    if comparison.establish(rival.days, rule) returns outcome {
+      (outcome is not :not_held) == comparison.held_within(
+        campaign.history.evidence(rival.sku, promotion.channels),
+        window,
+        0,
+        rule,
+      )
+    }
+  } by {
+    comparison.outcome_is_on_record(
+      rival.days,
+      rule,
+      campaign.history.evidence(rival.sku, promotion.channels),
+      window,
+    )
+  }
+}
