@@ -10,6 +10,8 @@ import ./suggestion
 import ./valuation { Benchmark, Item, Sizes }
 import ./wording { Claim }
 
+part audit_rules
+
 pub type Verdict =
   | supported
   | overstated  // The records contradict the claim.
@@ -37,13 +39,22 @@ pub data Review { promotion: Promotion, findings: List<Finding> }
 
 // Returns a review of each offer, with a finding for each of its claims, in their order.
 pub fn review(campaign: Campaign) -> List<Review> {
-  campaign.promotions.map(promotion => {
-    findings = promotion.offer.claims.map(text => examine(campaign, promotion, text)) catch e {
-      fail Invalid { message: "offer {promotion.offer.id}: {e}" }
-    }
+  claim if succeeds {
+    result.size == campaign.promotions.size
+      and every at, each in result { is_right_review(campaign, campaign.promotions[at], each) }
+  }
 
-    Review { promotion, findings }
-  })
+  campaign.promotions.map(promotion => review_offer(campaign, promotion))
+}
+
+fn review_offer(campaign: Campaign, promotion: Promotion) -> Review {
+  claim if succeeds { is_right_review(campaign, promotion, result) }
+
+  findings = promotion.offer.claims.map(text => examine(campaign, promotion, text)) catch e {
+    fail Invalid { message: "offer {promotion.offer.id}: {e}" }
+  }
+
+  Review { promotion, findings }
 }
 
 pub fn count(reviews: [Review], verdict: Verdict) -> Int {
@@ -51,6 +62,10 @@ pub fn count(reviews: [Review], verdict: Verdict) -> Int {
 }
 
 fn examine(campaign: Campaign, promotion: Promotion, claim_text: Str) -> Finding {
+  claim if succeeds {
+    result.claim_text == claim_text and has_right_verdict(campaign, promotion, result)
+  }
+
   worded = wording.parse(claim_text) else return Finding {
     claim_text,
     judgment: Judgment { verdict: :unproven, grounds: :not_understood },
@@ -76,8 +91,7 @@ fn judge_saving(
   benchmark: Benchmark,
 ) -> Judgment {
   claim if succeeds {
-    result.grounds is :compared(_, value)
-      and (result.verdict is :supported) == savings.is_true(saving, promotion.pay, value)
+    is_right_on_saving(campaign, promotion, saving, benchmark, result)
   }
 
   items = valuation.appraise(campaign, promotion, benchmark)
@@ -168,19 +182,4 @@ fn judge_lowest(
     contradictions: earlier + alongside,
     gaps: rivals.flat_map(rival => spans.gaps(rival.sku, rival.days, promotion.channels)),
   }
-}
-
-spec fn is_right_on_lowest(
-  campaign: Campaign,
-  promotion: Promotion,
-  period: Period,
-  scope: Scope,
-  judgment: Judgment,
-) -> Bool {
-  :searched(window, _) = judgment.grounds else return false
-  is_undercut = lowest.was_undercut(campaign, promotion, scope, window)
-    or lowest.is_undercut_meanwhile(campaign, promotion, scope)
-  period.is_window(promotion.offer.from, window)
-    and (judgment.verdict is :supported) == lowest.is_true(campaign, promotion, scope, window)
-    and (judgment.verdict is :overstated) == is_undercut
 }

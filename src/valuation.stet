@@ -330,6 +330,6 @@ spec fn unit_value(source: Source) -> Int {
   whole * source.percent.units / 1000
 }
 
-spec fn item_value(item: Item) -> Int {
+pub spec fn item_value(item: Item) -> Int {
   if item.appraisal is :valued(source) { unit_value(source) * item.quantity } else { 0 }
 }

@@ -1,0 +1,56 @@
+// What the library's findings have to be. None of this runs.
+part of audit
+
+// Each of the offer's claims has the right finding, in their order.
+spec fn is_right_review(campaign: Campaign, promotion: Promotion, given: Review) -> Bool {
+  given.promotion == promotion
+    and given.findings.size == promotion.offer.claims.size
+    and every at, finding in given.findings {
+      finding.claim_text == promotion.offer.claims[at]
+        and has_right_verdict(campaign, promotion, finding)
+    }
+}
+
+spec fn has_right_verdict(campaign: Campaign, promotion: Promotion, finding: Finding) -> Bool {
+  opaque
+
+  judgment = finding.judgment
+  worded = wording.parse(finding.claim_text) else return judgment.verdict is :unproven
+  match worded.meaning {
+    :saving(saving, benchmark) =>
+      is_right_on_saving(campaign, promotion, saving, benchmark, judgment)
+    :lowest(period, scope) => is_right_on_lowest(campaign, promotion, period, scope, judgment)
+  }
+}
+
+// A saving is compared with the sum of the right values, and with no other amount.
+spec fn is_right_on_saving(
+  campaign: Campaign,
+  promotion: Promotion,
+  saving: Saving,
+  benchmark: Benchmark,
+  judgment: Judgment,
+) -> Bool {
+  :compared(items, total) = judgment.grounds else return false
+  is_true = savings.is_true(saving, promotion.pay, total)
+  are_all_valued = every item in items { item.appraisal is :valued(_) }
+  valuation.are_right(campaign, promotion, benchmark, items)
+    and total.units == items.sum(item => valuation.item_value(item))
+    and (judgment.verdict is :supported) == is_true
+    and (judgment.verdict is :overstated) == (are_all_valued and not is_true)
+}
+
+spec fn is_right_on_lowest(
+  campaign: Campaign,
+  promotion: Promotion,
+  period: Period,
+  scope: Scope,
+  judgment: Judgment,
+) -> Bool {
+  :searched(window, _) = judgment.grounds else return false
+  is_undercut = lowest.was_undercut(campaign, promotion, scope, window)
+    or lowest.is_undercut_meanwhile(campaign, promotion, scope)
+  period.is_window(promotion.offer.from, window)
+    and (judgment.verdict is :supported) == lowest.is_true(campaign, promotion, scope, window)
+    and (judgment.verdict is :overstated) == is_undercut
+}
