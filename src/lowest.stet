@@ -240,9 +240,21 @@ spec fn is_cheaper(price: Money, sizes: Sizes?, pay: Price) -> Bool {
 
 // Returns the most days, counting back from the end, in which this is the lowest price.
 pub fn longest_run(rivals: [Rival], pay: Price, rule: Rule) -> Count? {
+  claim if result is some(count) { is_lowest_run(rivals, count, pay, rule) }
+
   count = try Count.of(try rivals.map(rival => rival.clear_days(pay)).min())
-  recent = rivals.map(rival => Rival { ..rival, days: rival.days.last_items(count) })
-  if standing(recent, pay, rule) is :lowest { count } else { none }
+  if standing(most_recent(rivals, count), pay, rule) is :lowest { count } else { none }
+}
+
+pub spec fn is_lowest_run(rivals: [Rival], count: Size, pay: Price, rule: Rule) -> Bool {
+  (every rival in rivals { count <= rival.days.size })
+    and most_recent(rivals, count) returns _
+    and standing(most_recent(rivals, count), pay, rule) returns _
+    and standing(most_recent(rivals, count), pay, rule) is :lowest
+}
+
+fn most_recent(rivals: [Rival], count: Size) -> List<Rival> {
+  rivals.map(rival => Rival { ..rival, days: rival.days.last_items(count) })
 }
 
 fn Rival.clear_days(self, pay: Price) -> Size {

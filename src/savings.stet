@@ -44,7 +44,7 @@ pub fn Saving.strongest(self, pay: Price, reference: Money) -> Saving? {
   }
 }
 
-spec fn is_at_least(saving: Saving, other: Saving) -> Bool {
+pub spec fn is_at_least(saving: Saving, other: Saving) -> Bool {
   match saving {
     :percent_off(a) => other is :percent_off(b) and a >= b
     :amount_off(a) => other is :amount_off(b) and a >= b

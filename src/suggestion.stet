@@ -8,12 +8,44 @@ import ./wording { Claim }
 
 // Keeps the kind of claim that was written if it can, and otherwise looks for a percentage off.
 pub fn strongest(campaign: Campaign, promotion: Promotion, written: Claim) -> Claim? {
+  claim if succeeds and result is some(best) { is_true(campaign, promotion, best) }
+  claim if succeeds and result is some(best) and written is not :saving(_, :size(_)) {
+    respects_whole_line(campaign, promotion, best)
+  }
+
+  // A saving that's true is never answered with a smaller one, or with none.
+  claim if succeeds
+      and written is :saving(saving, benchmark)
+      and is_true(campaign, promotion, written) {
+    result is some(:saving(best, kept)) and kept == benchmark and savings.is_at_least(best, saving)
+  }
+
   same_kind = match written {
     :saving(saving, benchmark) => strongest_saving(campaign, promotion, saving, benchmark)
     :lowest(period, scope) => longest_lowest(campaign, promotion, period, scope)
   }
 
   same_kind else any_percentage(campaign, promotion, written)
+}
+
+pub spec fn is_true(campaign: Campaign, promotion: Promotion, meaning: Claim) -> Bool {
+  match meaning {
+    :saving(saving, benchmark) => valuation.reference(campaign, promotion, benchmark) returns total
+      and savings.is_true(saving, promotion.pay, total)
+    :lowest(period, scope) => any window: Window {
+      period.is_window(promotion.offer.from, window)
+        and lowest.is_true(campaign, promotion, scope, window)
+    }
+  }
+}
+
+// Naming a size doesn't make an unsold sample worth more than its whole line would.
+spec fn respects_whole_line(campaign: Campaign, promotion: Promotion, meaning: Claim) -> Bool {
+  :saving(_, :size(size)) = meaning else return true
+  if not valuation.needs_sample_rule(campaign, promotion, promotion.offer.sku) { return true }
+  valuation.reference(campaign, promotion, :size(size)) returns by_size
+    and valuation.reference(campaign, promotion, :contents) returns by_line
+    and by_size <= by_line
 }
 
 fn any_percentage(campaign: Campaign, promotion: Promotion, written: Claim) -> Claim? {
@@ -41,7 +73,9 @@ fn strongest_saving(
   kind: Saving,
   benchmark: Benchmark,
 ) -> Claim? {
-  total = valuation.total(valuation.appraise(campaign, promotion, benchmark))
+  claim if succeeds and result is some(best) { is_true(campaign, promotion, best) }
+
+  total = valuation.reference(campaign, promotion, benchmark)
   :saving(try kind.strongest(promotion.pay, total), benchmark)
 }
 
@@ -52,6 +86,10 @@ fn longest_lowest(
   period: Period,
   scope: Scope,
 ) -> Claim? {
+  claim if succeeds and result is some(best) {
+    best is :lowest(_, _) and is_true(campaign, promotion, best)
+  }
+
   start = promotion.offer.from
   var window = period.before(start)
   if calendar.days_before(start, 365) is some(year) and year.size() > window.size() {
@@ -61,6 +99,9 @@ fn longest_lowest(
   rivals = lowest.find_rivals(campaign, promotion, scope, window)
   if not lowest.cheaper_alongside(campaign, promotion, rivals).is_empty() { return none }
   count = try lowest.longest_run(rivals, promotion.pay, promotion.platform.comparison)
+  spec run = Window { first: window.date(window.size() - count), end: start }
+  proof lowest.a_run_is_on_record(campaign, promotion, scope, window, run, rivals)
+  prove lowest.is_true(campaign, promotion, scope, run)
   :lowest(
     if count == calendar.year_so_far(start).size() { :this_year } else { :days(count) },
     scope,

@@ -67,6 +67,11 @@ pub fn appraise(campaign: Campaign, promotion: Promotion, benchmark: Benchmark) 
   }
 }
 
+// The amount that a saving is compared with.
+pub fn reference(campaign: Campaign, promotion: Promotion, benchmark: Benchmark) -> Money {
+  total(appraise(campaign, promotion, benchmark))
+}
+
 pub fn lookback_days(campaign: Campaign, promotion: Promotion, sku: Str) -> List<Day> {
   campaign.history.days(sku, promotion.channels, promotion.lookback)
 }
@@ -226,8 +231,7 @@ pub fn cheapest_size(campaign: Campaign, promotion: Promotion) -> Measure? {
 // its whole line allow.
 pub fn flatters_sample(campaign: Campaign, promotion: Promotion, size: Measure) -> Bool {
   is_unsold_sample(campaign, promotion, promotion.offer.sku)
-    and total(appraise(campaign, promotion, :size(size)))
-      > total(appraise(campaign, promotion, :contents))
+    and reference(campaign, promotion, :size(size)) > reference(campaign, promotion, :contents)
 }
 
 fn is_unsold_sample(campaign: Campaign, promotion: Promotion, sku: Str) -> Bool {

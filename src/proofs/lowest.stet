@@ -71,3 +71,27 @@ pub proof fn standing_is_on_record(
     )
   }
 }
+
+// The last days of a window are the days that a claim about just those would be judged by.
+pub proof fn a_run_is_on_record(
+  campaign: Campaign,
+  promotion: Promotion,
+  scope: Scope,
+  window: Window,
+  run: Window,
+  rivals: [Rival],
+) {
+  require are_rivals(campaign, promotion, scope, rivals),
+    have_days(campaign, promotion, window, rivals)
+  require run.end == window.end
+  require is_lowest_run(rivals, run.size(), promotion.pay, promotion.platform.comparison)
+  require not is_undercut_meanwhile(campaign, promotion, scope)
+
+  claim is_true(campaign, promotion, scope, run)
+
+  if most_recent(rivals, run.size()) returns recent {
+    prove are_rivals(campaign, promotion, scope, recent)
+    prove have_days(campaign, promotion, run, recent)
+    standing_is_on_record(campaign, promotion, scope, run, recent)
+  }
+}
