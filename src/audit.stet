@@ -66,6 +66,13 @@ fn examine(campaign: Campaign, promotion: Promotion, claim_text: Str) -> Finding
     result.claim_text == claim_text and has_right_verdict(campaign, promotion, result)
   }
 
+  claim if succeeds { has_true_suggestion(campaign, promotion, result) }
+  claim if succeeds
+      and wording.parse(claim_text) is some(given)
+      and suggestion.is_true(campaign, promotion, given.meaning) {
+    result.judgment.verdict is :supported
+  }
+
   worded = wording.parse(claim_text) else return Finding {
     claim_text,
     judgment: Judgment { verdict: :unproven, grounds: :not_understood },

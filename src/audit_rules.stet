@@ -8,6 +8,7 @@ spec fn is_right_review(campaign: Campaign, promotion: Promotion, given: Review)
     and every at, finding in given.findings {
       finding.claim_text == promotion.offer.claims[at]
         and has_right_verdict(campaign, promotion, finding)
+        and has_true_suggestion(campaign, promotion, finding)
     }
 }
 
@@ -21,6 +22,15 @@ spec fn has_right_verdict(campaign: Campaign, promotion: Promotion, finding: Fin
       is_right_on_saving(campaign, promotion, saving, benchmark, judgment)
     :lowest(period, scope) => is_right_on_lowest(campaign, promotion, period, scope, judgment)
   }
+}
+
+spec fn has_true_suggestion(campaign: Campaign, promotion: Promotion, finding: Finding) -> Bool {
+  opaque
+
+  text = finding.strongest_wording else return true
+  suggested = wording.parse(text) else return false
+  suggestion.is_true(campaign, promotion, suggested.meaning)
+    and wording.parse(finding.claim_text)?.language == suggested.language
 }
 
 // A saving is compared with the sum of the right values, and with no other amount.
@@ -53,4 +63,18 @@ spec fn is_right_on_lowest(
   period.is_window(promotion.offer.from, window)
     and (judgment.verdict is :supported) == lowest.is_true(campaign, promotion, scope, window)
     and (judgment.verdict is :overstated) == is_undercut
+}
+
+// Rule 6. The `require` is what `review` claims of each finding.
+pub proof fn a_suggestion_passes_the_check(
+  campaign: Campaign,
+  promotion: Promotion,
+  finding: Finding,
+) {
+  require has_true_suggestion(campaign, promotion, finding)
+
+  claim if finding.strongest_wording is some(text)
+      and examine(campaign, promotion, text) returns again {
+    again.judgment.verdict is :supported
+  }
 }

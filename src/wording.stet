@@ -113,7 +113,19 @@ fn read_zhe(text: Str) -> Tenths? {
   if 0 <= zhe < 10 { Tenths.units(1000 - zhe.units) } else { none }
 }
 
+// The words are read back on every call, so that a slip here can't put a false claim in print.
 pub fn Language.write(self, meaning: Claim) -> Text {
+  claim parse(result) == Wording { meaning, language: self }
+
+  text = @compose(meaning)
+  if parse(text) != (Wording { meaning, language: self }) {
+    panic("a wording reads back as written")
+  }
+
+  text
+}
+
+fn Language.compose(self, meaning: Claim) -> Text {
   match meaning {
     :lowest(period, :this_size) => @write_period(period)
     :lowest(period, :all_sizes) => @qualify(@write_period(period), @template(:all_sizes))

@@ -76,3 +76,25 @@ test "whatever is understood means the same once it's rewritten" (
     expect parse(wording.language.write(wording.meaning)) == wording
   }
 }
+
+test "the smallest and largest figures read back, with every qualifier that they can have" {
+  units = each(1, 10, 100, 1000, 100_000, Int.max_value())
+  price = Price(Yuan.units(units))
+  named = Benchmark.size(size("{price}{each(measure.Unit.all).name}"))
+  var meanings: List<Claim> = [
+    :saving(:was(price), :own_price),
+    :saving(:worth(price), :contents),
+    :saving(:worth(price), named),
+    :lowest(:days(units), :this_size),
+    :lowest(:days(units), :all_sizes),
+  ]
+  for saving in [Saving.amount_off(price), :percent_off(0.1), :percent_off(50), :percent_off(100)] {
+    for benchmark in [named, :own_price, :contents] { meanings.push(:saving(saving, benchmark)) }
+  }
+
+  for meaning in meanings {
+    for language in Language.all {
+      expect parse(language.write(meaning)) == Wording { meaning, language }
+    }
+  }
+}
