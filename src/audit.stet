@@ -1,5 +1,5 @@
 // The library's entry point, which gives a verdict on each claim in a campaign.
-import ./calendar { Window }
+import ./calendar { Count, Window }
 import ./campaign { Campaign, Offer, Promotion }
 import ./invalid { Invalid }
 import ./lowest { Period, Rival, Scope, Standing }
@@ -7,10 +7,11 @@ import ./money { Money, Price }
 import ./savings { Saving }
 import ./spans { Contradiction, Gap }
 import ./suggestion
+import ./timeline { Entry }
 import ./valuation { Benchmark, Item, Sizes }
 import ./wording { Claim }
 
-part audit_rules
+part audit_rules, harms
 
 pub type Verdict =
   | supported

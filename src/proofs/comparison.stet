@@ -114,3 +114,19 @@ proof fn same_rest(
   claim stays_from(days, basis.counts_from(0, from, days.size), price)
     == evidence.stays_at(price, basis.counts_from(start, start + from, stop), stop)
 }
+
+pub proof fn a_stretch_outlasts_a_rise(
+  evidence: Evidence,
+  window: Window,
+  price: Money,
+  rule: Rule,
+  rise: Window,
+) {
+  require held_within(evidence, window, price, rule), rise.size() < rule.minimum_days
+
+  claim any day in window.first.day_number()..window.end.day_number() {
+    not (rise.first.day_number() <= day < rise.end.day_number())
+      and evidence.price(day) is some(paid)
+      and paid >= price
+  }
+}

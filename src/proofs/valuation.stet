@@ -29,3 +29,37 @@ proof fn a_right_value_keeps_the_rules(
       and (benchmark is :size(_) or overlooks_no_size(campaign, promotion, sku, appraisal))
   }
 }
+
+pub proof fn an_own_price_was_held(
+  campaign: Campaign,
+  promotion: Promotion,
+  items: [Item],
+  sum: money.Price,
+) {
+  require are_right(campaign, promotion, :own_price, items)
+  require sum.units == items.sum(item => item_value(item))
+
+  spec evidence = campaign.history.evidence(promotion.offer.sku, promotion.channels)
+  claim comparison.held_within(evidence, promotion.lookback, sum, promotion.platform.comparison)
+
+  prove items.size == 1
+    and goes_by_own_price(campaign, promotion, promotion.offer.sku, items[0].appraisal)
+  prove comparison_price(campaign, promotion, promotion.offer.sku) is some(price) and price == sum
+}
+
+pub proof fn a_lone_sample_needs_a_rule(
+  campaign: Campaign,
+  promotion: Promotion,
+  benchmark: Benchmark,
+  items: [Item],
+) {
+  require are_right(campaign, promotion, benchmark, items)
+  require share(campaign, promotion, promotion.offer.sku) is none
+  require campaign.catalog.products.get(promotion.offer.sku) is some(product)
+    and product.contents.is_empty()
+
+  claim every item in items { item.appraisal is :unvalued(_) }
+
+  prove every item in items { quantity_of(item.sku, items) > 0 }
+  prove every item in items { item.sku == promotion.offer.sku }
+}

@@ -1,0 +1,102 @@
+// Things that must never get into print, each put in terms of single records and not of the rules.
+// They hold of any finding that `review` returns, and so of its suggestion, which passes the check.
+part of audit
+
+import ./comparison
+
+spec fn approves(
+  campaign: Campaign,
+  promotion: Promotion,
+  finding: Finding,
+  meaning: Claim,
+) -> Bool {
+  has_right_verdict(campaign, promotion, finding)
+    and finding.judgment.verdict is :supported
+    and wording.parse(finding.claim_text)?.meaning == meaning
+}
+
+// This record has a price for the product on offer, this many days before, where the platform
+// looks.
+spec fn is_earlier_record(
+  campaign: Campaign,
+  promotion: Promotion,
+  entry: Entry,
+  days_ago: Count,
+) -> Bool {
+  offer = promotion.offer
+  campaign.history.records(offer.sku).has(entry)
+    and (entry.channel == offer.platform or promotion.platform.other_channels.has(entry.channel))
+    and entry.first <= offer.from.day_number() - days_ago <= entry.last
+}
+
+pub proof fn nobody_has_a_receipt_below_the_lowest_price(
+  campaign: Campaign,
+  promotion: Promotion,
+  finding: Finding,
+  days: Count,
+  scope: Scope,
+  entry: Entry,
+  days_ago: Count,
+) {
+  require approves(campaign, promotion, finding, :lowest(:days(days), scope))
+  require is_earlier_record(campaign, promotion, entry, days_ago), days_ago <= days
+
+  claim if entry.price is some(paid) { paid >= promotion.pay }
+
+  spec evidence = campaign.history.evidence(promotion.offer.sku, promotion.channels)
+  prove if entry.price is some(paid) and finding.judgment.grounds is :searched(window, _) {
+    evidence.price(promotion.offer.from.day_number() - days_ago) is some(least)
+      and least <= paid
+      and evidence.had_price(least, window)
+  }
+}
+
+// The product could be had for `usual` on every day but a few, so "was" can't name more than that.
+pub proof fn a_brief_rise_is_never_the_former_price(
+  campaign: Campaign,
+  promotion: Promotion,
+  finding: Finding,
+  former: Price,
+  usual: Money,
+  rise: Window,
+) {
+  require approves(campaign, promotion, finding, :saving(:was(former), :own_price))
+  require rise.size() < promotion.platform.comparison.minimum_days
+  require every day in promotion.lookback.first.day_number()..promotion.offer.from.day_number() {
+    price = campaign.history.evidence(promotion.offer.sku, promotion.channels).price(day)
+    rise.first.day_number() <= day < rise.end.day_number() or (price else usual) <= usual
+  }
+
+  claim former <= usual
+
+  spec evidence = campaign.history.evidence(promotion.offer.sku, promotion.channels)
+  spec rule = promotion.platform.comparison
+  if finding.judgment.grounds is :compared(items, total) {
+    prove is_right_on_saving(campaign, promotion, :was(former), :own_price, finding.judgment)
+    valuation.an_own_price_was_held(campaign, promotion, items, total)
+    comparison.a_stretch_outlasts_a_rise(evidence, promotion.lookback, total, rule, rise)
+  }
+}
+
+// A set that's marked as a sample is left out, since it's valued by what it holds.
+pub proof fn a_giveaway_is_no_bargain_without_a_rule(
+  campaign: Campaign,
+  promotion: Promotion,
+  finding: Finding,
+  saving: Saving,
+  benchmark: Benchmark,
+) {
+  require campaign.catalog.products.get(promotion.offer.sku) is some(product)
+    and product.is_sample
+    and product.contents.is_empty()
+  require every entry in campaign.history.records(promotion.offer.sku) { entry.sales == 0 }
+  require promotion.platform.unsold_sample_percent is none
+
+  claim not approves(campaign, promotion, finding, :saving(saving, benchmark))
+
+  if is_right_on_saving(campaign, promotion, saving, benchmark, finding.judgment)
+      and finding.judgment.grounds is :compared(items, total) {
+    valuation.a_lone_sample_needs_a_rule(campaign, promotion, benchmark, items)
+    prove total == 0
+  }
+}
