@@ -22,6 +22,10 @@ pub fn paid_with_coupon(price: Money, amount: Money, minimum_spend: Money) -> Mo
     }
   }
 
+  // And it's the share of the smallest such basket, to the fen.
+  spec least = max(price.units, minimum_spend.units)
+  claim least == 0 or (result.units + 1) * least > price.units * (least - amount.units)
+
   smallest_basket = max(price, minimum_spend)
   if amount >= smallest_basket { return 0 }
   price.mul_div((smallest_basket - amount).units, smallest_basket.units, :down)
@@ -35,8 +39,12 @@ pub fn price_after_coupons(price: Money, coupons: [Coupon]) -> Money? {
     price.units - coupons.sum(coupon => open_amount(coupon, price)) <= pay.units <= price.units
   }
 
+  // No coupon is counted once the earlier ones have taken the price below its minimum spend.
+  claim if result is some(pay) { pay.units == left_after(price, coupons) }
+
   var pay = price
   for at, coupon in coupons {
+    invariant pay.units == left_after(price, coupons[..at])
     invariant price.units - coupons[..at].sum(each => open_amount(each, price)) <= pay.units
 
     if coupon.audience is :everyone and coupon.minimum_spend <= pay {
@@ -45,6 +53,14 @@ pub fn price_after_coupons(price: Money, coupons: [Coupon]) -> Money? {
   }
 
   pay
+}
+
+// In fen.
+spec fn left_after(price: Money, coupons: [Coupon]) -> Int {
+  coupon = coupons.last() else return price.units
+  before = left_after(price, coupons[..coupons.size - 1])
+  if coupon.audience != :everyone or before < coupon.minimum_spend.units { return before }
+  before - coupon.amount.units
 }
 
 pub spec fn open_amount(coupon: Coupon, price: Money) -> Int {

@@ -27,9 +27,13 @@ fn Listing.quote(self) -> Quote? {
       and quote.channel == @channel
       and quote.first == @from.day_number()
       and quote.last == @to.day_number()
-      and quote.pay <= listed
-      and (listed < (@minimum_spend else 0)
-        or quote.pay.units == max(listed.units - (@coupon else 0).units, 0))
+      and if listed < (@minimum_spend else 0) {
+        quote.pay == listed
+      } else {
+        quote.pay.units == max(listed.units - (@coupon else 0).units, 0)
+      }
+  } else {
+    result is none
   }
 
   price = try @price
@@ -106,6 +110,11 @@ pub fn History.new(skus: [Text], channels: [Text]) -> History {
 pub fn History.add_listing(edit self, listing: Listing) {
   claim if succeeds and listing.quote() is some(quote) {
     @listed(listing.sku) == (old self).listed(listing.sku) + [quote]
+  }
+
+  claim every other: Text {
+    (other == listing.sku and listing.price is not none)
+      or @listed(other) == (old self).listed(other)
   }
 
   claim if succeeds { gains_listing(old self, self, listing) }
