@@ -29,8 +29,11 @@ spec fn has_true_suggestion(campaign: Campaign, promotion: Promotion, finding: F
 
   text = finding.strongest_wording else return true
   suggested = wording.parse(text) else return false
+  written = wording.parse(finding.claim_text) else return false
   suggestion.is_true(campaign, promotion, suggested.meaning)
-    and wording.parse(finding.claim_text)?.language == suggested.language
+    and suggested.language == written.language
+    and (written.meaning is :saving(_, :size(_))
+      or suggestion.respects_whole_line(campaign, promotion, suggested.meaning))
 }
 
 // A saving is compared with the sum of the right values, and with no other amount.

@@ -40,7 +40,7 @@ pub spec fn is_true(campaign: Campaign, promotion: Promotion, meaning: Claim) ->
 }
 
 // Naming a size doesn't make an unsold sample worth more than its whole line would.
-spec fn respects_whole_line(campaign: Campaign, promotion: Promotion, meaning: Claim) -> Bool {
+pub spec fn respects_whole_line(campaign: Campaign, promotion: Promotion, meaning: Claim) -> Bool {
   :saving(_, :size(size)) = meaning else return true
   if not valuation.needs_sample_rule(campaign, promotion, promotion.offer.sku) { return true }
   valuation.reference(campaign, promotion, :size(size)) returns by_size
