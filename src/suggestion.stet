@@ -13,6 +13,10 @@ pub fn strongest(campaign: Campaign, promotion: Promotion, written: Claim) -> Cl
     respects_whole_line(campaign, promotion, best)
   }
 
+  claim if succeeds and result is some(best) and wording.has_words(written) {
+    wording.has_words(best)
+  }
+
   // A saving that's true is never answered with a smaller one, or with none.
   claim if succeeds
       and written is :saving(saving, benchmark)

@@ -42,6 +42,8 @@ fn Language.figure_in(self, phrase: Phrase, text: Str) -> Str? {
 
 // Returns none unless the whole text is understood, since any other word could change its meaning.
 pub fn parse(text: Str) -> Wording? {
+  claim if result is some(found) { has_words(found.meaning) }
+
   plain = text.lower_ascii().replace("（", "(").replace("）", ")").replace("￥", "¥")
   (headline, rest) = plain.trim().cut('(')
   qualifier = if rest is some(inside) { try inside.strip_suffix(")") } else { "" }
@@ -55,6 +57,8 @@ pub fn parse(text: Str) -> Wording? {
 }
 
 fn Language.read_claim(self, headline: Str, qualifier: Str) -> Claim? {
+  claim if result is some(meaning) { has_words(meaning) }
+
   if @read_period(headline) is some(period) {
     if qualifier.is_empty() { return :lowest(period, :this_size) }
     return if qualifier == @template(:all_sizes) { :lowest(period, :all_sizes) } else { none }
@@ -113,8 +117,18 @@ fn read_zhe(text: Str) -> Tenths? {
   if 0 <= zhe < 10 { Tenths.units(1000 - zhe.units) } else { none }
 }
 
+// "Was" can only be said of a product's own price, and "worth" never is.
+pub spec fn has_words(meaning: Claim) -> Bool {
+  match meaning {
+    :saving(:was(_), benchmark) => benchmark is :own_price
+    :saving(:worth(_), benchmark) => benchmark is not :own_price
+    else => true
+  }
+}
+
 // The words are read back on every call, so that a slip here can't put a false claim in print.
 pub fn Language.write(self, meaning: Claim) -> Text {
+  proved require has_words(meaning)
   claim parse(result) == Wording { meaning, language: self }
 
   text = @compose(meaning)
