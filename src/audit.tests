@@ -1,6 +1,6 @@
 import ./campaign { Offer }
 import ./coupons { Coupon }
-import ./helpers { january, prices_header }
+import ./helpers { january, prices_header, refusal }
 import ./history { Listing }
 import ./money { Yuan }
 import ./shop
@@ -130,6 +130,27 @@ test "thin records and unknown words are unproven" {
   expect verdicts(campaign) == ["unproven", "unproven"]
   shop.sell(edit campaign, "small", 9, 20, 400)
   expect verdicts(campaign) == ["unproven, no tmall 1-8", "unproven"]
+}
+
+test "a period or a value that's too large stops the review, and names its offer" {
+  (sku, claim_text, reason) = each(
+    ("small", "lowest in 999999 days", "999999 days goes back before the calendar begins"),
+    ("jumbo", "half price (unit price vs. 30ml)", "a value is too large to work out"),
+    ("set", "worth ¥1", "a value is too large to work out"),
+  )
+  var plan = shop.plan(shop.offer(sku, 1, [claim_text]))
+  shop.tmall(edit plan).compares_sizes = true
+  shop.tmall(edit plan).unsold_sample_percent = 100
+  var campaign = Campaign.new(plan)
+  shop.sell(edit campaign, "small", 1, 10, 90_000_000_000_000_000)
+  expect refusal(() => review(campaign)) == "offer sale: {reason}"
+}
+
+test "nothing is the lowest this year on New Year's Day" {
+  offer = Offer { ..shop.offer("small", 1, ["lowest this year"]), from: january(1) }
+  var campaign = Campaign.new(shop.plan(offer))
+  shop.sell(edit campaign, "small", 1, 10, 400)
+  expect verdicts(campaign) == ["unproven"]
 }
 
 // A row of the price list that starts on the offer's first day or later. Amounts are in hundreds.

@@ -19,6 +19,9 @@ test "a plan that doesn't hang together is refused" {
   expect refusal_after(plan => plan.offers[0].coupons = [
     Coupon { amount: 100, audience: :everyone },
   ]) == "offer sale: its coupons leave nothing to pay"
+  expect refusal_after(plan => plan.offers[0].coupons = [
+    Coupon { amount: 100.01, audience: :everyone },
+  ]) == "offer sale: its coupons come to more than its price"
   expect refusal_after(plan => shop.tmall(edit plan).other_channels = ["JD"])
     == "platform tmall: JD isn't one of the channels"
   expect refusal_after(plan => shop.tmall(edit plan).comparison.lookback_days = 999_999)
