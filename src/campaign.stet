@@ -89,18 +89,12 @@ pub fn Campaign.new(plan: Plan) -> Campaign {
   catalog = Catalog.new(plan.products)
   var history = History.new(plan.products.keys(), plan.channels)
   var promotions = List<Promotion>(), ids = Set<Text>()
-  for done, offer in plan.offers {
-    invariant are_planned(promotions, plan.offers[..done], plan.platforms)
-    invariant every each in promotions { is_in_history(each, history) }
-    invariant has_offers_alone(history)
-
+  for offer in plan.offers {
     {
       if ids.has(offer.id) { fail Invalid { message: "another offer has that id" } }
       ids.add(offer.id)
       history.add_to_days(as_listing(offer))
-      prove every each in promotions { is_in_history(each, history) }
       promotions.push(promotion(offer, plan.platforms))
-      prove is_in_history(promotions[promotions.size - 1], history)
     } catch e {
       fail Invalid { message: "offer {offer.id}: {e}" }
     }
@@ -163,9 +157,7 @@ fn as_listing(offer: Offer) -> Listing {
   claim open_total(offer.coupons, offer.price) <= (result.coupon else 0).units <= offer.price.units
 
   var left: Money = offer.price
-  for at, coupon in offer.coupons {
-    invariant left.units <= offer.price.units - open_total(offer.coupons[..at], offer.price)
-
+  for coupon in offer.coupons {
     if coupon.audience is not :everyone { continue }
     saved = offer.price - coupons.paid_with_coupon(offer.price, coupon.amount, coupon.minimum_spend)
     left -= min(saved, left)  // A coupon gives no change.

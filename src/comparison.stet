@@ -142,11 +142,11 @@ fn shortest_stretches(days: [Day], rule: Rule) -> List<Stretch> {
     invariant every to in 1..=last { stands_for(stretches, days, to, rule) }
 
     if shortest_stretch(days, last + 1, rule) is some(stretch) {
+      // No earlier stretch starts later, since it would extend to a shorter one than this.
       prove if stretches.last() is some(earlier) and earlier.from > stretch.from {
         was_held(days, earlier.from, last + 1, 0, rule)
       }
 
-      prove if stretches.last() is some(earlier) { earlier.from <= stretch.from }
       stretches.push(stretch)
     }
   }

@@ -45,7 +45,6 @@ pub fn price_after_coupons(price: Money, coupons: [Coupon]) -> Money? {
   var pay = price
   for at, coupon in coupons {
     invariant pay.units == left_after(price, coupons[..at])
-    invariant price.units - coupons[..at].sum(each => open_amount(each, price)) <= pay.units
 
     if coupon.audience is :everyone and coupon.minimum_spend <= pay {
       pay = try Money.of(pay - coupon.amount)

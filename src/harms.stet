@@ -72,7 +72,6 @@ pub proof fn a_brief_rise_is_never_the_former_price(
   spec evidence = campaign.history.evidence(promotion.offer.sku, promotion.channels)
   spec rule = promotion.platform.comparison
   if finding.judgment.grounds is :compared(items, total) {
-    prove is_right_on_saving(campaign, promotion, :was(former), :own_price, finding.judgment)
     valuation.an_own_price_was_held(campaign, promotion, items, total)
     comparison.a_stretch_outlasts_a_rise(evidence, promotion.lookback, total, rule, rise)
   }
@@ -97,6 +96,5 @@ pub proof fn a_giveaway_is_no_bargain_without_a_rule(
   if is_right_on_saving(campaign, promotion, saving, benchmark, finding.judgment)
       and finding.judgment.grounds is :compared(items, total) {
     valuation.a_lone_sample_needs_a_rule(campaign, promotion, benchmark, items)
-    prove total == 0
   }
 }

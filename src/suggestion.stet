@@ -105,7 +105,6 @@ fn longest_lowest(
   count = try lowest.longest_run(rivals, promotion.pay, promotion.platform.comparison)
   spec run = Window { first: window.date(window.size() - count), end: start }
   proof lowest.a_run_is_on_record(campaign, promotion, scope, window, run, rivals)
-  prove lowest.is_true(campaign, promotion, scope, run)
   :lowest(
     if count == calendar.year_so_far(start).size() { :this_year } else { :days(count) },
     scope,

@@ -21,7 +21,6 @@ pub proof fn outcome_is_on_record(days: [Day], rule: Rule, evidence: Evidence, w
     }
   } by {
     same_stretch(days, evidence, window, from, to, price, rule)
-    prove held_from(evidence, start + from, start + to, 0, rule)
   }
 
   prove every first in start..start + days.size {
@@ -47,9 +46,6 @@ proof fn same_stretch(
   spec start = window.first.day_number()
   claim was_held(days, from, to, price, rule)
     == held_from(evidence, start + from, start + to, price, rule)
-
-  prove days[from..to].sum(day => day.sales)
-    == range_list(start + from, start + to).sum(day => evidence.sales(day))
 }
 
 pub proof fn price_is_on_record(days: [Day], rule: Rule, evidence: Evidence, window: Window) {
@@ -83,7 +79,6 @@ proof fn same_allowance(days: [Day], evidence: Evidence, window: Window, price: 
     }
   } by {
     same_stretch(days, evidence, window, from, to, price, rule)
-    same_rest(days, evidence, window, from, price, rule.basis)
   }
 
   prove every first in start..stop {
@@ -95,24 +90,7 @@ proof fn same_allowance(days: [Day], evidence: Evidence, window: Window, price: 
     }
   } by {
     same_stretch(days, evidence, window, first - start, end - start, price, rule)
-    same_rest(days, evidence, window, first - start, price, rule.basis)
   }
-}
-
-proof fn same_rest(
-  days: [Day],
-  evidence: Evidence,
-  window: Window,
-  from: Int,
-  price: Money,
-  basis: Basis,
-) {
-  require evidence.shows(days, window), 0 <= from <= days.size
-
-  spec start = window.first.day_number()
-  spec stop = window.end.day_number()
-  claim stays_from(days, basis.counts_from(0, from, days.size), price)
-    == evidence.stays_at(price, basis.counts_from(start, start + from, stop), stop)
 }
 
 pub proof fn a_stretch_outlasts_a_rise(

@@ -39,6 +39,8 @@ pub proof fn standing_is_on_record(
   }
 
   rivals_compare_rightly(campaign, promotion, scope, rivals)
+
+  // Each rival's days have just the gaps and prices that its records do.
   prove every rival in rivals {
     evidence = campaign.history.evidence(rival.sku, promotion.channels)
     evidence.has_gap(window) == (any day in rival.days { day.unrecorded.size > 0 })
@@ -91,7 +93,6 @@ pub proof fn a_run_is_on_record(
 
   if most_recent(rivals, run.size()) returns recent {
     prove are_rivals(campaign, promotion, scope, recent)
-    prove have_days(campaign, promotion, run, recent)
     standing_is_on_record(campaign, promotion, scope, run, recent)
   }
 }

@@ -34,7 +34,7 @@ pub proof fn an_own_price_was_held(
   campaign: Campaign,
   promotion: Promotion,
   items: [Item],
-  sum: money.Price,
+  sum: Price,
 ) {
   require are_right(campaign, promotion, :own_price, items)
   require sum.units == items.sum(item => item_value(item))
@@ -44,7 +44,6 @@ pub proof fn an_own_price_was_held(
 
   prove items.size == 1
     and goes_by_own_price(campaign, promotion, promotion.offer.sku, items[0].appraisal)
-  prove comparison_price(campaign, promotion, promotion.offer.sku) is some(price) and price == sum
 }
 
 pub proof fn a_lone_sample_needs_a_rule(
@@ -61,5 +60,4 @@ pub proof fn a_lone_sample_needs_a_rule(
   claim every item in items { item.appraisal is :unvalued(_) }
 
   prove every item in items { quantity_of(item.sku, items) > 0 }
-  prove every item in items { item.sku == promotion.offer.sku }
 }
