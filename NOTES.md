@@ -49,10 +49,12 @@
   its coupon counts only if the item alone meets the minimum spend, and a coupon above the price makes
   it ¥0. Each row is reported by itself, unless another offer gives the very same line.
 - Sales from an offer's first day on are ignored, and its own days need no price-list rows.
-- A "lowest" claim's period has to meet the platform's duration and sales count too.
+- A "lowest" claim's period has to meet the platform's duration and sales count too. If it takes in
+  all sizes, any one of them may meet those.
 - A claim that understates is supported, but a "was" price has to be above the offer's.
 - If an item in a set has no value, a claim that the other items don't bear out is unproven, and not
   overstated. Selling a set isn't a sale of its items, and a set can't hold another.
+- A saving on a full size that was never sold is unproven for that reason, and lists no missing dates.
 - Percentages go to a tenth. The strongest wording keeps the claim's kind and language, and otherwise
   falls back on a percentage off. For "lowest" it looks back a year, or the claim's period if longer.
 - A record with an unknown SKU or channel stops the run, since skipping it could hide a lower price.

@@ -81,30 +81,50 @@ these fail with an `Invalid`, whose message says what's wrong.
 
 ## What's proved, and what's tested
 
-These are proved for every call that returns:
+The rule numbers are those of [NOTES.md](NOTES.md). The proofs cover every call that succeeds.
 
-- Given a product's records, each day gets the lowest price and the exact sales of the channels that
-  count, and a day that one of them leaves out is marked as missing.
-- A comparison price is never above a price that held for the required consecutive days and sales, so
-  a rise that's too short gains nothing. It's refused for want of a stretch only if there is none.
-- A saving is supported exactly when it's true, without rounding, of the amount that it's compared
-  with. The strongest saving of a kind is true too, and no true one is larger.
-- Prices for other sizes are rounded down, and a set's total is the sum of its items' values.
-- Every value comes from a product that was sold, and an unsold sample's also needs the platform's
-  rule. Finding whether something was sold is only tested.
-- An unsold sample in a set is worth no more than any full size that was sold would make it, at that
-  size's comparison price. If such a size has none, the sample has a value only if the size's whole
-  lookback is recorded, and no day's price would make it less. Finding a line's sizes is only tested.
-- The days before an offer support "lowest" exactly when none was cheaper, none is missing and they
-  include a stretch. Finding cheaper offers that run at the same time is only tested.
-- "Lowest" is never supported while a price-list row for one of the sizes that were looked at is cheaper
-  during the offer, on a channel that counts. That it isn't suggested then is only tested, as is that
-  no other row counts against it.
-- A past price after a coupon is no more than its share of any basket that could use the coupon. An
-  offer is lowered by no more than the coupons that are open to everyone and that its price qualifies
-  for. Private deals, free gifts and fully refunded rows never enter the history.
+**Of every finding that `audit.review` returns** ([src/audit_rules.stet](src/audit_rules.stet)), and for
+the meaning that its words were read to have, it's proved that:
 
-The rest is only tested: reading files and wordings, choosing the dates, channels and sizes to look at,
-passing each step's answer to the next, which price each basis picks (against a model), the
-contradicting dates, the reports, and that a suggested wording passes the check. A script checks 900
-claims against a million rows of sales, which takes about a second and 135 MB.
+- **Rule 1.** A comparison price is the highest that the platform's basis allows, on the offer's own
+  lookback days and channels. It always held for the required consecutive days and sales.
+- **Rule 2.** A saving is supported exactly when it's true, without rounding, of the sum of its items'
+  values. It's overstated exactly when it isn't and every item has a value. The items are the product or
+  its contents, each at its own comparison price or, where that's allowed, at another size's price,
+  scaled and rounded down ([src/value_rules.stet](src/value_rules.stet)).
+- **Rule 3.** Every value comes from a product that was sold before the offer, and an unsold sample's
+  also needs the platform's rule.
+- **Rule 7.** Unless the claim names a size, an unsold sample is worth no more than any full size of its
+  line that was sold would make it. If such a size has no comparison price, its whole lookback has to be
+  recorded, and no day's price may give less. The suggestion can't get round this by naming a size.
+- **Rules 4 and 8.** "Lowest" is supported exactly when no day of its period was cheaper or is missing,
+  no price-list row or other offer is cheaper during the offer, and the period has a stretch. It's
+  overstated exactly when something is cheaper. That takes in just the channels and sizes that count,
+  and a stretch of any of those sizes will do ([src/lowest_rules.stet](src/lowest_rules.stet)).
+- **Rule 6.** A suggested wording is supported if it's checked for the same offer, so the rules above
+  hold of it too. One link is **checked on every call** and not proved: each wording is read back as it's
+  written, and the program panics if its meaning has changed.
+
+[src/harms.stet](src/harms.stet) proves three consequences apart from these rules' wording, such as
+that no record on a channel that counts has a price below a supported "lowest in N days".
+
+**Of what those findings rest on**, it's proved that:
+
+- Every CSV row is passed on to be recorded, or else the file is refused. Each ordinary sale and each
+  price-list row enters the history once, with its own product, channel, dates, price and kept units, and
+  is never lost. Private deals, free gifts and fully refunded rows never enter it, and neither the price
+  list nor an offer counts as a sale.
+- Each offer is judged by its own platform's rules, and is in the history at no more than it charges.
+- **Rule 5.** An offer is lowered by just the coupons that are open to everyone and whose minimum spend
+  it meets by itself, in their order. A past price after a coupon is its share of the smallest basket
+  that could use the coupon, rounded down.
+
+**Only tested:**
+
+- Turning JSON, CSV cells and a claim's words into values, and which inputs are refused.
+- The contradicting and missing dates, the reasons given, and that a finding has a suggestion and it's
+  the strongest. [src/model.tests](src/model.tests) checks dates and suggestions against a plain model,
+  for "lowest" and "was".
+- How far a basket's coupon lowers an earlier offer's price in a later one's history.
+- The command, its reports and its exit codes, and that nothing panics.
+- Speed: a script checks 900 claims against a million rows of sales, in about a second and 135 MB.
