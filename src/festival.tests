@@ -170,3 +170,17 @@ test "a row that's later, no cheaper, off sale or needs a fuller basket doesn't 
     strongest wording: lowest this year
     """
 }
+
+test "a sample that a coupon made free hasn't been sold" {
+  terms = each("0,1,,,", "9.90,1,,9.90,", "9.90,1,,10,")
+  var planned = plan("s5", 25, "worth ¥50 (unit price vs. 30ml)")
+  shop.tmall(edit planned).compares_sizes = true
+  shop.tmall(edit planned).unsold_sample_percent = none
+  var campaign = stocked(planned, [s30])
+  campaign.history.read_sales("{sales_header}s5,tmall,2027-03-01,{terms},everyone")
+  expect finding(campaign) == """
+    UNPROVEN: worth ¥50 (unit price vs. 30ml)
+    s5: no value, as it's a sample that was never sold, and the platform has no rule for those
+    strongest wording: none
+    """
+}
