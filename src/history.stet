@@ -66,6 +66,10 @@ pub type History {
 }
   // Nothing that has been recorded is ever changed or lost.
   claim every method { keeps_all(old self, self) }
+  // Nothing counts as sold unless its customer paid something for it.
+  claim every pub method {
+    if (old self).has_only_paid_sales() { @has_only_paid_sales() }
+  }
 
 pub spec fn History.records(self, sku: Str) -> [Entry] {
   if @entries.get(sku) is some(found) { found } else { [] }
@@ -83,6 +87,12 @@ spec fn keeps_all(before: History, after: History) -> Bool {
   every sku: Text {
     before.records(sku).is_prefix_of(after.records(sku))
       and before.listed(sku).is_prefix_of(after.listed(sku))
+  }
+}
+
+spec fn History.has_only_paid_sales(self) -> Bool {
+  every sku: Text {
+    every entry in @records(sku) { entry.sales == 0 or (entry.price else 0) > 0 }
   }
 }
 
