@@ -32,7 +32,8 @@
 - A past coupon such as "50 off 300" is shared out pro rata if the item cost less than 300. An offer
   can't advertise such a coupon, and its other coupons apply in the order that they're listed.
 - A row at ¥0 is a free gift. It isn't a sale, and nor is a private deal or a fully refunded row, so a
-  sample with only those has never been sold.
+  sample with only those has never been sold. A row whose coupon leaves nothing to pay isn't a sale
+  either, but if everyone could use the coupon, that day's price is ¥0.
 - In a set, a sample that has been sold is valued by its own sales alone. No sample sets another
   size's price.
 - A never-sold sample's value accounts for every full size of its line that an ordinary customer bought

@@ -170,6 +170,10 @@ spec fn gains_listing(before: History, after: History, listing: Listing) -> Bool
 
 spec fn Sale.kept(self) -> Int { @units - (@refunded else 0) }
 
+fn Sale.paid(self) -> Money {
+  paid_with_coupon(@price, @coupon else 0, @minimum_spend else 0)
+}
+
 spec fn Sale.is_ordinary(self) -> Bool { @audience is :everyone and @price > 0 and @kept() > 0 }
 
 spec fn gains_sale(before: History, after: History, sale: Sale) -> Bool {
@@ -178,8 +182,8 @@ spec fn gains_sale(before: History, after: History, sale: Sale) -> Bool {
     and entry.channel == sale.channel
     and entry.first == sale.date.day_number()
     and entry.last == sale.date.day_number()
-    and entry.sales == sale.kept()
     and entry.price == paid_with_coupon(sale.price, sale.coupon else 0, sale.minimum_spend else 0)
+    and entry.sales == if (entry.price else 0) > 0 { sale.kept() } else { 0 }
 }
 
 pub fn History.add_sale(edit self, sale: Sale) {
@@ -191,12 +195,14 @@ pub fn History.add_sale(edit self, sale: Sale) {
     identical(self, old self)
   }
 
-  // So a product counts as sold from the day after its first ordinary sale, and no sooner.
+  // So a product counts as sold from the day after its first paid ordinary sale, and no sooner.
   claim if succeeds {
     every date: Date {
       @has_sale_before(sale.sku, date)
         == ((old self).has_sale_before(sale.sku, date)
-          or (sale.is_ordinary() and sale.date.day_number() < date.day_number()))
+          or (sale.is_ordinary()
+            and sale.paid() > 0
+            and sale.date.day_number() < date.day_number()))
     }
   }
 
@@ -215,14 +221,17 @@ pub fn History.add_sale(edit self, sale: Sale) {
     else fail Invalid { message: "more units were refunded than sold" }
   if kept == 0 or sale.price == 0 or sale.audience is not :everyone { return }
 
-  @total_sales = @total_sales.checked_add(kept)
+  // If a coupon covered it all, anyone could have it for nothing that day, but none was sold.
+  price = sale.paid()
+  sales: Units = if price == 0 { 0 } else { kept }
+  @total_sales = @total_sales.checked_add(sales)
     else fail Invalid { message: "there are too many units to count" }
   @record(sale.sku, Entry {
     channel: sale.channel,
     first: sale.date.day_number(),
     last: sale.date.day_number(),
-    price: paid_with_coupon(sale.price, sale.coupon else 0, sale.minimum_spend else 0),
-    sales: kept,
+    price,
+    sales,
   })
 }
 

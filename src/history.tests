@@ -32,6 +32,13 @@ test "private deals, free gifts and refunded orders aren't sales" {
   expect not records.was_sold_before("serum", january(9))
 }
 
+test "a coupon that covers the whole price lowers the day's price, but sells nothing" {
+  (coupon, expected) = each(("9.89", "5 at 0.01"), ("9.90", "0 at 0.00"), ("10", "0 at 0.00"))
+  records = history("", "serum,tmall,2027-01-01,9.90,5,,{coupon},,everyone")
+  expect first_days(records)[0] == expected
+  expect records.was_sold_before("serum", january(9)) == (coupon == "9.89")
+}
+
 test "a bad row is refused with its line" {
   expect refusal(() => history("serum,tmall,2027-01-02,2027-01-01,9,,", ""))
     == "line 2: it ends before it starts"
