@@ -123,14 +123,15 @@ test "a claim that names a size goes by that size's comparison price alone" {
   expect sample_alone("10% off (unit price vs. 75ml)", thin) == """
     UNPROVEN: 10% off (unit price vs. 75ml)
     s5: no value, as no full size to compare it with has a comparison price
-    strongest wording: half price (unit price vs. 30ml)
+    strongest wording: none
     """
 }
 
 test "thin records don't get a dearer size suggested for a sample" {
   thin = each(Bottle { ..s75, units: 19 }, Bottle { ..s75, until: "2027-11-09" })
-  expect sample_alone("half price", s75).ends_with("wording: 16.6% off (unit price vs. 75ml)")
-  expect sample_alone("half price", thin).ends_with("wording: none")
+  text = each("half price", "10% off (unit price vs. 75ml)", "10% off (unit price vs. 1ml)")
+  expect sample_alone(text, s75).ends_with("wording: 16.6% off (unit price vs. 75ml)")
+  expect sample_alone(text, thin).ends_with("wording: none")
 }
 
 // s30 is offered at ¥150, and jd counts as well. These rows are added to the price list.
