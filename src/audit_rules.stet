@@ -32,7 +32,7 @@ spec fn has_true_suggestion(campaign: Campaign, promotion: Promotion, finding: F
   written = wording.parse(finding.claim_text) else return false
   suggestion.is_true(campaign, promotion, suggested.meaning)
     and suggested.language == written.language
-    and (written.meaning is :saving(_, :size(_))
+    and (suggestion.keeps_benchmark(written.meaning, suggested.meaning)
       or suggestion.respects_whole_line(campaign, promotion, suggested.meaning))
 }
 

@@ -9,8 +9,8 @@ import ./wording { Claim }
 // Keeps the kind of claim that was written if it can, and otherwise looks for a percentage off.
 pub fn strongest(campaign: Campaign, promotion: Promotion, written: Claim) -> Claim? {
   claim if succeeds and result is some(best) { is_true(campaign, promotion, best) }
-  claim if succeeds and result is some(best) and written is not :saving(_, :size(_)) {
-    respects_whole_line(campaign, promotion, best)
+  claim if succeeds and result is some(best) {
+    keeps_benchmark(written, best) or respects_whole_line(campaign, promotion, best)
   }
 
   claim if succeeds and result is some(best) and wording.has_words(written) {
@@ -41,6 +41,10 @@ pub spec fn is_true(campaign: Campaign, promotion: Promotion, meaning: Claim) ->
         and lowest.is_true(campaign, promotion, scope, window)
     }
   }
+}
+
+pub spec fn keeps_benchmark(written: Claim, suggested: Claim) -> Bool {
+  written is :saving(_, chosen) and suggested is :saving(_, kept) and kept == chosen
 }
 
 // Naming a size doesn't make an unsold sample worth more than its whole line would.
