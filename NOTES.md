@@ -2,9 +2,7 @@
 
 ## Open questions
 
-- **May a suggestion name a dearer size for a never-sold sample that's offered alone?** Not if a size
-  without a comparison price lowers the sample's value or leaves it with none. But claims that name a
-  size themselves go by comparison prices alone, and so do their suggestions.
+None.
 
 ## Rules that must always hold
 
@@ -43,6 +41,8 @@
     value. An unproven claim lists that size's missing dates, once.
   - One without, but fully recorded, counts at its lowest price in the lookback, or not at all if it
     was off sale throughout. It can only lower the value: some full size needs a comparison price.
+- A suggestion for a never-sold sample may keep the size that the claim named. It names no other that
+  would value the sample above what its whole line does.
 - History ends on the day before an offer starts, and "this year" is the calendar year of its start.
 - An earlier offer in the campaign is part of a later one's price history. A cheaper offer that runs at
   the same time, on a channel that counts, contradicts "lowest". So check rival drafts separately.

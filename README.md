@@ -96,7 +96,8 @@ the meaning that its words were read to have, it's proved that:
   also needs the platform's rule.
 - **Rule 7.** Unless the claim names a size, an unsold sample is worth no more than any full size of its
   line that was sold would make it. If such a size has no comparison price, its whole lookback has to be
-  recorded, and no day's price may give less. The suggestion can't get round this by naming a size.
+  recorded, and no day's price may give less. A suggestion can't get round this by naming a size that
+  the claim didn't.
 - **Rules 4 and 8.** "Lowest" is supported exactly when no day of its period was cheaper or is missing,
   no price-list row or other offer is cheaper during the offer, and the period has a stretch. It's
   overstated exactly when something is cheaper. That takes in just the channels and sizes that count,

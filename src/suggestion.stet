@@ -29,7 +29,7 @@ pub fn strongest(campaign: Campaign, promotion: Promotion, written: Claim) -> Cl
     :lowest(period, scope) => longest_lowest(campaign, promotion, period, scope)
   }
 
-  same_kind else any_percentage(campaign, promotion, written)
+  same_kind else any_percentage(campaign, promotion)
 }
 
 pub spec fn is_true(campaign: Campaign, promotion: Promotion, meaning: Claim) -> Bool {
@@ -56,7 +56,7 @@ pub spec fn respects_whole_line(campaign: Campaign, promotion: Promotion, meanin
     and by_size <= by_line
 }
 
-fn any_percentage(campaign: Campaign, promotion: Promotion, written: Claim) -> Claim? {
+fn any_percentage(campaign: Campaign, promotion: Promotion) -> Claim? {
   kind = Saving.percent_off(100)
   if strongest_saving(campaign, promotion, kind, :own_price) is some(own) { return own }
 
@@ -65,10 +65,7 @@ fn any_percentage(campaign: Campaign, promotion: Promotion, written: Claim) -> C
     :contents
   } else {
     size = try valuation.cheapest_size(campaign, promotion)
-
-    // Only a claim that names a size may pass over the sizes that have no comparison price.
-    names_size = written is :saving(_, :size(_))
-    if not names_size and valuation.flatters_sample(campaign, promotion, size) { return none }
+    if valuation.flatters_sample(campaign, promotion, size) { return none }
     :size(size)
   }
 
