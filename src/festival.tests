@@ -185,3 +185,17 @@ test "a sample that a coupon made free hasn't been sold" {
     strongest wording: none
     """
 }
+
+test "another bottle's sales don't make a rise that sold nothing a period to be lowest in" {
+  var campaign = stocked(plan("s30", 170, "lowest in 7 days (unit price of all sizes)"), [
+    Bottle { ..s30, price: 150, until: "2027-11-03" },
+    s75,
+  ])
+  campaign.history.read_prices(prices_header + "s30,tmall,2027-11-04,2027-11-10,399,,")
+  campaign.history.read_sales(sales_header + "s75,tmall,2027-11-05,450,50,,,,everyone")
+  expect finding(campaign) == """
+    UNPROVEN: lowest in 7 days (unit price of all sizes)
+    no price held for 7 days and 20 sales in the 7 days before the offer
+    strongest wording: none
+    """
+}
