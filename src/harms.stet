@@ -77,6 +77,23 @@ pub proof fn a_brief_rise_is_never_the_former_price(
   }
 }
 
+// Once a customer has bought the product, no other size's sales can vouch for its price.
+pub proof fn a_brief_rise_is_never_a_period_to_be_lowest_in(
+  campaign: Campaign,
+  promotion: Promotion,
+  finding: Finding,
+  period: Period,
+  scope: Scope,
+) {
+  require approves(campaign, promotion, finding, :lowest(period, scope))
+  require campaign.history.has_sale_before(promotion.offer.sku, promotion.offer.from)
+
+  spec evidence = campaign.history.evidence(promotion.offer.sku, promotion.channels)
+  claim finding.judgment.grounds is :searched(window, _)
+    and period.is_window(promotion.offer.from, window)
+    and comparison.held_within(evidence, window, 0, promotion.platform.comparison)
+}
+
 // A set that's marked as a sample is left out, since it's valued by what it holds.
 pub proof fn a_giveaway_is_no_bargain_without_a_rule(
   campaign: Campaign,
