@@ -51,7 +51,7 @@ None.
   it ¥0. Each row is reported by itself, unless another offer gives the very same line.
 - Sales from an offer's first day on are ignored, and its own days need no price-list rows.
 - A "lowest" claim's period has to meet the platform's duration and sales count too. If it takes in
-  all sizes, any one of them may meet those.
+  all sizes, another size may meet those only if the product on offer was never sold.
 - A claim that understates is supported, but a "was" price has to be above the offer's.
 - If an item in a set has no value, a claim that the other items don't bear out is unproven, and not
   overstated. Selling a set isn't a sale of its items, and a set can't hold another.

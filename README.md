@@ -101,12 +101,13 @@ the meaning that its words were read to have, it's proved that:
 - **Rules 4 and 8.** "Lowest" is supported exactly when no day of its period was cheaper or is missing,
   no price-list row or other offer is cheaper during the offer, and the period has a stretch. It's
   overstated exactly when something is cheaper. That takes in just the channels and sizes that count,
-  and a stretch of any of those sizes will do ([src/lowest_rules.stet](src/lowest_rules.stet)).
+  and the stretch has to be the product's own unless it was never sold
+  ([src/lowest_rules.stet](src/lowest_rules.stet)).
 - **Rule 6.** A suggested wording is supported if it's checked for the same offer, so the rules above
   hold of it too. One link is **checked on every call** and not proved: each wording is read back as it's
   written, and the program panics if its meaning has changed.
 
-[src/harms.stet](src/harms.stet) proves three consequences apart from these rules' wording, such as
+[src/harms.stet](src/harms.stet) proves four consequences apart from these rules' wording, such as
 that no record on a channel that counts has a price below a supported "lowest in N days".
 
 **Of what those findings rest on**, it's proved that:

@@ -199,3 +199,9 @@ test "another bottle's sales don't make a rise that sold nothing a period to be 
     strongest wording: none
     """
 }
+
+test "only a size that was never sold may rely on another's sales to be lowest of all sizes" {
+  (units, verdict) = each((0, "SUPPORTED"), (1, "UNPROVEN"), (19, "UNPROVEN"), (20, "SUPPORTED"))
+  planned = plan("s75", 400, "lowest this year (unit price of all sizes)")
+  expect finding(stocked(planned, [s30, Bottle { ..s75, units }])).starts_with(verdict)
+}

@@ -15,8 +15,13 @@ part lowest_rules, proofs/lowest
 pub type Period = this_year | days(Count)
 pub type Scope = this_size | all_sizes
 
-// One product's days in the period. `sizes` is none for the product that's on offer.
-pub data Rival { sku: Text, sizes: Sizes?, days: List<Day> }
+// One product's days in the period.
+pub data Rival {
+  sku: Text,
+  sizes: Sizes?,           // This is none for the product that's on offer.
+  may_vouch: Bool = true,  // Whether a stretch of its days meets the duration and sales count.
+  days: List<Day>,
+}
 
 pub fn Period.before(self, start: Date) -> Window {
   claim if succeeds { @is_window(start, result) }
@@ -43,12 +48,15 @@ pub fn find_rivals(
     Rival { sku, sizes: none, days: campaign.history.days(sku, promotion.channels, window) },
   ]
   if scope is :this_size { return rivals }
+
+  is_new = not campaign.history.was_sold_before(sku, promotion.offer.from)
   for other in campaign.catalog.siblings(sku) {
     if campaign.catalog.product(other.sku).is_sample { continue }
     wanted = campaign.catalog.product(sku).size else panic("a product in a line has a size")
     rivals.push(Rival {
       sku: other.sku,
       sizes: Sizes { sold: other.size, wanted },
+      may_vouch: is_new,
       days: campaign.history.days(other.sku, promotion.channels, window),
     })
   }
@@ -72,6 +80,7 @@ pub spec fn are_rivals(
   none_is_left_out and every rival in rivals {
     counts(campaign, promotion, scope, rival.sku)
       and has_its_sizes(campaign, promotion, rival.sku, rival.sizes)
+      and rival.may_vouch == may_vouch(campaign, promotion, rival.sku)
   }
 }
 
@@ -208,7 +217,10 @@ pub fn standing(rivals: [Rival], pay: Price, rule: Rule) -> Standing {
     any day in rival.days { day.unrecorded.size > 0 }
   }
 
-  spec has_stretch = any rival in rivals { comparison.establish(rival.days, rule) != :not_held }
+  spec has_stretch = any rival in rivals {
+    rival.may_vouch and comparison.establish(rival.days, rule) != :not_held
+  }
+
   claim (result is :undercut) == was_cheaper
   claim (result is :lowest) == (has_stretch and not was_cheaper and not has_gap)
 
@@ -216,8 +228,11 @@ pub fn standing(rivals: [Rival], pay: Price, rule: Rule) -> Standing {
   if rivals.any(rival => rival.days.any(day => not day.is_recorded())) { return :unrecorded }
 
   // Without this, a two-day rise would be enough for "lowest in 2 days".
-  if rivals.all(rival => comparison.establish(rival.days, rule) is :not_held) { return :not_held }
-  :lowest
+  if rivals.any(rival => rival.vouches(rule)) { :lowest } else { :not_held }
+}
+
+fn Rival.vouches(self, rule: Rule) -> Bool {
+  @may_vouch and comparison.establish(@days, rule) is not :not_held
 }
 
 fn Rival.undercuts(self, day: Day, pay: Price) -> Bool {

@@ -91,8 +91,15 @@ spec fn has_a_stretch(
   any sku: Text {
     evidence = campaign.history.evidence(sku, promotion.channels)
     counts(campaign, promotion, scope, sku)
+      and may_vouch(campaign, promotion, sku)
       and comparison.held_within(evidence, window, 0, promotion.platform.comparison)
   }
+}
+
+// Only a product that was never sold may rely on another size's duration and sales.
+spec fn may_vouch(campaign: Campaign, promotion: Promotion, sku: Str) -> Bool {
+  sku == promotion.offer.sku
+    or not campaign.history.has_sale_before(promotion.offer.sku, promotion.offer.from)
 }
 
 spec fn counts(campaign: Campaign, promotion: Promotion, scope: Scope, sku: Str) -> Bool {

@@ -124,8 +124,14 @@ fn has_stretch(facts: [Fact]) -> Bool {
   })
 }
 
-fn is_settled(facts: [Fact]) -> Bool {
-  has_stretch(facts) and facts.all(fact => fact.missing.is_empty())
+fn World.sold_small(self) -> Bool {
+  World { ..self, jd_counts: true }.facts([:small], offer_day).any(fact => fact.sales > 0)
+}
+
+fn World.settles(self, facts: [Fact]) -> Bool {
+  is_new = not @sold_small()
+  has_stretch(facts.filter(fact => is_new or fact.bottle == :small))
+    and facts.all(fact => fact.missing.is_empty())
 }
 
 // `limit` is for 30ml.
@@ -176,7 +182,7 @@ test "the verdict, dates and longest period for lowest agree with a model" (
   expect finding.judgment.verdict
     == if against.size > 0 {
       :overstated
-    } else if is_settled(facts) {
+    } else if world.settles(facts) {
       :supported
     } else {
       :unproven
@@ -186,7 +192,7 @@ test "the verdict, dates and longest period for lowest agree with a model" (
 
   for first in 0..offer_day {
     period = world.facts(bottles, offer_day - first)
-    if is_settled(period) and below(period, pay).is_empty() {
+    if world.settles(period) and below(period, pay).is_empty() {
       expect finding.strongest_wording == lowest_since(first, all_sizes)
       return
     }
@@ -207,13 +213,11 @@ test "the verdict, dates and suggestion for a former price agree with a model" (
   former = pay + 10 * per_ml
   finding = world.finding("was ¥{former}")
   facts = world.facts([:small], lookback)
-  if not is_settled(facts) {
+  if not world.settles(facts) {
     expect finding.judgment.verdict == :unproven and finding.strongest_wording is none
 
     // If it was never sold anywhere, that's the reason given, and no dates are listed.
-    was_sold =
-      World { ..world, jd_counts: true }.facts([:small], offer_day).any(fact => fact.sales > 0)
-    world.expect_dates(finding, [], if was_sold { facts } else { [] })
+    world.expect_dates(finding, [], if world.sold_small() { facts } else { [] })
     return
   }
 
