@@ -52,6 +52,15 @@ test "bad input names its file, and gives no verdicts" with scenarios {
   })
 }
 
+test "an export that failed isn't taken for a file with no rows" with scenarios {
+  (file, contents) = (each("prices", "sales"), each("", "Session expired\n"))
+  with_example(() => {
+    write_file(file, contents)
+    expect run_command("campaign prices sales")
+      == CommandResult { exit_code: 2, stderr: "claims: {file}: there's no column named sku\n" }
+  })
+}
+
 test "a reader that goes away ends the tool with 141" with scenarios {
   with_example(() => {
     process = start_command("campaign prices sales")
