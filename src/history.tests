@@ -62,6 +62,26 @@ test "a misnamed coupon column isn't taken to mean no coupons" {
     == "coupon: there's no column with this name (no field matches 'voucher'), on line 2"
 }
 
+test "a file is accepted exactly when it has every column, however many rows it has" {
+  (header, row) = each(
+    (prices_header, "serum,tmall,2027-01-01,2027-01-01,9,,"),
+    (sales_header, "serum,tmall,2027-01-01,9,1,,,,everyone"),
+  )
+  var names = "{header.trim()},note".split(',').map(name => " {name} ")
+  var cells = "{row},".split(',').map(cell => " {cell} ")
+  at = each(0..names.size)
+  dropped = names.remove(at)
+  _ = cells.remove(at)
+
+  source = "{names.join(",")}\n" + "{cells.join(",")}\n".repeat(each(0..3))
+  var records = history("", "")
+  answer = refusal(() => {
+    if header == prices_header { records.read_prices(source) } else { records.read_sales(source) }
+  })
+
+  expect answer.contains(if dropped == " note " { "accepted" } else { dropped.trim() })
+}
+
 test "a cell that doesn't fit its column is refused" {
   (terms, column) = each(
     ("9.999,1,,,,everyone", "price"),
