@@ -59,4 +59,4 @@ None.
 - Percentages go to a tenth. The strongest wording keeps the claim's kind and language, and otherwise
   falls back on a percentage off. For "lowest" it looks back a year, or the claim's period if longer.
 - A record with an unknown SKU or channel stops the run, since skipping it could hide a lower price.
-  Every CSV column has to be there, even if it's blank, and extra columns are ignored.
+  Every CSV column has to be there, even if it's blank or the file has no rows. Extra ones are ignored.

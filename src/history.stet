@@ -295,6 +295,13 @@ fn each_row<Row: csv.Csv + Owned>(source: Str, add: fn(Row) fails Invalid) {
 
     add(row) catch e { fail Invalid { message: "line {reader.line}: {e}" } }
   }
+
+  // Decoding a row checks the header, but a failed export has no rows.
+  for column in csv.column_names<Row>() {
+    if not reader.names.any(name => name.trim() == column) {
+      fail Invalid { message: "there's no column named {column}" }
+    }
+  }
 }
 
 // The SKU has to be one that the history was made with, here and in the functions below.
