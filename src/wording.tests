@@ -43,6 +43,10 @@ test "anything else isn't guessed at" {
     is none
 }
 
+test "a figure that a customer could read another way isn't guessed at" {
+  expect parse(each("05折", "worth ¥1.200", "+15% off")) is none
+}
+
 test "every percentage reads back as it was written" {
   for tenths in 1..=1000 {
     meaning = Claim.saving(:percent_off(Tenths.units(tenths)), :own_price)
