@@ -102,3 +102,27 @@ test "the smallest and largest figures read back, with every qualifier that they
     }
   }
 }
+
+// Every text of up to five of these characters.
+fn short_figures() -> List<Text> {
+  var texts: List<Text> = [""]
+  for _ in 0..5 {
+    texts = texts.flat_map(rest => "05.+e".char_list().map(first => "{first}{rest}"))
+    texts.push("")
+  }
+
+  texts
+}
+
+test "a figure is understood only as we'd write it, or padded to two places, or as in 85折" {
+  (phrase, language) = (each(Phrase.all), each(Language.all))
+  for given in short_figures() {
+    found = parse(language.fill(phrase, given)) else continue
+    words = language.write(found.meaning).replace("half price", "50% off").replace("半价", "5折")
+    ours = language.figure_in(phrase, words) else continue
+    padded = (Yuan.read(ours) else panic("it's a number")).text()
+    var spellings: List<Text> = [ours, padded, padded.trim_suffix("0")]
+    if words == "5.5折" { spellings.push("55") }
+    expect spellings.has(given)
+  }
+}
