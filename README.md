@@ -58,7 +58,8 @@ counts. The file is trusted to have every sale for the days that the price list 
 | 30% off (unit price vs. 30ml) | 7折（按单价对比30ml） |
 | lowest this year (unit price of all sizes) | 今年最低价（所有规格单价） |
 
-Any other wording is unproven. [NOTES.md](NOTES.md) has the finer rules and the open questions.
+Any other wording is unproven, and so is a figure with a sign, an extra leading zero or more than two
+decimals. [NOTES.md](NOTES.md) has the finer rules and the open questions.
 
 ## As a library
 

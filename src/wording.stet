@@ -77,7 +77,8 @@ fn implied_benchmark(saving: Saving) -> Benchmark {
 
 fn Language.read_period(self, text: Str) -> Period? {
   if text == @template(:lowest_this_year) { return :this_year }
-  :days(try Count.of(try (try @figure_in(:lowest_in_days, text)).to_int()))
+  digits = try plain_figure(try @figure_in(:lowest_in_days, text))
+  :days(try Count.of(try digits.to_int()))
 }
 
 fn Language.read_saving(self, text: Str) -> Saving? {
@@ -88,16 +89,28 @@ fn Language.read_saving(self, text: Str) -> Saving? {
 
   rate = try @figure_in(:percent_off, text)
   percent = match self {
-    :english => Tenths.read(rate)
+    :english => Tenths.read(try plain_figure(rate))
     :chinese => read_zhe(rate)
   }
 
   :percent_off(try Percent.of(try percent))
 }
 
+// Refuses what a customer might read another way, as in 05折, ¥1.200 or "+15% off".
+fn plain_figure(text: Str) -> Str? {
+  (whole, fraction) = text.cut('.')
+  if not is_digits(whole) or (whole.starts_with("0") and whole != "0") { return none }
+  if fraction is some(places) and (places.size > 2 or not is_digits(places)) { return none }
+  text
+}
+
+fn is_digits(text: Str) -> Bool {
+  not text.is_empty() and text.bytes.all(byte => byte.is_digit())
+}
+
 fn read_price(text: Str) -> Price? {
   digits = text.replace(",", "")
-  price = try Price.of(try Yuan.read(digits))
+  price = try Price.of(try Yuan.read(try plain_figure(digits)))
   if text == digits or text == digits.with_commas() { price } else { none }
 }
 
@@ -113,7 +126,7 @@ fn read_zhe(text: Str) -> Tenths? {
 
   if digits.bytes is ['1'..='9', '1'..='9'] { digits.insert(1, ".") }
 
-  zhe = try Zhe.read(digits)
+  zhe = try Zhe.read(try plain_figure(digits))
   if 0 <= zhe < 10 { Tenths.units(1000 - zhe.units) } else { none }
 }
 
