@@ -117,7 +117,8 @@ that no record on a channel that counts has a price below a supported "lowest in
   price-list row enters the history once, with its own product, channel, dates, price and kept units, and
   is never lost. Private deals, free gifts and fully refunded rows never enter it, and neither the price
   list nor an offer counts as a sale.
-- Each offer is judged by its own platform's rules, and is in the history at no more than it charges.
+- Each offer is judged by its own platform's rules, and is in the history at no more than it charges: its
+  price less its share of each coupon that's open to everyone. The history starts with nothing else.
 - **Rule 5.** An offer is lowered by just the coupons that are open to everyone and whose minimum spend
   it meets by itself, in their order. A past price after a coupon is its share of the smallest basket
   that could use the coupon, rounded down.
@@ -128,6 +129,5 @@ that no record on a channel that counts has a price below a supported "lowest in
 - The contradicting and missing dates, the reasons given, and that a finding has a suggestion and it's
   the strongest. [src/model.tests](src/model.tests) checks dates and suggestions against a plain model,
   for "lowest" and "was".
-- How far a basket's coupon lowers an earlier offer's price in a later one's history.
 - The command, its reports and its exit codes, and that nothing panics.
 - Speed: a script checks 900 claims against a million rows of sales, in about a second and 135 MB.

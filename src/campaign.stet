@@ -9,6 +9,7 @@ import ./history { History, Listing }
 import ./invalid { Invalid }
 import ./money { Money, Price }
 import ./savings { Percent }
+import ./timeline { Entry }
 
 pub data Platform {
   comparison: Rule,
@@ -71,12 +72,13 @@ pub fn Campaign.new(plan: Plan) -> Campaign {
   // Each offer is judged under the rules of its own platform.
   claim if succeeds { are_planned(result.promotions, plan.offers, plan.platforms) }
 
-  // Each offer is part of a later one's history, but none is a sale or a row of the price list.
+  // Each offer is part of a later one's history.
   claim if succeeds {
     every each in result.promotions { is_in_history(each, result.history) }
   }
 
-  claim if succeeds { has_offers_alone(result.history) }
+  // Nothing else is, so no missing day is papered over. No offer is a sale or a price-list row.
+  claim if succeeds { has_offers_alone(result.history, plan.offers) }
 
   for name, platform in plan.platforms {
     for channel in counted_channels(name, platform) {
@@ -111,18 +113,24 @@ spec fn are_planned(promotions: [Promotion], offers: [Offer], rules: Map<Text, P
 
 spec fn is_in_history(planned: Promotion, history: History) -> Bool {
   any entry in history.records(planned.offer.sku) {
-    entry.channel == planned.offer.platform
-      and entry.first == planned.offer.from.day_number()
-      and entry.last == planned.offer.to.day_number()
-      and entry.price is some(price)
-      and price <= planned.pay
+    is_entry_for(planned.offer, entry) and entry.price is some(price) and price <= planned.pay
   }
 }
 
-spec fn has_offers_alone(history: History) -> Bool {
+spec fn has_offers_alone(history: History, offers: [Offer]) -> Bool {
   every sku: Text {
-    history.listed(sku).is_empty() and every entry in history.records(sku) { entry.sales == 0 }
+    history.listed(sku).is_empty() and every entry in history.records(sku) {
+      entry.sales == 0 and any offer in offers { offer.sku == sku and is_entry_for(offer, entry) }
+    }
   }
+}
+
+spec fn is_entry_for(offer: Offer, entry: Entry) -> Bool {
+  entry.channel == offer.platform
+    and entry.first == offer.from.day_number()
+    and entry.last == offer.to.day_number()
+    and entry.price is some(price)
+    and price.units == offer.price.units - basket_total(offer.coupons, offer.price)
 }
 
 fn counted_channels(name: Str, platform: Platform) -> List<Text> {
@@ -155,9 +163,12 @@ fn as_listing(offer: Offer) -> Listing {
   claim result.from == offer.from and result.to == offer.to
   claim result.price == offer.price and result.minimum_spend is none
   claim open_total(offer.coupons, offer.price) <= (result.coupon else 0).units <= offer.price.units
+  claim (result.coupon else 0).units == basket_total(offer.coupons, offer.price)
 
   var left: Money = offer.price
-  for coupon in offer.coupons {
+  for done, coupon in offer.coupons {
+    invariant left.units == offer.price.units - basket_total(offer.coupons[..done], offer.price)
+
     if coupon.audience is not :everyone { continue }
     saved = offer.price - coupons.paid_with_coupon(offer.price, coupon.amount, coupon.minimum_spend)
     left -= min(saved, left)  // A coupon gives no change.
@@ -176,4 +187,9 @@ fn as_listing(offer: Offer) -> Listing {
 // In fen, the most that these coupons can take off the item by itself.
 spec fn open_total(listed: [Coupon], price: Price) -> Int {
   min(listed.sum(coupon => coupons.open_amount(coupon, price)), price.units)
+}
+
+// In fen, the item's shares of these coupons, each in the smallest basket that could use it.
+spec fn basket_total(listed: [Coupon], price: Price) -> Int {
+  min(listed.sum(coupon => coupons.basket_share(coupon, price)), price.units)
 }

@@ -65,3 +65,8 @@ spec fn left_after(price: Money, coupons: [Coupon]) -> Int {
 pub spec fn open_amount(coupon: Coupon, price: Money) -> Int {
   if coupon.audience != :everyone or price < coupon.minimum_spend { 0 } else { coupon.amount.units }
 }
+
+pub spec fn basket_share(coupon: Coupon, price: Money) -> Int {
+  if coupon.audience != :everyone { return 0 }
+  price.units - paid_with_coupon(price, coupon.amount, coupon.minimum_spend).units
+}
