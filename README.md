@@ -18,7 +18,7 @@ The example's serum went up to ¥399 three days before its sale, so its
         strongest wording: 33.4% off
 
 Add `--csv` for a spreadsheet. The command exits with 0 if every claim is supported, 1 if any isn't,
-2 for input that it can't use, and 3 if the report couldn't be written.
+2 for input that it can't use, and 3 if the report couldn't be written (141 for a closed pipe).
 
 ## What you supply
 
@@ -94,7 +94,7 @@ the meaning that its words were read to have, it's proved that:
   its contents, each at its own comparison price or, where that's allowed, at another size's price,
   scaled and rounded down ([src/value_rules.stet](src/value_rules.stet)).
 - **Rule 3.** Every value comes from a product that was sold before the offer, and an unsold sample's
-  also needs the platform's rule.
+  also needs the platform's rule. A set goes by what it holds, even if it's marked as a sample.
 - **Rule 7.** Unless the claim names a size, an unsold sample is worth no more than any full size of its
   line that was sold would make it. If such a size has no comparison price, its whole lookback has to be
   recorded, and no day's price may give less. A suggestion can't get round this by naming a size that
@@ -116,7 +116,7 @@ that no record on a channel that counts has a price below a supported "lowest in
 - Every CSV row is passed on to be recorded, or else the file is refused. Each ordinary sale and each
   price-list row enters the history once, with its own product, channel, dates, price and kept units, and
   is never lost. Private deals, free gifts and fully refunded rows never enter it, and neither the price
-  list nor an offer counts as a sale.
+  list nor an offer counts as a sale. Nor do units that a coupon made free.
 - Each offer is judged by its own platform's rules, and is in the history at no more than it charges: its
   price less its share of each coupon that's open to everyone. The history starts with nothing else.
 - **Rule 5.** An offer is lowered by just the coupons that are open to everyone and whose minimum spend
@@ -127,7 +127,9 @@ that no record on a channel that counts has a price below a supported "lowest in
 
 - Turning JSON, CSV cells and a claim's words into values, and which inputs are refused.
 - The contradicting and missing dates, the reasons given, and that a finding has a suggestion and it's
-  the strongest. [src/model.tests](src/model.tests) checks dates and suggestions against a plain model,
-  for "lowest" and "was".
+  the strongest of its kind. [src/model.tests](src/model.tests) checks dates and suggestions against a
+  plain model, for "lowest" and "was".
 - The command, its reports and its exit codes, and that nothing panics.
-- Speed: a script checks 900 claims against a million rows of sales, in about a second and 135 MB.
+- Speed: a script checks 900 claims against a million rows of sales, in about a second and 135 MB. Each
+  claim reads all of its product's rows, so that takes about 25 seconds if they're all for one product.
+  Time also grows with the square of a run of listed days with too few sales: 5 seconds for a century.
