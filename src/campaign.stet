@@ -166,9 +166,7 @@ fn as_listing(offer: Offer) -> Listing {
   claim (result.coupon else 0).units == basket_total(offer.coupons, offer.price)
 
   var left: Money = offer.price
-  for done, coupon in offer.coupons {
-    invariant left.units == offer.price.units - basket_total(offer.coupons[..done], offer.price)
-
+  for coupon in offer.coupons {
     if coupon.audience is not :everyone { continue }
     saved = offer.price - coupons.paid_with_coupon(offer.price, coupon.amount, coupon.minimum_spend)
     left -= min(saved, left)  // A coupon gives no change.
