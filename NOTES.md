@@ -4,25 +4,10 @@
 
 - **Should "vs. buying separately" look at prices during the offer?** It goes by comparison prices, so a
   ¥200 set is "30% off" while its one ¥300 bottle is on offer at ¥150. It could go by the lower of the two.
-- **Should a planned offer count as a record of its days?** It does, so a leftover draft at ¥999 can hide
-  months that the price list lacks, and "lowest this year" passes. It could just lower prices, but then
-  the price list would have to cover each earlier offer's days.
-- **Must every size meet the duration and sales count for "lowest (unit price of all sizes)"?** Just one
-  must, so raising another size's price for a week, with no sales, can make "lowest in 7 days" pass. If
-  all had to, one slow seller would leave the claim unproven.
 - **Is a sample that we sell one of "all sizes"?** It isn't, so 30ml at ¥150 is lowest although 5ml sold
   at ¥9.90. If it counted, samples would need full records too.
 - **Does a "not on sale" row cancel a price row for the same days?** The price wins, so those days count
   toward a stretch. They could break it, or the file could be refused.
-- **Under the basis `highest`, is a saving overstated if missing days might have borne it out?** It is,
-  and those days aren't listed. It could be unproven.
-- **Should more unproven savings list missing dates?** None are listed for a full size that was never
-  sold, or for a size that the claim names. Listing them would show when an export has left one out.
-- **How do an earlier offer's coupons combine?** Their shares are added, each from its own smallest
-  basket. So ¥200 with 30 off 300, 80 off 600 and 150 off 1,000 counts as ¥123.33, which can make a true
-  claim overstated. If a customer could use just one of them, it would be ¥170.
-- **May a suggestion drop "(unit price of all sizes)"?** It doesn't, so there may be none even though
-  plain "lowest this year" would pass.
 
 ## Rules that must always hold
 
@@ -66,17 +51,24 @@
 - History ends on the day before an offer starts, and "this year" is the calendar year of its start.
 - An earlier offer in the campaign is part of a later one's price history. A cheaper offer that runs at
   the same time, on a channel that counts, contradicts "lowest". So check rival drafts separately.
+- A planned offer counts as a record of its days, so a leftover draft hides days that the price list lacks.
+- An earlier offer's coupon shares are added, each from its own smallest basket. So ¥200 with 30 off 300,
+  80 off 600 and 150 off 1,000 counts as ¥123.33.
 - A cheaper price-list row contradicts "lowest" on the days that it shares with the offer. On those days
   its coupon counts only if the item alone meets the minimum spend, and a coupon above the price makes
   it ¥0. Each row is reported by itself, unless another offer gives the very same line.
 - Sales from an offer's first day on are ignored, and its own days need no price-list rows.
 - A "lowest" claim's period has to meet the platform's duration and sales count too. If it takes in
-  all sizes, another size may meet those only if the product on offer was never sold.
+  all sizes, just one has to meet those, and it may be another only if the product on offer was never sold.
 - A claim that understates is supported, but a "was" price has to be above the offer's.
+- Under the basis `highest`, a saving is overstated even if missing days might have borne it out, and
+  those days aren't listed.
+- An unproven saving lists no missing dates for a full size that was never sold, or for one that it names.
 - If an item in a set has no value, a claim that the other items don't bear out is unproven, and not
   overstated. Selling a set isn't a sale of its items, and a set can't hold another.
 - A set that's marked as a sample is still valued by what it holds.
 - Percentages go to a tenth. The strongest wording keeps the claim's kind and language, and otherwise
   falls back on a percentage off. For "lowest" it looks back a year, or the claim's period if longer.
+  It never drops "(unit price of all sizes)" to get a "lowest" that passes.
 - A record with an unknown SKU or channel stops the run, since skipping it could hide a lower price.
   Every CSV column has to be there, even if it's blank or the file has no rows. Extra ones are ignored.
