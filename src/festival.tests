@@ -1,12 +1,10 @@
 // Cases from a campaign for 11 and 12 November, from its records to its report.
-import ./audit
 import ./campaign { Campaign, Offer, Plan, Platform }
 import ./catalog { Product }
 import ./comparison { Rule }
 import ./helpers { date, prices_header, sales_header, size }
 import ./money { Price }
-import ./report
-import ./shop
+import ./shop { finding }
 
 fn plan(sku: Str, price: Price, claim_text: Str) -> Plan {
   rule = Rule { lookback_days: 30, minimum_days: 7, minimum_sales: 20, basis: :lowest }
@@ -41,12 +39,6 @@ fn stocked(planned: Plan, bottles: [Bottle]) -> Campaign {
   }
 
   campaign
-}
-
-// What the report says about the first offer's claim.
-fn finding(campaign: Campaign) -> Text {
-  text = report.as_text(audit.review(campaign)[..1])
-  text.lines().filter(line => line.starts_with(" ")).map(line => line.trim()).join("\n")
 }
 
 fn gift_set(bottles: [Bottle]) -> Text { finding(stocked(plan("set", 300, "worth ¥600"), bottles)) }
