@@ -115,3 +115,42 @@ pub proof fn a_giveaway_is_no_bargain_without_a_rule(
     valuation.a_lone_sample_needs_a_rule(campaign, promotion, benchmark, items)
   }
 }
+
+// The price list or an offer lets everyone buy the product by itself at this price.
+spec fn sells_alone(campaign: Campaign, sku: Str, price: Money, channel: Str, day: Int) -> Bool {
+  is_listed = any row in campaign.history.listed(sku) {
+    row.pay == price and row.channel == channel and row.first <= day <= row.last
+  }
+
+  is_listed or any other in campaign.promotions {
+    other.offer.sku == sku
+      and other.pay == price
+      and other.offer.platform == channel
+      and other.offer.from.day_number() <= day <= other.offer.to.day_number()
+  }
+}
+
+pub proof fn no_item_of_a_set_counts_for_more_than_it_costs_alone(
+  campaign: Campaign,
+  promotion: Promotion,
+  finding: Finding,
+  sku: Str,
+  price: Money,
+  channel: Str,
+  day: Int,
+) {
+  require has_right_verdict(campaign, promotion, finding)
+  require wording.parse(finding.claim_text) is some(worded)
+    and worded.meaning is :saving(:percent_off(_) | :amount_off(_), :contents)
+  require campaign.catalog.products.get(promotion.offer.sku) is some(product)
+    and not product.contents.is_empty()
+  require promotion.offer.from.day_number() <= day <= promotion.offer.to.day_number()
+  require channel == promotion.offer.platform or promotion.platform.other_channels.has(channel)
+  require sells_alone(campaign, sku, price, channel, day)
+
+  claim finding.judgment.grounds is :compared(items, total)
+    and total.units == items.sum(item => valuation.item_value(item))
+    and every item in items {
+      if item.sku == sku { valuation.item_value(item) <= price.units * item.quantity }
+    }
+}
