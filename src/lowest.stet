@@ -1,10 +1,10 @@
 // Looks for anything that stands against calling an offer the lowest price of a period.
-import time { Date, DayNumber }
+import time { Date }
 import ./calendar { Count, Window }
 import ./campaign { Campaign, Promotion }
 import ./comparison { Rule }
-import ./history { Quote }
 import ./invalid { Invalid }
+import ./meanwhile
 import ./money { Money, Price }
 import ./spans { Contradiction }
 import ./timeline { Day }
@@ -116,92 +116,17 @@ pub fn cheaper_alongside(
     rivals_compare_rightly(campaign, promotion, scope, rivals)
   }
 
-  offers = cheaper_offers(campaign, promotion, rivals)
-  var listed = List<Contradiction>()
-  for done, rival in rivals {
-    invariant if offers.is_empty() {
-      listed.is_empty() == lists_nothing_cheaper(campaign, promotion, rivals[..done])
-    }
-
-    rows = campaign.history.price_list(rival.sku)
-    for at, row in rows {
-      invariant if offers.is_empty() {
-        listed.is_empty()
-          == (lists_nothing_cheaper(campaign, promotion, rivals[..done])
-            and every each in rows[..at] { not beats(each, rival.sizes, promotion) })
-      }
-
-      run = rival.clash(promotion, row.channel, row.first, row.last, row.pay) else continue
-      if not offers.has(run) { listed.push(run) }  // An offer may be on the price list too.
-    }
+  runs = meanwhile.prices(campaign, promotion, rivals.map(rival => rival.sku))
+  prove every run in runs {
+    meanwhile.shows(runs, run.sku, run.lowest_price)
+      and meanwhile.has_price(campaign, promotion, run.sku, run.lowest_price)
   }
 
-  offers + listed
-}
-
-fn cheaper_offers(
-  campaign: Campaign,
-  promotion: Promotion,
-  rivals: [Rival],
-) -> List<Contradiction> {
-  claim every scope: Scope {
-    if are_rivals(campaign, promotion, scope, rivals) {
-      result.is_empty() == every other in campaign.promotions {
-        not is_cheaper_offer(campaign, promotion, scope, other)
-      }
-    }
-  } by {
-    rivals_compare_rightly(campaign, promotion, scope, rivals)
-  }
-
-  campaign.promotions.filter_map(other => {
-    offer = other.offer
-    rival = try rivals.first_where(each => each.sku == offer.sku)
-    rival.clash(
-      promotion,
-      offer.platform,
-      offer.from.day_number(),
-      offer.to.day_number(),
-      other.pay,
+  runs.filter(run => {
+    rivals.any(
+      rival => rival.sku == run.sku and rival.is_cheaper_at(run.lowest_price, promotion.pay)
     )
   })
-}
-
-// Returns the days that a price shares with the offer, if it's cheaper and its channel counts.
-fn Rival.clash(
-  self,
-  promotion: Promotion,
-  channel: Str,
-  first: DayNumber,
-  last: DayNumber,
-  price: Money,
-) -> Contradiction? {
-  claim (result is not none)
-    == (runs_beside(promotion, channel, first, last) and is_cheaper(price, @sizes, promotion.pay))
-
-  from = max(first, promotion.offer.from.day_number())
-  to = min(last, promotion.offer.to.day_number())
-  if from > to or not promotion.channels.has(channel) { return none }
-  if not @is_cheaper_at(price, promotion.pay) { return none }
-  Contradiction {
-    sku: @sku,
-    channel,
-    from: Date.from_day_number(from),
-    to: Date.from_day_number(to),
-    lowest_price: price,
-  }
-}
-
-// No row for one of these sizes is cheaper during the offer, on a channel that counts.
-spec fn lists_nothing_cheaper(campaign: Campaign, promotion: Promotion, rivals: [Rival]) -> Bool {
-  every rival in rivals {
-    every row in campaign.history.listed(rival.sku) { not beats(row, rival.sizes, promotion) }
-  }
-}
-
-spec fn beats(row: Quote, sizes: Sizes?, promotion: Promotion) -> Bool {
-  runs_beside(promotion, row.channel, row.first, row.last)
-    and is_cheaper(row.pay, sizes, promotion.pay)
 }
 
 pub type Standing = lowest | undercut | unrecorded | not_held
@@ -241,6 +166,8 @@ fn Rival.undercuts(self, day: Day, pay: Price) -> Bool {
 
 // Unit prices are compared by cross-multiplying, so that nothing is rounded.
 pub fn Rival.is_cheaper_at(self, price: Money, pay: Price) -> Bool {
+  claim result == is_cheaper(price, @sizes, pay)
+
   sizes = @sizes else return price < pay
   i128(price.units) * sizes.wanted.amount.units < i128(pay.units) * sizes.sold.amount.units
 }

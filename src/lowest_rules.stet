@@ -43,27 +43,12 @@ pub spec fn was_undercut(
 pub spec fn is_undercut_meanwhile(campaign: Campaign, promotion: Promotion, scope: Scope) -> Bool {
   opaque
 
-  is_listed_cheaper = any sku: Text {
-    counts(campaign, promotion, scope, sku) and any row in campaign.history.listed(sku) {
-      runs_beside(promotion, row.channel, row.first, row.last)
-        and costs_less(campaign, promotion, sku, row.pay)
+  any sku: Text {
+    counts(campaign, promotion, scope, sku) and any price: Money {
+      meanwhile.has_price(campaign, promotion, sku, price)
+        and costs_less(campaign, promotion, sku, price)
     }
   }
-
-  is_listed_cheaper
-    or any other in campaign.promotions { is_cheaper_offer(campaign, promotion, scope, other) }
-}
-
-spec fn is_cheaper_offer(
-  campaign: Campaign,
-  promotion: Promotion,
-  scope: Scope,
-  other: Promotion,
-) -> Bool {
-  offer = other.offer
-  counts(campaign, promotion, scope, offer.sku)
-    and runs_beside(promotion, offer.platform, offer.from.day_number(), offer.to.day_number())
-    and costs_less(campaign, promotion, offer.sku, other.pay)
 }
 
 spec fn lacks_records(
@@ -115,9 +100,4 @@ spec fn costs_less(campaign: Campaign, promotion: Promotion, sku: Str, price: Mo
   ours = campaign.catalog.size_of(promotion.offer.sku) else return false
   theirs = campaign.catalog.size_of(sku) else return false
   price.units * ours.amount.units / theirs.amount.units < promotion.pay.units
-}
-
-spec fn runs_beside(promotion: Promotion, channel: Str, first: Int, last: Int) -> Bool {
-  promotion.channels.has(channel)
-    and max(first, promotion.offer.from.day_number()) <= min(last, promotion.offer.to.day_number())
 }
