@@ -2,8 +2,6 @@
 
 ## Open questions
 
-- **Should "vs. buying separately" look at prices during the offer?** It goes by comparison prices, so a
-  ¥200 set is "30% off" while its one ¥300 bottle is on offer at ¥150. It could go by the lower of the two.
 - **Is a sample that we sell one of "all sizes"?** It isn't, so 30ml at ¥150 is lowest although 5ml sold
   at ¥9.90. If it counted, samples would need full records too.
 - **Does a "not on sale" row cancel a price row for the same days?** The price wins, so those days count
@@ -23,6 +21,8 @@
    records or sales.
 8. Nothing is called lowest while the price list shows it cheaper during the offer, on a channel that
    counts.
+9. A set's saving against buying separately never counts an item above a price at which everyone can buy
+   it alone during the offer, on a channel that counts.
 
 ## Other rules
 
@@ -66,6 +66,11 @@
 - An unproven saving lists no missing dates for a full size that was never sold, or for one that it names.
 - If an item in a set has no value, a claim that the other items don't bear out is unproven, and not
   overstated. Selling a set isn't a sale of its items, and a set can't hold another.
+- For a set's percentage or amount off against buying separately, prices during the offer are those that
+  could contradict "lowest". Each item is taken by itself, on its own cheapest day, and is lowered only
+  by a price of that same product. One with no value still has none.
+- If that saving is overstated, it lists each such price that's below its item's value. It lists earlier
+  dates only if past prices alone would make it overstated.
 - A set that's marked as a sample is still valued by what it holds.
 - Percentages go to a tenth. The strongest wording keeps the claim's kind and language, and otherwise
   falls back on a percentage off. For "lowest" it looks back a year, or the claim's period if longer.

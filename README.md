@@ -40,7 +40,7 @@ their claims, and the `platforms`, which are the channels that offers run on. Pr
 **The [price list](example/prices.csv)** has the price, and any coupon, that was open to everyone. A
 blank price means "not on sale". It should run to the eve of each offer, since a day with no price
 row, ordinary sale or planned offer is a gap in the records. The offer's own days need no rows, but a
-cheaper one there contradicts "lowest".
+cheaper one there contradicts "lowest", and lowers a set's saving against buying separately.
 
 **The [sales](example/sales.csv)** have the price of one unit before its coupon. The `audience` is who
 could get those terms: `everyone`, `members`, `new_customers`, `staff` or `wholesale`. Only `everyone`
@@ -57,6 +57,10 @@ counts. The file is trusted to have every sale for the days that the price list 
 | 30% off (vs. buying separately) | 7折（对比单买） |
 | 30% off (unit price vs. 30ml) | 7折（按单价对比30ml） |
 | lowest this year (unit price of all sizes) | 今年最低价（所有规格单价） |
+
+A set's percentage or amount off against buying separately counts each item at the lower of its value
+by past prices and its lowest price during the offer, in another offer or the price list. "Worth" goes
+by past prices alone, however it's worded, and so does any saving for a product that isn't a set.
 
 Any other wording is unproven, and so is a figure with a sign, an extra leading zero or more than two
 decimals. [NOTES.md](NOTES.md) has the finer rules and the open questions.
@@ -93,6 +97,9 @@ the meaning that its words were read to have, it's proved that:
   values. It's overstated exactly when it isn't and every item has a value. The items are the product or
   its contents, each at its own comparison price or, where that's allowed, at another size's price,
   scaled and rounded down ([src/value_rules.stet](src/value_rules.stet)).
+- **Rule 9.** In a set's percentage or amount off against buying separately, and nowhere else, an item
+  with a value counts at its lowest price during the offer if that's less. That takes in every offer and
+  price-list row for it on those days, on the channels that count.
 - **Rule 3.** Every value comes from a product that was sold before the offer, and an unsold sample's
   also needs the platform's rule. A set goes by what it holds, even if it's marked as a sample.
 - **Rule 7.** Unless the claim names a size, an unsold sample is worth no more than any full size of its
@@ -108,7 +115,7 @@ the meaning that its words were read to have, it's proved that:
   hold of it too. One link is **checked on every call** and not proved: each wording is read back as it's
   written, and the program panics if its meaning has changed.
 
-[src/harms.stet](src/harms.stet) proves four consequences apart from these rules' wording, such as
+[src/harms.stet](src/harms.stet) proves five consequences apart from these rules' wording, such as
 that no record on a channel that counts has a price below a supported "lowest in N days".
 
 **Of what those findings rest on**, it's proved that:

@@ -112,11 +112,12 @@ fn judge_saving(
     return Judgment { verdict: :unproven, grounds, gaps: gaps_behind(campaign, promotion, items) }
   }
 
-  Judgment {
-    verdict: :overstated,
-    grounds,
-    contradictions: days_against(campaign, promotion, saving, items),
-  }
+  by_past_prices = items.map(item => Item { ..item, lower_price: none })
+  earlier = days_against(campaign, promotion, saving, by_past_prices)
+  alongside = items
+    .filter(item => item.lower_price is not none)
+    .flat_map(item => valuation.cheaper_singles(campaign, promotion, item))
+  Judgment { verdict: :overstated, grounds, contradictions: earlier + alongside }
 }
 
 fn gaps_behind(campaign: Campaign, promotion: Promotion, items: [Item]) -> List<Gap> {
@@ -127,12 +128,15 @@ fn gaps_behind(campaign: Campaign, promotion: Promotion, items: [Item]) -> List<
 }
 
 // A day contradicts a saving that fails with that day's price in place of the comparison price.
+// None does if the comparison prices themselves bear the saving out.
 fn days_against(
   campaign: Campaign,
   promotion: Promotion,
   saving: Saving,
   items: [Item],
 ) -> List<Contradiction> {
+  if saving.holds(promotion.pay, valuation.total(items)) { return [] }
+
   var skus = Set<Text>(), found = List<Contradiction>()
   for item in items {
     if item.appraisal is :valued(source) { skus.add(source.sku) }

@@ -141,7 +141,7 @@ pub proof fn no_item_of_a_set_counts_for_more_than_it_costs_alone(
 ) {
   require has_right_verdict(campaign, promotion, finding)
   require wording.parse(finding.claim_text) is some(worded)
-    and worded.meaning is :saving(:percent_off(_) | :amount_off(_), :contents)
+    and worded.meaning is :saving(:percent_off(_) | :amount_off(_), :contents | :separately)
   require campaign.catalog.products.get(promotion.offer.sku) is some(product)
     and not product.contents.is_empty()
   require promotion.offer.from.day_number() <= day <= promotion.offer.to.day_number()
@@ -153,4 +153,8 @@ pub proof fn no_item_of_a_set_counts_for_more_than_it_costs_alone(
     and every item in items {
       if item.sku == sku { valuation.item_value(item) <= price.units * item.quantity }
     }
+
+  if finding.judgment.grounds is :compared(items, _) {
+    valuation.a_single_caps_its_item(campaign, promotion, items, sku, price)
+  }
 }

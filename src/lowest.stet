@@ -116,13 +116,7 @@ pub fn cheaper_alongside(
     rivals_compare_rightly(campaign, promotion, scope, rivals)
   }
 
-  runs = meanwhile.prices(campaign, promotion, rivals.map(rival => rival.sku))
-  prove every run in runs {
-    meanwhile.shows(runs, run.sku, run.lowest_price)
-      and meanwhile.has_price(campaign, promotion, run.sku, run.lowest_price)
-  }
-
-  runs.filter(run => {
+  meanwhile.prices(campaign, promotion, rivals.map(rival => rival.sku)).filter(run => {
     rivals.any(
       rival => rival.sku == run.sku and rival.is_cheaper_at(run.lowest_price, promotion.pay)
     )

@@ -38,9 +38,16 @@ spec fn runs_beside(promotion: Promotion, channel: Str, first: Int, last: Int) -
 // Returns each such price of these products, with the days that it shares with the offer. The
 // caller keeps those that are low enough to contradict its claim.
 pub fn prices(campaign: Campaign, promotion: Promotion, skus: [Text]) -> List<Contradiction> {
+  claim every run in result {
+    skus.has(run.sku) and has_price(campaign, promotion, run.sku, run.lowest_price)
+  } by {
+    prove shows(result, run.sku, run.lowest_price)
+  }
+
+  // None is left out.
   claim every sku: Text {
     every price: Money {
-      shows(result, sku, price) == (skus.has(sku) and has_price(campaign, promotion, sku, price))
+      if skus.has(sku) and has_price(campaign, promotion, sku, price) { shows(result, sku, price) }
     }
   }
 

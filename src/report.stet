@@ -115,6 +115,7 @@ fn describe_not_held(rule: Rule) -> Text {
 
 fn describe_item(item: Item, rule: Rule) -> Text {
   name = if item.quantity == 1 { item.sku } else { "{item.quantity} x {item.sku}" }
+  if item.lower_price is some(price) { return "{name}: price during the offer ¥{figure(price)}" }
   match item.appraisal {
     :unvalued(lack) => "{name}: no value, as {describe_lack(lack, rule)}"
     :valued(source) => {

@@ -60,9 +60,8 @@ fn any_percentage(campaign: Campaign, promotion: Promotion) -> Claim? {
   kind = Saving.percent_off(100)
   if strongest_saving(campaign, promotion, kind, :own_price) is some(own) { return own }
 
-  is_set = not campaign.catalog.product(promotion.offer.sku).contents.is_empty()
-  benchmark: Benchmark = if is_set {
-    :contents
+  benchmark: Benchmark = if campaign.catalog.is_set(promotion.offer.sku) {
+    :separately
   } else {
     size = try valuation.cheapest_size(campaign, promotion)
     if valuation.flatters_sample(campaign, promotion, size) { return none }

@@ -4,15 +4,21 @@ import ./campaign { Campaign, Promotion }
 import ./catalog { Sibling }
 import ./comparison
 import ./invalid { Invalid }
+import ./meanwhile
 import ./measure { Measure }
 import ./money { Money, Price }
 import ./savings { Percent }
+import ./spans { Contradiction }
 import ./timeline { Day }
 
 part value_rules, proofs/valuation
 
 // What a saving is measured against.
-pub type Benchmark = own_price | contents | size(Measure)
+pub type Benchmark =
+  | own_price
+  | contents    // What its items are worth, by their past prices.
+  | separately  // The same, unless a set's item costs less by itself during the offer.
+  | size(Measure)
 
 // Why the records give an item no value.
 pub type Lack =
@@ -29,7 +35,13 @@ pub data Sizes { sold: Measure, wanted: Measure } where sold.unit == wanted.unit
 pub data Source { sku: Text, price: Money, sizes: Sizes? = none, percent: Percent = 100 }
 
 pub type Appraisal = valued(Source) | unvalued(Lack)
-pub data Item { sku: Text, quantity: Count, appraisal: Appraisal }
+
+pub data Item {
+  sku: Text,
+  quantity: Count,
+  appraisal: Appraisal,
+  lower_price: Money? = none,  // A price during the offer, which counts in place of its value.
+}
 
 pub fn appraise(campaign: Campaign, promotion: Promotion, benchmark: Benchmark) -> List<Item> {
   claim if succeeds { are_right(campaign, promotion, benchmark, result) }
@@ -37,7 +49,7 @@ pub fn appraise(campaign: Campaign, promotion: Promotion, benchmark: Benchmark) 
     every item in result { is_justified(campaign, promotion, item.sku, item.appraisal) }
   }
 
-  claim if succeeds and benchmark is :contents {
+  claim if succeeds and benchmark is :contents | :separately {
     every item in result {
       overlooks_no_size(campaign, promotion, item.sku, item.appraisal)
     }
@@ -47,7 +59,8 @@ pub fn appraise(campaign: Campaign, promotion: Promotion, benchmark: Benchmark) 
   match benchmark {
     :own_price => [Item { sku, quantity: 1, appraisal: by_own_sales(campaign, promotion, sku) }]
     :size(size) => [Item { sku, quantity: 1, appraisal: by_size(campaign, promotion, size) }]
-    :contents => {
+    :contents | :separately => {
+      counts_singles = benchmark is :separately and campaign.catalog.is_set(sku)
       var items = List<Item>()
       contents = campaign.catalog.contents(sku)
       for held, quantity in contents {
@@ -55,12 +68,45 @@ pub fn appraise(campaign: Campaign, promotion: Promotion, benchmark: Benchmark) 
           quantity_of(each, items) == if _rest.has(each) { 0 } else { contents.get(each) else 0 }
         }
 
-        items.push(Item { sku: held, quantity, appraisal: as_content(campaign, promotion, held) })
+        var item = Item { sku: held, quantity, appraisal: as_content(campaign, promotion, held) }
+        if counts_singles {
+          item.lower_price = cheapest_single(campaign, promotion, item)
+        }
+
+        items.push(item)
       }
 
       items
     }
   }
+}
+
+// Returns the item's prices during the offer that are below its value, if it has a value.
+pub fn cheaper_singles(
+  campaign: Campaign,
+  promotion: Promotion,
+  item: Item,
+) -> List<Contradiction> {
+  claim if succeeds {
+    every price: Money {
+      (any run in result { run.lowest_price == price })
+        == (item.appraisal is :valued(source)
+          and price.units < unit_value(source)
+          and meanwhile.has_price(campaign, promotion, item.sku, price))
+    }
+  }
+
+  :valued(source) = item.appraisal else return []
+  value = source.value()
+  meanwhile.prices(campaign, promotion, [item.sku]).filter(run => run.lowest_price < value)
+}
+
+fn cheapest_single(campaign: Campaign, promotion: Promotion, item: Item) -> Money? {
+  claim if succeeds {
+    is_lower_price(campaign, promotion, item.sku, item.appraisal, result)
+  }
+
+  cheaper_singles(campaign, promotion, item).map(run => run.lowest_price).min()
 }
 
 // The amount that a saving is compared with.
@@ -308,7 +354,8 @@ pub fn total(items: [Item]) -> Money {
   var sum: Money = 0
   for item in items {
     :valued(source) = item.appraisal else continue
-    value = source.value().mul_div(item.quantity, 1, :down) else fail too_large()
+    each = item.lower_price else source.value()
+    value = each.mul_div(item.quantity, 1, :down) else fail too_large()
     sum = sum.checked_add(value) else fail too_large()
   }
 
@@ -327,5 +374,6 @@ spec fn unit_value(source: Source) -> Int {
 }
 
 pub spec fn item_value(item: Item) -> Int {
-  if item.appraisal is :valued(source) { unit_value(source) * item.quantity } else { 0 }
+  :valued(source) = item.appraisal else return 0
+  (item.lower_price?.units else unit_value(source)) * item.quantity
 }

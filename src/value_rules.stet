@@ -12,11 +12,40 @@ pub spec fn are_right(
 
   are_on_offer(campaign, promotion.offer.sku, benchmark, items) and every item in items {
     is_right(campaign, promotion, benchmark, item.sku, item.appraisal)
+      and if benchmark is :separately and campaign.catalog.is_set(promotion.offer.sku) {
+        is_lower_price(campaign, promotion, item.sku, item.appraisal, item.lower_price)
+      } else {
+        item.lower_price is none
+      }
+  }
+}
+
+// It's the product's lowest price during the offer if that's below its value, and otherwise none.
+spec fn is_lower_price(
+  campaign: Campaign,
+  promotion: Promotion,
+  sku: Str,
+  appraisal: Appraisal,
+  lower: Money?,
+) -> Bool {
+  opaque
+
+  :valued(source) = appraisal else return lower is none
+  is_real = if lower is some(price) {
+    meanwhile.has_price(campaign, promotion, sku, price) and price.units < unit_value(source)
+  } else {
+    true
+  }
+
+  is_real and every price: Money {
+    if meanwhile.has_price(campaign, promotion, sku, price) {
+      (lower?.units else unit_value(source)) <= price.units
+    }
   }
 }
 
 spec fn are_on_offer(campaign: Campaign, sku: Str, benchmark: Benchmark, items: [Item]) -> Bool {
-  if benchmark is not :contents {
+  if benchmark is :own_price | :size(_) {
     return items is [only] and only.sku == sku and only.quantity == 1
   }
 
@@ -42,9 +71,9 @@ spec fn is_right(
     :size(size) if promotion.platform.compares_sizes =>
       goes_by_cheapest(campaign, promotion, sku, size, appraisal)
     :size(_) => appraisal is :unvalued(_)
-    :contents if needs_sample_rule(campaign, promotion, sku) =>
+    :contents | :separately if needs_sample_rule(campaign, promotion, sku) =>
       goes_by_whole_line(campaign, promotion, sku, appraisal)
-    :contents | :own_price => goes_by_own_price(campaign, promotion, sku, appraisal)
+    :contents | :separately | :own_price => goes_by_own_price(campaign, promotion, sku, appraisal)
   }
 }
 

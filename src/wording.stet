@@ -67,7 +67,10 @@ fn Language.read_claim(self, headline: Str, qualifier: Str) -> Claim? {
   saving = try @read_saving(headline)
   if qualifier.is_empty() { return :saving(saving, implied_benchmark(saving)) }
   if saving is :was(_) { return none }  // Only a product's own price can be what it was.
-  if qualifier == @template(:separately) { return :saving(saving, :contents) }
+  if qualifier == @template(:separately) {
+    return :saving(saving, if saving is :worth(_) { :contents } else { :separately })
+  }
+
   :saving(saving, :size(try Measure.read(try @figure_in(:other_size, qualifier))))
 }
 
@@ -130,12 +133,14 @@ fn read_zhe(text: Str) -> Tenths? {
   if 0 <= zhe < 10 { Tenths.units(1000 - zhe.units) } else { none }
 }
 
-// "Was" can only be said of a product's own price, and "worth" never is.
+// "Was" can only be said of a product's own price. "Worth" never is, and it's the only saving that
+// may value a set by past prices alone.
 pub spec fn has_words(meaning: Claim) -> Bool {
   match meaning {
     :saving(:was(_), benchmark) => benchmark is :own_price
-    :saving(:worth(_), benchmark) => benchmark is not :own_price
-    else => true
+    :saving(:worth(_), benchmark) => benchmark is :contents | :size(_)
+    :saving(_, benchmark) => benchmark is not :contents
+    :lowest(_, _) => true
   }
 }
 
@@ -157,8 +162,7 @@ fn Language.compose(self, meaning: Claim) -> Text {
     :lowest(period, :this_size) => @write_period(period)
     :lowest(period, :all_sizes) => @qualify(@write_period(period), @template(:all_sizes))
     :saving(saving, :size(size)) => @qualify(@write_saving(saving), @fill(:other_size, "{size}"))
-    :saving(saving, :contents) if implied_benchmark(saving) is not :contents =>
-      @qualify(@write_saving(saving), @template(:separately))
+    :saving(saving, :separately) => @qualify(@write_saving(saving), @template(:separately))
     :saving(saving, _) => @write_saving(saving)
   }
 }

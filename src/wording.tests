@@ -10,7 +10,7 @@ test "each claim has its words in both languages" {
       "7折（按单价对比30ml）",
     ),
     (
-      Claim.saving(:amount_off(59.9), :contents),
+      Claim.saving(:amount_off(59.9), :separately),
       "¥59.9 off (vs. buying separately)",
       "直降59.9元（对比单买）",
     ),
@@ -64,7 +64,7 @@ test "any claim that has a wording reads back" (
   for meaning in [
     Claim.saving(:was(price), :own_price),
     Claim.saving(:worth(price), :size(other)),
-    Claim.saving(:amount_off(price), :contents),
+    Claim.saving(:amount_off(price), :separately),
     Claim.lowest(period, scope),
   ] {
     expect parse(language.write(meaning)) == Wording { meaning, language }
@@ -93,7 +93,7 @@ test "the smallest and largest figures read back, with every qualifier that they
     :lowest(:days(units), :all_sizes),
   ]
   for saving in [Saving.amount_off(price), :percent_off(0.1), :percent_off(50), :percent_off(100)] {
-    for benchmark in [named, :own_price, :contents] { meanings.push(:saving(saving, benchmark)) }
+    for benchmark in [named, :own_price, :separately] { meanings.push(:saving(saving, benchmark)) }
   }
 
   for meaning in meanings {

@@ -61,3 +61,23 @@ pub proof fn a_lone_sample_needs_a_rule(
 
   prove every item in items { quantity_of(item.sku, items) > 0 }
 }
+
+pub proof fn a_single_caps_its_item(
+  campaign: Campaign,
+  promotion: Promotion,
+  items: [Item],
+  sku: Str,
+  price: Money,
+) {
+  require are_right(campaign, promotion, :separately, items)
+  require campaign.catalog.is_set(promotion.offer.sku)
+  require meanwhile.has_price(campaign, promotion, sku, price)
+
+  claim every item in items {
+    if item.sku == sku { item_value(item) <= price.units * item.quantity }
+  }
+
+  prove every item in items {
+    is_lower_price(campaign, promotion, item.sku, item.appraisal, item.lower_price)
+  }
+}
