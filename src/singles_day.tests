@@ -161,3 +161,22 @@ test "a product that isn't a set is compared with its past price, even against b
     strongest wording: 40% off (vs. buying separately)
     """
 }
+
+const lowest_of_all: Str = "lowest this year (unit price of all sizes)"
+
+fn serum_alone(claim_text: Str = lowest_of_all) -> Plan {
+  plan([offer("serum-30", 150, [claim_text])])
+}
+
+const sample_sold: Text = usual_sales + "serum-5,tmall,2027-10-01,9.90,3,,,,everyone"
+
+test "a bottle isn't the lowest of all sizes if its sample sold for less by unit" {
+  expect finding(stocked(serum_alone(), sales: sample_sold)) == """
+    OVERSTATED: lowest this year (unit price of all sizes)
+    there was a lower price in the 314 days before the offer
+    contradicted by 2027-10-01: serum-5 on tmall, as low as ¥9.9
+    strongest wording: lowest in 40 days (unit price of all sizes)
+    """
+  expect finding(stocked(serum_alone("lowest this year"), sales: sample_sold))
+    .starts_with("SUPPORTED")
+}
