@@ -3,6 +3,7 @@
 part of audit
 
 import ./comparison
+import ./meanwhile
 
 spec fn approves(
   campaign: Campaign,
@@ -156,5 +157,43 @@ pub proof fn no_item_of_a_set_counts_for_more_than_it_costs_alone(
 
   if finding.judgment.grounds is :compared(items, _) {
     valuation.a_single_caps_its_item(campaign, promotion, items, sku, price)
+  }
+}
+
+// It makes no difference whether the other product is a sample.
+pub proof fn nothing_in_its_line_is_cheaper_than_the_lowest_of_all_sizes(
+  campaign: Campaign,
+  promotion: Promotion,
+  finding: Finding,
+  period: Period,
+  window: Window,
+  sku: Str,
+  price: Money,
+  channel: Str,
+  day: Int,
+) {
+  require approves(campaign, promotion, finding, :lowest(period, :all_sizes))
+  require campaign.catalog.is_other_size(promotion.offer.sku, sku)
+  require period.is_window(promotion.offer.from, window)
+  require window.first.day_number() <= day <= promotion.offer.to.day_number()
+  require channel == promotion.offer.platform or promotion.platform.other_channels.has(channel)
+  require if day < promotion.offer.from.day_number() {
+    any entry in campaign.history.records(sku) {
+      entry.price == price and entry.channel == channel and entry.first <= day <= entry.last
+    }
+  } else {
+    sells_alone(campaign, sku, price, channel, day)
+  }
+
+  claim if campaign.catalog.size_of(promotion.offer.sku) is some(ours)
+      and campaign.catalog.size_of(sku) is some(theirs) {
+    price.units * ours.amount.units >= promotion.pay.units * theirs.amount.units
+  }
+
+  spec evidence = campaign.history.evidence(sku, promotion.channels)
+  prove if day < promotion.offer.from.day_number() {
+    evidence.price(day) is some(least) and least <= price and evidence.had_price(least, window)
+  } else {
+    meanwhile.has_price(campaign, promotion, sku, price)
   }
 }
