@@ -2,8 +2,6 @@
 
 ## Open questions
 
-- **Is a sample that we sell one of "all sizes"?** It isn't, so 30ml at ¥150 is lowest although 5ml sold
-  at ¥9.90. If it counted, samples would need full records too.
 - **Does a "not on sale" row cancel a price row for the same days?** The price wins, so those days count
   toward a stretch. They could break it, or the file could be refused.
 
@@ -14,7 +12,7 @@
 2. Advertised savings are never rounded upward.
 3. A sample that was never sold gets a value only under an explicit rule.
 4. Nothing is called the lowest price if an ordinary customer could pay less in that period, or if a
-   day of the period is missing from the records.
+   day of the period is missing from the records of the product or of a full size that it's compared with.
 5. A coupon never makes a saving look larger than it is for an ordinary customer.
 6. Any wording that is suggested to us would itself pass the check.
 7. A never-sold sample is never valued by a dearer size because a cheaper one that we've sold lacks
@@ -23,6 +21,8 @@
    counts.
 9. A set's saving against buying separately never counts an item above a price at which everyone can buy
    it alone during the offer, on a channel that counts.
+10. Nothing is called lowest of all sizes if the records show a sample of its line cheaper by unit, in the
+    claim's period or during the offer, on a channel that counts.
 
 ## Other rules
 
@@ -60,6 +60,9 @@
 - Sales from an offer's first day on are ignored, and its own days need no price-list rows.
 - A "lowest" claim's period has to meet the platform's duration and sales count too. If it takes in
   all sizes, just one has to meet those, and it may be another only if the product on offer was never sold.
+- Another sample of the line can only contradict "lowest of all sizes". It never supplies the stretch,
+  and its missing days don't matter and aren't listed. A free gift doesn't contradict it, but a sample
+  that a coupon made free for everyone does, at ¥0.
 - A claim that understates is supported, but a "was" price has to be above the offer's.
 - Under the basis `highest`, a saving is overstated even if missing days might have borne it out, and
   those days aren't listed.

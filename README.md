@@ -61,6 +61,7 @@ counts. The file is trusted to have every sale for the days that the price list 
 A set's percentage or amount off against buying separately counts each item at the lower of its value
 by past prices and its lowest price during the offer, in another offer or the price list. "Worth" goes
 by past prices alone, however it's worded, and so does any saving for a product that isn't a set.
+"All sizes" takes in the prices of the line's samples, but their records needn't be complete.
 
 Any other wording is unproven, and so is a figure with a sign, an extra leading zero or more than two
 decimals. [NOTES.md](NOTES.md) has the finer rules and the open questions.
@@ -111,11 +112,13 @@ the meaning that its words were read to have, it's proved that:
   overstated exactly when something is cheaper. That takes in just the channels and sizes that count,
   and the stretch has to be the product's own unless it was never sold
   ([src/lowest_rules.stet](src/lowest_rules.stet)).
+- **Rule 10.** For "lowest of all sizes", another sample's prices count just as a full size's do. Its
+  missing days don't, and it never supplies the stretch.
 - **Rule 6.** A suggested wording is supported if it's checked for the same offer, so the rules above
   hold of it too. One link is **checked on every call** and not proved: each wording is read back as it's
   written, and the program panics if its meaning has changed.
 
-[src/harms.stet](src/harms.stet) proves five consequences apart from these rules' wording, such as
+[src/harms.stet](src/harms.stet) proves six consequences apart from these rules' wording, such as
 that no record on a channel that counts has a price below a supported "lowest in N days".
 
 **Of what those findings rest on**, it's proved that:

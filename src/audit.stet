@@ -192,6 +192,8 @@ fn judge_lowest(
     verdict: if alongside.is_empty() { verdict } else { :overstated },
     grounds: :searched(window, standing),
     contradictions: earlier + alongside,
-    gaps: rivals.flat_map(rival => spans.gaps(rival.sku, rival.days, promotion.channels)),
+    gaps: rivals
+      .filter(rival => rival.needs_records)
+      .flat_map(rival => spans.gaps(rival.sku, rival.days, promotion.channels)),
   }
 }

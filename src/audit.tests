@@ -106,8 +106,11 @@ test "a smaller bottle at a lower price may not be the lowest unit price" {
   shop.sell(edit campaign, "large", 1, 8, 400)
   shop.sell(edit campaign, "large", 9, 10, 500)
   shop.sell(edit campaign, "sample", 1, 10, 1)
-  expect verdicts(campaign)
-    == ["supported", "overstated, large tmall 1-8", "overstated, large tmall 1-8"]
+  expect verdicts(campaign) == [
+    "supported",
+    "overstated, sample tmall 1-10, large tmall 1-8",
+    "overstated, large tmall 1-8",
+  ]
 }
 
 test "a set's value is unproven while a sample has none, and overstated once it has" {
@@ -189,7 +192,7 @@ fn Row.against(self, jd_counts: Bool, all_sizes: Bool) -> Contradiction? {
   is_cheaper = match @sku {
     :small => pay < 3
     :large => all_sizes and pay < 5
-    :sample => false
+    :sample => all_sizes and pay == 0
   }
 
   if not is_cheaper { return none }

@@ -18,8 +18,9 @@ pub type Scope = this_size | all_sizes
 // One product's days in the period.
 pub data Rival {
   sku: Text,
-  sizes: Sizes?,           // This is none for the product that's on offer.
-  may_vouch: Bool = true,  // Whether a stretch of its days meets the duration and sales count.
+  sizes: Sizes?,               // This is none for the product that's on offer.
+  may_vouch: Bool = true,      // Whether a stretch of its days meets the duration and sales count.
+  needs_records: Bool = true,  // Whether a missing day leaves the claim unproven.
   days: List<Day>,
 }
 
@@ -33,7 +34,8 @@ pub fn Period.before(self, start: Date) -> Window {
   }
 }
 
-// Returns the product on offer, and any other sizes that the claim takes in. Samples aren't sizes.
+// Returns the product on offer, and any other sizes that the claim takes in. Samples come and go,
+// so another sample can only contradict the claim.
 pub fn find_rivals(
   campaign: Campaign,
   promotion: Promotion,
@@ -51,12 +53,13 @@ pub fn find_rivals(
 
   is_new = not campaign.history.was_sold_before(sku, promotion.offer.from)
   for other in campaign.catalog.siblings(sku) {
-    if campaign.catalog.product(other.sku).is_sample { continue }
+    is_full_size = not campaign.catalog.product(other.sku).is_sample
     wanted = campaign.catalog.product(sku).size else panic("a product in a line has a size")
     rivals.push(Rival {
       sku: other.sku,
       sizes: Sizes { sold: other.size, wanted },
-      may_vouch: is_new,
+      may_vouch: is_new and is_full_size,
+      needs_records: is_full_size,
       days: campaign.history.days(other.sku, promotion.channels, window),
     })
   }
@@ -81,6 +84,7 @@ pub spec fn are_rivals(
     counts(campaign, promotion, scope, rival.sku)
       and has_its_sizes(campaign, promotion, rival.sku, rival.sizes)
       and rival.may_vouch == may_vouch(campaign, promotion, rival.sku)
+      and rival.needs_records == not is_other_sample(campaign, promotion, rival.sku)
   }
 }
 
@@ -133,7 +137,7 @@ pub fn standing(rivals: [Rival], pay: Price, rule: Rule) -> Standing {
   }
 
   spec has_gap = any rival in rivals {
-    any day in rival.days { day.unrecorded.size > 0 }
+    rival.needs_records and any day in rival.days { day.unrecorded.size > 0 }
   }
 
   spec has_stretch = any rival in rivals {
@@ -144,7 +148,7 @@ pub fn standing(rivals: [Rival], pay: Price, rule: Rule) -> Standing {
   claim (result is :lowest) == (has_stretch and not was_cheaper and not has_gap)
 
   if rivals.any(rival => rival.days.any(day => rival.undercuts(day, pay))) { return :undercut }
-  if rivals.any(rival => rival.days.any(day => not day.is_recorded())) { return :unrecorded }
+  if rivals.any(rival => rival.days.any(day => rival.lacks(day))) { return :unrecorded }
 
   // Without this, a two-day rise would be enough for "lowest in 2 days".
   if rivals.any(rival => rival.vouches(rule)) { :lowest } else { :not_held }
@@ -153,6 +157,8 @@ pub fn standing(rivals: [Rival], pay: Price, rule: Rule) -> Standing {
 fn Rival.vouches(self, rule: Rule) -> Bool {
   @may_vouch and comparison.establish(@days, rule) is not :not_held
 }
+
+fn Rival.lacks(self, day: Day) -> Bool { @needs_records and not day.is_recorded() }
 
 fn Rival.undercuts(self, day: Day, pay: Price) -> Bool {
   day.price is some(price) and @is_cheaper_at(price, pay)
@@ -194,6 +200,6 @@ fn most_recent(rivals: [Rival], count: Size) -> List<Rival> {
 }
 
 fn Rival.clear_days(self, pay: Price) -> Size {
-  obstacle = @days.find_last_where(day => @undercuts(day, pay) or not day.is_recorded())
+  obstacle = @days.find_last_where(day => @undercuts(day, pay) or @lacks(day))
   if obstacle is some(at) { @days.size - at - 1 } else { @days.size }
 }

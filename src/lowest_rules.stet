@@ -61,6 +61,7 @@ spec fn lacks_records(
 
   any sku: Text {
     counts(campaign, promotion, scope, sku)
+      and not is_other_sample(campaign, promotion, sku)
       and campaign.history.evidence(sku, promotion.channels).has_gap(window)
   }
 }
@@ -81,15 +82,21 @@ spec fn has_a_stretch(
   }
 }
 
-// Only a product that was never sold may rely on another size's duration and sales.
+// Only a product that was never sold may rely on another's duration and sales, and never a
+// sample's.
 spec fn may_vouch(campaign: Campaign, promotion: Promotion, sku: Str) -> Bool {
+  if is_other_sample(campaign, promotion, sku) { return false }
   sku == promotion.offer.sku
     or not campaign.history.has_sale_before(promotion.offer.sku, promotion.offer.from)
 }
 
+spec fn is_other_sample(campaign: Campaign, promotion: Promotion, sku: Str) -> Bool {
+  sku != promotion.offer.sku and campaign.catalog.is_sample(sku)
+}
+
 spec fn counts(campaign: Campaign, promotion: Promotion, scope: Scope, sku: Str) -> Bool {
   sku == promotion.offer.sku
-    or (scope is :all_sizes and campaign.catalog.is_full_size(promotion.offer.sku, sku))
+    or (scope is :all_sizes and campaign.catalog.is_other_size(promotion.offer.sku, sku))
 }
 
 // Another size is compared by its exact unit price.

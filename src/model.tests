@@ -15,6 +15,7 @@ const pay = 300
 
 table Bottle | ml: Int {
   small      | 30
+  sample     | 5
   large      | 50
   jumbo      | 100
 }
@@ -128,10 +129,13 @@ fn World.sold_small(self) -> Bool {
   World { ..self, jd_counts: true }.facts([:small], offer_day).any(fact => fact.sales > 0)
 }
 
+// The sample never supplies the stretch, and its missing days don't matter.
+fn of_full_sizes(facts: [Fact]) -> List<Fact> { facts.filter(fact => fact.bottle != :sample) }
+
 fn World.settles(self, facts: [Fact]) -> Bool {
   is_new = not @sold_small()
-  has_stretch(facts.filter(fact => is_new or fact.bottle == :small))
-    and facts.all(fact => fact.missing.is_empty())
+  has_stretch(of_full_sizes(facts).filter(fact => is_new or fact.bottle == :small))
+    and of_full_sizes(facts).all(fact => fact.missing.is_empty())
 }
 
 // `limit` is for 30ml.
@@ -188,7 +192,7 @@ test "the verdict, dates and longest period for lowest agree with a model" (
       :unproven
     }
 
-  world.expect_dates(finding, against, facts)
+  world.expect_dates(finding, against, of_full_sizes(facts))
 
   for first in 0..offer_day {
     period = world.facts(bottles, offer_day - first)

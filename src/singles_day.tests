@@ -180,3 +180,43 @@ test "a bottle isn't the lowest of all sizes if its sample sold for less by unit
   expect finding(stocked(serum_alone("lowest this year"), sales: sample_sold))
     .starts_with("SUPPORTED")
 }
+
+test "a sample that's no cheaper, a private deal or a free gift doesn't contradict it" {
+  terms = each("25,3,,,,everyone", "9.90,3,,,,new_customers", "0,3,,,,everyone")
+  sales = "{usual_sales}serum-5,tmall,2027-10-01,{terms}"
+  expect finding(stocked(serum_alone(), sales: sales)) == """
+    SUPPORTED: lowest this year (unit price of all sizes)
+    no price was lower in the 314 days before the offer
+    strongest wording: lowest this year (unit price of all sizes)
+    """
+}
+
+test "a sample that's cheaper during the offer contradicts it, in a row or in another offer" {
+  var planned = serum_alone()
+  row = each("serum-5,tmall,2027-11-12,2027-11-20,9.90,,", "")
+  if row.is_empty() {
+    planned.offers.push(Offer { ..offer("serum-5", 9.90), from: date("2027-11-12") })
+  }
+
+  expect finding(stocked(planned, row)) == """
+    OVERSTATED: lowest this year (unit price of all sizes)
+    no price was lower in the 314 days before the offer
+    contradicted by 2027-11-12: serum-5 on tmall, as low as ¥9.9
+    strongest wording: half price
+    """
+}
+
+test "a sample's sales aren't a stretch for a bottle that was never sold" {
+  row = "serum-5,tmall,2027-01-01,2027-11-10,50,,"
+  expect finding(stocked(serum_alone(), row, "serum-5,tmall,2027-11-02,50,50,,,,everyone")) == """
+    UNPROVEN: lowest this year (unit price of all sizes)
+    no price held for 7 days and 20 sales in the 314 days before the offer
+    strongest wording: none
+    """
+}
+
+test "a sample that's itself on offer still needs a record of every day" {
+  found = finding(stocked(plan([offer("serum-5", 9.90, [lowest_of_all])])))
+  expect found.starts_with("UNPROVEN")
+  expect found.contains("no record for 2027-01-01 to 2027-11-10: serum-5 on tmall")
+}
