@@ -2,7 +2,7 @@
 import ./campaign { Campaign, Offer, Plan, Platform }
 import ./catalog { Product }
 import ./comparison { Rule }
-import ./helpers { date, prices_header, sales_header, size }
+import ./helpers { date, prices_header, refusal, sales_header, size }
 import ./money { Price }
 import ./shop { finding }
 
@@ -219,4 +219,14 @@ test "a sample that's itself on offer still needs a record of every day" {
   found = finding(stocked(plan([offer("serum-5", 9.90, [lowest_of_all])])))
   expect found.starts_with("UNPROVEN")
   expect found.contains("no record for 2027-01-01 to 2027-11-10: serum-5 on tmall")
+}
+
+test "a price list that has a product both on sale and not is refused" {
+  expect refusal(() => stocked(serum_alone(), "serum-30,tmall,2027-11-10,2027-11-15,,,"))
+    == "line 4: serum-30 on tmall is listed both with a price and without one on 2027-11-10"
+}
+
+test "not being on sale later, elsewhere or during an offer is no contradiction" {
+  row = each("tmall,2027-11-13", "jd,2027-11-10", "tmall,2027-11-11")
+  expect finding(stocked(serum_alone(), "serum-30,{row},2027-11-15,,,")).starts_with("SUPPORTED")
 }
