@@ -92,3 +92,54 @@ test "a cell that doesn't fit its column is refused" {
   message = refusal(() => history("", "serum,tmall,2027-01-01,{terms}"))
   expect message.starts_with("{column}: ") and message.contains("on line 2")
 }
+
+type Sku = serum | cream
+type Channel = tmall | jd
+type Kind = priced | off_sale | offer | sale
+type DayOfMonth = Int where 1 <= it <= 20
+type MoreDays = Int where 0 <= it <= 8
+
+data Row { kind: Kind, sku: Sku, channel: Channel, first: DayOfMonth, more_days: MoreDays }
+
+fn Row.covers(self, day: Int) -> Bool { @first <= day <= @first + @more_days }
+
+fn Row.contradicts(self, other: Row, day: Int) -> Bool {
+  (@kind, other.kind) is (:priced, :off_sale) | (:off_sale, :priced)
+    and @sku == other.sku
+    and @channel == other.channel
+    and @covers(day)
+    and other.covers(day)
+}
+
+fn Row.add_to(self, edit records: History, as_text: Bool) {
+  (sku, channel) = (@sku.name, @channel.name)
+  (from, to) = (january(@first), january(@first + @more_days))
+  listing = Listing { sku, channel, from, to, price: if @kind is :off_sale { none } else { 9 } }
+  match @kind {
+    :sale =>
+      records.add_sale(Sale { sku, channel, date: from, price: 9, units: 1, audience: :everyone })
+    :offer => records.add_to_days(listing)
+    :priced if as_text => records.read_prices("{prices_header}{sku},{channel},{from},{to},9,,")
+    :off_sale if as_text => records.read_prices("{prices_header}{sku},{channel},{from},{to},,,")
+    :priced | :off_sale => records.add_listing(listing)
+  }
+}
+
+test "a row is refused exactly when the price list says the opposite of one of its days" (
+  rows: List<Row>,
+  as_text: Bool,
+) {
+  var records = History.new(["serum", "cream"], ["tmall", "jd"]), accepted = List<Row>()
+  for row in rows {
+    before = records.entries
+    answer = refusal(() => row.add_to(edit records, as_text))
+    days = List.filled_by(31, at => at + 1)
+    if days.first_where(day => accepted.any(other => row.contradicts(other, day))) is some(shared) {
+      expect answer.contains("{row.sku.name} on {row.channel.name}")
+      expect answer.ends_with("{january(shared)}") and records.entries == before
+    } else {
+      expect answer == "accepted"
+      accepted.push(row)
+    }
+  }
+}
