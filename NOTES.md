@@ -2,8 +2,7 @@
 
 ## Open questions
 
-- **Does a "not on sale" row cancel a price row for the same days?** The price wins, so those days count
-  toward a stretch. They could break it, or the file could be refused.
+None.
 
 ## Rules that must always hold
 
@@ -80,3 +79,5 @@
   It never drops "(unit price of all sizes)" to get a "lowest" that passes.
 - A record with an unknown SKU or channel stops the run, since skipping it could hide a lower price.
   Every CSV column has to be there, even if it's blank or the file has no rows. Extra ones are ignored.
+- A price list is refused at the first row that contradicts an earlier one about being on sale, whether
+  or not any claim looks at that channel or day. The message names the row's earliest such day.

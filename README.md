@@ -40,7 +40,9 @@ their claims, and the `platforms`, which are the channels that offers run on. Pr
 **The [price list](example/prices.csv)** has the price, and any coupon, that was open to everyone. A
 blank price means "not on sale". It should run to the eve of each offer, since a day with no price
 row, ordinary sale or planned offer is a gap in the records. The offer's own days need no rows, but a
-cheaper one there contradicts "lowest", and lowers a set's saving against buying separately.
+cheaper one there contradicts "lowest", and lowers a set's saving against buying separately. The list
+is refused if a row with a price and a row without one share a day, for the same product and channel.
+Other rows may overlap, and a sale or an offer may fall on a "not on sale" day.
 
 **The [sales](example/sales.csv)** have the price of one unit before its coupon. The `audience` is who
 could get those terms: `everyone`, `members`, `new_customers`, `staff` or `wholesale`. Only `everyone`

@@ -184,6 +184,15 @@ fn Row.listing(self) -> Listing {
   }
 }
 
+fn Row.disagrees_with(self, other: Row) -> Bool {
+  (ours, theirs) = (@listing(), other.listing())
+  @sku == other.sku
+    and @channel == other.channel
+    and (@price is none) != (other.price is none)
+    and ours.from <= theirs.to
+    and theirs.from <= ours.to
+}
+
 // What the row says against 30ml for ¥300, on 11 and 12 January.
 fn Row.against(self, jd_counts: Bool, all_sizes: Bool) -> Contradiction? {
   if @starts_after > 1 or (@channel is :jd and not jd_counts) { return none }
@@ -223,8 +232,17 @@ test "lowest is supported or suggested exactly when no row is cheaper during the
     shop.sell(edit campaign, sku, 11, 12, 1)
   }
 
-  for row in rows { campaign.history.add_listing(row.listing()) }
-  expected = rows.filter_map(row => row.against(jd_counts, all_sizes))
+  var accepted = List<Row>()
+  for row in rows {
+    if accepted.any(other => row.disagrees_with(other)) {
+      expect campaign.history.add_listing(row.listing()) fails Invalid { .. }
+    } else {
+      campaign.history.add_listing(row.listing())
+      accepted.push(row)
+    }
+  }
+
+  expected = accepted.filter_map(row => row.against(jd_counts, all_sizes))
   for finding in review(campaign)[0].findings {
     found = finding.judgment.contradictions
     expect found.size == expected.size

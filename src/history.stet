@@ -3,6 +3,7 @@ import csv
 import time { Date, DayNumber }
 import ./calendar { Window }
 import ./coupons { Audience, paid_with_coupon }
+import ./day_set { DaySet }
 import ./invalid { Invalid }
 import ./money { Money, Price }
 import ./timeline { Day, Entry, Evidence, Units }
@@ -58,11 +59,15 @@ pub data Sale {
 Listing is csv.Csv
 Sale is csv.Csv
 
+// What a row of the price list says about whether anyone could buy.
+data Availability { sku: Text, channel: Text, is_on_sale: Bool }
+
 pub type History {
   channels: Set<Text>,
   entries: Map<Text, List<Entry>>,  // By SKU.
   quotes: Map<Text, List<Quote>>,   // By SKU.
-  total_sales: Units = 0,           // While this fits an Int, so does any sum of sales.
+  listed_days: Map<Availability, DaySet> = Map(),
+  total_sales: Units = 0,  // While this fits an Int, so does any sum of sales.
 }
   // Nothing that has been recorded is ever changed or lost.
   claim every method { keeps_all(old self, self) }
@@ -129,9 +134,28 @@ pub fn History.add_listing(edit self, listing: Listing) {
 
   claim if succeeds { gains_listing(old self, self, listing) }
 
+  stated = Availability {
+    sku: listing.sku,
+    channel: listing.channel,
+    is_on_sale: listing.price is not none,
+  }
+
+  (first, last) = (listing.from.day_number(), listing.to.day_number())
+  @check_agrees(stated, first, last)
   @add_to_days(listing)
+  @listed_days.get_or_insert(stated, DaySet.new()).add(first, last)
   edit rows = @quotes.get(listing.sku) else panic("a SKU is checked when it's read")
   if listing.quote() is some(quote) { rows.push(quote) }
+}
+
+// If two rows disagree about whether a product was on sale, we can't tell which is right.
+fn History.check_agrees(self, stated: Availability, first: DayNumber, last: DayNumber) {
+  opposite = Availability { ..stated, is_on_sale: not stated.is_on_sale }
+  day = @listed_days.get(opposite)?.earliest_in(first, last) else return
+  place = "{stated.sku} on {stated.channel}"
+  fail Invalid {
+    message: "{place} is listed both with a price and without one on {Date.from_day_number(day)}",
+  }
 }
 
 // Makes a price part of its days' history without putting it on the price list, as for an offer.

@@ -61,6 +61,15 @@ test "an export that failed isn't taken for a file with no rows" with scenarios 
   })
 }
 
+test "a price list that contradicts itself gives no report" with scenarios {
+  with_example(() => {
+    write_file("prices", example_prices.replace("2027-01-05", "2027-01-06"))
+    reason = "cream-50 on jd is listed both with a price and without one on 2027-01-06"
+    expect run_command("campaign prices sales")
+      == CommandResult { exit_code: 2, stderr: "claims: prices: line 7: {reason}\n" }
+  })
+}
+
 test "a reader that goes away ends the tool with 141" with scenarios {
   with_example(() => {
     process = start_command("campaign prices sales")
