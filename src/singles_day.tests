@@ -230,3 +230,19 @@ test "not being on sale later, elsewhere or during an offer is no contradiction"
   row = each("tmall,2027-11-13", "jd,2027-11-10", "tmall,2027-11-11")
   expect finding(stocked(serum_alone(), "serum-30,{row},2027-11-15,,,")).starts_with("SUPPORTED")
 }
+
+fn with_sample_in(line: Str) -> Plan {
+  var planned = serum_alone()
+  planned.products["serum-5"] = Product { line, size: size("5ml"), is_sample: true }
+  planned
+}
+
+test "a line that's typed with a stray space or capital is refused" {
+  line = each("serum ", "Serum")
+  expect refusal(() => Campaign.new(with_sample_in(line)))
+    == "product serum-5: the lines \"{line}\" and \"serum\" differ only in spaces or case"
+}
+
+test "any other name makes a separate line" {
+  expect finding(stocked(with_sample_in("serum2"), sales: sample_sold)).starts_with("SUPPORTED")
+}
