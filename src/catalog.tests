@@ -1,4 +1,4 @@
-import ./helpers { refusal }
+import ./helpers { refusal, size }
 
 fn catalog(source: Str) -> Catalog { Catalog.new(json.decode_strict<Map<Text, Product>>(source)) }
 
@@ -33,4 +33,60 @@ test "a catalog that contradicts itself is refused" {
     ),
   )
   expect refusal(() => catalog(source)) == "product a: {reason}"
+}
+
+type Space = nothing | ordinary | full_width | both
+
+table typed(space: Space) -> Str {
+  :nothing    => ""
+  :ordinary   => " "
+  :full_width => "\u{3000}"
+  :both       => "\u{3000}  "
+}
+
+// How a name of two words is typed.
+data Typing { spaces: [Space; 3], is_capital: [Bool; 2] }
+
+fn Typing.spell(self, name: Str) -> Text {
+  var text: Text = typed(@spaces[0])
+  for at, word in name.split(' ').list() {
+    text += if @is_capital[at] { word.upper_ascii() } else { word }
+    text += typed(@spaces[at + 1])
+  }
+
+  text
+}
+
+// No two of these are the same line, however they're typed.
+const line_names: List<Text> = [
+  "eye gel", "eye gel2", "eye -gel", "eye \tgel", "精华 az", "é z", "É z",
+]
+
+type LineIndex = Int where 0 <= it < 7
+
+test "lines are refused exactly when one name is typed in two ways" (
+  drawn: List<(LineIndex, Typing)>,
+  as_text: Bool,
+) {
+  lines = drawn.map(((index, typing)) => typing.spell(line_names[index]))
+  var products = Map<Text, Product>(), clashes = List<Text>()
+  for at, line in lines {
+    for ml in [30, 50] {
+      products["{at}-{ml}"] = Product { line, size: size("{ml}ml") }
+    }
+
+    for earlier, other in lines[..at] {
+      if drawn[earlier].0 == drawn[at].0 and other != line {
+        clashes.push("\"{line}\" and \"{other}\"")
+      }
+    }
+  }
+
+  answer =
+    refusal(() => if as_text { catalog(json.encode(products)) } else { Catalog.new(products) })
+  expect if clashes.is_empty() {
+    answer == "accepted"
+  } else {
+    clashes.any(names => answer.contains(names))
+  }
 }
