@@ -26,7 +26,9 @@ Files are UTF-8, amounts are yuan with up to two decimals, and date ranges inclu
 
 **The [campaign](example/campaign.json)** lists the `channels`, the `products`, the `offers` with
 their claims, and the `platforms`, which are the channels that offers run on. Products that share a
-`line` are sizes of one thing, in `ml`, `g` or `pcs`. A gift set has `contents`. A platform has:
+`line` are sizes of one thing, in `ml`, `g` or `pcs`. Two line names that differ only in spaces,
+ordinary or full-width, or in the case of A to Z are refused. **Any other misspelling still makes a
+separate line,** whose sizes drop out of comparisons. A gift set has `contents`. A platform has:
 
 | Setting | Meaning |
 |-|-|

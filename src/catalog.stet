@@ -24,8 +24,26 @@ pub fn Catalog.new(take products: Map<Text, Product>) -> Catalog {
     }
   }
 
+  check_spellings(products)
   Catalog { products }
 }
+
+// A stray space or capital would make a separate line, whose sizes drop out of comparisons.
+fn check_spellings(products: Map<Text, Product>) {
+  var spellings = Map<Text, Text>()
+  for sku, product in products {
+    line = product.line else continue
+    bare = line.replace(" ", "").replace(full_width_space, "").lower_ascii()
+    first = spellings.get_or_insert(bare, line)
+    if first != line {
+      fail Invalid {
+        message: "product {sku}: the lines \"{line}\" and \"{first}\" differ only in spaces or case",
+      }
+    }
+  }
+}
+
+const full_width_space: Str = "\u{3000}"
 
 fn flaw(product: Product, products: Map<Text, Product>) -> Text? {
   if product.line is some(line) {

@@ -70,6 +70,20 @@ test "a price list that contradicts itself gives no report" with scenarios {
   })
 }
 
+test "a line that's typed in two ways gives no report, and both are quoted as typed"
+    with scenarios {
+  line = each("serum ", "Serum", "\u{3000}serum")
+  with_example(() => {
+    write_file(
+      "campaign",
+      example_campaign.replace(`"serum", "size": "5ml"`, "\"{line}\", \"size\": \"5ml\""),
+    )
+    reason = "the lines \"serum\" and \"{line}\" differ only in spaces or case"
+    expect run_command("campaign prices sales")
+      == CommandResult { exit_code: 2, stderr: "claims: campaign: product serum-30: {reason}\n" }
+  })
+}
+
 test "a reader that goes away ends the tool with 141" with scenarios {
   with_example(() => {
     process = start_command("campaign prices sales")
