@@ -2,8 +2,8 @@
 import sorted { SortedMap }
 import time { DayNumber }
 
-// Each run's first day, by its last. Runs don't overlap.
-pub type DaySet { runs: SortedMap<DayNumber, DayNumber> }
+// Each run's first day, by its last. Runs don't overlap or touch.
+pub type DaySet { runs: SortedMap<Int, DayNumber> }
 
 pub fn DaySet.new() -> DaySet { DaySet { runs: SortedMap.new() } }
 
@@ -17,8 +17,8 @@ pub fn DaySet.earliest_in(self, first: DayNumber, last: DayNumber) -> DayNumber?
 pub fn DaySet.add(edit self, first: DayNumber, last: DayNumber) {
   require first <= last
 
-  var from = first, to = last
-  while @runs.iter().at_least(from).next() is some(run) and run.value <= to {
+  var from = first, to: Int = last
+  while @runs.iter().at_least(from - 1).next() is some(run) and run.value <= to + 1 {
     end = run.key
     from = min(from, run.value)
     to = max(to, end)
