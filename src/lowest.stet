@@ -120,10 +120,8 @@ pub fn cheaper_alongside(
     rivals_compare_rightly(campaign, promotion, scope, rivals)
   }
 
-  meanwhile.prices(campaign, promotion, rivals.map(rival => rival.sku)).filter(run => {
-    rivals.any(
-      rival => rival.sku == run.sku and rival.is_cheaper_at(run.lowest_price, promotion.pay)
-    )
+  meanwhile.low_prices(campaign, promotion, rivals.map(rival => rival.sku), (sku, price) => {
+    rivals.any(rival => rival.sku == sku and rival.is_cheaper_at(price, promotion.pay))
   })
 }
 

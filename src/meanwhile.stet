@@ -35,11 +35,18 @@ spec fn runs_beside(promotion: Promotion, channel: Str, first: Int, last: Int) -
     and max(first, promotion.offer.from.day_number()) <= min(last, promotion.offer.to.day_number())
 }
 
-// Returns each such price of these products, with the days that it shares with the offer. The
-// caller keeps those that are low enough to contradict its claim.
-pub fn prices(campaign: Campaign, promotion: Promotion, skus: [Text]) -> List<Contradiction> {
+// Returns each such price of these products that's low enough to contradict the caller's claim,
+// with the days that it shares with the offer.
+pub fn low_prices(
+  campaign: Campaign,
+  promotion: Promotion,
+  skus: [Text],
+  is_low: fn(Str, Money) -> Bool,
+) -> List<Contradiction> {
   claim every run in result {
-    skus.has(run.sku) and has_price(campaign, promotion, run.sku, run.lowest_price)
+    skus.has(run.sku)
+      and has_price(campaign, promotion, run.sku, run.lowest_price)
+      and is_low(run.sku, run.lowest_price)
   } by {
     prove shows(result, run.sku, run.lowest_price)
   }
@@ -47,23 +54,27 @@ pub fn prices(campaign: Campaign, promotion: Promotion, skus: [Text]) -> List<Co
   // None is left out.
   claim every sku: Text {
     every price: Money {
-      if skus.has(sku) and has_price(campaign, promotion, sku, price) { shows(result, sku, price) }
+      if skus.has(sku) and has_price(campaign, promotion, sku, price) and is_low(sku, price) {
+        shows(result, sku, price)
+      }
     }
   }
 
-  offers = offered(campaign, promotion, skus)
+  offers = offered(campaign, promotion, skus, is_low)
   var found = offers
   for done, sku in skus {
     invariant every each: Text {
       every price: Money {
         shows(found, each, price)
           == (shows(offers, each, price)
-            or (skus[..done].has(each) and is_listed(campaign, promotion, each, price)))
+            or (skus[..done].has(each)
+              and is_listed(campaign, promotion, each, price)
+              and is_low(each, price)))
       }
     }
 
     // An offer may be on the price list too.
-    found += listed(campaign, promotion, sku).filter(run => not offers.has(run))
+    found += listed(campaign, promotion, sku, is_low).filter(run => not offers.has(run))
   }
 
   found
@@ -73,30 +84,43 @@ pub spec fn shows(runs: [Contradiction], sku: Str, price: Money) -> Bool {
   any run in runs { run.sku == sku and run.lowest_price == price }
 }
 
-fn offered(campaign: Campaign, promotion: Promotion, skus: [Text]) -> List<Contradiction> {
+fn offered(
+  campaign: Campaign,
+  promotion: Promotion,
+  skus: [Text],
+  is_low: fn(Str, Money) -> Bool,
+) -> List<Contradiction> {
   claim every sku: Text {
     every price: Money {
-      shows(result, sku, price) == (skus.has(sku) and is_offered(campaign, promotion, sku, price))
+      shows(result, sku, price)
+        == (skus.has(sku) and is_offered(campaign, promotion, sku, price) and is_low(sku, price))
     }
   }
 
   campaign.promotions.filter_map(other => {
     offer = other.offer
-    if not skus.has(offer.sku) { return none }
+    if not skus.has(offer.sku) or not is_low(offer.sku, other.pay) { return none }
     first = offer.from.day_number()
     shared_days(promotion, offer.sku, offer.platform, first, offer.to.day_number(), other.pay)
   })
 }
 
-fn listed(campaign: Campaign, promotion: Promotion, sku: Str) -> List<Contradiction> {
+fn listed(
+  campaign: Campaign,
+  promotion: Promotion,
+  sku: Str,
+  is_low: fn(Str, Money) -> Bool,
+) -> List<Contradiction> {
   claim every each: Text {
     every price: Money {
-      shows(result, each, price) == (each == sku and is_listed(campaign, promotion, sku, price))
+      shows(result, each, price)
+        == (each == sku and is_listed(campaign, promotion, sku, price) and is_low(sku, price))
     }
   }
 
   campaign.history.price_list(sku).filter_map(row => {
-    shared_days(promotion, sku, row.channel, row.first, row.last, row.pay)
+    run = try shared_days(promotion, sku, row.channel, row.first, row.last, row.pay)
+    if is_low(sku, row.pay) { run } else { none }
   })
 }
 

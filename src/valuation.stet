@@ -98,7 +98,7 @@ pub fn cheaper_singles(
 
   :valued(source) = item.appraisal else return []
   value = source.value()
-  meanwhile.prices(campaign, promotion, [item.sku]).filter(run => run.lowest_price < value)
+  meanwhile.low_prices(campaign, promotion, [item.sku], (_, price) => price < value)
 }
 
 fn cheapest_single(campaign: Campaign, promotion: Promotion, item: Item) -> Money? {
