@@ -48,6 +48,7 @@ pub proof fn standing_is_on_record(
         evidence.had_price(price, window) == any day in rival.days { day.price == price }
       }
   } by {
+    // The records go by day numbers, and a rival's days by their positions.
     timeline.days_tell_all(
       rival.days,
       campaign.history.evidence(rival.sku, promotion.channels),

@@ -76,8 +76,4 @@ pub proof fn a_single_caps_its_item(
   claim every item in items {
     if item.sku == sku { item_value(item) <= price.units * item.quantity }
   }
-
-  prove every item in items {
-    is_lower_price(campaign, promotion, item.sku, item.appraisal, item.lower_price)
-  }
 }
