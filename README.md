@@ -102,9 +102,9 @@ the meaning that its words were read to have, it's proved that:
   values. It's overstated exactly when it isn't and every item has a value. The items are the product or
   its contents, each at its own comparison price or, where that's allowed, at another size's price,
   scaled and rounded down ([src/value_rules.stet](src/value_rules.stet)).
-- **Rule 9.** In a set's percentage or amount off against buying separately, and nowhere else, an item
-  with a value counts at its lowest price during the offer if that's less. That takes in every offer and
-  price-list row for it on those days, on the channels that count.
+- **Rule 9.** There's one exception to that sum. In a set's percentage or amount off against buying
+  separately, an item with a value counts at its lowest price during the offer, if that's less. That takes
+  in every offer and price-list row for it on those days, on the channels that count.
 - **Rule 3.** Every value comes from a product that was sold before the offer, and an unsold sample's
   also needs the platform's rule. A set goes by what it holds, even if it's marked as a sample.
 - **Rule 7.** Unless the claim names a size, an unsold sample is worth no more than any full size of its
@@ -139,7 +139,8 @@ that no record on a channel that counts has a price below a supported "lowest in
 
 **Only tested:**
 
-- Turning JSON, CSV cells and a claim's words into values, and which inputs are refused.
+- Turning JSON, CSV cells and a claim's words into values, and which inputs are refused. That includes
+  a price list that contradicts itself and a line that's typed in two ways, which have generated cases.
 - The contradicting and missing dates, the reasons given, and that a finding has a suggestion and it's
   the strongest of its kind. [src/model.tests](src/model.tests) checks dates and suggestions against a
   plain model, for "lowest" and "was".

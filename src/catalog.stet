@@ -72,9 +72,7 @@ pub fn Catalog.product(self, sku: Str) -> read Product {
   @products.get(sku) else panic("a SKU is checked when it's read")
 }
 
-pub fn Catalog.is_set(self, sku: Str) -> Bool {
-  @products.get(sku) is some(product) and not product.contents.is_empty()
-}
+pub fn Catalog.is_set(self, sku: Str) -> Bool { not @product(sku).contents.is_empty() }
 
 // A single product counts as a set that holds just itself.
 pub fn Catalog.contents(self, sku: Str) -> Map<Text, Count> {

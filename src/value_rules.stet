@@ -12,12 +12,16 @@ pub spec fn are_right(
 
   are_on_offer(campaign, promotion.offer.sku, benchmark, items) and every item in items {
     is_right(campaign, promotion, benchmark, item.sku, item.appraisal)
-      and if benchmark is :separately and campaign.catalog.is_set(promotion.offer.sku) {
+      and if benchmark is :separately and offers_a_set(campaign, promotion) {
         is_lower_price(campaign, promotion, item.sku, item.appraisal, item.lower_price)
       } else {
         item.lower_price is none
       }
   }
+}
+
+spec fn offers_a_set(campaign: Campaign, promotion: Promotion) -> Bool {
+  campaign.catalog.products.get(promotion.offer.sku) is some(product) and product.contents.size > 0
 }
 
 // It's the product's lowest price during the offer if that's below its value, and otherwise none.

@@ -70,7 +70,7 @@ pub proof fn a_single_caps_its_item(
   price: Money,
 ) {
   require are_right(campaign, promotion, :separately, items)
-  require campaign.catalog.is_set(promotion.offer.sku)
+  require offers_a_set(campaign, promotion)
   require meanwhile.has_price(campaign, promotion, sku, price)
 
   claim every item in items {
