@@ -22,6 +22,10 @@ None.
    it alone during the offer, on a channel that counts.
 10. Nothing is called lowest of all sizes if the records show a sample of its line cheaper by unit, in the
     claim's period or during the offer, on a channel that counts.
+11. Nothing is called free if the customer pays more than the paid units would cost at the single price.
+12. A gift never enlarges a percentage or an amount off, and never makes a price the lowest.
+13. Nothing is called lowest if an offer of several units had a lower unit price, in the claim's period or
+    during the offer, on a channel that counts.
 
 ## Other rules
 
@@ -29,7 +33,8 @@ None.
   check should be run again on the eve of the festival.
 - An ordinary customer is one whose price and coupon were open to everyone. If a platform regards free
   membership as ordinary, those sales have to be entered as `everyone`.
-- Matching an earlier low counts as "lowest". Only a lower price contradicts it.
+- Matching an earlier low counts as "lowest". Only a lower price contradicts it. An offer's unit price
+  is rounded down first, so three for ¥400 matches one for ¥133.33, and it may come to ¥0.
 - A day's price is the lowest that any ordinary customer paid or was offered, not an average.
 - A past coupon such as "50 off 300" is shared out pro rata if the item cost less than 300. An offer
   can't advertise such a coupon, and its other coupons apply in the order that they're listed.
@@ -70,13 +75,24 @@ None.
   overstated. Selling a set isn't a sale of its items, and a set can't hold another.
 - For a set's percentage or amount off against buying separately, prices during the offer are those that
   could contradict "lowest". Each item is taken by itself, on its own cheapest day, and is lowered only
-  by a price of that same product. One with no value still has none.
+  by a price of that same product. One with no value still has none. An offer of several units counts
+  only if the set's offer holds at least that many of the item, gifts aside, and then lowers them all.
 - If that saving is overstated, it lists each such price that's below its item's value. It lists earlier
   dates only if past prices alone would make it overstated.
 - A set that's marked as a sample is still valued by what it holds.
 - Percentages go to a tenth. The strongest wording keeps the claim's kind and language, and otherwise
   falls back on a percentage off. For "lowest" it looks back a year, or the claim's period if longer.
   It never drops "(unit price of all sizes)" to get a "lowest" that passes.
+- A saving speaks of all of an offer's units. "Worth" adds its gifts, with or without a qualifier.
+- A product's price *alone* is that of a price-list row or of an offer of one unit, with gifts or not.
+- A *deal* is a wording such as "buy 1 get 1 free", "second half price" or "free gifts worth ¥200".
+  - Its limit is on the whole offer's price, so four for the price of two isn't "buy 1 get 1 free".
+  - If it costs too much, the offer's own price isn't listed against it. If its gifts fall short as
+    well, it lists the dates for both, each line once.
+  - If it's unproven, it lists the product's missing dates, and the gifts' only if they fall short.
+  - Its two amounts have to be in one unit, or it's unproven. A product with no size lacks every amount,
+    and one with a size but no line counts just its own units.
+  - A second unit at exactly 50% off is suggested as "second half price".
 - A record with an unknown SKU or channel stops the run, since skipping it could hide a lower price.
   Every CSV column has to be there, even if it's blank or the file has no rows. Extra ones are ignored.
 - A price list is refused at the first row that contradicts an earlier one about being on sale, whether
