@@ -1,7 +1,7 @@
 // The planned offers, and the rules of the platforms that they'll run on.
 import json { Json }
 import time { Date }
-import ./calendar { Window }
+import ./calendar { Count, Window }
 import ./catalog { Catalog, Product }
 import ./comparison { Rule }
 import ./coupons { Coupon }
@@ -24,8 +24,10 @@ pub data Offer {
   platform: Text,
   from: Date,
   to: Date,
-  price: Price,
+  price: Price,  // This and the coupons cover all the units and gifts together.
   coupons: List<Coupon> = [],
+  units: Count = 1,
+  gifts: Map<Text, Count> = Map(),  // How many it gives of each SKU.
   claims: List<Text>,
 }
 
@@ -63,7 +65,20 @@ pub type Campaign {
 }
 
 pub fn Campaign.from_json(source: Str) -> Campaign {
-  Campaign.new(json.decode_strict<Plan>(source) catch e { fail Invalid { message: "{e}" } })
+  Campaign.new(json.decode_strict<Plan>(source) catch e { fail unreadable(source, e) })
+}
+
+fn unreadable(source: Str, fault: json.Error) -> Invalid {
+  id = miscounted_offer(source, fault.path) else return Invalid { message: "{fault}" }
+  Invalid { message: "offer {id}: {fault}" }
+}
+
+// Returns the id of the offer whose units or gifts are at a path such as offers[2].units.
+fn miscounted_offer(source: Str, path: Str) -> Text? {
+  (position, some(field)) = (try path.strip_prefix("offers[")).cut(']') else return none
+  if field != ".units" and not field.starts_with(".gifts") { return none }
+  document = json.parse(source) catch _ { return none }
+  try document.at("offers").item(try position.to_int()).at("id").as_text()
 }
 
 pub fn Campaign.new(plan: Plan) -> Campaign {
@@ -95,6 +110,7 @@ pub fn Campaign.new(plan: Plan) -> Campaign {
     {
       if ids.has(offer.id) { fail Invalid { message: "another offer has that id" } }
       ids.add(offer.id)
+      check_gifts(offer, catalog)
       history.add_to_days(as_listing(offer))
       promotions.push(promotion(offer, plan.platforms))
     } catch e {
@@ -131,6 +147,19 @@ spec fn is_entry_for(offer: Offer, entry: Entry) -> Bool {
     and entry.last == offer.to.day_number()
     and entry.price is some(price)
     and price.units == offer.price.units - basket_total(offer.coupons, offer.price)
+}
+
+fn check_gifts(offer: Offer, catalog: Catalog) {
+  for sku, _ in offer.gifts {
+    if not catalog.has(sku) {
+      fail Invalid { message: "its gift {sku} isn't one of the products" }
+    }
+
+    if catalog.is_set(sku) { fail Invalid { message: "its gift {sku} is a set" } }
+    if sku == offer.sku {
+      fail Invalid { message: "its gift {sku} is its own product" }
+    }
+  }
 }
 
 fn counted_channels(name: Str, platform: Platform) -> List<Text> {

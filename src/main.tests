@@ -84,6 +84,37 @@ test "a line that's typed in two ways gives no report, and both are quoted as ty
   })
 }
 
+fn run_with_cream_offer(field: Str) -> CommandResult {
+  write_file("campaign", example_campaign.replace(`"id": "cream"`, "{field}, \"id\": \"cream\""))
+  run_command("campaign prices sales")
+}
+
+test "a count that isn't a positive whole number gives no report, and names its offer"
+    with scenarios {
+  count = each("0", "-1", "1.5", `"2"`, "null", "true", "99999999999999999999")
+  field = each(`"units": #`, `"gifts": {"serum-5": #}`, `"gifts": {"小样 [5].a": #}`)
+  with_example(() => {
+    result = run_with_cream_offer(field.replace("#", count))
+    expect result.exit_code == 2 and result.stdout == ""
+    expect result.stderr.starts_with(`claims: campaign: offer cream: "offers[1].`)
+  })
+}
+
+test "a gift that's unknown, a set or the offer's own product gives no report" with scenarios {
+  (sku, reason) = each(
+    ("serum-9", "isn't one of the products"),
+    ("new-year-set", "is a set"),
+    ("cream-50", "is its own product"),
+  )
+  with_example(() => {
+    expect run_with_cream_offer(`"gifts": {"serum-5": 1, "#": 1}`.replace("#", sku))
+      == CommandResult {
+        exit_code: 2,
+        stderr: "claims: campaign: offer cream: its gift {sku} {reason}\n",
+      }
+  })
+}
+
 test "a reader that goes away ends the tool with 141" with scenarios {
   with_example(() => {
     process = start_command("campaign prices sales")

@@ -3,8 +3,8 @@ import csv
 import printf
 import time { Date }
 import ./audit { Finding, Grounds, Review, Verdict }
-import ./calendar { Window }
-import ./campaign { Promotion }
+import ./calendar { Count, Window }
+import ./campaign { Offer, Promotion }
 import ./comparison { Rule }
 import ./lowest { Standing }
 import ./money { figure }
@@ -14,9 +14,7 @@ import ./valuation { Item, Lack }
 pub fn as_text(reviews: [Review]) -> Text {
   var lines = List<Text>()
   for review in reviews {
-    offer = review.promotion.offer
-    pay = figure(review.promotion.pay)
-    lines.push("{offer.id}: {offer.sku} on {offer.platform} for ¥{pay} from {offer.from}")
+    lines.push(heading(review.promotion))
     for finding in review.findings { lines += finding_lines(finding, review.promotion) }
     lines.push("")
   }
@@ -26,6 +24,19 @@ pub fn as_text(reviews: [Review]) -> Text {
   )
   lines.map(line => printf.replace_control_chars(line) + "\n").join("")
 }
+
+fn heading(promotion: Promotion) -> Text {
+  offer = promotion.offer
+  var goods = describe_units(offer.sku, offer.units)
+  if not offer.gifts.is_empty() { goods += " with gifts ({list_gifts(offer).join(", ")})" }
+  "{offer.id}: {goods} on {offer.platform} for ¥{figure(promotion.pay)} from {offer.from}"
+}
+
+fn describe_units(sku: Str, count: Count) -> Text {
+  if count == 1 { sku } else { "{count} x {sku}" }
+}
+
+fn list_gifts(offer: Offer) -> List<Text> { offer.gifts.map((sku, count) => "{count} x {sku}") }
 
 fn finding_lines(finding: Finding, promotion: Promotion) -> List<Text> {
   judgment = finding.judgment
@@ -42,7 +53,7 @@ fn finding_lines(finding: Finding, promotion: Promotion) -> List<Text> {
 
 const columns: List<Text> = [
   "offer", "sku", "platform", "pay", "claim", "verdict", "strongest_wording", "reasons",
-  "contradicted_by", "no_record_for",
+  "contradicted_by", "no_record_for", "units", "gifts",
 ]
 
 // Gives a row to each claim. The byte-order mark lets Excel read the Chinese.
@@ -64,6 +75,8 @@ pub fn as_csv(reviews: [Review]) -> Text {
         reasons(judgment.grounds, review.promotion).join("; "),
         judgment.contradictions.map(describe_contradiction).join("; "),
         judgment.gaps.map(describe_gap).join("; "),
+        "{offer.units}",
+        list_gifts(offer).join("; "),
       ])
     }
   }
@@ -114,7 +127,7 @@ fn describe_not_held(rule: Rule) -> Text {
 }
 
 fn describe_item(item: Item, rule: Rule) -> Text {
-  name = if item.quantity == 1 { item.sku } else { "{item.quantity} x {item.sku}" }
+  name = describe_units(item.sku, item.quantity)
   if item.lower_price is some(price) { return "{name}: price during the offer ¥{figure(price)}" }
   match item.appraisal {
     :unvalued(lack) => "{name}: no value, as {describe_lack(lack, rule)}"

@@ -39,3 +39,16 @@ test "the spreadsheet has a row for each claim, and no formulas" {
   expect rows[2][9] == "2027-01-01 to 2027-01-10: set on tmall"
   expect rows[3][4].starts_with("'=")
 }
+
+test "the heading and the last two columns show the units and the gifts" {
+  var offer = shop.offer("small", 200, ["half price"])
+  offer.units = 2
+  offer.gifts = Map.of_pairs([("sample", 6), ("large", 1)])
+  found = audit.review(Campaign.new(shop.plan(offer)))
+  expect as_text(found).lines()[0]
+    == "sale: 2 x small with gifts (6 x sample, 1 x large) on tmall for ¥200 from 2027-01-11"
+
+  rows = csv.rows(as_csv(found + reviews()), ',')
+  expect rows[..3].map(row => row[10..].join("|"))
+    == ["units|gifts", "2|6 x sample; 1 x large", "1|"]
+}
