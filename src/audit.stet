@@ -175,7 +175,7 @@ fn judge_lowest(
 
   window = period.before(promotion.offer.from)
   rivals = lowest.find_rivals(campaign, promotion, scope, window)
-  standing = lowest.standing(rivals, promotion.pay, promotion.platform.comparison)
+  standing = lowest.standing(rivals, promotion.unit_price, promotion.platform.comparison)
   proof lowest.standing_is_on_record(campaign, promotion, scope, window, rivals)
   verdict: Verdict = match standing {
     :lowest => :supported
@@ -184,7 +184,11 @@ fn judge_lowest(
   }
 
   earlier = rivals.flat_map(rival => {
-    spans.contradictions(rival.sku, rival.days, price => rival.is_cheaper_at(price, promotion.pay))
+    spans.contradictions(
+      rival.sku,
+      rival.days,
+      price => rival.is_cheaper_at(price, promotion.unit_price),
+    )
   })
 
   alongside = lowest.cheaper_alongside(campaign, promotion, rivals)

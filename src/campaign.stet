@@ -45,12 +45,15 @@ Plan is Json
 pub type Promotion {
   pub readonly offer: Offer,
   pub readonly pay: Price,
+  pub readonly unit_price: Money,
   pub readonly platform: Platform,
   pub readonly channels: List<Text>,
   pub readonly lookback: Window,
 }
   // What's paid is the offer's price, less the coupons that any customer can use on it alone.
   claim coupons.price_after_coupons(@offer.price, @offer.coupons) is some(left) and left == @pay
+  // The unit price is rounded down, and the gifts have no part in it.
+  claim @unit_price.units == @pay.units / @offer.units
   // The channels are the offer's own and those that its platform counts, and no others.
   claim every channel: Text {
     @channels.has(channel) == (channel == @offer.platform or @platform.other_channels.has(channel))
@@ -111,7 +114,7 @@ pub fn Campaign.new(plan: Plan) -> Campaign {
       if ids.has(offer.id) { fail Invalid { message: "another offer has that id" } }
       ids.add(offer.id)
       check_gifts(offer, catalog)
-      history.add_to_days(as_listing(offer))
+      history.add_to_days(as_listing(offer), offer.units)
       promotions.push(promotion(offer, plan.platforms))
     } catch e {
       fail Invalid { message: "offer {offer.id}: {e}" }
@@ -129,7 +132,9 @@ spec fn are_planned(promotions: [Promotion], offers: [Offer], rules: Map<Text, P
 
 spec fn is_in_history(planned: Promotion, history: History) -> Bool {
   any entry in history.records(planned.offer.sku) {
-    is_entry_for(planned.offer, entry) and entry.price is some(price) and price <= planned.pay
+    is_entry_for(planned.offer, entry)
+      and entry.price is some(price)
+      and price <= planned.unit_price
   }
 }
 
@@ -146,7 +151,7 @@ spec fn is_entry_for(offer: Offer, entry: Entry) -> Bool {
     and entry.first == offer.from.day_number()
     and entry.last == offer.to.day_number()
     and entry.price is some(price)
-    and price.units == offer.price.units - basket_total(offer.coupons, offer.price)
+    and price.units == (offer.price.units - basket_total(offer.coupons, offer.price)) / offer.units
 }
 
 fn check_gifts(offer: Offer, catalog: Catalog) {
@@ -182,7 +187,9 @@ fn promotion(offer: Offer, platforms: Map<Text, Platform>) -> Promotion {
   pay = Price.of(left) else fail Invalid { message: "its coupons leave nothing to pay" }
   lookback = calendar.days_before(offer.from, platform.comparison.lookback_days)
     else fail Invalid { message: "lookback_days goes back before the calendar begins" }
-  Promotion { offer, pay, platform, channels: counted_channels(offer.platform, platform), lookback }
+  unit_price = money.per_unit(pay, offer.units)
+  channels = counted_channels(offer.platform, platform)
+  Promotion { offer, pay, unit_price, platform, channels, lookback }
 }
 
 // By the time that a later offer starts, this one is history, and its customers may have filled a

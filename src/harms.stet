@@ -42,7 +42,7 @@ pub proof fn nobody_has_a_receipt_below_the_lowest_price(
   require approves(campaign, promotion, finding, :lowest(:days(days), scope))
   require is_earlier_record(campaign, promotion, entry, days_ago), days_ago <= days
 
-  claim if entry.price is some(paid) { paid >= promotion.pay }
+  claim if entry.price is some(paid) { paid >= promotion.unit_price }
 
   spec evidence = campaign.history.evidence(promotion.offer.sku, promotion.channels)
   prove if entry.price is some(paid) and finding.judgment.grounds is :searched(window, _) {
@@ -117,15 +117,23 @@ pub proof fn a_giveaway_is_no_bargain_without_a_rule(
   }
 }
 
-// The price list or an offer lets everyone buy the product by itself at this price.
-spec fn sells_alone(campaign: Campaign, sku: Str, price: Money, channel: Str, day: Int) -> Bool {
+// The price list or an offer lets everyone have this unit price, if they buy up to `count`.
+spec fn sells_at(
+  campaign: Campaign,
+  sku: Str,
+  count: Count,
+  price: Money,
+  channel: Str,
+  day: Int,
+) -> Bool {
   is_listed = any row in campaign.history.listed(sku) {
     row.pay == price and row.channel == channel and row.first <= day <= row.last
   }
 
   is_listed or any other in campaign.promotions {
     other.offer.sku == sku
-      and other.pay == price
+      and other.offer.units <= count
+      and other.unit_price == price
       and other.offer.platform == channel
       and other.offer.from.day_number() <= day <= other.offer.to.day_number()
   }
@@ -147,7 +155,7 @@ pub proof fn no_item_of_a_set_counts_for_more_than_it_costs_alone(
     and not product.contents.is_empty()
   require promotion.offer.from.day_number() <= day <= promotion.offer.to.day_number()
   require channel == promotion.offer.platform or promotion.platform.other_channels.has(channel)
-  require sells_alone(campaign, sku, price, channel, day)
+  require sells_at(campaign, sku, 1, price, channel, day)
 
   claim finding.judgment.grounds is :compared(items, total)
     and total.units == items.sum(item => valuation.item_value(item))
@@ -168,6 +176,7 @@ pub proof fn nothing_in_its_line_is_cheaper_than_the_lowest_of_all_sizes(
   period: Period,
   window: Window,
   sku: Str,
+  count: Count,
   price: Money,
   channel: Str,
   day: Int,
@@ -182,18 +191,18 @@ pub proof fn nothing_in_its_line_is_cheaper_than_the_lowest_of_all_sizes(
       entry.price == price and entry.channel == channel and entry.first <= day <= entry.last
     }
   } else {
-    sells_alone(campaign, sku, price, channel, day)
+    sells_at(campaign, sku, count, price, channel, day)
   }
 
   claim if campaign.catalog.size_of(promotion.offer.sku) is some(ours)
       and campaign.catalog.size_of(sku) is some(theirs) {
-    price.units * ours.amount.units >= promotion.pay.units * theirs.amount.units
+    price.units * ours.amount.units >= promotion.unit_price.units * theirs.amount.units
   }
 
   spec evidence = campaign.history.evidence(sku, promotion.channels)
   prove if day < promotion.offer.from.day_number() {
     evidence.price(day) is some(least) and least <= price and evidence.had_price(least, window)
   } else {
-    meanwhile.has_price(campaign, promotion, sku, price)
+    meanwhile.has_price(campaign, promotion, sku, meanwhile.any_number, price)
   }
 }

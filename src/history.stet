@@ -1,11 +1,11 @@
 // The price list and the sales, reduced to what they say about ordinary customers.
 import csv
 import time { Date, DayNumber }
-import ./calendar { Window }
+import ./calendar { Count, Window }
 import ./coupons { Audience, paid_with_coupon }
 import ./day_set { DaySet }
 import ./invalid { Invalid }
-import ./money { Money, Price }
+import ./money { Money, Price, per_unit }
 import ./timeline { Day, Entry, Evidence, Units }
 
 // The price that anyone could pay on a channel, from one date to another, inclusive.
@@ -132,7 +132,7 @@ pub fn History.add_listing(edit self, listing: Listing) {
       or @listed(other) == (old self).listed(other)
   }
 
-  claim if succeeds { gains_listing(old self, self, listing) }
+  claim if succeeds { gains_listing(old self, self, listing, 1) }
 
   stated = Availability {
     sku: listing.sku,
@@ -159,9 +159,15 @@ fn History.check_agrees(self, stated: Availability, first: DayNumber, last: DayN
 }
 
 // Makes a price part of its days' history without putting it on the price list, as for an offer.
-pub fn History.add_to_days(edit self, listing: Listing) {
+// The price and the coupon cover this many units.
+pub fn History.add_to_days(edit self, listing: Listing, units: Count = 1) {
   claim succeeds == ((old self).knows(listing.sku, listing.channel) and listing.from <= listing.to)
-  claim if succeeds { gains_listing(old self, self, listing) } else { identical(self, old self) }
+  claim if succeeds {
+    gains_listing(old self, self, listing, units)
+  } else {
+    identical(self, old self)
+  }
+
   claim identical(@quotes, old @quotes)
 
   @check_names(listing.sku, listing.channel)
@@ -171,14 +177,14 @@ pub fn History.add_to_days(edit self, listing: Listing) {
     channel: listing.channel,
     first: listing.from.day_number(),
     last: listing.to.day_number(),
-    price: listing.price.map(
-      price => paid_with_coupon(price, listing.coupon else 0, listing.minimum_spend else 0)
-    ),
+    price: listing.price.map(price => {
+      per_unit(paid_with_coupon(price, listing.coupon else 0, listing.minimum_spend else 0), units)
+    }),
   })
 }
 
 // A listing gives its own days a price, and is never taken for a sale.
-spec fn gains_listing(before: History, after: History, listing: Listing) -> Bool {
+spec fn gains_listing(before: History, after: History, listing: Listing, count: Count) -> Bool {
   gains_entry(before, after, listing.sku)
     and after.records(listing.sku).last() is some(entry)
     and entry.channel == listing.channel
@@ -186,7 +192,8 @@ spec fn gains_listing(before: History, after: History, listing: Listing) -> Bool
     and entry.last == listing.to.day_number()
     and entry.sales == 0
     and if listing.price is some(price) {
-      entry.price == paid_with_coupon(price, listing.coupon else 0, listing.minimum_spend else 0)
+      paid = paid_with_coupon(price, listing.coupon else 0, listing.minimum_spend else 0)
+      entry.price is some(each) and each.units == paid.units / count
     } else {
       entry.price is none
     }

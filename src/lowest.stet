@@ -1,11 +1,12 @@
-// Looks for anything that stands against calling an offer the lowest price of a period.
+// Looks for anything that stands against calling an offer the lowest price of a period. Here `pay`
+// is the offer's unit price.
 import time { Date }
 import ./calendar { Count, Window }
 import ./campaign { Campaign, Promotion }
 import ./comparison { Rule }
 import ./invalid { Invalid }
 import ./meanwhile
-import ./money { Money, Price }
+import ./money { Money }
 import ./spans { Contradiction }
 import ./timeline { Day }
 import ./valuation { Sizes }
@@ -120,14 +121,15 @@ pub fn cheaper_alongside(
     rivals_compare_rightly(campaign, promotion, scope, rivals)
   }
 
-  meanwhile.low_prices(campaign, promotion, rivals.map(rival => rival.sku), (sku, price) => {
-    rivals.any(rival => rival.sku == sku and rival.is_cheaper_at(price, promotion.pay))
+  skus = rivals.map(rival => rival.sku)
+  meanwhile.low_prices(campaign, promotion, skus, meanwhile.any_number, (sku, price) => {
+    rivals.any(rival => rival.sku == sku and rival.is_cheaper_at(price, promotion.unit_price))
   })
 }
 
 pub type Standing = lowest | undercut | unrecorded | not_held
 
-pub fn standing(rivals: [Rival], pay: Price, rule: Rule) -> Standing {
+pub fn standing(rivals: [Rival], pay: Money, rule: Rule) -> Standing {
   spec was_cheaper = any rival in rivals {
     any day in rival.days {
       day.price is some(price) and is_cheaper(price, rival.sizes, pay)
@@ -158,19 +160,19 @@ fn Rival.vouches(self, rule: Rule) -> Bool {
 
 fn Rival.lacks(self, day: Day) -> Bool { @needs_records and not day.is_recorded() }
 
-fn Rival.undercuts(self, day: Day, pay: Price) -> Bool {
+fn Rival.undercuts(self, day: Day, pay: Money) -> Bool {
   day.price is some(price) and @is_cheaper_at(price, pay)
 }
 
 // Unit prices are compared by cross-multiplying, so that nothing is rounded.
-pub fn Rival.is_cheaper_at(self, price: Money, pay: Price) -> Bool {
+pub fn Rival.is_cheaper_at(self, price: Money, pay: Money) -> Bool {
   claim result == is_cheaper(price, @sizes, pay)
 
   sizes = @sizes else return price < pay
   i128(price.units) * sizes.wanted.amount.units < i128(pay.units) * sizes.sold.amount.units
 }
 
-spec fn is_cheaper(price: Money, sizes: Sizes?, pay: Price) -> Bool {
+spec fn is_cheaper(price: Money, sizes: Sizes?, pay: Money) -> Bool {
   if sizes is some(both) {
     price.units * both.wanted.amount.units / both.sold.amount.units < pay.units
   } else {
@@ -179,14 +181,14 @@ spec fn is_cheaper(price: Money, sizes: Sizes?, pay: Price) -> Bool {
 }
 
 // Returns the most days, counting back from the end, in which this is the lowest price.
-pub fn longest_run(rivals: [Rival], pay: Price, rule: Rule) -> Count? {
+pub fn longest_run(rivals: [Rival], pay: Money, rule: Rule) -> Count? {
   claim if result is some(count) { is_lowest_run(rivals, count, pay, rule) }
 
   count = try Count.of(try rivals.map(rival => rival.clear_days(pay)).min())
   if standing(most_recent(rivals, count), pay, rule) is :lowest { count } else { none }
 }
 
-pub spec fn is_lowest_run(rivals: [Rival], count: Size, pay: Price, rule: Rule) -> Bool {
+pub spec fn is_lowest_run(rivals: [Rival], count: Size, pay: Money, rule: Rule) -> Bool {
   (every rival in rivals { count <= rival.days.size })
     and most_recent(rivals, count) returns _
     and standing(most_recent(rivals, count), pay, rule) returns _
@@ -197,7 +199,7 @@ fn most_recent(rivals: [Rival], count: Size) -> List<Rival> {
   rivals.map(rival => Rival { ..rival, days: rival.days.last_items(count) })
 }
 
-fn Rival.clear_days(self, pay: Price) -> Size {
+fn Rival.clear_days(self, pay: Money) -> Size {
   obstacle = @days.find_last_where(day => @undercuts(day, pay) or @lacks(day))
   if obstacle is some(at) { @days.size - at - 1 } else { @days.size }
 }

@@ -45,7 +45,7 @@ pub spec fn is_undercut_meanwhile(campaign: Campaign, promotion: Promotion, scop
 
   any sku: Text {
     counts(campaign, promotion, scope, sku) and any price: Money {
-      meanwhile.has_price(campaign, promotion, sku, price)
+      meanwhile.has_price(campaign, promotion, sku, meanwhile.any_number, price)
         and costs_less(campaign, promotion, sku, price)
     }
   }
@@ -103,8 +103,8 @@ spec fn counts(campaign: Campaign, promotion: Promotion, scope: Scope, sku: Str)
 spec fn costs_less(campaign: Campaign, promotion: Promotion, sku: Str, price: Money) -> Bool {
   opaque
 
-  if sku == promotion.offer.sku { return price < promotion.pay }
+  if sku == promotion.offer.sku { return price < promotion.unit_price }
   ours = campaign.catalog.size_of(promotion.offer.sku) else return false
   theirs = campaign.catalog.size_of(sku) else return false
-  price.units * ours.amount.units / theirs.amount.units < promotion.pay.units
+  price.units * ours.amount.units / theirs.amount.units < promotion.unit_price.units
 }

@@ -1,14 +1,25 @@
-// What everyone can pay for a product by itself while an offer runs, on the channels that count.
+// What everyone can pay for a unit of a product while an offer runs, on the channels that count.
 import time { Date, DayNumber }
+import ./calendar { Count }
 import ./campaign { Campaign, Promotion }
 import ./money { Money }
 import ./spans { Contradiction }
 
-// A row of the price list, or an offer, has the product at this price.
-pub spec fn has_price(campaign: Campaign, promotion: Promotion, sku: Str, price: Money) -> Bool {
+// As `max_units`, this lets every offer count.
+pub const any_number: Count = Int.max_value()
+
+// A row of the price list, or an offer of up to `max_units`, has the product at this unit price.
+pub spec fn has_price(
+  campaign: Campaign,
+  promotion: Promotion,
+  sku: Str,
+  max_units: Count,
+  price: Money,
+) -> Bool {
   opaque
 
-  is_listed(campaign, promotion, sku, price) or is_offered(campaign, promotion, sku, price)
+  is_listed(campaign, promotion, sku, price)
+    or is_offered(campaign, promotion, sku, max_units, price)
 }
 
 spec fn is_listed(campaign: Campaign, promotion: Promotion, sku: Str, price: Money) -> Bool {
@@ -19,13 +30,20 @@ spec fn is_listed(campaign: Campaign, promotion: Promotion, sku: Str, price: Mon
   }
 }
 
-spec fn is_offered(campaign: Campaign, promotion: Promotion, sku: Str, price: Money) -> Bool {
+spec fn is_offered(
+  campaign: Campaign,
+  promotion: Promotion,
+  sku: Str,
+  max_units: Count,
+  price: Money,
+) -> Bool {
   opaque
 
   any other in campaign.promotions {
     offer = other.offer
     offer.sku == sku
-      and other.pay == price
+      and offer.units <= max_units
+      and other.unit_price == price
       and runs_beside(promotion, offer.platform, offer.from.day_number(), offer.to.day_number())
   }
 }
@@ -41,11 +59,12 @@ pub fn low_prices(
   campaign: Campaign,
   promotion: Promotion,
   skus: [Text],
+  max_units: Count,
   is_low: fn(Str, Money) -> Bool,
 ) -> List<Contradiction> {
   claim every run in result {
     skus.has(run.sku)
-      and has_price(campaign, promotion, run.sku, run.lowest_price)
+      and has_price(campaign, promotion, run.sku, max_units, run.lowest_price)
       and is_low(run.sku, run.lowest_price)
   } by {
     prove shows(result, run.sku, run.lowest_price)
@@ -54,13 +73,15 @@ pub fn low_prices(
   // None is left out.
   claim every sku: Text {
     every price: Money {
-      if skus.has(sku) and has_price(campaign, promotion, sku, price) and is_low(sku, price) {
+      if skus.has(sku)
+          and has_price(campaign, promotion, sku, max_units, price)
+          and is_low(sku, price) {
         shows(result, sku, price)
       }
     }
   }
 
-  offers = offered(campaign, promotion, skus, is_low)
+  offers = offered(campaign, promotion, skus, max_units, is_low)
   var found = offers
   for done, sku in skus {
     invariant every each: Text {
@@ -88,20 +109,24 @@ fn offered(
   campaign: Campaign,
   promotion: Promotion,
   skus: [Text],
+  max_units: Count,
   is_low: fn(Str, Money) -> Bool,
 ) -> List<Contradiction> {
   claim every sku: Text {
     every price: Money {
       shows(result, sku, price)
-        == (skus.has(sku) and is_offered(campaign, promotion, sku, price) and is_low(sku, price))
+        == (skus.has(sku)
+          and is_offered(campaign, promotion, sku, max_units, price)
+          and is_low(sku, price))
     }
   }
 
   campaign.promotions.filter_map(other => {
     offer = other.offer
-    if not skus.has(offer.sku) or not is_low(offer.sku, other.pay) { return none }
-    first = offer.from.day_number()
-    shared_days(promotion, offer.sku, offer.platform, first, offer.to.day_number(), other.pay)
+    if not skus.has(offer.sku) or offer.units > max_units { return none }
+    if not is_low(offer.sku, other.unit_price) { return none }
+    (first, last) = (offer.from.day_number(), offer.to.day_number())
+    shared_days(promotion, offer.sku, offer.platform, first, last, other.unit_price)
   })
 }
 

@@ -6,13 +6,13 @@ import ./helpers { date, prices_header, refusal, sales_header, size }
 import ./money { Price }
 import ./shop { finding }
 
-fn offer(sku: Str, price: Price, claims: [Text] = []) -> Offer {
+pub fn offer(sku: Str, price: Price, claims: [Text] = []) -> Offer {
   from = date("2027-11-11")
   to = date("2027-11-12")
   Offer { id: sku, sku, platform: "tmall", from, to, price, claims }
 }
 
-fn plan(offers: [Offer]) -> Plan {
+pub fn plan(offers: [Offer]) -> Plan {
   rule = Rule { lookback_days: 30, minimum_days: 7, minimum_sales: 20, basis: :lowest }
   Plan {
     channels: ["tmall", "jd"],
@@ -22,6 +22,7 @@ fn plan(offers: [Offer]) -> Plan {
       ("serum-5", Product { line: "serum", size: size("5ml"), is_sample: true }),
       ("cream-50", Product { line: "cream", size: size("50g") }),
       ("duo", Product { contents: Map.of_pairs([("serum-30", 1), ("cream-50", 1)]) }),
+      ("twin", Product { contents: Map.of_pairs([("serum-30", 2)]) }),
     ]),
     offers,
   }
@@ -30,7 +31,7 @@ fn plan(offers: [Offer]) -> Plan {
 const serum_sale: Str = "serum-30,tmall,2027-11-02,300,50,,,,everyone\n"
 const usual_sales: Text = serum_sale + "cream-50,tmall,2027-11-02,200,50,,,,everyone\n"
 
-fn stocked(planned: Plan, more_prices: Str = "", sales: Str = usual_sales) -> Campaign {
+pub fn stocked(planned: Plan, more_prices: Str = "", sales: Str = usual_sales) -> Campaign {
   var campaign = Campaign.new(planned)
   campaign.history.read_prices(
     prices_header + """
@@ -43,7 +44,7 @@ fn stocked(planned: Plan, more_prices: Str = "", sales: Str = usual_sales) -> Ca
   campaign
 }
 
-const forty_off: Str = "40% off (vs. buying separately)"
+pub const forty_off: Str = "40% off (vs. buying separately)"
 
 fn duo_beside_serum(claim_text: Str) -> Plan {
   plan([offer("duo", 300, [claim_text]), offer("serum-30", 150)])
@@ -115,7 +116,7 @@ test "being on offer doesn't give an item a value" {
     """
 }
 
-fn contradictions(campaign: Campaign) -> List<Text> {
+pub fn contradictions(campaign: Campaign) -> List<Text> {
   finding(campaign).lines().filter_map(line => "{try line.strip_prefix("contradicted by ")}")
 }
 
@@ -162,7 +163,7 @@ test "a product that isn't a set is compared with its past price, even against b
     """
 }
 
-const lowest_of_all: Str = "lowest this year (unit price of all sizes)"
+pub const lowest_of_all: Str = "lowest this year (unit price of all sizes)"
 
 fn serum_alone(claim_text: Str = lowest_of_all) -> Plan {
   plan([offer("serum-30", 150, [claim_text])])

@@ -92,13 +92,13 @@ pub fn cheaper_singles(
       (any run in result { run.lowest_price == price })
         == (item.appraisal is :valued(source)
           and price.units < unit_value(source)
-          and meanwhile.has_price(campaign, promotion, item.sku, price))
+          and meanwhile.has_price(campaign, promotion, item.sku, 1, price))
     }
   }
 
   :valued(source) = item.appraisal else return []
   value = source.value()
-  meanwhile.low_prices(campaign, promotion, [item.sku], (_, price) => price < value)
+  meanwhile.low_prices(campaign, promotion, [item.sku], 1, (_, price) => price < value)
 }
 
 fn cheapest_single(campaign: Campaign, promotion: Promotion, item: Item) -> Money? {

@@ -36,13 +36,13 @@ spec fn is_lower_price(
 
   :valued(source) = appraisal else return lower is none
   is_real = if lower is some(price) {
-    meanwhile.has_price(campaign, promotion, sku, price) and price.units < unit_value(source)
+    meanwhile.has_price(campaign, promotion, sku, 1, price) and price.units < unit_value(source)
   } else {
     true
   }
 
   is_real and every price: Money {
-    if meanwhile.has_price(campaign, promotion, sku, price) {
+    if meanwhile.has_price(campaign, promotion, sku, 1, price) {
       (lower?.units else unit_value(source)) <= price.units
     }
   }

@@ -11,7 +11,7 @@ proof fn rivals_compare_rightly(
 
   claim every rival in rivals {
     every price: Money {
-      is_cheaper(price, rival.sizes, promotion.pay)
+      is_cheaper(price, rival.sizes, promotion.unit_price)
         == costs_less(campaign, promotion, rival.sku, price)
     }
   }
@@ -28,11 +28,11 @@ pub proof fn standing_is_on_record(
     have_days(campaign, promotion, window, rivals)
 
   spec rule = promotion.platform.comparison
-  claim if standing(rivals, promotion.pay, rule) returns found {
+  claim if standing(rivals, promotion.unit_price, rule) returns found {
     (found is :undercut) == was_undercut(campaign, promotion, scope, window)
   }
 
-  claim if standing(rivals, promotion.pay, rule) returns found and found is not :undercut {
+  claim if standing(rivals, promotion.unit_price, rule) returns found and found is not :undercut {
     (found is :lowest)
       == (has_a_stretch(campaign, promotion, scope, window)
         and not lacks_records(campaign, promotion, scope, window))
@@ -87,7 +87,7 @@ pub proof fn a_run_is_on_record(
   require are_rivals(campaign, promotion, scope, rivals),
     have_days(campaign, promotion, window, rivals)
   require run.end == window.end
-  require is_lowest_run(rivals, run.size(), promotion.pay, promotion.platform.comparison)
+  require is_lowest_run(rivals, run.size(), promotion.unit_price, promotion.platform.comparison)
   require not is_undercut_meanwhile(campaign, promotion, scope)
 
   claim is_true(campaign, promotion, scope, run)
