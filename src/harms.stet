@@ -52,7 +52,8 @@ pub proof fn nobody_has_a_receipt_below_the_lowest_price(
   }
 }
 
-// The product could be had for `usual` on every day but a few, so "was" can't name more than that.
+// The product could be had for `usual` on every day but a few, so "was" can't name more than that
+// for each unit.
 pub proof fn a_brief_rise_is_never_the_former_price(
   campaign: Campaign,
   promotion: Promotion,
@@ -68,13 +69,14 @@ pub proof fn a_brief_rise_is_never_the_former_price(
     rise.first.day_number() <= day < rise.end.day_number() or (price else usual) <= usual
   }
 
-  claim former <= usual
+  claim former.units <= usual.units * promotion.offer.units
 
   spec evidence = campaign.history.evidence(promotion.offer.sku, promotion.channels)
   spec rule = promotion.platform.comparison
   if finding.judgment.grounds is :compared(items, total) {
     valuation.an_own_price_was_held(campaign, promotion, items, total)
-    comparison.a_stretch_outlasts_a_rise(evidence, promotion.lookback, total, rule, rise)
+    spec each = money.per_unit(total, promotion.offer.units)
+    comparison.a_stretch_outlasts_a_rise(evidence, promotion.lookback, each, rule, rise)
   }
 }
 
@@ -164,7 +166,7 @@ pub proof fn no_item_of_a_set_counts_for_more_than_it_costs_alone(
     }
 
   if finding.judgment.grounds is :compared(items, _) {
-    valuation.a_single_caps_its_item(campaign, promotion, items, sku, price)
+    valuation.a_single_caps_its_item(campaign, promotion, items, sku, 1, price)
   }
 }
 

@@ -2,10 +2,10 @@
 import ./calendar { Count }
 import ./campaign { Offer }
 import ./coupons { Coupon }
-import ./helpers { date }
+import ./helpers { date, refusal }
 import ./money { Price }
 import ./shop { finding }
-import ./singles_day { contradictions, lowest_of_all, offer, plan, stocked }
+import ./singles_day { contradictions, forty_off, lowest_of_all, offer, plan, stocked }
 
 pub fn several(units: Count, price: Price, claims: [Text] = [], sku: Str = "serum-30") -> Offer {
   Offer { ..offer(sku, price, claims), id: "{units} of {sku}", units }
@@ -67,4 +67,44 @@ test "lowest of all sizes goes by the unit prices of both offers" {
   expect judged([pair, several(4, 100, sku: "serum-5")]).starts_with("SUPPORTED")
   expect contradictions(stocked(plan([pair, several(4, 99.99, sku: "serum-5")])))
     == ["2027-11-11 to 2027-11-12: serum-5 on tmall, as low as ¥24.99"]
+}
+
+// Two for ¥300, with or without a coupon.
+pub fn pair_for_300(claim_text: Str) -> Offer {
+  coupon = Coupon { amount: 30, minimum_spend: 320, audience: :everyone }
+  each(several(2, 300, [claim_text]), Offer { ..several(2, 330, [claim_text]), coupons: [coupon] })
+}
+
+test "a saving speaks of all the units together" {
+  claim_text = each("half price", "¥300 off", "was ¥600", "worth ¥600", lowest)
+  found = judged([pair_for_300(claim_text)])
+  expect found.starts_with("SUPPORTED") and found.ends_with("wording: {claim_text}")
+}
+
+test "against buying separately, several units count at the lowest price of one alone" {
+  pair = several(2, 300, ["half price (vs. buying separately)"])
+  expect judged([pair, offer("serum-30", 200), Offer { ..several(2, 100), id: "rival" }]) == """
+    OVERSTATED: half price (vs. buying separately)
+    2 x serum-30: price during the offer ¥200
+    compared with ¥400
+    contradicted by 2027-11-11 to 2027-11-12: serum-30 on tmall, as low as ¥200
+    strongest wording: 25% off (vs. buying separately)
+    """
+}
+
+test "two units lower an item of a set only if the set's offer holds at least two" {
+  (set, verdict, total, percent) = each(
+    (several(1, 300, [forty_off], "duo"), "SUPPORTED", 500, "40"),
+    (several(2, 600, [forty_off], "duo"), "OVERSTATED", 700, "14.2"),
+    (several(3, 900, [forty_off], "duo"), "OVERSTATED", 1050, "14.2"),
+    (several(1, 270, [forty_off], "twin"), "OVERSTATED", 300, "10"),
+  )
+  found = judged([set, several(2, 300)])
+  expect found.starts_with(verdict) and found.contains("compared with ¥{total}\n")
+  expect found.ends_with("wording: {percent}% off (vs. buying separately)")
+}
+
+test "too many units to value are refused" {
+  huge = several(Int.max_value(), 300, [forty_off], each("serum-30", "twin"))
+  expect refusal(() => judged([huge])) == "offer {huge.id}: a value is too large to work out"
 }

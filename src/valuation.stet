@@ -1,6 +1,6 @@
 // Values what's on offer from the comparison prices of products that were really sold.
 import ./calendar { Count }
-import ./campaign { Campaign, Promotion }
+import ./campaign { Campaign, Offer, Promotion }
 import ./catalog { Sibling }
 import ./comparison
 import ./invalid { Invalid }
@@ -17,7 +17,7 @@ part value_rules, proofs/valuation
 pub type Benchmark =
   | own_price
   | contents    // What its items are worth, by their past prices.
-  | separately  // The same, unless a set's item costs less by itself during the offer.
+  | separately  // The same, unless a set's item or one of several units costs less meanwhile.
   | size(Measure)
 
 // Why the records give an item no value.
@@ -56,18 +56,21 @@ pub fn appraise(campaign: Campaign, promotion: Promotion, benchmark: Benchmark) 
   }
 
   sku = promotion.offer.sku
+  units = promotion.offer.units
   match benchmark {
-    :own_price => [Item { sku, quantity: 1, appraisal: by_own_sales(campaign, promotion, sku) }]
-    :size(size) => [Item { sku, quantity: 1, appraisal: by_size(campaign, promotion, size) }]
+    :own_price => [Item { sku, quantity: units, appraisal: by_own_sales(campaign, promotion, sku) }]
+    :size(size) => [Item { sku, quantity: units, appraisal: by_size(campaign, promotion, size) }]
     :contents | :separately => {
-      counts_singles = benchmark is :separately and campaign.catalog.is_set(sku)
+      counts_singles = benchmark is :separately and (units > 1 or campaign.catalog.is_set(sku))
       var items = List<Item>()
       contents = campaign.catalog.contents(sku)
-      for held, quantity in contents {
+      for held, count in contents {
         invariant every each: Text {
-          quantity_of(each, items) == if _rest.has(each) { 0 } else { contents.get(each) else 0 }
+          quantity_of(each, items)
+            == if _rest.has(each) { 0 } else { (contents.get(each) else 0) * units }
         }
 
+        quantity = count.checked_mul(units) else fail too_large()
         var item = Item { sku: held, quantity, appraisal: as_content(campaign, promotion, held) }
         if counts_singles {
           item.lower_price = cheapest_single(campaign, promotion, item)
@@ -81,7 +84,8 @@ pub fn appraise(campaign: Campaign, promotion: Promotion, benchmark: Benchmark) 
   }
 }
 
-// Returns the item's prices during the offer that are below its value, if it has a value.
+// Returns the item's prices during the offer that are below its value, if it has a value. An offer
+// of several units counts only for an item of a set, of which there are at least that many.
 pub fn cheaper_singles(
   campaign: Campaign,
   promotion: Promotion,
@@ -92,18 +96,32 @@ pub fn cheaper_singles(
       (any run in result { run.lowest_price == price })
         == (item.appraisal is :valued(source)
           and price.units < unit_value(source)
-          and meanwhile.has_price(campaign, promotion, item.sku, 1, price))
+          and meanwhile.has_price(
+            campaign,
+            promotion,
+            item.sku,
+            most_at_once(promotion, item),
+            price,
+          ))
     }
   }
 
   :valued(source) = item.appraisal else return []
   value = source.value()
-  meanwhile.low_prices(campaign, promotion, [item.sku], 1, (_, price) => price < value)
+  max_units = if item.sku == promotion.offer.sku { 1 } else { item.quantity }
+  meanwhile.low_prices(campaign, promotion, [item.sku], max_units, (_, price) => price < value)
 }
 
 fn cheapest_single(campaign: Campaign, promotion: Promotion, item: Item) -> Money? {
   claim if succeeds {
-    is_lower_price(campaign, promotion, item.sku, item.appraisal, result)
+    is_lower_price(
+      campaign,
+      promotion,
+      item.sku,
+      most_at_once(promotion, item),
+      item.appraisal,
+      result,
+    )
   }
 
   cheaper_singles(campaign, promotion, item).map(run => run.lowest_price).min()

@@ -10,18 +10,25 @@ pub spec fn are_right(
 ) -> Bool {
   opaque
 
-  are_on_offer(campaign, promotion.offer.sku, benchmark, items) and every item in items {
+  are_on_offer(campaign, promotion.offer, benchmark, items) and every item in items {
     is_right(campaign, promotion, benchmark, item.sku, item.appraisal)
-      and if benchmark is :separately and offers_a_set(campaign, promotion) {
-        is_lower_price(campaign, promotion, item.sku, item.appraisal, item.lower_price)
+      and if benchmark is :separately and offers_several(campaign, promotion) {
+        most = most_at_once(promotion, item)
+        is_lower_price(campaign, promotion, item.sku, most, item.appraisal, item.lower_price)
       } else {
         item.lower_price is none
       }
   }
 }
 
-spec fn offers_a_set(campaign: Campaign, promotion: Promotion) -> Bool {
+spec fn offers_several(campaign: Campaign, promotion: Promotion) -> Bool {
+  if promotion.offer.units >= 2 { return true }
   campaign.catalog.products.get(promotion.offer.sku) is some(product) and product.contents.size > 0
+}
+
+// Buying separately means one at a time for the product on offer, but any way for a set's item.
+spec fn most_at_once(promotion: Promotion, item: Item) -> Count {
+  if item.sku != promotion.offer.sku { item.quantity } else { 1 }
 }
 
 // It's the product's lowest price during the offer if that's below its value, and otherwise none.
@@ -29,6 +36,7 @@ spec fn is_lower_price(
   campaign: Campaign,
   promotion: Promotion,
   sku: Str,
+  max_units: Count,
   appraisal: Appraisal,
   lower: Money?,
 ) -> Bool {
@@ -36,25 +44,31 @@ spec fn is_lower_price(
 
   :valued(source) = appraisal else return lower is none
   is_real = if lower is some(price) {
-    meanwhile.has_price(campaign, promotion, sku, 1, price) and price.units < unit_value(source)
+    meanwhile.has_price(campaign, promotion, sku, max_units, price)
+      and price.units < unit_value(source)
   } else {
     true
   }
 
   is_real and every price: Money {
-    if meanwhile.has_price(campaign, promotion, sku, 1, price) {
+    if meanwhile.has_price(campaign, promotion, sku, max_units, price) {
       (lower?.units else unit_value(source)) <= price.units
     }
   }
 }
 
-spec fn are_on_offer(campaign: Campaign, sku: Str, benchmark: Benchmark, items: [Item]) -> Bool {
+spec fn are_on_offer(
+  campaign: Campaign,
+  offer: Offer,
+  benchmark: Benchmark,
+  items: [Item],
+) -> Bool {
   if benchmark is :own_price | :size(_) {
-    return items is [only] and only.sku == sku and only.quantity == 1
+    return items is [only] and only.sku == offer.sku and only.quantity == offer.units
   }
 
   every held: Text {
-    quantity_of(held, items) == campaign.catalog.quantity_in(sku, held)
+    quantity_of(held, items) == campaign.catalog.quantity_in(offer.sku, held) * offer.units
   }
 }
 

@@ -40,7 +40,9 @@ pub proof fn an_own_price_was_held(
   require sum.units == items.sum(item => item_value(item))
 
   spec evidence = campaign.history.evidence(promotion.offer.sku, promotion.channels)
-  claim comparison.held_within(evidence, promotion.lookback, sum, promotion.platform.comparison)
+  spec each = money.per_unit(sum, promotion.offer.units)
+  claim sum.units == each.units * promotion.offer.units
+  claim comparison.held_within(evidence, promotion.lookback, each, promotion.platform.comparison)
 
   prove items.size == 1
     and goes_by_own_price(campaign, promotion, promotion.offer.sku, items[0].appraisal)
@@ -67,13 +69,16 @@ pub proof fn a_single_caps_its_item(
   promotion: Promotion,
   items: [Item],
   sku: Str,
+  count: Count,
   price: Money,
 ) {
   require are_right(campaign, promotion, :separately, items)
-  require offers_a_set(campaign, promotion)
-  require meanwhile.has_price(campaign, promotion, sku, 1, price)
+  require offers_several(campaign, promotion)
+  require meanwhile.has_price(campaign, promotion, sku, count, price)
 
   claim every item in items {
-    if item.sku == sku { item_value(item) <= price.units * item.quantity }
+    if item.sku == sku and count <= most_at_once(promotion, item) {
+      item_value(item) <= price.units * item.quantity
+    }
   }
 }
