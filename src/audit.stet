@@ -19,7 +19,7 @@ pub type Verdict =
   | unproven    // They don't go far enough to settle it.
 
 pub type Grounds =
-  | compared(items: List<Item>, total: Money)
+  | compared(items: List<Item>, gifts: List<Item>, total: Money)
   | searched(Window, Standing)
   | not_understood
 
@@ -102,9 +102,11 @@ fn judge_saving(
     is_right_on_saving(campaign, promotion, saving, benchmark, result)
   }
 
-  items = valuation.appraise(campaign, promotion, benchmark)
+  bought = valuation.appraise(campaign, promotion, benchmark)
+  gifts = valuation.counted_gifts(campaign, promotion, saving)
+  items = bought + gifts
   total = valuation.total(items)
-  grounds = Grounds.compared(items, total)
+  grounds = Grounds.compared(bought, gifts, total)
   if saving.holds(promotion.pay, total) { return Judgment { verdict: :supported, grounds } }
 
   // An item with no value might have made up the difference.

@@ -44,11 +44,16 @@ spec fn is_right_on_saving(
   benchmark: Benchmark,
   judgment: Judgment,
 ) -> Bool {
-  :compared(items, total) = judgment.grounds else return false
+  :compared(items, gifts, total) = judgment.grounds else return false
   is_true = savings.is_true(saving, promotion.pay, total)
-  are_all_valued = every item in items { item.appraisal is :valued(_) }
+  are_all_valued = every item in items + gifts { item.appraisal is :valued(_) }
   valuation.are_right(campaign, promotion, benchmark, items)
-    and total.units == items.sum(item => valuation.item_value(item))
+    and if saving is :worth(_) {
+      valuation.are_right_gifts(campaign, promotion, gifts)
+    } else {
+      gifts.is_empty()
+    }
+    and total.units == (items + gifts).sum(item => valuation.item_value(item))
     and (judgment.verdict is :supported) == is_true
     and (judgment.verdict is :overstated) == (are_all_valued and not is_true)
 }

@@ -73,7 +73,7 @@ pub proof fn a_brief_rise_is_never_the_former_price(
 
   spec evidence = campaign.history.evidence(promotion.offer.sku, promotion.channels)
   spec rule = promotion.platform.comparison
-  if finding.judgment.grounds is :compared(items, total) {
+  if finding.judgment.grounds is :compared(items, _, total) {
     valuation.an_own_price_was_held(campaign, promotion, items, total)
     spec each = money.per_unit(total, promotion.offer.units)
     comparison.a_stretch_outlasts_a_rise(evidence, promotion.lookback, each, rule, rise)
@@ -97,7 +97,8 @@ pub proof fn a_brief_rise_is_never_a_period_to_be_lowest_in(
     and comparison.held_within(evidence, window, 0, promotion.platform.comparison)
 }
 
-// A set that's marked as a sample is left out, since it's valued by what it holds.
+// A set that's marked as a sample is left out, since it's valued by what it holds. All that can be
+// said of the offer is that it's worth what its gifts are.
 pub proof fn a_giveaway_is_no_bargain_without_a_rule(
   campaign: Campaign,
   promotion: Promotion,
@@ -111,10 +112,15 @@ pub proof fn a_giveaway_is_no_bargain_without_a_rule(
   require every entry in campaign.history.records(promotion.offer.sku) { entry.sales == 0 }
   require promotion.platform.unsold_sample_percent is none
 
-  claim not approves(campaign, promotion, finding, :saving(saving, benchmark))
+  claim if approves(campaign, promotion, finding, :saving(saving, benchmark)) {
+    saving is :worth(value)
+      and not promotion.offer.gifts.is_empty()
+      and finding.judgment.grounds is :compared(_, gifts, _)
+      and value.units <= gifts.sum(gift => valuation.item_value(gift))
+  }
 
   if is_right_on_saving(campaign, promotion, saving, benchmark, finding.judgment)
-      and finding.judgment.grounds is :compared(items, total) {
+      and finding.judgment.grounds is :compared(items, _, total) {
     valuation.a_lone_sample_needs_a_rule(campaign, promotion, benchmark, items)
   }
 }
@@ -159,13 +165,13 @@ pub proof fn no_item_of_a_set_counts_for_more_than_it_costs_alone(
   require channel == promotion.offer.platform or promotion.platform.other_channels.has(channel)
   require sells_at(campaign, sku, 1, price, channel, day)
 
-  claim finding.judgment.grounds is :compared(items, total)
+  claim finding.judgment.grounds is :compared(items, _, total)
     and total.units == items.sum(item => valuation.item_value(item))
     and every item in items {
       if item.sku == sku { valuation.item_value(item) <= price.units * item.quantity }
     }
 
-  if finding.judgment.grounds is :compared(items, _) {
+  if finding.judgment.grounds is :compared(items, _, _) {
     valuation.a_single_caps_its_item(campaign, promotion, items, sku, 1, price)
   }
 }

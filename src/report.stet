@@ -99,7 +99,8 @@ fn reasons(grounds: Grounds, promotion: Promotion) -> List<Text> {
   match grounds {
     :not_understood => ["this isn't a wording that can be checked"]
     :searched(window, standing) => [describe_search(window, standing, rule)]
-    :compared(items, total) => {
+    :compared(bought, gifts, total) => {
+      items = bought + gifts
       var lines = items.map(item => describe_item(item, rule))
       if items.any(item => item.appraisal is :valued(_)) {
         lines.push("compared with ¥{figure(total)}")

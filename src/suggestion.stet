@@ -34,8 +34,9 @@ pub fn strongest(campaign: Campaign, promotion: Promotion, written: Claim) -> Cl
 
 pub spec fn is_true(campaign: Campaign, promotion: Promotion, meaning: Claim) -> Bool {
   match meaning {
-    :saving(saving, benchmark) => valuation.reference(campaign, promotion, benchmark) returns total
-      and savings.is_true(saving, promotion.pay, total)
+    :saving(saving, benchmark) => valuation.reference(
+      campaign, promotion, saving, benchmark,
+    ) returns total and savings.is_true(saving, promotion.pay, total)
     :lowest(period, scope) => any window: Window {
       period.is_window(promotion.offer.from, window)
         and lowest.is_true(campaign, promotion, scope, window)
@@ -51,8 +52,8 @@ pub spec fn keeps_benchmark(written: Claim, suggested: Claim) -> Bool {
 pub spec fn respects_whole_line(campaign: Campaign, promotion: Promotion, meaning: Claim) -> Bool {
   :saving(_, :size(size)) = meaning else return true
   if not valuation.needs_sample_rule(campaign, promotion, promotion.offer.sku) { return true }
-  valuation.reference(campaign, promotion, :size(size)) returns by_size
-    and valuation.reference(campaign, promotion, :contents) returns by_line
+  valuation.value_of_units(campaign, promotion, :size(size)) returns by_size
+    and valuation.value_of_units(campaign, promotion, :contents) returns by_line
     and by_size <= by_line
 }
 
@@ -79,7 +80,7 @@ fn strongest_saving(
 ) -> Claim? {
   claim if succeeds and result is some(best) { is_true(campaign, promotion, best) }
 
-  total = valuation.reference(campaign, promotion, benchmark)
+  total = valuation.reference(campaign, promotion, kind, benchmark)
   :saving(try kind.strongest(promotion.pay, total), benchmark)
 }
 

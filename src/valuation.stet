@@ -7,7 +7,7 @@ import ./invalid { Invalid }
 import ./meanwhile
 import ./measure { Measure }
 import ./money { Money, Price }
-import ./savings { Percent }
+import ./savings { Percent, Saving }
 import ./spans { Contradiction }
 import ./timeline { Day }
 
@@ -84,6 +84,27 @@ pub fn appraise(campaign: Campaign, promotion: Promotion, benchmark: Benchmark) 
   }
 }
 
+pub fn appraise_gifts(campaign: Campaign, promotion: Promotion) -> List<Item> {
+  claim if succeeds { are_right_gifts(campaign, promotion, result) }
+
+  var gifts = List<Item>()
+  for sku, quantity in promotion.offer.gifts {
+    invariant every each: Text {
+      quantity_of(each, gifts)
+        == if _rest.has(each) { 0 } else { promotion.offer.gifts.get(each) else 0 }
+    }
+
+    gifts.push(Item { sku, quantity, appraisal: as_content(campaign, promotion, sku) })
+  }
+
+  gifts
+}
+
+// Only "worth" takes in the gifts.
+pub fn counted_gifts(campaign: Campaign, promotion: Promotion, saving: Saving) -> List<Item> {
+  if saving is :worth(_) { appraise_gifts(campaign, promotion) } else { [] }
+}
+
 // Returns the item's prices during the offer that are below its value, if it has a value. An offer
 // of several units counts only for an item of a set, of which there are at least that many.
 pub fn cheaper_singles(
@@ -128,7 +149,16 @@ fn cheapest_single(campaign: Campaign, promotion: Promotion, item: Item) -> Mone
 }
 
 // The amount that a saving is compared with.
-pub fn reference(campaign: Campaign, promotion: Promotion, benchmark: Benchmark) -> Money {
+pub fn reference(
+  campaign: Campaign,
+  promotion: Promotion,
+  saving: Saving,
+  benchmark: Benchmark,
+) -> Money {
+  total(appraise(campaign, promotion, benchmark) + counted_gifts(campaign, promotion, saving))
+}
+
+pub fn value_of_units(campaign: Campaign, promotion: Promotion, benchmark: Benchmark) -> Money {
   total(appraise(campaign, promotion, benchmark))
 }
 
@@ -287,7 +317,8 @@ pub fn cheapest_size(campaign: Campaign, promotion: Promotion) -> Measure? {
 // its whole line allow.
 pub fn flatters_sample(campaign: Campaign, promotion: Promotion, size: Measure) -> Bool {
   is_unsold_sample(campaign, promotion, promotion.offer.sku)
-    and reference(campaign, promotion, :size(size)) > reference(campaign, promotion, :contents)
+    and value_of_units(campaign, promotion, :size(size))
+      > value_of_units(campaign, promotion, :contents)
 }
 
 fn is_unsold_sample(campaign: Campaign, promotion: Promotion, sku: Str) -> Bool {

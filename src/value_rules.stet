@@ -21,6 +21,19 @@ pub spec fn are_right(
   }
 }
 
+// These are the offer's gifts, each once, with its quantity and its value by past prices.
+pub spec fn are_right_gifts(campaign: Campaign, promotion: Promotion, gifts: [Item]) -> Bool {
+  opaque
+
+  are_given = every sku: Text {
+    quantity_of(sku, gifts) == (promotion.offer.gifts.get(sku) else 0)
+  }
+
+  are_given and every gift in gifts {
+    is_right(campaign, promotion, :contents, gift.sku, gift.appraisal) and gift.lower_price is none
+  }
+}
+
 spec fn offers_several(campaign: Campaign, promotion: Promotion) -> Bool {
   if promotion.offer.units >= 2 { return true }
   campaign.catalog.products.get(promotion.offer.sku) is some(product) and product.contents.size > 0
