@@ -1,6 +1,8 @@
 // The library's entry point, which gives a verdict on each claim in a campaign.
+import ./bundles { Bundle }
 import ./calendar { Count, Window }
 import ./campaign { Campaign, Offer, Promotion }
+import ./deals { Deal }
 import ./invalid { Invalid }
 import ./lowest { Period, Rival, Scope, Standing }
 import ./money { Money, Price }
@@ -21,6 +23,7 @@ pub type Verdict =
 pub type Grounds =
   | compared(items: List<Item>, gifts: List<Item>, total: Money)
   | searched(Window, Standing)
+  | priced(Deal, Bundle)
   | not_understood
 
 pub data Judgment {
@@ -82,6 +85,7 @@ fn examine(campaign: Campaign, promotion: Promotion, claim_text: Str) -> Finding
   judgment = match worded.meaning {
     :saving(saving, benchmark) => judge_saving(campaign, promotion, saving, benchmark)
     :lowest(period, scope) => judge_lowest(campaign, promotion, period, scope)
+    :deal(deal) => judge_deal(campaign, promotion, deal)
   }
 
   strongest = suggestion.strongest(campaign, promotion, worded.meaning)
@@ -114,12 +118,40 @@ fn judge_saving(
     return Judgment { verdict: :unproven, grounds, gaps: gaps_behind(campaign, promotion, items) }
   }
 
+  against = prices_against(campaign, promotion, items, value => saving.holds(promotion.pay, value))
+  Judgment { verdict: :overstated, grounds, contradictions: against }
+}
+
+fn judge_deal(campaign: Campaign, promotion: Promotion, deal: Deal) -> Judgment {
+  claim if succeeds { is_right_on_deal(campaign, promotion, deal, result) }
+
+  bundle = Bundle.new(campaign, promotion)
+  grounds = Grounds.priced(deal, bundle)
+  if not deal.fits(bundle) { return Judgment { verdict: :overstated, grounds } }
+
+  if bundle.single_price() is some(single) and not deal.allows_pay(bundle, single) {
+    against =
+      prices_against(campaign, promotion, [bundle.single], price => deal.allows_pay(bundle, price))
+    return Judgment { verdict: :overstated, grounds, contradictions: against }
+  }
+
+  if bundle.single_price() is not none { return Judgment { verdict: :supported, grounds } }
+  Judgment { verdict: :unproven, grounds, gaps: gaps_behind(campaign, promotion, [bundle.single]) }
+}
+
+// Here and below, `holds` says whether the claim would be true if the items came to that much.
+fn prices_against(
+  campaign: Campaign,
+  promotion: Promotion,
+  items: [Item],
+  holds: fn(Money) -> Bool,
+) -> List<Contradiction> {
   by_past_prices = items.map(item => Item { ..item, lower_price: none })
-  earlier = days_against(campaign, promotion, saving, by_past_prices)
+  earlier = days_against(campaign, promotion, by_past_prices, holds)
   alongside = items
     .filter(item => item.lower_price is not none)
     .flat_map(item => valuation.cheaper_singles(campaign, promotion, item))
-  Judgment { verdict: :overstated, grounds, contradictions: earlier + alongside }
+  earlier + alongside
 }
 
 fn gaps_behind(campaign: Campaign, promotion: Promotion, items: [Item]) -> List<Gap> {
@@ -129,15 +161,15 @@ fn gaps_behind(campaign: Campaign, promotion: Promotion, items: [Item]) -> List<
   })
 }
 
-// A day contradicts a saving that fails with that day's price in place of the comparison price.
-// None does if the comparison prices themselves bear the saving out.
+// A day contradicts a claim that fails with that day's price in place of the comparison price.
+// None does if the comparison prices themselves bear the claim out.
 fn days_against(
   campaign: Campaign,
   promotion: Promotion,
-  saving: Saving,
   items: [Item],
+  holds: fn(Money) -> Bool,
 ) -> List<Contradiction> {
-  if saving.holds(promotion.pay, valuation.total(items)) { return [] }
+  if holds(valuation.total(items)) { return [] }
 
   var skus = Set<Text>(), found = List<Contradiction>()
   for item in items {
@@ -146,11 +178,7 @@ fn days_against(
 
   for sku in skus {
     days = valuation.lookback_days(campaign, promotion, sku)
-    found += spans.contradictions(
-      sku,
-      days,
-      price => not saving.holds(promotion.pay, total_at(items, sku, price)),
-    )
+    found += spans.contradictions(sku, days, price => not holds(total_at(items, sku, price)))
   }
 
   found

@@ -21,6 +21,7 @@ spec fn has_right_verdict(campaign: Campaign, promotion: Promotion, finding: Fin
     :saving(saving, benchmark) =>
       is_right_on_saving(campaign, promotion, saving, benchmark, judgment)
     :lowest(period, scope) => is_right_on_lowest(campaign, promotion, period, scope, judgment)
+    :deal(deal) => is_right_on_deal(campaign, promotion, deal, judgment)
   }
 }
 
@@ -71,6 +72,21 @@ spec fn is_right_on_lowest(
   period.is_window(promotion.offer.from, window)
     and (judgment.verdict is :supported) == lowest.is_true(campaign, promotion, scope, window)
     and (judgment.verdict is :overstated) == is_undercut
+}
+
+spec fn is_right_on_deal(
+  campaign: Campaign,
+  promotion: Promotion,
+  deal: Deal,
+  judgment: Judgment,
+) -> Bool {
+  :priced(judged, bundle) = judgment.grounds else return false
+  judged == deal
+    and bundles.is_right(campaign, promotion, bundle)
+    and (judgment.verdict is :supported) == deals.is_true(deal, bundle)
+    and (judgment.verdict is :overstated) == deals.is_false(deal, bundle)
+    and (deals.is_in(deal, bundle)
+      or (judgment.contradictions.is_empty() and judgment.gaps.is_empty()))
 }
 
 // Rule 6. The `require` is what `review` claims of each finding.

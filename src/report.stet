@@ -3,9 +3,11 @@ import csv
 import printf
 import time { Date }
 import ./audit { Finding, Grounds, Review, Verdict }
+import ./bundles { Bundle }
 import ./calendar { Count, Window }
 import ./campaign { Offer, Promotion }
 import ./comparison { Rule }
+import ./deals { Deal }
 import ./lowest { Standing }
 import ./money { figure }
 import ./spans { Contradiction, Gap }
@@ -99,6 +101,7 @@ fn reasons(grounds: Grounds, promotion: Promotion) -> List<Text> {
   match grounds {
     :not_understood => ["this isn't a wording that can be checked"]
     :searched(window, standing) => [describe_search(window, standing, rule)]
+    :priced(deal, bundle) => describe_deal(deal, bundle, rule)
     :compared(bought, gifts, total) => {
       items = bought + gifts
       var lines = items.map(item => describe_item(item, rule))
@@ -108,6 +111,30 @@ fn reasons(grounds: Grounds, promotion: Promotion) -> List<Text> {
 
       lines
     }
+  }
+}
+
+fn describe_deal(deal: Deal, bundle: Bundle, rule: Rule) -> List<Text> {
+  if not deal.fits(bundle) { return [describe_shortfall(deal, bundle)] }
+
+  var lines: List<Text> = [describe_item(bundle.single, rule)]
+  if bundle.single_price() is some(single) {
+    excess = if deal.allows_pay(bundle, single) {
+      ""
+    } else {
+      ", at which the offer costs too much"
+    }
+
+    lines.push("single price ¥{figure(single)}{excess}")
+  }
+
+  lines
+}
+
+fn describe_shortfall(deal: Deal, bundle: Bundle) -> Text {
+  match deal {
+    :free_units(_, _) | :second_off(_) =>
+      "the offer holds only {bundle.units.with_noun("unit", "units")}"
   }
 }
 

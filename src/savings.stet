@@ -54,7 +54,7 @@ pub spec fn is_at_least(saving: Saving, other: Saving) -> Bool {
 }
 
 // The division rounds down, so that a saving is never rounded upward.
-fn tenths_of_percent_off(pay: Price, reference: Money) -> Int {
+pub fn tenths_of_percent_off(pay: Price, reference: Money) -> Int {
   if reference <= pay { return 0 }
   Int(i128((reference - pay).units) * 1000 / reference.units)
 }

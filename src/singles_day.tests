@@ -28,7 +28,7 @@ pub fn plan(offers: [Offer]) -> Plan {
   }
 }
 
-const serum_sale: Str = "serum-30,tmall,2027-11-02,300,50,,,,everyone\n"
+pub const serum_sale: Str = "serum-30,tmall,2027-11-02,300,50,,,,everyone\n"
 const usual_sales: Text = serum_sale + "cream-50,tmall,2027-11-02,200,50,,,,everyone\n"
 
 pub fn stocked(planned: Plan, more_prices: Str = "", sales: Str = usual_sales) -> Campaign {

@@ -1,6 +1,8 @@
 // Finds the strongest claim that the records support.
+import ./bundles { Bundle }
 import ./calendar { Window }
 import ./campaign { Campaign, Promotion }
+import ./deals
 import ./lowest { Period, Scope }
 import ./savings { Saving }
 import ./valuation { Benchmark }
@@ -27,6 +29,7 @@ pub fn strongest(campaign: Campaign, promotion: Promotion, written: Claim) -> Cl
   same_kind = match written {
     :saving(saving, benchmark) => strongest_saving(campaign, promotion, saving, benchmark)
     :lowest(period, scope) => longest_lowest(campaign, promotion, period, scope)
+    :deal(deal) => deal.strongest(Bundle.new(campaign, promotion)).map(best => Claim.deal(best))
   }
 
   same_kind else any_percentage(campaign, promotion)
@@ -41,6 +44,7 @@ pub spec fn is_true(campaign: Campaign, promotion: Promotion, meaning: Claim) ->
       period.is_window(promotion.offer.from, window)
         and lowest.is_true(campaign, promotion, scope, window)
     }
+    :deal(deal) => Bundle.new(campaign, promotion) returns bundle and deals.is_true(deal, bundle)
   }
 }
 

@@ -84,6 +84,21 @@ pub fn appraise(campaign: Campaign, promotion: Promotion, benchmark: Benchmark) 
   }
 }
 
+// Values one unit of the product on offer at its single price.
+pub fn appraise_single(campaign: Campaign, promotion: Promotion) -> Item {
+  claim if succeeds { is_single_price(campaign, promotion, result.own_price()) }
+
+  sku = promotion.offer.sku
+  item = Item { sku, quantity: 1, appraisal: by_own_sales(campaign, promotion, sku) }
+  Item { ..item, lower_price: cheapest_single(campaign, promotion, item) }
+}
+
+// The price of one, for an item that's valued by its own sales.
+pub fn Item.own_price(self) -> Money? {
+  :valued(source) = @appraisal else return none
+  @lower_price else source.price
+}
+
 pub fn appraise_gifts(campaign: Campaign, promotion: Promotion) -> List<Item> {
   claim if succeeds { are_right_gifts(campaign, promotion, result) }
 

@@ -34,6 +34,19 @@ pub spec fn are_right_gifts(campaign: Campaign, promotion: Promotion, gifts: [It
   }
 }
 
+// It's the lower of the comparison price, which there has to be, and the lowest price alone.
+pub spec fn is_single_price(campaign: Campaign, promotion: Promotion, single: Money?) -> Bool {
+  opaque
+
+  sku = promotion.offer.sku
+  usual = comparison_price(campaign, promotion, sku) else return single is none
+  lowest = single else return false
+  (lowest == usual or (lowest < usual and meanwhile.has_price(campaign, promotion, sku, 1, lowest)))
+    and every price: Money {
+      if meanwhile.has_price(campaign, promotion, sku, 1, price) { lowest <= price }
+    }
+}
+
 spec fn offers_several(campaign: Campaign, promotion: Promotion) -> Bool {
   if promotion.offer.units >= 2 { return true }
   campaign.catalog.products.get(promotion.offer.sku) is some(product) and product.contents.size > 0

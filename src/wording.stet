@@ -1,16 +1,18 @@
 // Reads and writes claims in the words that an advertisement uses, in English or in Chinese.
 import ./calendar { Count }
+import ./deals { Deal }
 import ./lowest { Period, Scope }
 import ./measure { Measure }
 import ./money { Price, Yuan, figure }
 import ./savings { Percent, Saving, Tenths }
 import ./valuation { Benchmark }
 
-pub type Claim = saving(Saving, Benchmark) | lowest(Period, Scope)
+pub type Claim = saving(Saving, Benchmark) | lowest(Period, Scope) | deal(Deal)
 pub type Language = english | chinese
 pub data Wording { meaning: Claim, language: Language }
 
-// A # stands for a figure. The last three are qualifiers, which follow a claim in parentheses.
+// A # stands for a figure, or after "second" for a discount. The last three are qualifiers, which
+// follow a claim in parentheses.
 table Phrase       | english: Str              | chinese: Str {
   half_price       | "half price"              | "半价"
   percent_off      | "#% off"                  | "#折"
@@ -19,6 +21,8 @@ table Phrase       | english: Str              | chinese: Str {
   worth            | "worth ¥#"                | "价值#元"
   lowest_this_year | "lowest this year"        | "今年最低价"
   lowest_in_days   | "lowest in # days"        | "#天最低价"
+  buy_get          | "buy # get # free"        | "买#送#"
+  second           | "second #"                | "第二件#"
   separately       | "vs. buying separately"   | "对比单买"
   other_size       | "unit price vs. #"        | "按单价对比#"
   all_sizes        | "unit price of all sizes" | "所有规格单价"
@@ -38,6 +42,17 @@ fn Language.fill(self, phrase: Phrase, value: Str = "") -> Text {
 fn Language.figure_in(self, phrase: Phrase, text: Str) -> Str? {
   (before, after) = @template(phrase).cut('#')
   (try text.strip_prefix(before)).strip_suffix(try after)
+}
+
+fn Language.fill_buy_get(self, paid: Str, free: Str) -> Text {
+  parts = @template(:buy_get).split('#').list()
+  "{parts[0]}{paid}{parts[1]}{free}{parts[2]}"
+}
+
+fn Language.figures_in_buy_get(self, text: Str) -> (Str, Str)? {
+  parts = @template(:buy_get).split('#').list()
+  (paid, free) = (try text.strip_prefix(parts[0])?.strip_suffix(parts[2])).cut_text(parts[1])
+  (paid, try free)
 }
 
 // Returns none unless the whole text is understood, since any other word could change its meaning.
@@ -62,6 +77,10 @@ fn Language.read_claim(self, headline: Str, qualifier: Str) -> Claim? {
   if @read_period(headline) is some(period) {
     if qualifier.is_empty() { return :lowest(period, :this_size) }
     return if qualifier == @template(:all_sizes) { :lowest(period, :all_sizes) } else { none }
+  }
+
+  if @read_deal(headline) is some(deal) {
+    return if qualifier.is_empty() { :deal(deal) } else { none }
   }
 
   saving = try @read_saving(headline)
@@ -99,6 +118,23 @@ fn Language.read_saving(self, text: Str) -> Saving? {
   :percent_off(try Percent.of(try percent))
 }
 
+fn Language.read_deal(self, text: Str) -> Deal? {
+  if @figure_in(:second, text) is some(discount) {
+    some(:percent_off(percent)) = @read_saving(discount) else return none
+    return :second_off(percent)
+  }
+
+  (paid, free) = try @figures_in_buy_get(text)
+  :free_units(try @read_count(paid), try @read_count(free))
+}
+
+const numerals: List<Text> = ["一", "二", "三", "四", "五", "六", "七", "八", "九"]
+
+fn Language.read_count(self, text: Str) -> Count? {
+  if self is :chinese and numerals.find(text) is some(at) { return at + 1 }
+  Count.of(try plain_figure(text)?.to_int())
+}
+
 // Refuses what a customer might read another way, as in 05折, ¥1.200 or "+15% off".
 fn plain_figure(text: Str) -> Str? {
   (whole, fraction) = text.cut('.')
@@ -123,10 +159,7 @@ type Zhe = Decimal(2)
 // That discount is also written as 85折 or 八五折.
 fn read_zhe(text: Str) -> Tenths? {
   var digits: Text = text
-  for at, numeral in "一二三四五六七八九".char_list() {
-    digits = digits.replace("{numeral}", "{at + 1}")
-  }
-
+  for at, numeral in numerals { digits = digits.replace(numeral, "{at + 1}") }
   if digits.bytes is ['1'..='9', '1'..='9'] { digits.insert(1, ".") }
 
   zhe = try Zhe.read(try plain_figure(digits))
@@ -140,7 +173,7 @@ pub spec fn has_words(meaning: Claim) -> Bool {
     :saving(:was(_), benchmark) => benchmark is :own_price
     :saving(:worth(_), benchmark) => benchmark is :contents | :size(_)
     :saving(_, benchmark) => benchmark is not :contents
-    :lowest(_, _) => true
+    :lowest(_, _) | :deal(_) => true
   }
 }
 
@@ -164,6 +197,7 @@ fn Language.compose(self, meaning: Claim) -> Text {
     :saving(saving, :size(size)) => @qualify(@write_saving(saving), @fill(:other_size, "{size}"))
     :saving(saving, :separately) => @qualify(@write_saving(saving), @template(:separately))
     :saving(saving, _) => @write_saving(saving)
+    :deal(deal) => @write_deal(deal)
   }
 }
 
@@ -195,5 +229,12 @@ fn Language.write_saving(self, saving: Saving) -> Text {
     :amount_off(amount) => @fill(:amount_off, figure(amount))
     :was(former) => @fill(:was, figure(former))
     :worth(value) => @fill(:worth, figure(value))
+  }
+}
+
+fn Language.write_deal(self, deal: Deal) -> Text {
+  match deal {
+    :free_units(paid, free) => @fill_buy_get("{paid}", "{free}")
+    :second_off(percent) => @fill(:second, @write_saving(:percent_off(percent)))
   }
 }

@@ -16,6 +16,10 @@ test "each claim has its words in both languages" {
     ),
     (Claim.saving(:was(400), :own_price), "was ¥400", "原价400元"),
     (Claim.saving(:worth(1299), :contents), "worth ¥1299", "价值1299元"),
+    (Claim.deal(:free_units(2, 11)), "buy 2 get 11 free", "买2送11"),
+    (Claim.deal(:second_off(30)), "second 30% off", "第二件7折"),
+    (Claim.deal(:second_off(50)), "second half price", "第二件半价"),
+    (Claim.deal(:second_off(100)), "second 100% off", "第二件0折"),
     (Claim.lowest(:this_year, :this_size), "lowest this year", "今年最低价"),
     (
       Claim.lowest(:days(30), :all_sizes),
@@ -45,6 +49,22 @@ test "anything else isn't guessed at" {
 
 test "a figure that a customer could read another way isn't guessed at" {
   expect parse(each("05折", "worth ¥1.200", "+15% off")) is none
+}
+
+test "a Chinese deal may have numerals" {
+  expect parse(each("买九送一", "买9送一"))?.meaning == :deal(:free_units(9, 1))
+  expect parse("第二件八五折")?.meaning == :deal(:second_off(15))
+}
+
+test "a deal takes no qualifier, and no odd figure" {
+  expect parse(each("买一送一（对比单买）", "second half price (unit price vs. 30ml)")) is none
+  expect parse(each("买一一送一", "买十送一", "buy 一 get 一 free", "买1送1送1", "买1送")) is none
+  expect parse("buy {each("0", "01", "+1", "1.0", "")} get 1 free") is none
+  expect parse(each("second ¥5 off", "second 0% off", "第二件half price")) is none
+}
+
+test "any deal reads back" (deal: Deal, language: Language) {
+  expect parse(language.write(:deal(deal))) == Wording { meaning: :deal(deal), language }
 }
 
 test "every percentage reads back as it was written" {

@@ -1,0 +1,97 @@
+// Cases from the Singles' Day campaign, for each kind of deal.
+import ./campaign { Campaign }
+import ./helpers { prices_header, sales_header }
+import ./shop { finding }
+import ./singles_day { offer, plan, serum_sale, stocked }
+import ./units_and_gifts { judged, pair_for_300, several }
+
+test "two for the price of one is buy 1 get 1 free, and no more" {
+  expect judged([pair_for_300("买一送一")]) == """
+    SUPPORTED: 买一送一
+    serum-30: comparison price ¥300
+    single price ¥300
+    strongest wording: 买1送1
+    """
+  expect judged([pair_for_300("buy 1 get 2 free")]) == """
+    OVERSTATED: buy 1 get 2 free
+    the offer holds only 2 units
+    strongest wording: buy 1 get 1 free
+    """
+}
+
+test "a unit that costs one fen isn't free" {
+  expect judged([several(2, 300.01, ["买一送一"])]) == """
+    OVERSTATED: 买一送一
+    serum-30: comparison price ¥300
+    single price ¥300, at which the offer costs too much
+    contradicted by 2027-10-12 to 2027-11-10: serum-30 on tmall, as low as ¥300
+    strongest wording: 5.01折
+    """
+}
+
+fn after_a_rise(claim_text: Str) -> Text {
+  var campaign = Campaign.new(plan([several(2, 400, [claim_text])]))
+  campaign.history.read_sales(sales_header + serum_sale)
+  campaign.history.read_prices(
+    prices_header + """
+      serum-30,tmall,2027-01-01,2027-11-07,300,,
+      serum-30,tmall,2027-11-08,2027-11-10,400,,
+      """
+  )
+  finding(campaign)
+}
+
+test "a brief rise doesn't pay for the free unit" {
+  expect after_a_rise("buy 1 get 1 free") == """
+    OVERSTATED: buy 1 get 1 free
+    serum-30: comparison price ¥300
+    single price ¥300, at which the offer costs too much
+    contradicted by 2027-10-12 to 2027-11-07: serum-30 on tmall, as low as ¥300
+    strongest wording: 33.3% off
+    """
+
+  second = after_a_rise("第二件半价")
+  expect second.starts_with("SUPPORTED") and second.ends_with("wording: 第二件3.34折")
+}
+
+test "a cheaper unit during the offer sets the single price" {
+  one = offer("serum-30", 200)
+  expect judged([several(2, 300, ["buy 1 get 1 free"]), one]) == """
+    OVERSTATED: buy 1 get 1 free
+    serum-30: price during the offer ¥200
+    single price ¥200, at which the offer costs too much
+    contradicted by 2027-11-11 to 2027-11-12: serum-30 on tmall, as low as ¥200
+    strongest wording: half price
+    """
+  expect judged([several(2, 300, ["second half price"]), one]).starts_with("SUPPORTED")
+}
+
+test "the strongest deal has the fewest paid units, or the most off the second" {
+  (planned, verdict, strongest) = each(
+    (several(4, 600, ["buy 1 get 1 free"]), "OVERSTATED", "buy 2 get 2 free"),
+    (several(12, 301, ["买三送一"]), "SUPPORTED", "买2送10"),
+    (several(2, 250, ["second 30% off"]), "SUPPORTED", "second 100% off"),
+    (several(2, 450.01, ["second half price"]), "OVERSTATED", "second 49.9% off"),
+    (several(2, 600, ["second half price"]), "OVERSTATED", "none"),
+    (several(1, 150, ["second half price"]), "OVERSTATED", "half price"),
+  )
+  found = judged([planned])
+  expect found.starts_with(verdict) and found.ends_with("wording: {strongest}")
+}
+
+test "without a comparison price a deal is unproven, whatever one costs during the offer" {
+  var planned = plan([several(2, 300, ["buy 1 get 1 free"]), offer("serum-30", 200)])
+  shop.tmall(edit planned).other_channels = ["jd"]
+  expect finding(stocked(planned, "serum-30,jd,2027-10-14,2027-11-10,300,,")) == """
+    UNPROVEN: buy 1 get 1 free
+    serum-30: no value, as records are missing
+    no record for 2027-10-12 to 2027-10-13: serum-30 on jd
+    strongest wording: none
+    """
+}
+
+test "no deal holds while a coupon makes one unit free" {
+  pair = several(2, 300, [each("buy 1 get 1 free", "second 1% off")])
+  found = finding(stocked(plan([pair]), "serum-30,tmall,2027-11-12,2027-11-12,300,300,"))
+  expect found.starts_with("OVERSTATED") and found.ends_with("wording: half price")
+}
