@@ -130,13 +130,28 @@ fn judge_deal(campaign: Campaign, promotion: Promotion, deal: Deal) -> Judgment 
   if not deal.fits(bundle) { return Judgment { verdict: :overstated, grounds } }
 
   if bundle.single_price() is some(single) and not deal.allows_pay(bundle, single) {
-    against =
-      prices_against(campaign, promotion, [bundle.single], price => deal.allows_pay(bundle, price))
+    against = singles_against(campaign, promotion, deal, bundle)
     return Judgment { verdict: :overstated, grounds, contradictions: against }
   }
 
   if bundle.single_price() is not none { return Judgment { verdict: :supported, grounds } }
   Judgment { verdict: :unproven, grounds, gaps: gaps_behind(campaign, promotion, [bundle.single]) }
+}
+
+fn singles_against(
+  campaign: Campaign,
+  promotion: Promotion,
+  deal: Deal,
+  bundle: Bundle,
+) -> List<Contradiction> {
+  var found =
+    prices_against(campaign, promotion, [bundle.single], price => deal.allows_pay(bundle, price))
+
+  // An offer of one unit is among the product's prices alone, but it can't contradict itself.
+  Offer { sku, platform, from, to, units, .. } = promotion.offer
+  own = Contradiction { sku, channel: platform, from, to, lowest_price: promotion.pay }
+  if units == 1 and found.find_last_where(run => run == own) is some(at) { _ = found.remove(at) }
+  found
 }
 
 // Here and below, `holds` says whether the claim would be true if the items came to that much.

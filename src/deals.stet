@@ -1,10 +1,14 @@
 // The arithmetic of a deal such as "buy 1 get 1 free". Here `single` is the single price.
 import ./bundles { Bundle }
 import ./calendar { Count }
+import ./measure { Amount, Measure }
 import ./money { Money }
 import ./savings { Percent, Tenths }
 
-pub type Deal = free_units(paid: Count, free: Count) | second_off(Percent)
+pub type Deal =
+  | free_units(paid: Count, free: Count)
+  | second_off(Percent)
+  | free_amount(paid: Measure, free: Amount)  // Both are in the same unit.
 
 // Whether the offer holds the goods that the deal speaks of.
 pub fn Deal.fits(self, bundle: Bundle) -> Bool {
@@ -13,7 +17,17 @@ pub fn Deal.fits(self, bundle: Bundle) -> Bool {
   match self {
     :free_units(paid, free) => free <= bundle.units - paid
     :second_off(_) => bundle.units > 1
+    :free_amount(paid, free) =>
+      units_that_make(paid, bundle) is not none and free <= bundle.line_amount - paid.amount
   }
+}
+
+// Returns none unless some or all of the offer's units make exactly this amount.
+pub fn units_that_make(wanted: Measure, bundle: Bundle) -> Count? {
+  size = try bundle.size
+  if size.unit != wanted.unit or wanted.amount.units % size.amount.units != 0 { return none }
+  count = wanted.amount.units / size.amount.units
+  if count <= bundle.units { count } else { none }
 }
 
 // Whether the customer pays no more than the deal says.
@@ -21,9 +35,15 @@ pub fn Deal.allows_pay(self, bundle: Bundle, single: Money) -> Bool {
   claim if is_in(self, bundle) { result == is_fair(self, bundle, single) }
 
   match self {
-    :free_units(paid, _) => units_paid_for(bundle, single) is some(count) and count <= paid
+    :free_units(paid, _) => pays_for_at_most(paid, bundle, single)
     :second_off(percent) => off_second(bundle, single) is some(most) and percent <= most
+    :free_amount(paid, _) =>
+      units_that_make(paid, bundle) is some(count) and pays_for_at_most(count, bundle, single)
   }
+}
+
+fn pays_for_at_most(limit: Count, bundle: Bundle, single: Money) -> Bool {
+  units_paid_for(bundle, single) is some(count) and count <= limit
 }
 
 // The division rounds up, since a unit isn't free if any of it is paid for.
@@ -50,6 +70,12 @@ pub fn Deal.strongest(self, bundle: Bundle) -> Deal? {
       :free_units(paid, try Count.of(bundle.units - paid))
     }
     :second_off(_) => if @fits(bundle) { :second_off(try off_second(bundle, single)) } else { none }
+    :free_amount(_, _) => {
+      (size, count) = (try bundle.size, try units_paid_for(bundle, single))
+      if count > bundle.units { return none }
+      paid = Measure { ..size, amount: size.amount * count }
+      :free_amount(paid, try Amount.of(bundle.line_amount - paid.amount))
+    }
   }
 }
 
@@ -68,6 +94,11 @@ pub spec fn is_in(deal: Deal, bundle: Bundle) -> Bool {
   match deal {
     :free_units(paid, free) => bundle.units >= paid + free
     :second_off(_) => bundle.units >= 2
+    :free_amount(paid, free) => bundle.size is some(size)
+      and size.unit == paid.unit
+      and paid.amount.units % size.amount.units == 0
+      and paid.amount.units <= size.amount.units * bundle.units
+      and bundle.line_amount.units >= paid.amount.units + free.units
   }
 }
 
@@ -76,6 +107,8 @@ spec fn is_fair(deal: Deal, bundle: Bundle, single: Money) -> Bool {
   match deal {
     :free_units(paid, _) => pay <= paid * single.units
     :second_off(percent) => pay * 1000 <= single.units * (2000 - percent.units)
+    :free_amount(paid, _) =>
+      bundle.size is some(size) and pay <= paid.amount.units / size.amount.units * single.units
   }
 }
 
@@ -83,5 +116,7 @@ spec fn is_at_least(deal: Deal, other: Deal) -> Bool {
   match deal {
     :free_units(paid, free) => other is :free_units(a, b) and paid <= a and free >= b
     :second_off(a) => other is :second_off(b) and a >= b
+    :free_amount(paid, free) =>
+      other is :free_amount(a, b) and paid.amount <= a.amount and free >= b
   }
 }

@@ -1,9 +1,10 @@
 // Cases from the Singles' Day campaign, for each kind of deal.
-import ./campaign { Campaign }
-import ./helpers { prices_header, sales_header }
+import ./campaign { Campaign, Offer, Plan }
+import ./catalog { Product }
+import ./helpers { prices_header, sales_header, size }
 import ./shop { finding }
-import ./singles_day { offer, plan, serum_sale, stocked }
-import ./units_and_gifts { judged, pair_for_300, several }
+import ./singles_day { contradictions, offer, plan, serum_sale, stocked }
+import ./units_and_gifts { judged, pair_for_300, several, with_gifts, with_six_samples }
 
 test "two for the price of one is buy 1 get 1 free, and no more" {
   expect judged([pair_for_300("买一送一")]) == """
@@ -94,4 +95,48 @@ test "no deal holds while a coupon makes one unit free" {
   pair = several(2, 300, [each("buy 1 get 1 free", "second 1% off")])
   found = finding(stocked(plan([pair]), "serum-30,tmall,2027-11-12,2027-11-12,300,300,"))
   expect found.starts_with("OVERSTATED") and found.ends_with("wording: half price")
+}
+
+test "samples make up a free amount, though they have no value" {
+  expect judged([with_six_samples("买30ml送30ml")]).starts_with("SUPPORTED")
+  expect judged([with_six_samples("买30ml送35ml")]) == """
+    OVERSTATED: 买30ml送35ml
+    the offer holds only 60ml of its line
+    strongest wording: 买30ml送30ml
+    """
+}
+
+test "some or all of the units have to make exactly the amount that's bought" {
+  bought = each("15ml", "45ml", "90ml", "30g")
+  pair = with_gifts(several(2, 600, ["buy {bought} get {bought} free"]), 30, "serum-5")
+  expect judged([pair]).lines()[1..] == [
+    "no number of the offer's units makes exactly {bought}",
+    "strongest wording: buy 60ml get 150ml free",
+  ]
+}
+
+const thirty_free: Str = "buy 30ml get 30ml free"
+
+fn with_cream(claim_text: Str) -> Plan {
+  plan([with_gifts(offer("serum-30", 300, [claim_text]), 1, "cream-50")])
+}
+
+test "a gift of another line is no part of the amount, with a single price or without" {
+  expect finding(stocked(with_cream(thirty_free), sales: each(serum_sale, ""))) == """
+    OVERSTATED: buy 30ml get 30ml free
+    the offer holds only 30ml of its line
+    strongest wording: none
+    """
+}
+
+test "a product with no line counts just its own units" {
+  var planned = plan([with_gifts(several(2, 300, [thirty_free]), 1, "cream-50")])
+  for sku in ["serum-30", "cream-50"] { planned.products[sku] = Product { size: size("30ml") } }
+  expect finding(stocked(planned)).ends_with("wording: {thirty_free}")
+}
+
+test "an offer's own price isn't listed against it" {
+  flash = Offer { ..offer("serum-30", 200), id: "flash" }
+  expect contradictions(stocked(plan([with_six_samples(thirty_free, 250), flash])))
+    == ["2027-11-11 to 2027-11-12: serum-30 on tmall, as low as ¥200"]
 }

@@ -1,8 +1,8 @@
 // The size of a bottle, a jar or a pack.
 import ./money { Money }
 
-type Hundredths = Decimal(2)
-type Amount = Hundredths where it > 0
+pub type Hundredths = Decimal(2)
+pub type Amount = Hundredths where it > 0
 
 pub table Unit | chinese: Str {
   ml           | "毫升"

@@ -12,6 +12,7 @@ import ./lowest { Standing }
 import ./money { figure }
 import ./spans { Contradiction, Gap }
 import ./valuation { Item, Lack }
+import ./measure { Measure }
 
 pub fn as_text(reviews: [Review]) -> Text {
   var lines = List<Text>()
@@ -135,6 +136,10 @@ fn describe_shortfall(deal: Deal, bundle: Bundle) -> Text {
   match deal {
     :free_units(_, _) | :second_off(_) =>
       "the offer holds only {bundle.units.with_noun("unit", "units")}"
+    :free_amount(paid, _) if deals.units_that_make(paid, bundle) is none =>
+      "no number of the offer's units makes exactly {paid}"
+    :free_amount(paid, _) =>
+      "the offer holds only {Measure { ..paid, amount: bundle.line_amount }} of its line"
   }
 }
 

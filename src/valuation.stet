@@ -3,7 +3,7 @@ import ./calendar { Count }
 import ./campaign { Campaign, Offer, Promotion }
 import ./catalog { Sibling }
 import ./comparison
-import ./invalid { Invalid }
+import ./invalid { too_large }
 import ./meanwhile
 import ./measure { Measure }
 import ./money { Money, Price }
@@ -397,8 +397,6 @@ fn cheapest(sources: [Source]) -> Source? {
 
   sources.min_by(source => source.value())
 }
-
-fn too_large() -> Invalid { Invalid { message: "a value is too large to work out" } }
 
 pub fn Source.value(self) -> Money {
   claim if succeeds { result.units == unit_value(self) }

@@ -3,6 +3,7 @@ import ./comparison { Basis }
 import ./helpers { january, size }
 import ./history { Listing }
 import ./money { Yuan }
+import ./invalid { Invalid }
 import ./shop
 
 // The small bottle has sold at ¥10 for each ml, and the large one at ¥8.

@@ -125,7 +125,15 @@ fn Language.read_deal(self, text: Str) -> Deal? {
   }
 
   (paid, free) = try @figures_in_buy_get(text)
-  :free_units(try @read_count(paid), try @read_count(free))
+  if @read_count(paid) is some(count) { return :free_units(count, try @read_count(free)) }
+
+  (bought, given) = (try read_measure(paid), try read_measure(free))
+  if bought.unit == given.unit { :free_amount(bought, given.amount) } else { none }
+}
+
+fn read_measure(text: Str) -> Measure? {
+  last = try text.bytes.find_last_where(byte => byte is '0'..='9' | '.')
+  if plain_figure(text[..last + 1]) is none { none } else { Measure.read(text) }
 }
 
 const numerals: List<Text> = ["一", "二", "三", "四", "五", "六", "七", "八", "九"]
@@ -236,5 +244,6 @@ fn Language.write_deal(self, deal: Deal) -> Text {
   match deal {
     :free_units(paid, free) => @fill_buy_get("{paid}", "{free}")
     :second_off(percent) => @fill(:second, @write_saving(:percent_off(percent)))
+    :free_amount(paid, free) => @fill_buy_get("{paid}", "{Measure { ..paid, amount: free }}")
   }
 }

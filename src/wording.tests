@@ -20,6 +20,7 @@ test "each claim has its words in both languages" {
     (Claim.deal(:second_off(30)), "second 30% off", "第二件7折"),
     (Claim.deal(:second_off(50)), "second half price", "第二件半价"),
     (Claim.deal(:second_off(100)), "second 100% off", "第二件0折"),
+    (Claim.deal(:free_amount(size("30ml"), 1.5)), "buy 30ml get 1.5ml free", "买30ml送1.5ml"),
     (Claim.lowest(:this_year, :this_size), "lowest this year", "今年最低价"),
     (
       Claim.lowest(:days(30), :all_sizes),
@@ -61,6 +62,14 @@ test "a deal takes no qualifier, and no odd figure" {
   expect parse(each("买一一送一", "买十送一", "buy 一 get 一 free", "买1送1送1", "买1送")) is none
   expect parse("buy {each("0", "01", "+1", "1.0", "")} get 1 free") is none
   expect parse(each("second ¥5 off", "second 0% off", "第二件half price")) is none
+}
+
+test "a deal's amounts are plain figures in one unit" {
+  expect parse(each("买5片送2片", "Buy 5pcs get 2PCS free"))?.meaning
+    == :deal(:free_amount(size("5pcs"), 2))
+  expect parse("买30ml送{each("15g", "15", "015ml", "+15ml", "1.500ml", "0ml", "1e1ml", ".5ml")}")
+    is none
+  expect parse("买1送15ml") is none
 }
 
 test "any deal reads back" (deal: Deal, language: Language) {
