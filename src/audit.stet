@@ -129,13 +129,28 @@ fn judge_deal(campaign: Campaign, promotion: Promotion, deal: Deal) -> Judgment 
   grounds = Grounds.priced(deal, bundle)
   if not deal.fits(bundle) { return Judgment { verdict: :overstated, grounds } }
 
-  if bundle.single_price() is some(single) and not deal.allows_pay(bundle, single) {
-    against = singles_against(campaign, promotion, deal, bundle)
+  costs_too_much = bundle.single_price() is some(single) and not deal.allows_pay(bundle, single)
+  gifts_suffice = deal.allows_gifts(bundle.gifts_value)
+  overstates_gifts = not gifts_suffice and bundle.gifts.all(gift => gift.appraisal is :valued(_))
+  if costs_too_much or overstates_gifts {
+    var against = List<Contradiction>()
+    if costs_too_much { against = singles_against(campaign, promotion, deal, bundle) }
+    if overstates_gifts {
+      // A sample may be valued by the product on offer, whose days are then listed already.
+      runs = days_against(campaign, promotion, bundle.gifts, value => deal.allows_gifts(value))
+      for run in runs { against.push_unique(run) }
+    }
+
     return Judgment { verdict: :overstated, grounds, contradictions: against }
   }
 
-  if bundle.single_price() is not none { return Judgment { verdict: :supported, grounds } }
-  Judgment { verdict: :unproven, grounds, gaps: gaps_behind(campaign, promotion, [bundle.single]) }
+  if gifts_suffice and bundle.single_price() is not none {
+    return Judgment { verdict: :supported, grounds }
+  }
+
+  var needed: List<Item> = [bundle.single]
+  if not gifts_suffice { needed += bundle.gifts }
+  Judgment { verdict: :unproven, grounds, gaps: gaps_behind(campaign, promotion, needed) }
 }
 
 fn singles_against(

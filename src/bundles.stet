@@ -1,4 +1,4 @@
-// Gathers what a deal is judged by: what an offer holds, and what one unit of it costs.
+// Gathers what a deal is judged by: what an offer holds, its single price and its gifts' value.
 import ./calendar { Count }
 import ./campaign { Campaign, Offer, Promotion }
 import ./catalog { Catalog }
@@ -13,17 +13,22 @@ pub data Bundle {
   size: Measure?,           // This is of one unit.
   line_amount: Hundredths,  // How much it holds of the product's line, gifts included.
   single: Item,             // One unit, bought alone.
+  gifts: List<Item>,
+  gifts_value: Money,  // A gift with no value adds nothing.
 }
 
 pub fn Bundle.new(campaign: Campaign, promotion: Promotion) -> Bundle {
   claim if succeeds { is_right(campaign, promotion, result) }
 
+  gifts = valuation.appraise_gifts(campaign, promotion)
   Bundle {
     pay: promotion.pay,
     units: promotion.offer.units,
     size: campaign.catalog.product(promotion.offer.sku).size,
     line_amount: line_amount(campaign.catalog, promotion.offer),
     single: valuation.appraise_single(campaign, promotion),
+    gifts,
+    gifts_value: valuation.total(gifts),
   }
 }
 
@@ -33,6 +38,8 @@ pub spec fn is_right(campaign: Campaign, promotion: Promotion, bundle: Bundle) -
     and bundle.size == campaign.catalog.size_of(promotion.offer.sku)
     and bundle.line_amount.units == exact_line_amount(campaign.catalog, promotion.offer)
     and valuation.is_single_price(campaign, promotion, bundle.single_price())
+    and valuation.are_right_gifts(campaign, promotion, bundle.gifts)
+    and bundle.gifts_value.units == bundle.gifts.sum(gift => valuation.item_value(gift))
 }
 
 pub fn Bundle.single_price(self) -> Money? { @single.own_price() }

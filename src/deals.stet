@@ -2,13 +2,14 @@
 import ./bundles { Bundle }
 import ./calendar { Count }
 import ./measure { Amount, Measure }
-import ./money { Money }
+import ./money { Money, Price }
 import ./savings { Percent, Tenths }
 
 pub type Deal =
   | free_units(paid: Count, free: Count)
   | second_off(Percent)
   | free_amount(paid: Measure, free: Amount)  // Both are in the same unit.
+  | free_gifts(worth: Price)
 
 // Whether the offer holds the goods that the deal speaks of.
 pub fn Deal.fits(self, bundle: Bundle) -> Bool {
@@ -19,6 +20,7 @@ pub fn Deal.fits(self, bundle: Bundle) -> Bool {
     :second_off(_) => bundle.units > 1
     :free_amount(paid, free) =>
       units_that_make(paid, bundle) is not none and free <= bundle.line_amount - paid.amount
+    :free_gifts(_) => not bundle.gifts.is_empty()
   }
 }
 
@@ -39,7 +41,12 @@ pub fn Deal.allows_pay(self, bundle: Bundle, single: Money) -> Bool {
     :second_off(percent) => off_second(bundle, single) is some(most) and percent <= most
     :free_amount(paid, _) =>
       units_that_make(paid, bundle) is some(count) and pays_for_at_most(count, bundle, single)
+    :free_gifts(_) => pays_for_at_most(bundle.units, bundle, single)
   }
+}
+
+pub fn Deal.allows_gifts(self, value: Money) -> Bool {
+  if self is :free_gifts(worth) { worth <= value } else { true }
 }
 
 fn pays_for_at_most(limit: Count, bundle: Bundle, single: Money) -> Bool {
@@ -76,18 +83,31 @@ pub fn Deal.strongest(self, bundle: Bundle) -> Deal? {
       paid = Measure { ..size, amount: size.amount * count }
       :free_amount(paid, try Amount.of(bundle.line_amount - paid.amount))
     }
+    :free_gifts(_) => {
+      if not @fits(bundle) or not @allows_pay(bundle, single) { return none }
+      :free_gifts(try Price.of(bundle.gifts_value))
+    }
   }
 }
 
 // What a customer takes each deal to mean, in exact arithmetic.
 pub spec fn is_true(deal: Deal, bundle: Bundle) -> Bool {
-  is_in(deal, bundle) and bundle.single_price() is some(single) and is_fair(deal, bundle, single)
+  is_in(deal, bundle)
+    and bundle.single_price() is some(single)
+    and is_fair(deal, bundle, single)
+    and not gifts_fall_short(deal, bundle)
 }
 
 // The offer or the records contradict it.
 pub spec fn is_false(deal: Deal, bundle: Bundle) -> Bool {
   not is_in(deal, bundle)
     or (bundle.single_price() is some(single) and not is_fair(deal, bundle, single))
+    or (gifts_fall_short(deal, bundle)
+      and every gift in bundle.gifts { gift.appraisal is :valued(_) })
+}
+
+spec fn gifts_fall_short(deal: Deal, bundle: Bundle) -> Bool {
+  deal is :free_gifts(worth) and bundle.gifts_value < worth
 }
 
 pub spec fn is_in(deal: Deal, bundle: Bundle) -> Bool {
@@ -99,6 +119,7 @@ pub spec fn is_in(deal: Deal, bundle: Bundle) -> Bool {
       and paid.amount.units % size.amount.units == 0
       and paid.amount.units <= size.amount.units * bundle.units
       and bundle.line_amount.units >= paid.amount.units + free.units
+    :free_gifts(_) => bundle.gifts.size > 0
   }
 }
 
@@ -109,6 +130,7 @@ spec fn is_fair(deal: Deal, bundle: Bundle, single: Money) -> Bool {
     :second_off(percent) => pay * 1000 <= single.units * (2000 - percent.units)
     :free_amount(paid, _) =>
       bundle.size is some(size) and pay <= paid.amount.units / size.amount.units * single.units
+    :free_gifts(_) => pay <= bundle.units * single.units
   }
 }
 
@@ -118,5 +140,6 @@ spec fn is_at_least(deal: Deal, other: Deal) -> Bool {
     :second_off(a) => other is :second_off(b) and a >= b
     :free_amount(paid, free) =>
       other is :free_amount(a, b) and paid.amount <= a.amount and free >= b
+    :free_gifts(a) => other is :free_gifts(b) and a >= b
   }
 }

@@ -4,7 +4,9 @@ import ./catalog { Product }
 import ./helpers { prices_header, sales_header, size }
 import ./shop { finding }
 import ./singles_day { contradictions, offer, plan, serum_sale, stocked }
-import ./units_and_gifts { judged, pair_for_300, several, with_gifts, with_six_samples }
+import ./units_and_gifts {
+  judged, judged_with_samples_at_half, pair_for_300, several, with_gifts, with_six_samples,
+}
 
 test "two for the price of one is buy 1 get 1 free, and no more" {
   expect judged([pair_for_300("买一送一")]) == """
@@ -139,4 +141,52 @@ test "an offer's own price isn't listed against it" {
   flash = Offer { ..offer("serum-30", 200), id: "flash" }
   expect contradictions(stocked(plan([with_six_samples(thirty_free, 250), flash])))
     == ["2027-11-11 to 2027-11-12: serum-30 on tmall, as low as ¥200"]
+}
+
+test "gifts that were never sold are worth something only under the platform's rule" {
+  samples = with_six_samples("赠品价值300元")
+  expect judged([samples]).starts_with("UNPROVEN") and judged([samples]).ends_with("wording: none")
+  expect judged_with_samples_at_half([samples]) == """
+    OVERSTATED: 赠品价值300元
+    serum-30: comparison price ¥300
+    single price ¥300
+    6 x serum-5: 5ml at 50% of the unit price of serum-30 (¥300 for 30ml)
+    gifts valued at ¥150
+    contradicted by 2027-10-12 to 2027-11-10: serum-30 on tmall, as low as ¥300
+    strongest wording: 赠品价值150元
+    """
+}
+
+test "gifts aren't free if the price has gone up for them" {
+  claim_text = each("买30ml送30ml", "赠品价值150元", "赠品价值300元")
+  found = judged_with_samples_at_half([with_six_samples(claim_text, 320)])
+  expect found.starts_with("OVERSTATED") and found.ends_with("wording: none")
+  expect found.count("contradicted by") == 1
+  expect judged([with_six_samples(claim_text, 320)]).starts_with("OVERSTATED")
+}
+
+test "gifts with a value need a single price to be free, but not to fall short" {
+  cream_sale = "cream-50,tmall,2027-11-02,200,50,,,,everyone"
+  planned = with_cream("free gifts worth ¥200")
+  expect finding(stocked(planned)).starts_with("SUPPORTED")
+  expect finding(stocked(planned, sales: cream_sale)).starts_with("UNPROVEN")
+  expect contradictions(stocked(with_cream("free gifts worth ¥200.01"), sales: cream_sale))
+    == ["2027-10-12 to 2027-11-10: cream-50 on tmall, as low as ¥200"]
+}
+
+test "a gift with no value matters only if the others fall short" {
+  (worth, verdict) = each(("200", "SUPPORTED"), ("200.01", "UNPROVEN"))
+  both = with_gifts(with_six_samples("free gifts worth ¥{worth}"), 1, "cream-50")
+  found = finding(stocked(plan([both]), sales: singles_day.sample_sold))
+  expect found.starts_with(verdict) and found.ends_with("wording: free gifts worth ¥200")
+  expect found.contains("no record for 2027-10-12 to 2027-11-10: serum-5")
+    == (verdict == "UNPROVEN")
+}
+
+test "an offer's own units aren't gifts" {
+  expect judged([several(2, 300, ["free gifts worth ¥300"])]) == """
+    OVERSTATED: free gifts worth ¥300
+    the offer has no gifts to value
+    strongest wording: half price
+    """
 }

@@ -129,6 +129,13 @@ fn describe_deal(deal: Deal, bundle: Bundle, rule: Rule) -> List<Text> {
     lines.push("single price ¥{figure(single)}{excess}")
   }
 
+  if deal is :free_gifts(_) {
+    lines += bundle.gifts.map(gift => describe_item(gift, rule))
+    if bundle.gifts.any(gift => gift.appraisal is :valued(_)) {
+      lines.push("gifts valued at ¥{figure(bundle.gifts_value)}")
+    }
+  }
+
   lines
 }
 
@@ -140,6 +147,7 @@ fn describe_shortfall(deal: Deal, bundle: Bundle) -> Text {
       "no number of the offer's units makes exactly {paid}"
     :free_amount(paid, _) =>
       "the offer holds only {Measure { ..paid, amount: bundle.line_amount }} of its line"
+    :free_gifts(_) => "the offer has no gifts to value"
   }
 }
 

@@ -169,7 +169,7 @@ fn serum_alone(claim_text: Str = lowest_of_all) -> Plan {
   plan([offer("serum-30", 150, [claim_text])])
 }
 
-const sample_sold: Text = usual_sales + "serum-5,tmall,2027-10-01,9.90,3,,,,everyone"
+pub const sample_sold: Text = usual_sales + "serum-5,tmall,2027-10-01,9.90,3,,,,everyone"
 
 test "a bottle isn't the lowest of all sizes if its sample sold for less by unit" {
   expect finding(stocked(serum_alone(), sales: sample_sold)) == """

@@ -23,6 +23,7 @@ table Phrase       | english: Str              | chinese: Str {
   lowest_in_days   | "lowest in # days"        | "#天最低价"
   buy_get          | "buy # get # free"        | "买#送#"
   second           | "second #"                | "第二件#"
+  free_gifts       | "free gifts worth ¥#"     | "赠品价值#元"
   separately       | "vs. buying separately"   | "对比单买"
   other_size       | "unit price vs. #"        | "按单价对比#"
   all_sizes        | "unit price of all sizes" | "所有规格单价"
@@ -119,6 +120,7 @@ fn Language.read_saving(self, text: Str) -> Saving? {
 }
 
 fn Language.read_deal(self, text: Str) -> Deal? {
+  if @figure_in(:free_gifts, text) is some(digits) { return :free_gifts(try read_price(digits)) }
   if @figure_in(:second, text) is some(discount) {
     some(:percent_off(percent)) = @read_saving(discount) else return none
     return :second_off(percent)
@@ -245,5 +247,6 @@ fn Language.write_deal(self, deal: Deal) -> Text {
     :free_units(paid, free) => @fill_buy_get("{paid}", "{free}")
     :second_off(percent) => @fill(:second, @write_saving(:percent_off(percent)))
     :free_amount(paid, free) => @fill_buy_get("{paid}", "{Measure { ..paid, amount: free }}")
+    :free_gifts(worth) => @fill(:free_gifts, figure(worth))
   }
 }

@@ -21,6 +21,7 @@ test "each claim has its words in both languages" {
     (Claim.deal(:second_off(50)), "second half price", "第二件半价"),
     (Claim.deal(:second_off(100)), "second 100% off", "第二件0折"),
     (Claim.deal(:free_amount(size("30ml"), 1.5)), "buy 30ml get 1.5ml free", "买30ml送1.5ml"),
+    (Claim.deal(:free_gifts(200)), "free gifts worth ¥200", "赠品价值200元"),
     (Claim.lowest(:this_year, :this_size), "lowest this year", "今年最低价"),
     (
       Claim.lowest(:days(30), :all_sizes),
