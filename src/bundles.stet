@@ -65,7 +65,8 @@ fn amount(catalog: Catalog, sku: Str, count: Count) -> Hundredths {
 // In hundredths.
 spec fn exact_line_amount(catalog: Catalog, offer: Offer) -> Int {
   exact_amount(catalog, offer.sku, offer.units) + offer.gifts.entry_list().sum(gift => {
-    if catalog.is_other_size(offer.sku, gift.key) {
+    if catalog.products.get(offer.sku)?.line is some(line)
+        and catalog.products.get(gift.key)?.line == line {
       exact_amount(catalog, gift.key, gift.value)
     } else {
       0

@@ -75,8 +75,10 @@ pub proof fn a_brief_rise_is_never_the_former_price(
   spec rule = promotion.platform.comparison
   if finding.judgment.grounds is :compared(items, _, total) {
     valuation.an_own_price_was_held(campaign, promotion, items, total)
-    spec each = money.per_unit(total, promotion.offer.units)
-    comparison.a_stretch_outlasts_a_rise(evidence, promotion.lookback, each, rule, rise)
+    if items[0].own_price() is some(each) {
+      comparison.a_stretch_outlasts_a_rise(evidence, promotion.lookback, each, rule, rise)
+      prove each <= usual
+    }
   }
 }
 
@@ -213,4 +215,12 @@ pub proof fn nothing_in_its_line_is_cheaper_than_the_lowest_of_all_sizes(
   } else {
     meanwhile.has_price(campaign, promotion, sku, meanwhile.any_number, price)
   }
+
+  spec seen = if day < promotion.offer.from.day_number() {
+    evidence.price(day) else price
+  } else {
+    price
+  }
+
+  lowest.a_dearer_size_is_no_cheaper(campaign, promotion, sku, seen, price)
 }

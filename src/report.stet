@@ -9,10 +9,10 @@ import ./campaign { Offer, Promotion }
 import ./comparison { Rule }
 import ./deals { Deal }
 import ./lowest { Standing }
+import ./measure { Measure }
 import ./money { figure }
 import ./spans { Contradiction, Gap }
 import ./valuation { Item, Lack }
-import ./measure { Measure }
 
 pub fn as_text(reviews: [Review]) -> Text {
   var lines = List<Text>()

@@ -2,8 +2,8 @@ import ./campaign { Platform }
 import ./comparison { Basis }
 import ./helpers { january, size }
 import ./history { Listing }
-import ./money { Yuan }
 import ./invalid { Invalid }
+import ./money { Yuan }
 import ./shop
 
 // The small bottle has sold at ¥10 for each ml, and the large one at ¥8.

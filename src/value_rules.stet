@@ -29,7 +29,7 @@ pub spec fn are_right_gifts(campaign: Campaign, promotion: Promotion, gifts: [It
     quantity_of(sku, gifts) == (promotion.offer.gifts.get(sku) else 0)
   }
 
-  are_given and every gift in gifts {
+  are_given and gifts.size == promotion.offer.gifts.size and every gift in gifts {
     is_right(campaign, promotion, :contents, gift.sku, gift.appraisal) and gift.lower_price is none
   }
 }

@@ -17,6 +17,22 @@ proof fn rivals_compare_rightly(
   }
 }
 
+pub proof fn a_dearer_size_is_no_cheaper(
+  campaign: Campaign,
+  promotion: Promotion,
+  sku: Str,
+  price: Money,
+  dearer: Money,
+) {
+  require sku != promotion.offer.sku, price <= dearer
+  require not costs_less(campaign, promotion, sku, price)
+
+  claim if campaign.catalog.size_of(promotion.offer.sku) is some(ours)
+      and campaign.catalog.size_of(sku) is some(theirs) {
+    dearer.units * ours.amount.units >= promotion.unit_price.units * theirs.amount.units
+  }
+}
+
 pub proof fn standing_is_on_record(
   campaign: Campaign,
   promotion: Promotion,

@@ -40,9 +40,10 @@ pub proof fn an_own_price_was_held(
   require sum.units == items.sum(item => item_value(item))
 
   spec evidence = campaign.history.evidence(promotion.offer.sku, promotion.channels)
-  spec each = money.per_unit(sum, promotion.offer.units)
-  claim sum.units == each.units * promotion.offer.units
-  claim comparison.held_within(evidence, promotion.lookback, each, promotion.platform.comparison)
+  claim items is [only]
+    and only.own_price() is some(each)
+    and sum.units == each.units * promotion.offer.units
+    and comparison.held_within(evidence, promotion.lookback, each, promotion.platform.comparison)
 
   prove items.size == 1
     and goes_by_own_price(campaign, promotion, promotion.offer.sku, items[0].appraisal)
