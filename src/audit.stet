@@ -1,7 +1,7 @@
 // The library's entry point, which gives a verdict on each claim in a campaign.
 import ./bundles { Bundle }
 import ./calendar { Count, Window }
-import ./campaign { Campaign, Offer, Promotion }
+import ./campaign { Campaign, Offer, Promotion, is_in_history }
 import ./deals { Deal }
 import ./invalid { Invalid }
 import ./lowest { Period, Rival, Scope, Standing }

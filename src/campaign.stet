@@ -130,7 +130,7 @@ spec fn are_planned(promotions: [Promotion], offers: [Offer], rules: Map<Text, P
   }
 }
 
-spec fn is_in_history(planned: Promotion, history: History) -> Bool {
+pub spec fn is_in_history(planned: Promotion, history: History) -> Bool {
   any entry in history.records(planned.offer.sku) {
     is_entry_for(planned.offer, entry)
       and entry.price is some(price)

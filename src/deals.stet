@@ -143,3 +143,17 @@ spec fn is_at_least(deal: Deal, other: Deal) -> Bool {
     :free_gifts(a) => other is :free_gifts(b) and a >= b
   }
 }
+
+pub proof fn an_amount_costs_its_share_at_most(
+  paid: Measure,
+  free: Amount,
+  bundle: Bundle,
+  price: Money,
+) {
+  require is_true(:free_amount(paid, free), bundle)
+
+  claim if bundle.single_price() is some(single) and single <= price {
+    bundle.size is some(size)
+      and bundle.pay.units * size.amount.units <= paid.amount.units * price.units
+  }
+}

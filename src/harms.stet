@@ -149,6 +149,7 @@ spec fn sells_at(
   }
 }
 
+// The same goes for several units of one product.
 pub proof fn no_item_of_a_set_counts_for_more_than_it_costs_alone(
   campaign: Campaign,
   promotion: Promotion,
@@ -162,7 +163,7 @@ pub proof fn no_item_of_a_set_counts_for_more_than_it_costs_alone(
   require wording.parse(finding.claim_text) is some(worded)
     and worded.meaning is :saving(:percent_off(_) | :amount_off(_), :contents | :separately)
   require campaign.catalog.products.get(promotion.offer.sku) is some(product)
-    and not product.contents.is_empty()
+    and (not product.contents.is_empty() or promotion.offer.units > 1)
   require promotion.offer.from.day_number() <= day <= promotion.offer.to.day_number()
   require channel == promotion.offer.platform or promotion.platform.other_channels.has(channel)
   require sells_at(campaign, sku, 1, price, channel, day)
@@ -174,7 +175,7 @@ pub proof fn no_item_of_a_set_counts_for_more_than_it_costs_alone(
     }
 
   if finding.judgment.grounds is :compared(items, _, _) {
-    valuation.a_single_caps_its_item(campaign, promotion, items, sku, 1, price)
+    valuation.a_single_caps_its_item(campaign, promotion, items, sku, price)
   }
 }
 
@@ -223,4 +224,98 @@ pub proof fn nothing_in_its_line_is_cheaper_than_the_lowest_of_all_sizes(
   }
 
   lowest.a_dearer_size_is_no_cheaper(campaign, promotion, sku, seen, price)
+}
+
+// Rule 11. Whoever pays `price` for each unit that isn't called free spends at least as much. That
+// price is the comparison price, or one at which anyone can buy a unit alone during the offer.
+pub proof fn nothing_that_is_called_free_is_paid_for(
+  campaign: Campaign,
+  promotion: Promotion,
+  finding: Finding,
+  deal: Deal,
+  price: Money,
+  channel: Str,
+  day: Int,
+) {
+  spec offer = promotion.offer
+  spec evidence = campaign.history.evidence(offer.sku, promotion.channels)
+  spec usual =
+    comparison.price_on_record(evidence, promotion.lookback, promotion.platform.comparison)
+
+  require approves(campaign, promotion, finding, :deal(deal))
+  require offer.from.day_number() <= day <= offer.to.day_number()
+  require channel == offer.platform or promotion.platform.other_channels.has(channel)
+
+  spec pay = promotion.pay.units
+  claim usual is not none
+  claim if usual == price or sells_at(campaign, offer.sku, 1, price, channel, day) {
+    match deal {
+      :free_units(paid, _) => pay <= paid * price.units
+      :second_off(percent) => percent < 100 or pay <= price.units
+      :free_amount(paid, _) => campaign.catalog.size_of(offer.sku) is some(size)
+        and pay * size.amount.units <= paid.amount.units * price.units
+      :free_gifts(_) => pay <= offer.units * price.units
+    }
+  }
+
+  prove if sells_at(campaign, offer.sku, 1, price, channel, day) {
+    meanwhile.has_price(campaign, promotion, offer.sku, 1, price)
+  }
+
+  if finding.judgment.grounds is :priced(_, bundle) and deal is :free_amount(paid, free) {
+    deals.an_amount_costs_its_share_at_most(paid, free, bundle, price)
+  }
+}
+
+// Rule 12. Nothing is counted but the product or its contents, and no more of them than is sold.
+pub proof fn a_gift_never_enlarges_a_discount(
+  campaign: Campaign,
+  promotion: Promotion,
+  finding: Finding,
+) {
+  require has_right_verdict(campaign, promotion, finding)
+  require wording.parse(finding.claim_text) is some(worded)
+    and worded.meaning is :saving(:percent_off(_) | :amount_off(_) | :was(_), _)
+
+  spec offer = promotion.offer
+  claim finding.judgment.grounds is :compared(items, _, total)
+    and total.units == items.sum(item => valuation.item_value(item))
+    and every item in items {
+      (item.sku == offer.sku and item.quantity == offer.units)
+        or item.quantity <= campaign.catalog.quantity_in(offer.sku, item.sku) * offer.units
+    }
+}
+
+// Rules 12 and 13, since neither offer's gifts come into it. `Campaign.new` puts each offer in the
+// history, which never loses a record.
+pub proof fn no_offer_has_a_unit_price_below_the_lowest(
+  campaign: Campaign,
+  promotion: Promotion,
+  finding: Finding,
+  period: Period,
+  scope: Scope,
+  window: Window,
+  other: Promotion,
+  day: Int,
+) {
+  require approves(campaign, promotion, finding, :lowest(period, scope))
+  require period.is_window(promotion.offer.from, window)
+  require window.first.day_number() <= day <= promotion.offer.to.day_number()
+  require campaign.promotions.has(other), is_in_history(other, campaign.history)
+  require other.offer.sku == promotion.offer.sku, promotion.channels.has(other.offer.platform)
+  require other.offer.from.day_number() <= day <= other.offer.to.day_number()
+
+  claim other.pay.units / other.offer.units >= promotion.pay.units / promotion.offer.units
+
+  spec sku = promotion.offer.sku
+  spec evidence = campaign.history.evidence(sku, promotion.channels)
+  prove if day < promotion.offer.from.day_number() {
+    evidence.price(day) is some(least)
+      and least <= other.unit_price
+      and evidence.had_price(least, window)
+  } else {
+    meanwhile.has_price(campaign, promotion, sku, meanwhile.any_number, other.unit_price)
+  }
+
+  prove other.unit_price >= promotion.unit_price
 }

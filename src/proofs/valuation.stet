@@ -70,16 +70,13 @@ pub proof fn a_single_caps_its_item(
   promotion: Promotion,
   items: [Item],
   sku: Str,
-  count: Count,
   price: Money,
 ) {
   require are_right(campaign, promotion, :separately, items)
   require offers_several(campaign, promotion)
-  require meanwhile.has_price(campaign, promotion, sku, count, price)
+  require meanwhile.has_price(campaign, promotion, sku, 1, price)
 
   claim every item in items {
-    if item.sku == sku and count <= most_at_once(promotion, item) {
-      item_value(item) <= price.units * item.quantity
-    }
+    if item.sku == sku { item_value(item) <= price.units * item.quantity }
   }
 }
