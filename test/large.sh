@@ -32,3 +32,16 @@ test "$(tail -n 1 out)" = "600 supported, 300 overstated, 0 unproven"
 
 # The best coupon brought the price to 370, and 190 is 48.64% less.
 test "$(grep -c 'strongest wording: 48.6% off' out)" = 600
+
+# The same records, with 1,200 deals on offers of three units and a gift for the price of two.
+deals='"buy 2 get 1 free", "second half price", "buy 100ml get 55ml free", "free gifts worth ¥37"'
+sed -e 's/"price": 190/"price": 740, "units": 3, "gifts": {"sample": 1}/g' \
+  -e "s/\"claims\": \[[^]]*\]/\"claims\": [$deals]/g" \
+  -e 's/"products": {/&"sample": {"line": "l1", "size": "5ml", "sample": true}, /' \
+  -e 's/"other_channels"/"unsold_sample_percent": 100, &/' campaign.json > deals.json
+
+# No second unit is half price, and the sample is in the line of just three products.
+code=0
+"$PROGRAM" deals.json prices.csv sales.csv > out || code=$?
+test "$code" = 1
+test "$(tail -n 1 out)" = "603 supported, 597 overstated, 0 unproven"
