@@ -2,7 +2,9 @@
 
 ## Open questions
 
-None.
+- Should rule 4 count a fraction of a fen? Unit prices are rounded down, as the ticket on units asks, so
+  two for ¥600.01 passes as "lowest" beside one for ¥300. Without that, three for ¥400 would lose to the
+  same deal entered in the price list at ¥133.33.
 
 ## Rules that must always hold
 

@@ -39,6 +39,11 @@ separate line,** whose sizes drop out of comparisons. A gift set has `contents`.
 | `compares_sizes` | Whether a saving may be measured against another size. Off unless set. |
 | `unsold_sample_percent` | Values a sample that was never sold at this share of the cheapest full size's unit price. Every full size that was sold is accounted for, even one with no comparison price. Without this setting, such a sample has no value. |
 
+An offer may have `units`, which is 1 by default, and `gifts`, such as `{"serum-5": 6}`. Its price and
+coupons cover everything together. A gift can't be a set or the offer's own product. For "lowest", and in
+other offers' history, an offer counts at its *unit price*: its price after coupons, divided by its units
+and rounded down to the fen. Gifts change no product's price or records.
+
 **The [price list](example/prices.csv)** has the price, and any coupon, that was open to everyone. A
 blank price means "not on sale". It should run to the eve of each offer, since a day with no price
 row, ordinary sale or planned offer is a gap in the records. The offer's own days need no rows, but a
@@ -49,6 +54,11 @@ Other rows may overlap, and a sale or an offer may fall on a "not on sale" day.
 **The [sales](example/sales.csv)** have the price of one unit before its coupon. The `audience` is who
 could get those terms: `everyone`, `members`, `new_customers`, `staff` or `wholesale`. Only `everyone`
 counts. The file is trusted to have every sale for the days that the price list covers.
+
+**Enter past deals at their unit price,** in both files. Two for ¥300 is a price of ¥150, and each such
+order is two units sold. Take any coupon off first, round down to the fen, and leave the coupon's columns
+blank. Enter a planned deal only as an offer, since a price-list row during it is taken for the price of
+one unit alone.
 
 ## Claims that it understands
 
@@ -63,9 +73,21 @@ counts. The file is trusted to have every sale for the days that the price list 
 | lowest this year (unit price of all sizes) | 今年最低价（所有规格单价） |
 
 A set's percentage or amount off against buying separately counts each item at the lower of its value
-by past prices and its lowest price during the offer, in another offer or the price list. "Worth" goes
-by past prices alone, however it's worded, and so does any saving for a product that isn't a set.
+by past prices and its lowest price during the offer, in another offer or the price list. So does that
+of several units of one product. "Worth" goes by past prices alone, however it's worded, and so does any
+saving for one unit of a product that isn't a set. A saving speaks of all the units together, and only
+"worth" adds the gifts, which are valued as a set's items are.
 "All sizes" takes in the prices of the line's samples, but their records needn't be complete.
+
+The *deals* below take no qualifier. The *single price* is the lower of the product's comparison price and
+its lowest price alone during the offer, on a channel that counts. Without a comparison price there's none.
+
+| Deal | The offer must hold | The customer pays at most |
+|-|-|-|
+| buy 2 get 1 free, 买2送1 (also with 一 to 九) | At least 2 + 1 units | 2 single prices |
+| second 30% off, 第二件7折; second half price, 第二件半价 | At least 2 units | One single price, plus another at that discount |
+| buy 30ml get 15ml free, 买30ml送15ml (also g, pcs) | At least 45ml of the product's line, gifts included. Some or all of its units make exactly 30ml | One single price for each of those |
+| free gifts worth ¥200, 赠品价值200元 | Gifts worth at least that | One single price for each unit |
 
 Any other wording is unproven, and so is a figure with a sign, an extra leading zero or more than two
 decimals. [NOTES.md](NOTES.md) has the finer rules and the open questions.
@@ -99,30 +121,36 @@ the meaning that its words were read to have, it's proved that:
 - **Rule 1.** A comparison price is the highest that the platform's basis allows, on the offer's own
   lookback days and channels. It always held for the required consecutive days and sales.
 - **Rule 2.** A saving is supported exactly when it's true, without rounding, of the sum of its items'
-  values. It's overstated exactly when it isn't and every item has a value. The items are the product or
-  its contents, each at its own comparison price or, where that's allowed, at another size's price,
-  scaled and rounded down ([src/value_rules.stet](src/value_rules.stet)).
-- **Rule 9.** There's one exception to that sum. In a set's percentage or amount off against buying
-  separately, an item with a value counts at its lowest price during the offer, if that's less. That takes
-  in every offer and price-list row for it on those days, on the channels that count.
+  values. It's overstated exactly when it isn't and every item has a value. The items are the offer's units
+  or their contents, and for "worth" its gifts. Each is at its own comparison price or, where that's allowed,
+  at another size's price, scaled and rounded down ([src/value_rules.stet](src/value_rules.stet)).
+- **Rule 9.** There's one exception to that sum. In a percentage or amount off against buying separately,
+  for a set or for several units, an item with a value counts at its lowest price during the offer, if
+  that's less. That takes in every price-list row and offer of one unit on those days, on the channels that
+  count. For a set's item, it also takes in offers of up to as many units as the set's offer holds.
 - **Rule 3.** Every value comes from a product that was sold before the offer, and an unsold sample's
   also needs the platform's rule. A set goes by what it holds, even if it's marked as a sample.
 - **Rule 7.** Unless the claim names a size, an unsold sample is worth no more than any full size of its
   line that was sold would make it. If such a size has no comparison price, its whole lookback has to be
   recorded, and no day's price may give less. A suggestion can't get round this by naming a size that
   the claim didn't.
-- **Rules 4 and 8.** "Lowest" is supported exactly when no day of its period was cheaper or is missing,
-  no price-list row or other offer is cheaper during the offer, and the period has a stretch. It's
-  overstated exactly when something is cheaper. That takes in just the channels and sizes that count,
+- **Rules 4, 8 and 13.** "Lowest" is supported exactly when no day of its period was cheaper or is missing,
+  no price-list row or other offer is cheaper during the offer, and the period has a stretch. Every offer
+  counts at its unit price, this one included. It's overstated exactly when something is cheaper.
+  That takes in just the channels and sizes that count,
   and the stretch has to be the product's own unless it was never sold
   ([src/lowest_rules.stet](src/lowest_rules.stet)).
 - **Rule 10.** For "lowest of all sizes", another sample's prices count just as a full size's do. Its
   missing days don't, and it never supplies the stretch.
+- **Rule 11.** A deal is supported exactly when it has a single price and meets its row of the table above,
+  without rounding. It's overstated exactly when the offer lacks the units, the amount or any gifts, or
+  costs too much, or its gifts all have values and fall short ([src/deals.stet](src/deals.stet)).
+- **Rule 12.** No gift is counted in a percentage, an amount off, a former price or a unit price.
 - **Rule 6.** A suggested wording is supported if it's checked for the same offer, so the rules above
   hold of it too. One link is **checked on every call** and not proved: each wording is read back as it's
   written, and the program panics if its meaning has changed.
 
-[src/harms.stet](src/harms.stet) proves six consequences apart from these rules' wording, such as
+[src/harms.stet](src/harms.stet) proves nine consequences apart from these rules' wording, such as
 that no record on a channel that counts has a price below a supported "lowest in N days".
 
 **Of what those findings rest on**, it's proved that:
@@ -132,7 +160,8 @@ that no record on a channel that counts has a price below a supported "lowest in
   is never lost. Private deals, free gifts and fully refunded rows never enter it, and neither the price
   list nor an offer counts as a sale. Nor do units that a coupon made free.
 - Each offer is judged by its own platform's rules, and is in the history at no more than it charges: its
-  price less its share of each coupon that's open to everyone. The history starts with nothing else.
+  price less its share of each coupon that's open to everyone, divided by its units and rounded down. The
+  history starts with nothing else.
 - **Rule 5.** An offer is lowered by just the coupons that are open to everyone and whose minimum spend
   it meets by itself, in their order. A past price after a coupon is its share of the smallest basket
   that could use the coupon, rounded down.
@@ -143,8 +172,9 @@ that no record on a channel that counts has a price below a supported "lowest in
   a price list that contradicts itself and a line that's typed in two ways, which have generated cases.
 - The contradicting and missing dates, the reasons given, and that a finding has a suggestion and it's
   the strongest of its kind. [src/model.tests](src/model.tests) checks dates and suggestions against a
-  plain model, for "lowest" and "was".
+  plain model, for "lowest" and "was", and [src/deal_model.tests](src/deal_model.tests) does for deals.
 - The command, its reports and its exit codes, and that nothing panics.
 - Speed: a script checks 900 claims against a million rows of sales, in about a second and 135 MB. Each
   claim reads all of its product's rows, so that takes about 25 seconds if they're all for one product.
   Time also grows with the square of a run of listed days with too few sales: 5 seconds for a century.
+  The same script checks 1,200 deals, each with a sample as a gift, in about 3 seconds.
