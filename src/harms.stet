@@ -77,7 +77,6 @@ pub proof fn a_brief_rise_is_never_the_former_price(
     valuation.an_own_price_was_held(campaign, promotion, items, total)
     if items[0].own_price() is some(each) {
       comparison.a_stretch_outlasts_a_rise(evidence, promotion.lookback, each, rule, rise)
-      prove each <= usual
     }
   }
 }

@@ -65,6 +65,7 @@ pub fn appraise(campaign: Campaign, promotion: Promotion, benchmark: Benchmark) 
       var items = List<Item>()
       contents = campaign.catalog.contents(sku)
       for held, count in contents {
+        // Each item so far is there as many times as all the units hold it.
         invariant every each: Text {
           quantity_of(each, items)
             == if _rest.has(each) { 0 } else { (contents.get(each) else 0) * units }
