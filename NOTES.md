@@ -2,9 +2,7 @@
 
 ## Open questions
 
-- Should rule 4 count a fraction of a fen? Unit prices are rounded down, as the ticket on units asks, so
-  two for ¥600.01 passes as "lowest" beside one for ¥300. Without that, three for ¥400 would lose to the
-  same deal entered in the price list at ¥133.33.
+None.
 
 ## Rules that must always hold
 
@@ -28,6 +26,8 @@
 12. A gift never enlarges a percentage or an amount off, and never makes a price the lowest.
 13. Nothing is called lowest if an offer of several units had a lower unit price, in the claim's period or
     during the offer, on a channel that counts.
+14. `round_figures` changes nothing but the strongest wording: no verdict, reason, price, date or exit code.
+15. A claim has a strongest wording with `round_figures` on exactly when it has one with it off.
 
 ## Other rules
 
@@ -36,7 +36,8 @@
 - An ordinary customer is one whose price and coupon were open to everyone. If a platform regards free
   membership as ordinary, those sales have to be entered as `everyone`.
 - Matching an earlier low counts as "lowest". Only a lower price contradicts it. An offer's unit price
-  is rounded down first, so three for ¥400 matches one for ¥133.33, and it may come to ¥0.
+  is rounded down first, and may come to ¥0. The owner has settled that rule 4 counts no fraction of a
+  fen, so two for ¥600.01 ties with one for ¥300.
 - A day's price is the lowest that any ordinary customer paid or was offered, not an average.
 - A past coupon such as "50 off 300" is shared out pro rata if the item cost less than 300. An offer
   can't advertise such a coupon, and its other coupons apply in the order that they're listed.
@@ -82,9 +83,15 @@
 - If that saving is overstated, it lists each such price that's below its item's value. It lists earlier
   dates only if past prices alone would make it overstated.
 - A set that's marked as a sample is still valued by what it holds.
-- Percentages go to a tenth. The strongest wording keeps the claim's kind and language, and otherwise
+- Exact percentages go to a tenth. The strongest wording keeps the claim's kind and language, and otherwise
   falls back on a percentage off. For "lowest" it looks back a year, or the claim's period if longer.
   It never drops "(unit price of all sizes)" to get a "lowest" that passes.
+- Under `round_figures`, the exact wording is chosen first, and then its figure is rounded down, even if
+  the one above is nearer (rule 2). So a supported "33.3% off" gets the weaker "33% off".
+  - The exact wording stays if its figure is under 1% or ¥1, or if a former price in whole yuan wouldn't
+    be above what the customer pays for the whole offer, after coupons.
+  - A worth isn't a saving on the price, so it's rounded even if it then comes to the price or less.
+  - Only the offer's own platform's setting counts, and not that of one of its `other_channels`.
 - A saving speaks of all of an offer's units. "Worth" adds its gifts, with or without a qualifier.
 - A product's price *alone* is that of a price-list row or of an offer of one unit, with gifts or not.
 - A *deal* is a wording such as "buy 1 get 1 free", "second half price" or "free gifts worth ¥200".
