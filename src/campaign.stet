@@ -16,6 +16,7 @@ pub data Platform {
   other_channels: List<Text> = [],  // Their records count as well as the platform's own.
   compares_sizes: Bool = false,
   unsold_sample_percent: Percent? = none,  // The share of a full size's unit price that it's worth.
+  round_figures: Bool = false,             // It affects only the strongest wording.
 }
 
 pub data Offer {

@@ -115,6 +115,34 @@ test "a gift that's unknown, a set or the offer's own product gives no report" w
   })
 }
 
+fn run_with_round_figures(value: Str, options: Str = "") -> CommandResult {
+  setting = "\"round_figures\": {value}, \"compares_sizes\""
+  write_file("campaign", example_campaign.replace(`"compares_sizes"`, setting))
+  run_command("campaign prices sales {options}")
+}
+
+test "round_figures changes just the strongest wordings, in both reports" with scenarios {
+  options = each("", "--csv")
+  with_example(() => {
+    unset = run_command("campaign prices sales {options}")
+    rounded =
+      unset.stdout.replace("33.4%", "33%").replace("39.9%", "39%").replace("6.01折", "6.1折")
+    expect rounded != unset.stdout
+    expect run_with_round_figures("true", options) == CommandResult { ..unset, stdout: rounded }
+    expect run_with_round_figures("false", options) == unset
+  })
+}
+
+test "any other value of round_figures gives no report, and names the setting" with scenarios {
+  value = each(`"yes"`, `"true"`, `""`, "1", "0", "null", "[]", `{}`)
+  with_example(() => {
+    place = `"platforms.*.round_figures, line 6"`
+    reason = if value == "null" { "is null" } else { "must be true or false" }
+    expect run_with_round_figures(value)
+      == CommandResult { exit_code: 2, stderr: "claims: campaign: {place}: {reason}\n" }
+  })
+}
+
 test "a reader that goes away ends the tool with 141" with scenarios {
   with_example(() => {
     process = start_command("campaign prices sales")

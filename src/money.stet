@@ -12,6 +12,9 @@ pub fn per_unit(total: Money, count: Count) -> Money {
   total.div(count, :down)
 }
 
+// Rounds down, and returns none for less than a yuan.
+pub fn whole_yuan(price: Price) -> Price? { Price.of(Yuan.units(price.units / 100 * 100)) }
+
 // Writes an amount as an advertisement would, such as "199" or "59.9".
 pub fn figure(amount: Yuan) -> Text { amount.text().without_trailing_zeros() }
 

@@ -53,6 +53,24 @@ pub spec fn is_at_least(saving: Saving, other: Saving) -> Bool {
   }
 }
 
+// Rounds the figure down to a whole percent or yuan, or returns none if no saving would be left.
+pub fn Saving.rounded(self, pay: Price) -> Saving? {
+  match self {
+    :percent_off(percent) => :percent_off(try whole_percent(percent))
+    :amount_off(amount) => :amount_off(try money.whole_yuan(amount))
+    :was(former) => {
+      whole = try money.whole_yuan(former)
+      if whole > pay { :was(whole) } else { none }
+    }
+    :worth(value) => :worth(try money.whole_yuan(value))
+  }
+}
+
+// Rounds down, and returns none for less than 1%.
+pub fn whole_percent(percent: Percent) -> Percent? {
+  Percent.of(Tenths.units(percent.units / 10 * 10))
+}
+
 // The division rounds down, so that a saving is never rounded upward.
 pub fn tenths_of_percent_off(pay: Price, reference: Money) -> Int {
   if reference <= pay { return 0 }

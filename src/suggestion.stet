@@ -4,11 +4,12 @@ import ./calendar { Window }
 import ./campaign { Campaign, Promotion }
 import ./deals
 import ./lowest { Period, Scope }
+import ./money { Price }
 import ./savings { Saving }
 import ./valuation { Benchmark }
 import ./wording { Claim }
 
-// Keeps the kind of claim that was written if it can, and otherwise looks for a percentage off.
+// Uses a round figure if the offer's platform asks for one, and one will do.
 pub fn strongest(campaign: Campaign, promotion: Promotion, written: Claim) -> Claim? {
   claim if succeeds and result is some(best) { is_true(campaign, promotion, best) }
   claim if succeeds and result is some(best) {
@@ -19,13 +20,30 @@ pub fn strongest(campaign: Campaign, promotion: Promotion, written: Claim) -> Cl
     wording.has_words(best)
   }
 
-  // A saving that's true is never answered with a smaller one, or with none.
+  // A saving that's true is never answered with none, or with a smaller one unless that's rounded.
   claim if succeeds
       and written is :saving(saving, benchmark)
       and is_true(campaign, promotion, written) {
-    result is some(:saving(best, kept)) and kept == benchmark and savings.is_at_least(best, saving)
+    result is some(:saving(best, kept))
+      and kept == benchmark
+      and (savings.is_at_least(best, saving)
+        or (promotion.platform.round_figures and saving.rounded(promotion.pay) == best))
   }
 
+  exact = try strongest_exact(campaign, promotion, written)
+  if promotion.platform.round_figures { rounded(exact, promotion.pay) else exact } else { exact }
+}
+
+// Returns none if the claim has no figure to round, or no round one will do.
+fn rounded(exact: Claim, pay: Price) -> Claim? {
+  match exact {
+    :saving(saving, benchmark) => :saving(try saving.rounded(pay), benchmark)
+    :lowest(_, _) | :deal(_) => none
+  }
+}
+
+// Keeps the kind of claim that was written if it can, and otherwise looks for a percentage off.
+fn strongest_exact(campaign: Campaign, promotion: Promotion, written: Claim) -> Claim? {
   same_kind = match written {
     :saving(saving, benchmark) => strongest_saving(campaign, promotion, saving, benchmark)
     :lowest(period, scope) => longest_lowest(campaign, promotion, period, scope)
