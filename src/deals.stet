@@ -90,6 +90,16 @@ pub fn Deal.strongest(self, bundle: Bundle) -> Deal? {
   }
 }
 
+// Rounds a discount or a worth down. Returns none if nothing would be left, or the deal has
+// neither.
+pub fn Deal.rounded(self) -> Deal? {
+  match self {
+    :second_off(percent) => :second_off(try savings.whole_percent(percent))
+    :free_gifts(worth) => :free_gifts(try money.whole_yuan(worth))
+    :free_units(_, _) | :free_amount(_, _) => none
+  }
+}
+
 // What a customer takes each deal to mean, in exact arithmetic.
 pub spec fn is_true(deal: Deal, bundle: Bundle) -> Bool {
   is_in(deal, bundle)

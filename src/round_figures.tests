@@ -1,12 +1,14 @@
 // Cases from the Singles' Day campaign, on a platform that asks for round figures.
 import ./audit
 import ./campaign { Offer, Plan, Platform }
+import ./catalog { Product }
 import ./coupons { Coupon }
+import ./helpers { size }
 import ./money { Price }
 import ./report
 import ./shop { finding }
 import ./singles_day { offer, plan, serum_sale, stocked }
-import ./units_and_gifts { several }
+import ./units_and_gifts { several, with_gifts, with_six_samples }
 
 fn rounding(offers: [Offer]) -> Plan {
   var planned = plan(offers)
@@ -102,4 +104,47 @@ test "each offer goes by its own platform's setting" {
     report.as_csv(audit.review(stocked(planned, "serum-30,jd,2027-01-01,2027-11-10,300,,", sales)))
   expect sheet.contains(`"tmall","200.00","半价","overstated","6.7折"`)
   expect sheet.contains(`"jd","200.00","半价","overstated","6.67折"`)
+}
+
+test "a discount on the second unit is rounded, and so is the percentage that a deal falls back on" {
+  (pay, claim_text, expected) = each(
+    (Price(407), "第二件半价", "supported: 第二件3.6折"),
+    (407, "buy 1 get 1 free", "overstated: 32% off"),
+    (448, "第二件3折", "overstated: 第二件半价"),
+    (300, "second half price", "supported: second 100% off"),
+    (300.01, "第二件半价", "supported: 第二件0.1折"),
+    (597, "second half price", "overstated: second 1% off"),
+    (597.01, "second half price", "overstated: second 0.9% off"),
+  )
+  expect answer(rounding([several(2, pay, [claim_text])])) == expected
+}
+
+test "what gifts are worth is in whole yuan" {
+  (claim_text, expected) = each(
+    ("赠品价值300元", "赠品价值100元"),
+    ("worth ¥500", "worth ¥400"),
+    ("买30ml送35ml", "买30ml送30ml"),
+  )
+  var planned = rounding([with_six_samples(claim_text)])
+  shop.tmall(edit planned).unsold_sample_percent = 33.4
+  expect answer(planned) == "overstated: {expected}"
+}
+
+test "gifts that are worth less than a yuan keep their exact figure" {
+  var planned = rounding([with_six_samples("free gifts worth ¥300", 200)])
+  shop.tmall(edit planned).unsold_sample_percent = 0.3
+  expect answer(planned) == "overstated: free gifts worth ¥0.9"
+}
+
+test "sizes aren't rounded" {
+  (offered, expected) = each(
+    (with_gifts(offer("serum-30", 300, ["买30ml送9ml"]), 1, "mini"), "买30ml送7.5ml"),
+    (offer("serum-30", 200, ["9折（按单价对比7.5ml）"]), "6.7折（按单价对比7.5ml）"),
+  )
+  var planned = rounding([offered])
+  planned.products["mini"] = Product { line: "serum", size: size("7.5ml") }
+  shop.tmall(edit planned).compares_sizes = true
+  sales = serum_sale + "mini,tmall,2027-11-02,75,50,,,,everyone"
+  expect finding(stocked(planned, "mini,tmall,2027-01-01,2027-11-10,75,,", sales))
+    .ends_with("wording: {expected}")
 }

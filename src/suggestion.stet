@@ -38,7 +38,8 @@ pub fn strongest(campaign: Campaign, promotion: Promotion, written: Claim) -> Cl
 fn rounded(exact: Claim, pay: Price) -> Claim? {
   match exact {
     :saving(saving, benchmark) => :saving(try saving.rounded(pay), benchmark)
-    :lowest(_, _) | :deal(_) => none
+    :lowest(_, _) => none
+    :deal(deal) => :deal(try deal.rounded())
   }
 }
 
