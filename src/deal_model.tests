@@ -18,6 +18,7 @@ data World {
   past: (Step, Step)?,    // What the bottle sold for on 1 to 5 January, and on 6 to 10.
   rival: (Units, Step)?,  // Another offer of it, at the same time.
   has_sample_rule: Bool,
+  round_figures: Bool,
 }
 
 fn price(step: Step) -> Price { Yuan.units(6000 * step) }
@@ -29,6 +30,7 @@ fn World.finding(self, claim_text: Str) -> Finding {
 
   var plan = shop.plan(offer)
   shop.tmall(edit plan).comparison.basis = :lowest
+  shop.tmall(edit plan).round_figures = @round_figures
   if @has_sample_rule { shop.tmall(edit plan).unsold_sample_percent = 100 }
   if @rival is some((units, step)) {
     plan.offers.push(Offer { ..shop.offer("small", price(step)), id: "rival", units })
@@ -130,6 +132,12 @@ fn strongest_first(kind: Kind) -> List<Words> {
   all
 }
 
+fn World.best(self, kind: Kind) -> Words? {
+  supported = strongest_first(kind).filter(each => @verdict(each) == :supported)
+  round = supported.filter(each => not each.text().contains("."))
+  if @round_figures and not round.is_empty() { round.first() } else { supported.first() }
+}
+
 test "a deal's verdict, dates and suggestion agree with a model" (
   world: World,
   a: Units,
@@ -151,10 +159,20 @@ test "a deal's verdict, dates and suggestion agree with a model" (
 
     expect listed == world.days_against(words)
 
-    best = strongest_first(words.kind).first_where(each => world.verdict(each) == :supported)
     percentage = world.finding("1% off").strongest_wording
-    expect finding.strongest_wording == (best?.text() else percentage)
+    expect finding.strongest_wording == (world.best(words.kind)?.text() else percentage)
   }
+}
+
+test "round figures change neither a deal's judgment nor whether it has a suggestion" (
+  world: World,
+  kind: Kind,
+) {
+  claim_text = Words { kind, first: if kind is :free_units { 1 } else { 30 } }.text()
+  off = World { ..world, round_figures: false }.finding(claim_text)
+  on = World { ..world, round_figures: true }.finding(claim_text)
+  expect on.judgment == off.judgment
+  expect (on.strongest_wording is none) == (off.strongest_wording is none)
 }
 
 test "gifts make no difference to a discount, a former price or lowest" (world: World) {

@@ -55,7 +55,13 @@ type Sku = sample | small | large | jumbo | set
 type Fen = Int where 1 <= it <= 99_999
 type DayOfMonth = Int where 1 <= it <= 10
 data Spell { sku: Sku, first: DayOfMonth, last: DayOfMonth, fen: Fen }
-data Terms { basis: Basis, compares_sizes: Bool, sample_percent: savings.Percent? }
+
+data Terms {
+  basis: Basis,
+  compares_sizes: Bool,
+  sample_percent: savings.Percent?,
+  round_figures: Bool,
+}
 
 const every_kind: List<Text> = [
   "half price",
@@ -89,6 +95,38 @@ test "a suggestion passes the check, and an overstatement has its dates" (
   }
 }
 
+test "round figures change only a suggestion's decimals, and only if it passes without them" (
+  sku: Sku,
+  pay: Fen,
+  terms: Terms,
+  steady: [Fen?; 5],
+  spells: List<Spell>,
+) {
+  off = Terms { ..terms, round_figures: false }
+  on = Terms { ..terms, round_figures: true }
+  var expected = findings_for(every_kind, sku, pay, off, steady, spells)
+  for edit finding in expected {
+    by_hand = round_by_hand(finding.strongest_wording else continue)
+    if findings_for([by_hand], sku, pay, off, steady, spells)[0].judgment.verdict is :supported {
+      finding.strongest_wording = by_hand
+    }
+  }
+
+  expect findings_for(every_kind, sku, pay, on, steady, spells) == expected
+}
+
+// Strikes out a wording's decimals, except that a 折 goes up to the next tenth.
+fn round_by_hand(exact: Str) -> Text {
+  (before, some(after)) = exact.cut('.') else return exact
+  (figure, some(qualifier)) = exact.cut_text("折") else {
+    rest = after[after.skip(0, ascii_set("0123456789"))..]
+    return "{before}{rest}".replace("50% off", "half price")
+  }
+
+  zhe = Yuan.read(figure)?.round(1, :up) else panic("a 折 has two decimals at most")
+  if zhe == 5 { "半价{qualifier}" } else { "{money.figure(zhe)}折{qualifier}" }
+}
+
 // `steady` has a price for each product that sells on all ten days.
 fn findings_for(
   claims: [Text],
@@ -103,6 +141,7 @@ fn findings_for(
   platform.comparison.basis = terms.basis
   platform.compares_sizes = terms.compares_sizes
   platform.unsold_sample_percent = terms.sample_percent
+  platform.round_figures = terms.round_figures
 
   var campaign = Campaign.new(plan)
   for at, price in steady {

@@ -33,6 +33,13 @@ test "$(tail -n 1 out)" = "600 supported, 300 overstated, 0 unproven"
 # The best coupon brought the price to 370, and 190 is 48.64% less.
 test "$(grep -c 'strongest wording: 48.6% off' out)" = 600
 
+# Round figures change nothing else in the report.
+sed 's/"other_channels"/"round_figures": true, &/' campaign.json > round.json
+code=0
+"$PROGRAM" round.json prices.csv sales.csv > round || code=$?
+test "$code" = 1
+sed 's/wording: 48.6% off/wording: 48% off/' out | cmp - round
+
 # The same records, with 1,200 deals on offers of three units and a gift for the price of two.
 deals='"buy 2 get 1 free", "second half price", "buy 100ml get 55ml free", "free gifts worth ¥37"'
 sed -e 's/"price": 190/"price": 740, "units": 3, "gifts": {"sample": 1}/g' \
