@@ -93,6 +93,8 @@ pub fn Deal.strongest(self, bundle: Bundle) -> Deal? {
 // Rounds a discount or a worth down. Returns none if nothing would be left, or the deal has
 // neither.
 pub fn Deal.rounded(self) -> Deal? {
+  claim if result is some(best) { is_at_least(self, best) }
+
   match self {
     :second_off(percent) => :second_off(try savings.whole_percent(percent))
     :free_gifts(worth) => :free_gifts(try money.whole_yuan(worth))

@@ -55,6 +55,8 @@ pub spec fn is_at_least(saving: Saving, other: Saving) -> Bool {
 
 // Rounds the figure down to a whole percent or yuan, or returns none if no saving would be left.
 pub fn Saving.rounded(self, pay: Price) -> Saving? {
+  claim if result is some(best) { is_round(best) and is_at_least(self, best) }
+
   match self {
     :percent_off(percent) => :percent_off(try whole_percent(percent))
     :amount_off(amount) => :amount_off(try money.whole_yuan(amount))
@@ -63,6 +65,13 @@ pub fn Saving.rounded(self, pay: Price) -> Saving? {
       if whole > pay { :was(whole) } else { none }
     }
     :worth(value) => :worth(try money.whole_yuan(value))
+  }
+}
+
+spec fn is_round(saving: Saving) -> Bool {
+  match saving {
+    :percent_off(percent) => percent.units % 10 == 0
+    :amount_off(amount) | :was(amount) | :worth(amount) => amount.units % 100 == 0
   }
 }
 
@@ -79,4 +88,14 @@ pub fn tenths_of_percent_off(pay: Price, reference: Money) -> Int {
 
 pub proof fn two_at_half_price_cost_no_more_than_one_did(pay: Price, reference: Money) {
   claim Saving.percent_off(50).holds(pay, reference) == (2 * pay.units <= reference.units)
+}
+
+pub proof fn rounding_passes_over_no_true_round_figure(
+  other: Saving,
+  pay: Price,
+  reference: Money,
+) {
+  require is_round(other), is_true(other, pay, reference)
+
+  claim other.strongest(pay, reference)?.rounded(pay) is some(best) and is_at_least(best, other)
 }

@@ -30,6 +30,13 @@ pub fn strongest(campaign: Campaign, promotion: Promotion, written: Claim) -> Cl
         or (promotion.platform.round_figures and saving.rounded(promotion.pay) == best))
   }
 
+  // Rule 15. Rounding neither loses a suggestion nor adds one, and happens only if it's asked for.
+  claim if succeeds {
+    strongest_exact(campaign, promotion, written) returns unrounded
+      and (result is none) == (unrounded is none)
+      and (promotion.platform.round_figures or result == unrounded)
+  }
+
   exact = try strongest_exact(campaign, promotion, written)
   if promotion.platform.round_figures { rounded(exact, promotion.pay) else exact } else { exact }
 }
@@ -45,6 +52,8 @@ fn rounded(exact: Claim, pay: Price) -> Claim? {
 
 // Keeps the kind of claim that was written if it can, and otherwise looks for a percentage off.
 fn strongest_exact(campaign: Campaign, promotion: Promotion, written: Claim) -> Claim? {
+  claim if succeeds and result is some(best) { is_true(campaign, promotion, best) }
+
   same_kind = match written {
     :saving(saving, benchmark) => strongest_saving(campaign, promotion, saving, benchmark)
     :lowest(period, scope) => longest_lowest(campaign, promotion, period, scope)
