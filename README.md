@@ -38,6 +38,7 @@ separate line,** whose sizes drop out of comparisons. A gift set has `contents`.
 | `other_channels` | Channels whose records count as well. Optional. |
 | `compares_sizes` | Whether a saving may be measured against another size. Off unless set. |
 | `unsold_sample_percent` | Values a sample that was never sold at this share of the cheapest full size's unit price. Every full size that was sold is accounted for, even one with no comparison price. Without this setting, such a sample has no value. |
+| `round_figures` | `true` or `false`, and off unless set. Rounds the strongest wording's saving or worth down to a whole percent or yuan, so 6.67折 becomes 6.7折 and 价值400.2元 becomes 价值400元. Where no round figure will do, as for "0.1% off", the exact wording stays. Days, counts and sizes aren't rounded, and your own claims can still have exact figures. |
 
 An offer may have `units`, which is 1 by default, and `gifts`, such as `{"serum-5": 6}`. Its price and
 coupons cover everything together. A gift can't be a set or the offer's own product. For "lowest", and in
@@ -90,7 +91,7 @@ its lowest price alone during the offer, on a channel that counts. Without a com
 | free gifts worth ¥200, 赠品价值200元 | Gifts worth at least that | One single price for each unit |
 
 Any other wording is unproven, and so is a figure with a sign, an extra leading zero or more than two
-decimals. [NOTES.md](NOTES.md) has the finer rules and the open questions.
+decimals. [NOTES.md](NOTES.md) has the finer rules.
 
 ## As a library
 
@@ -147,8 +148,8 @@ the meaning that its words were read to have, it's proved that:
   costs too much, or its gifts all have values and fall short ([src/deals.stet](src/deals.stet)).
 - **Rule 12.** No gift is counted in a percentage, an amount off, a former price or a unit price.
 - **Rule 6.** A suggested wording is supported if it's checked for the same offer, so the rules above
-  hold of it too. One link is **checked on every call** and not proved: each wording is read back as it's
-  written, and the program panics if its meaning has changed.
+  hold of it too, with round figures or without. One link is **checked on every call** and not proved:
+  each wording is read back as it's written, and the program panics if its meaning has changed.
 
 [src/harms.stet](src/harms.stet) proves nine consequences apart from these rules' wording, such as
 that no record on a channel that counts has a price below a supported "lowest in N days".
@@ -165,6 +166,8 @@ that no record on a channel that counts has a price below a supported "lowest in
 - **Rule 5.** An offer is lowered by just the coupons that are open to everyone and whose minimum spend
   it meets by itself, in their order. A past price after a coupon is its share of the smallest basket
   that could use the coupon, rounded down.
+- **Part of rule 15.** Rounding never drops the exact suggestion, or makes one where there was none.
+  Without `round_figures`, it leaves that suggestion as it is.
 
 **Only tested:**
 
@@ -173,6 +176,9 @@ that no record on a channel that counts has a price below a supported "lowest in
 - The contradicting and missing dates, the reasons given, and that a finding has a suggestion and it's
   the strongest of its kind. [src/model.tests](src/model.tests) checks dates and suggestions against a
   plain model, for "lowest" and "was", and [src/deal_model.tests](src/deal_model.tests) does for deals.
+- Rules 14 and 15 from end to end, and that `round_figures` gives the closest round figure.
+  [src/suggestion.tests](src/suggestion.tests) and the deals' model compare generated campaigns with
+  the setting on and off.
 - The command, its reports and its exit codes, and that nothing panics.
 - Speed: a script checks 900 claims against a million rows of sales, in about a second and 135 MB. Each
   claim reads all of its product's rows, so that takes about 25 seconds if they're all for one product.
