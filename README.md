@@ -114,60 +114,70 @@ these fail with an `Invalid`, whose message says what's wrong.
 
 ## What's proved, and what's tested
 
-The rule numbers are those of [NOTES.md](NOTES.md). The proofs cover every call that succeeds.
+The rule numbers are those of [NOTES.md](NOTES.md). The proofs cover every call that succeeds, and have
+two limits:
 
-**Of every finding that `audit.review` returns** ([src/audit_rules.stet](src/audit_rules.stet)), and for
-the meaning that its words were read to have, it's proved that:
+- **They go by the meaning that a claim's words were read to have.** Reading the words is only tested.
+- **They go by the prices that count, which may not be all that a shopper could find.** These never count
+  against a claim: a fully refunded sale, a sale from the offer's first day on, and a set's price taken as
+  a price of its items. During the offer, nor does a coupon whose minimum spend takes more than its own
+  offer or the one listed unit. [REVIEWS.md](REVIEWS.md) has examples.
 
-- **Rule 1.** A comparison price is the highest that the platform's basis allows, on the offer's own
-  lookback days and channels. It always held for the required consecutive days and sales.
-- **Rule 2.** A saving is supported exactly when it's true, without rounding, of the sum of its items'
-  values. It's overstated exactly when it isn't and every item has a value. The items are the offer's units
-  or their contents, and for "worth" its gifts. Each is at its own comparison price or, where that's allowed,
-  at another size's price, scaled and rounded down ([src/value_rules.stet](src/value_rules.stet)).
-- **Rule 9.** There's one exception to that sum. In a percentage or amount off against buying separately,
-  for a set or for several units, an item with a value counts at its lowest price during the offer, if
-  that's less. That takes in every price-list row and offer of one unit on those days, on the channels that
-  count. For a set's item, it also takes in offers of up to as many units as the set's offer holds.
-- **Rule 3.** Every value comes from a product that was sold before the offer, and an unsold sample's
-  also needs the platform's rule. A set goes by what it holds, even if it's marked as a sample.
-- **Rule 7.** Unless the claim names a size, an unsold sample is worth no more than any full size of its
-  line that was sold would make it. If such a size has no comparison price, its whole lookback has to be
-  recorded, and no day's price may give less. A suggestion can't get round this by naming a size that
-  the claim didn't.
-- **Rules 4, 8 and 13.** "Lowest" is supported exactly when no day of its period was cheaper or is missing,
-  no price-list row or other offer is cheaper during the offer, and the period has a stretch. Every offer
-  counts at its unit price, this one included. It's overstated exactly when something is cheaper.
-  That takes in just the channels and sizes that count,
-  and the stretch has to be the product's own unless it was never sold
+**Of every verdict and suggestion from `audit.review`** ([src/audit_rules.stet](src/audit_rules.stet)),
+it's proved that:
+
+- **Comparison prices (rule 1).** Each is the highest that the platform's basis allows, on the offer's own
+  lookback days and channels. The product cost at least that much throughout a stretch.
+- **Savings (rule 2).** A saving is supported exactly when it's true, without rounding, of the sum of its
+  items' values. It's overstated exactly when it isn't true and every item has a value. The items are the
+  offer's units. For a set's "worth" or saving against buying separately, they're its contents, and "worth"
+  adds any gifts. Each is at its own comparison price or, where that's allowed, at another size's price,
+  scaled and rounded down ([src/value_rules.stet](src/value_rules.stet)).
+- **Buying separately (rule 9).** In this kind of percentage or amount off, for a set or for several units,
+  an item counts at its lowest price during the offer if that's below its value. That takes in every
+  price-list row and offer of one unit on those days, on the channels that count. For a set's item, it also
+  takes in offers of up to as many units as the set's offer holds. Several sets are compared with their
+  contents, and not with the price of one set.
+- **Unsold samples (rule 3).** Every value comes from a product that was sold before the offer, and an
+  unsold sample has one only under `unsold_sample_percent`. A set that's marked as a sample is still valued
+  by what it holds.
+- **Which size values them (rule 7).** Unless the claim names a size, an unsold sample is worth no more
+  than any full size of its line that was sold would make it. If such a size has no comparison price, its
+  whole lookback has to be recorded, and it counts at its lowest price there. A suggestion can't get round
+  this by naming a size that the claim didn't.
+- **"Lowest" (rules 4, 8 and 13).** It's overstated exactly when a day of its period was cheaper, or a
+  price-list row or another offer is cheaper during the offer. Otherwise it's supported exactly when the
+  period has no missing day and has a stretch, which has to be the product's own unless it was never sold.
+  Offers are compared by unit price, on just the channels and sizes that count
   ([src/lowest_rules.stet](src/lowest_rules.stet)).
-- **Rule 10.** For "lowest of all sizes", another sample's prices count just as a full size's do. Its
-  missing days don't, and it never supplies the stretch.
-- **Rule 11.** A deal is supported exactly when it has a single price and meets its row of the table above,
-  without rounding. It's overstated exactly when the offer lacks the units, the amount or any gifts, or
-  costs too much, or its gifts all have values and fall short ([src/deals.stet](src/deals.stet)).
-- **Rule 12.** No gift is counted in a percentage, an amount off, a former price or a unit price.
-- **Rule 6.** A suggested wording is supported if it's checked for the same offer, so the rules above
-  hold of it too, with round figures or without. One link is **checked on every call** and not proved:
-  each wording is read back as it's written, and the program panics if its meaning has changed.
+- **"Lowest" of all sizes (rule 10).** Another sample's prices count just as a full size's do. Its missing
+  days don't, and it never supplies the stretch.
+- **Deals (rule 11).** A deal is supported exactly when it has a single price and meets its row of the
+  table above, without rounding. It's overstated exactly when the offer lacks the units, the amount or any
+  gifts, or costs too much, or its gifts all have values and fall short ([src/deals.stet](src/deals.stet)).
+- **Gifts (rule 12).** No gift is counted in a percentage, an amount off, a former price or a unit price.
+- **Suggestions (rule 6).** A suggested wording is supported if it's checked for the same offer, so the
+  rules above hold of it too, with round figures or without. One link is **checked on every call** and not
+  proved: each wording is read back as it's written, and the program panics if its meaning has changed.
 
-[src/harms.stet](src/harms.stet) proves nine consequences apart from these rules' wording, such as
-that no record on a channel that counts has a price below a supported "lowest in N days".
+[src/harms.stet](src/harms.stet) proves nine consequences of these rules in terms of single records. For
+example, if "lowest in 30 days" is supported, no record of that product in those days has a lower price,
+on a channel that counts.
 
-**Of what those findings rest on**, it's proved that:
+**Of the steps that lead up to those,** it's proved that:
 
-- Every CSV row is passed on to be recorded, or else the file is refused. Each ordinary sale and each
-  price-list row enters the history once, with its own product, channel, dates, price and kept units, and
-  is never lost. Private deals, free gifts and fully refunded rows never enter it, and neither the price
-  list nor an offer counts as a sale. Nor do units that a coupon made free.
-- Each offer is judged by its own platform's rules, and is in the history at no more than it charges: its
-  price less its share of each coupon that's open to everyone, divided by its units and rounded down. The
-  history starts with nothing else.
-- **Rule 5.** An offer is lowered by just the coupons that are open to everyone and whose minimum spend
-  it meets by itself, in their order. A past price after a coupon is its share of the smallest basket
+- **Records.** Every CSV row is passed on to be recorded, or else the file is refused. Each ordinary sale
+  and each price-list row is recorded once, with its own product, channel, dates, price and kept units, and
+  is never lost. Private deals, free gifts and fully refunded rows are left out. Price-list rows, offers
+  and units that a coupon made free never count as sales.
+- **Offers.** Each is judged by its own platform's rules. As a past price for a later offer, it counts at
+  no more than it charges: its price less its share of each coupon that's open to everyone, divided by its
+  units and rounded down. The history holds nothing else until prices and sales are added.
+- **Coupons (rule 5).** An offer is lowered by just the coupons that are open to everyone and whose minimum
+  spend it meets by itself, in their order. A past price after a coupon is its share of the smallest basket
   that could use the coupon, rounded down.
-- **Part of rule 15.** Rounding never drops the exact suggestion, or makes one where there was none.
-  Without `round_figures`, it leaves that suggestion as it is.
+- **Rounding (part of rule 15).** The step that rounds a suggestion never drops one or adds one, and it
+  changes nothing unless `round_figures` is on.
 
 **Only tested:**
 
@@ -183,4 +193,5 @@ that no record on a channel that counts has a price below a supported "lowest in
 - Speed: a script checks 900 claims against a million rows of sales, in about a second and 135 MB. Each
   claim reads all of its product's rows, so that takes about 25 seconds if they're all for one product.
   Time also grows with the square of a run of listed days with too few sales: 5 seconds for a century.
-  The same script checks 1,200 deals, each with a sample as a gift, in about 3 seconds.
+  The same script checks 1,200 deals, each with a sample as a gift, in about 3 seconds. Unsold samples
+  from a line that has all those rows are much slower: 900 claims took 150 seconds with four in each offer.
