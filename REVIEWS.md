@@ -65,3 +65,69 @@ the questions that the owner has already settled.
 8. **Should any kind of space make two line names twins?** "serum" followed by a no-break space, as pasted
    from a web page, is a separate line. A 75ml bottle at ¥300 in it leaves serum-30 at ¥200 as "lowest this
    year (unit price of all sizes)".
+
+## 2027-01-08, second review, of commit 36434ca
+
+I looked where the review above didn't, and found two more bugs. Its findings aren't repeated, and no code
+has changed since. The cases start from the same setup.
+
+**Tried,** through the built command unless it says otherwise:
+
+- 6,000 drawn campaigns across a leap day, against a separate model written from README.md and NOTES.md.
+  They had about 190,000 savings on sets, samples, gifts and named sizes, under all three bases, and 70,000
+  of those were supported or overstated. Every verdict and total agreed. The prices and gaps that were
+  listed are in the records, but some of their dates don't contradict the claim (bug 2).
+- Blank names, columns that differ only in case or spaces, "null" cells, times in dates, line numbers in
+  messages, and "lowest this year" on the first and last days of a leap year.
+- Files through links and pipes, two exports joined, the report fed back in, and the report written over
+  an input. Each was read rightly or refused.
+- README.md's library example, from a caller of my own, and a retry after a refusal.
+- 900 claims on about a million rows, in new shapes: 283,000 open-ended price rows (4 seconds), 40 channels
+  (7), all sizes of one line (13), and a set of 24 products that have all the rows (29).
+
+### Bugs, worst first
+
+1. **Products whose `line` is blank are taken for sizes of one thing, so false claims pass.**
+   - Input: give serum-30 `"line": ""`, as a catalog exported from a spreadsheet has for an empty cell. Add
+     the never-sold sample toner-10 (10ml), also with `"line": ""`, and set `unsold_sample_percent` to 100.
+     Offer serum-30 at ¥300 with three of toner-10, as "free gifts worth ¥300" and "buy 30ml get 30ml free".
+   - Right answer: exit 2, or else what it gives when `line` is null: unproven and overstated. A blank names
+     no line, and nothing says that the toner is a size of the serum.
+   - It did: both supported, and exit 0, with the toner valued "at the unit price of serum-30". It's the same
+     with `" "`. Under `compares_sizes`, a never-sold 100ml cleanser with a blank line, at ¥100 as "半价", is
+     even told to use "1折（按单价对比30ml）".
+2. **A claim on several items is "contradicted" by days on which their prices together bear it out.**
+   - Input: from 2027-11-08 to 2027-11-10, raise the listed prices of serum-30 to ¥400 and cream-50 to ¥300,
+     as a shop might before a festival. Offer duo at ¥350, as "worth ¥700" and "half price (vs. buying
+     separately)". It's the same for "free gifts worth ¥700", with those two as another product's gifts.
+   - Right answer: overstated, and contradicted by 2027-10-12 to 2027-11-07 alone. On the last three days the
+     items did cost ¥700. For one product such days are left out, as case 2 of the ticket on units asks
+     (`git show 5c97f6f:TICKET.md`), and as "worth ¥400" on serum-30 shows with these same records.
+   - It did: overstated, which is right, but "contradicted by 2027-10-12 to 2027-11-10" for both items.
+
+### For the owner to decide
+
+Each follows README.md, NOTES.md or a comment in the code. The first five let through a claim that a shopper
+could dispute.
+
+1. **Should an unsold sample be worth more than its own listed price?** List serum-5 at ¥9.90 all year and
+   during the offer, with `unsold_sample_percent` of 100. Six as gifts pass as "赠品价值300元", though anyone
+   can buy them for ¥59.40. Once 20 have sold, that's overstated and gets "赠品价值59.4元".
+2. **Should two products of the same line and size share their prices?** Add serum-30b, the same 30ml in new
+   packaging, listed all year and sold at ¥150. Serum-30 at ¥200 still passes as "lowest this year" and
+   "was ¥300".
+3. **How should two past coupons that could be used together be entered?** A row has room for one. Two
+   price-list rows for 2027-11-01 to 2027-11-03, with ¥60 off and with ¥50 off ¥200, leave ¥200 as "lowest
+   this year", though both together made it ¥190. On an earlier offer, the same two coupons contradict it.
+   README.md doesn't say to combine them by hand.
+4. **Should a price rise be offered a "% off" wording?** Serum-75, listed and sold at ¥450, is offered at
+   ¥500 as "half price". Under `compares_sizes` it gets "33.3% off (unit price vs. 30ml)", and "worth ¥750
+   (unit price vs. 30ml)" passes. Duo, listed and sold at ¥350 and offered at ¥400, gets "20% off (vs. buying
+   separately)".
+5. **Should a refused file leave its earlier rows in the library's history?** `read_sales` refuses a
+   misspelled SKU after a row of 10 units. Mend the text and read it into the same campaign, and those count
+   as 20, so "half price" at ¥150 goes from unproven to supported. README.md doesn't warn of this. The
+   command isn't affected.
+6. **Should equal prices by the ml tie across sizes?** Serum-90 (90ml), usually ¥900, is offered at ¥400
+   beside three of serum-30 for ¥400. The three pass as "lowest this year (unit price of all sizes)", but
+   serum-90 is overstated, since their unit price is rounded down to ¥133.33.
