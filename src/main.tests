@@ -1,6 +1,7 @@
 // These tests run the real main on a simulated machine.
 import tasks
 import server/scenarios { CommandResult, run_command, start_command, write_file }
+import ./helpers { prices_header, sales_header }
 
 const example_campaign: [u8] = embed "../example/campaign.json"
 const example_prices: [u8] = embed "../example/prices.csv"
@@ -81,6 +82,56 @@ test "a line that's typed in two ways gives no report, and both are quoted as ty
     reason = "the lines \"serum\" and \"{line}\" differ only in spaces or case"
     expect run_command("campaign prices sales")
       == CommandResult { exit_code: 2, stderr: "claims: campaign: product serum-30: {reason}\n" }
+  })
+}
+
+// One serum with three toner samples, whose lines are these JSON values.
+fn run_with_lines(serum: Str, toner: Str) -> CommandResult {
+  write_file(
+    "campaign",
+    """
+      \{
+        "channels": ["tmall", "jd"],
+        "platforms": \{"tmall": \{"unsold_sample_percent": 100, "comparison": \{
+          "lookback_days": 30, "minimum_days": 7, "minimum_sales": 20, "basis": "lowest"
+        }}},
+        "products": \{
+          "serum-30": \{"line": {serum}, "size": "30ml"},
+          "toner-10": \{"line": {toner}, "size": "10ml", "sample": true}
+        },
+        "offers": [\{
+          "id": "serum", "sku": "serum-30", "platform": "tmall",
+          "from": "2027-11-11", "to": "2027-11-12", "price": 300, "gifts": \{"toner-10": 3},
+          "claims": ["free gifts worth ¥300", "buy 30ml get 30ml free"]
+        }]
+      }
+      """,
+  )
+  write_file("prices", prices_header + "serum-30,tmall,2027-01-01,2027-11-10,300,,")
+  write_file("sales", sales_header + "serum-30,tmall,2027-11-02,300,50,,,,everyone")
+  run_command("campaign prices sales")
+}
+
+test "a blank line gives no report, and its product is named" with scenarios {
+  (serum, toner, sku) = each(
+    ("", "", "serum-30"),
+    ("serum", "", "toner-10"),
+    ("serum", " ", "toner-10"),
+    ("serum", "\u{3000}", "toner-10"),
+  )
+  with_example(() => {
+    expect run_with_lines("\"{serum}\"", "\"{toner}\"") == CommandResult {
+      exit_code: 2,
+      stderr: "claims: campaign: product {sku}: its line is blank, so name it or leave it out\n",
+    }
+  })
+}
+
+test "products with a null line aren't sizes of one thing" with scenarios {
+  with_example(() => {
+    result = run_with_lines("null", "null")
+    expect result.exit_code == 1 and result.stdout.contains("UNPROVEN: free gifts worth ¥300")
+    expect result.stdout.contains("OVERSTATED: buy 30ml get 30ml free")
   })
 }
 
