@@ -14,6 +14,12 @@ pub data Product {
 pub Product is Json { is_sample as "sample" }
 
 pub type Catalog { pub readonly products: Map<Text, Product> }
+  // Only a name can make two products sizes of one thing, and spaces aren't one.
+  claim every _, product in @products {
+    if product.line is some(line) {
+      any c in line.char_list() { c != ' ' and c != '\u{3000}' }
+    }
+  }
 
 pub fn Catalog.new(take products: Map<Text, Product>) -> Catalog {
   claim if succeeds { identical(result.products, products) }
