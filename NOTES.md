@@ -28,6 +28,7 @@ None.
     during the offer, on a channel that counts.
 14. `round_figures` changes nothing but the strongest wording: no verdict, reason, price, date or exit code.
 15. A claim has a strongest wording with `round_figures` on exactly when it has one with it off.
+16. A blank line never makes two products sizes of one thing.
 
 ## Other rules
 

@@ -26,8 +26,9 @@ Files are UTF-8, amounts are yuan with up to two decimals, and date ranges inclu
 
 **The [campaign](example/campaign.json)** lists the `channels`, the `products`, the `offers` with
 their claims, and the `platforms`, which are the channels that offers run on. Products that share a
-`line` are sizes of one thing, in `ml`, `g` or `pcs`. Two line names that differ only in spaces,
-ordinary or full-width, or in the case of A to Z are refused. **Any other misspelling still makes a
+`line` are sizes of one thing, in `ml`, `g` or `pcs`. For a product with no line, leave it out or
+make it `null`. A line that's empty or only spaces, ordinary or full-width, is refused. So are two line
+names that differ only in such spaces, or in the case of A to Z. **Any other misspelling still makes a
 separate line,** whose sizes drop out of comparisons. A gift set has `contents`. A platform has:
 
 | Setting | Meaning |
@@ -166,6 +167,7 @@ on a channel that counts.
 
 **Of the steps that lead up to those,** it's proved that:
 
+- **Lines (rule 16).** Every line in a catalog has something in it besides ordinary and full-width spaces.
 - **Records.** Every CSV row is passed on to be recorded, or else the file is refused. Each ordinary sale
   and each price-list row is recorded once, with its own product, channel, dates, price and kept units, and
   is never lost. Private deals, free gifts and fully refunded rows are left out. Price-list rows, offers

@@ -53,6 +53,10 @@ const full_width_space: Str = "\u{3000}"
 
 fn flaw(product: Product, products: Map<Text, Product>) -> Text? {
   if product.line is some(line) {
+    if line.char_list().all(c => c is ' ' | '\u{3000}') {
+      return "its line is blank, so name it or leave it out"
+    }
+
     size = product.size else return "it has a line, so it needs a size"
     if not product.contents.is_empty() { return "a gift set can't have a line" }
 

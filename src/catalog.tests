@@ -44,6 +44,17 @@ table typed(space: Space) -> Str {
   :both       => "\u{3000}  "
 }
 
+test "a line of nothing but spaces is refused, as text or as a value" (
+  spaces: List<Space>,
+  as_text: Bool,
+) {
+  line = spaces.map(typed).join("")
+  products: Map<Text, Product> =
+    Map.of_pairs([("a", Product {}), ("b", Product { line, size: size("30ml") })])
+  expect refusal(() => if as_text { catalog(json.encode(products)) } else { Catalog.new(products) })
+    == "product b: its line is blank, so name it or leave it out"
+}
+
 // How a name of two words is typed.
 data Typing { spaces: [Space; 3], is_capital: [Bool; 2] }
 
