@@ -29,6 +29,8 @@ None.
 14. `round_figures` changes nothing but the strongest wording: no verdict, reason, price, date or exit code.
 15. A claim has a strongest wording with `round_figures` on exactly when it has one with it off.
 16. A blank line never makes two products sizes of one thing.
+17. Nothing is called lowest if the price list gives it a lower unit price during the offer, for as many
+    units as the offer holds or fewer, on a channel that counts.
 
 ## Other rules
 
@@ -63,8 +65,8 @@ None.
 - An earlier offer's coupon shares are added, each from its own smallest basket. So ¥200 with 30 off 300,
   80 off 600 and 150 off 1,000 counts as ¥123.33.
 - A cheaper price-list row contradicts "lowest" on the days that it shares with the offer. On those days
-  its coupon counts only if the item alone meets the minimum spend, and a coupon above the price makes
-  it ¥0. Each row is reported by itself, unless another offer gives the very same line.
+  its coupon counts only if the item alone meets the minimum spend, apart from rule 17, and a coupon above
+  the price makes it ¥0. Each row is reported by itself, unless another offer gives the very same line.
 - Sales from an offer's first day on are ignored, and its own days need no price-list rows.
 - A "lowest" claim's period has to meet the platform's duration and sales count too. If it takes in
   all sizes, just one has to meet those, and it may be another only if the product on offer was never sold.

@@ -59,8 +59,8 @@ counts. The file is trusted to have every sale for the days that the price list 
 
 **Enter past deals at their unit price,** in both files. Two for ¥300 is a price of ¥150, and each such
 order is two units sold. Take any coupon off first, round down to the fen, and leave the coupon's columns
-blank. Enter a planned deal only as an offer, since a price-list row during it is taken for the price of
-one unit alone.
+blank. Enter a planned deal only as an offer, since the price in a price-list row during it is taken for
+that of one unit alone.
 
 ## Claims that it understands
 
@@ -80,6 +80,12 @@ of several units of one product. "Worth" goes by past prices alone, however it's
 saving for one unit of a product that isn't a set. A saving speaks of all the units together, and only
 "worth" adds the gifts, which are valued as a set's items are.
 "All sizes" takes in the prices of the line's samples, but their records needn't be complete.
+
+For "lowest", a price-list row of the offer's own product during the offer counts at the unit price of the
+fewest units that meet its coupon's minimum spend, if the offer holds that many. The coupon is taken off
+once, and the price is rounded down to the fen, never below ¥0. So ¥300 with ¥200 off ¥500 counts as ¥200
+against two units or more, and as ¥300 against one. For other sizes, single prices and buying separately,
+a row's coupon counts only if one unit meets its minimum spend.
 
 The *deals* below take no qualifier. The *single price* is the lower of the product's comparison price and
 its lowest price alone during the offer, on a channel that counts. Without a comparison price there's none.
@@ -122,7 +128,8 @@ two limits:
 - **They go by the prices that count, which may not be all that a shopper could find.** These never count
   against a claim: a fully refunded sale, a sale from the offer's first day on, and a set's price taken as
   a price of its items. During the offer, nor does a coupon whose minimum spend takes more than its own
-  offer or the one listed unit. [REVIEWS.md](REVIEWS.md) has examples.
+  offer or the one listed unit, except that "lowest" tries its own product's rows with up to as many units
+  as the offer holds. [REVIEWS.md](REVIEWS.md) has examples.
 
 **Of every verdict and suggestion from `audit.review`** ([src/audit_rules.stet](src/audit_rules.stet)),
 it's proved that:

@@ -136,7 +136,7 @@ spec fn sells_at(
   day: Int,
 ) -> Bool {
   is_listed = any row in campaign.history.listed(sku) {
-    row.pay == price and row.channel == channel and row.first <= day <= row.last
+    row.bill(1) == price.units and row.channel == channel and row.first <= day <= row.last
   }
 
   is_listed or any other in campaign.promotions {
@@ -213,7 +213,7 @@ pub proof fn nothing_in_its_line_is_cheaper_than_the_lowest_of_all_sizes(
   prove if day < promotion.offer.from.day_number() {
     evidence.price(day) is some(least) and least <= price and evidence.had_price(least, window)
   } else {
-    meanwhile.has_price(campaign, promotion, sku, meanwhile.any_number, price)
+    meanwhile.has_price(campaign, promotion, sku, :lowest, price)
   }
 
   spec seen = if day < promotion.offer.from.day_number() {
@@ -258,7 +258,7 @@ pub proof fn nothing_that_is_called_free_is_paid_for(
   }
 
   prove if sells_at(campaign, offer.sku, 1, price, channel, day) {
-    meanwhile.has_price(campaign, promotion, offer.sku, 1, price)
+    meanwhile.has_price(campaign, promotion, offer.sku, :separately(1), price)
   }
 
   if finding.judgment.grounds is :priced(_, bundle) and deal is :free_amount(paid, free) {
@@ -313,7 +313,7 @@ pub proof fn no_offer_has_a_unit_price_below_the_lowest(
       and least <= other.unit_price
       and evidence.had_price(least, window)
   } else {
-    meanwhile.has_price(campaign, promotion, sku, meanwhile.any_number, other.unit_price)
+    meanwhile.has_price(campaign, promotion, sku, :lowest, other.unit_price)
   }
 
   prove other.unit_price >= promotion.unit_price

@@ -19,8 +19,15 @@ pub data Listing {
   minimum_spend: Money? = none,
 }
 
-// A row of the price list, priced as an offer is: by itself, with no share of a basket's coupon.
-pub data Quote { channel: Text, first: DayNumber, last: DayNumber, pay: Money }
+// A row of the price list that has a price.
+pub data Quote {
+  channel: Text,
+  first: DayNumber,
+  last: DayNumber,
+  price: Price,
+  coupon: Money,
+  minimum_spend: Money,
+}
 
 fn Listing.quote(self) -> Quote? {
   claim if @price is some(listed) {
@@ -28,19 +35,39 @@ fn Listing.quote(self) -> Quote? {
       and quote.channel == @channel
       and quote.first == @from.day_number()
       and quote.last == @to.day_number()
-      and if listed < (@minimum_spend else 0) {
-        quote.pay == listed
-      } else {
-        quote.pay.units == max(listed.units - (@coupon else 0).units, 0)
-      }
+      and quote.price == listed
+      and quote.coupon == (@coupon else 0)
+      and quote.minimum_spend == (@minimum_spend else 0)
   } else {
     result is none
   }
 
-  price = try @price
-  coupon: Money = if price < (@minimum_spend else 0) { 0 } else { @coupon else 0 }
-  pay = paid_with_coupon(price, coupon, 0)
-  Quote { channel: @channel, first: @from.day_number(), last: @to.day_number(), pay }
+  Quote {
+    channel: @channel,
+    first: @from.day_number(),
+    last: @to.day_number(),
+    price: try @price,
+    coupon: @coupon else 0,
+    minimum_spend: @minimum_spend else 0,
+  }
+}
+
+// The least that each costs someone who buys up to this many, and nothing else.
+pub fn Quote.unit_price(self, max_units: Count) -> Money {
+  claim every count in 1..=max_units { result.units <= @bill(count) / count }
+  claim any count in 1..=max_units { result.units == @bill(count) / count }
+
+  fewest = max(@minimum_spend.units.ceil_div(@price.units), 1)
+  if fewest > max_units { return @price }
+
+  // Each unit's share of the coupon rounds up, so that its price rounds down.
+  @price - min(@coupon.div(fewest, :up), @price)
+}
+
+// In fen, what this many cost together. A coupon is used once, and gives no change.
+pub spec fn Quote.bill(self, count: Int) -> Int {
+  whole = @price.units * count
+  if whole < @minimum_spend.units { whole } else { max(whole - @coupon.units, 0) }
 }
 
 // Units that were sold on one day on the same terms.

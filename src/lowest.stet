@@ -122,7 +122,7 @@ pub fn cheaper_alongside(
   }
 
   skus = rivals.map(rival => rival.sku)
-  meanwhile.low_prices(campaign, promotion, skus, meanwhile.any_number, (sku, price) => {
+  meanwhile.low_prices(campaign, promotion, skus, :lowest, (sku, price) => {
     rivals.any(rival => rival.sku == sku and rival.is_cheaper_at(price, promotion.unit_price))
   })
 }

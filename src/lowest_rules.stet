@@ -45,7 +45,7 @@ pub spec fn is_undercut_meanwhile(campaign: Campaign, promotion: Promotion, scop
 
   any sku: Text {
     counts(campaign, promotion, scope, sku) and any price: Money {
-      meanwhile.has_price(campaign, promotion, sku, meanwhile.any_number, price)
+      meanwhile.has_price(campaign, promotion, sku, :lowest, price)
         and costs_less(campaign, promotion, sku, price)
     }
   }

@@ -5,28 +5,46 @@ import ./campaign { Campaign, Promotion }
 import ./money { Money }
 import ./spans { Contradiction }
 
-// As `max_units`, this lets every offer count.
-pub const any_number: Count = Int.max_value()
+// Which ways of buying count against a claim.
+pub type Reach =
+  | separately(max_units: Count)  // One unit from the price list, or an offer of up to this many.
+  | lowest                        // Any offer, or the price list.
 
-// A row of the price list, or an offer of up to `max_units`, has the product at this unit price.
+fn Reach.takes_offer_of(self, units: Count) -> Bool {
+  if self is :separately(max_units) { units <= max_units } else { true }
+}
+
+// How many units may go toward the minimum spend of a coupon on the price list.
+fn Reach.basket(self, promotion: Promotion, sku: Str) -> Count {
+  if self is :lowest and sku == promotion.offer.sku { promotion.offer.units } else { 1 }
+}
+
+// A row of the price list, or an offer, has the product at this unit price.
 pub spec fn has_price(
   campaign: Campaign,
   promotion: Promotion,
   sku: Str,
-  max_units: Count,
+  reach: Reach,
   price: Money,
 ) -> Bool {
   opaque
 
-  is_listed(campaign, promotion, sku, price)
-    or is_offered(campaign, promotion, sku, max_units, price)
+  is_listed(campaign, promotion, sku, reach, price)
+    or is_offered(campaign, promotion, sku, reach, price)
 }
 
-spec fn is_listed(campaign: Campaign, promotion: Promotion, sku: Str, price: Money) -> Bool {
+spec fn is_listed(
+  campaign: Campaign,
+  promotion: Promotion,
+  sku: Str,
+  reach: Reach,
+  price: Money,
+) -> Bool {
   opaque
 
   any row in campaign.history.listed(sku) {
-    row.pay == price and runs_beside(promotion, row.channel, row.first, row.last)
+    row.unit_price(reach.basket(promotion, sku)) == price
+      and runs_beside(promotion, row.channel, row.first, row.last)
   }
 }
 
@@ -34,7 +52,7 @@ spec fn is_offered(
   campaign: Campaign,
   promotion: Promotion,
   sku: Str,
-  max_units: Count,
+  reach: Reach,
   price: Money,
 ) -> Bool {
   opaque
@@ -42,7 +60,7 @@ spec fn is_offered(
   any other in campaign.promotions {
     offer = other.offer
     offer.sku == sku
-      and offer.units <= max_units
+      and reach.takes_offer_of(offer.units)
       and other.unit_price == price
       and runs_beside(promotion, offer.platform, offer.from.day_number(), offer.to.day_number())
   }
@@ -59,12 +77,12 @@ pub fn low_prices(
   campaign: Campaign,
   promotion: Promotion,
   skus: [Text],
-  max_units: Count,
+  reach: Reach,
   is_low: fn(Str, Money) -> Bool,
 ) -> List<Contradiction> {
   claim every run in result {
     skus.has(run.sku)
-      and has_price(campaign, promotion, run.sku, max_units, run.lowest_price)
+      and has_price(campaign, promotion, run.sku, reach, run.lowest_price)
       and is_low(run.sku, run.lowest_price)
   } by {
     prove shows(result, run.sku, run.lowest_price)
@@ -74,14 +92,14 @@ pub fn low_prices(
   claim every sku: Text {
     every price: Money {
       if skus.has(sku)
-          and has_price(campaign, promotion, sku, max_units, price)
+          and has_price(campaign, promotion, sku, reach, price)
           and is_low(sku, price) {
         shows(result, sku, price)
       }
     }
   }
 
-  offers = offered(campaign, promotion, skus, max_units, is_low)
+  offers = offered(campaign, promotion, skus, reach, is_low)
   var found = offers
   for done, sku in skus {
     invariant every each: Text {
@@ -89,13 +107,13 @@ pub fn low_prices(
         shows(found, each, price)
           == (shows(offers, each, price)
             or (skus[..done].has(each)
-              and is_listed(campaign, promotion, each, price)
+              and is_listed(campaign, promotion, each, reach, price)
               and is_low(each, price)))
       }
     }
 
     // An offer may be on the price list too.
-    found += listed(campaign, promotion, sku, is_low).filter(run => not offers.has(run))
+    found += listed(campaign, promotion, sku, reach, is_low).filter(run => not offers.has(run))
   }
 
   found
@@ -109,21 +127,21 @@ fn offered(
   campaign: Campaign,
   promotion: Promotion,
   skus: [Text],
-  max_units: Count,
+  reach: Reach,
   is_low: fn(Str, Money) -> Bool,
 ) -> List<Contradiction> {
   claim every sku: Text {
     every price: Money {
       shows(result, sku, price)
         == (skus.has(sku)
-          and is_offered(campaign, promotion, sku, max_units, price)
+          and is_offered(campaign, promotion, sku, reach, price)
           and is_low(sku, price))
     }
   }
 
   campaign.promotions.filter_map(other => {
     offer = other.offer
-    if not skus.has(offer.sku) or offer.units > max_units { return none }
+    if not skus.has(offer.sku) or not reach.takes_offer_of(offer.units) { return none }
     if not is_low(offer.sku, other.unit_price) { return none }
     (first, last) = (offer.from.day_number(), offer.to.day_number())
     shared_days(promotion, offer.sku, offer.platform, first, last, other.unit_price)
@@ -134,18 +152,23 @@ fn listed(
   campaign: Campaign,
   promotion: Promotion,
   sku: Str,
+  reach: Reach,
   is_low: fn(Str, Money) -> Bool,
 ) -> List<Contradiction> {
   claim every each: Text {
     every price: Money {
       shows(result, each, price)
-        == (each == sku and is_listed(campaign, promotion, sku, price) and is_low(sku, price))
+        == (each == sku
+          and is_listed(campaign, promotion, sku, reach, price)
+          and is_low(sku, price))
     }
   }
 
+  basket = reach.basket(promotion, sku)
   campaign.history.price_list(sku).filter_map(row => {
-    run = try shared_days(promotion, sku, row.channel, row.first, row.last, row.pay)
-    if is_low(sku, row.pay) { run } else { none }
+    price = row.unit_price(basket)
+    run = try shared_days(promotion, sku, row.channel, row.first, row.last, price)
+    if is_low(sku, price) { run } else { none }
   })
 }
 

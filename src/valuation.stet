@@ -137,7 +137,7 @@ pub fn cheaper_singles(
             campaign,
             promotion,
             item.sku,
-            most_at_once(promotion, item),
+            :separately(most_at_once(promotion, item)),
             price,
           ))
     }
@@ -146,7 +146,13 @@ pub fn cheaper_singles(
   :valued(source) = item.appraisal else return []
   value = source.value()
   max_units = if item.sku == promotion.offer.sku { 1 } else { item.quantity }
-  meanwhile.low_prices(campaign, promotion, [item.sku], max_units, (_, price) => price < value)
+  meanwhile.low_prices(
+    campaign,
+    promotion,
+    [item.sku],
+    :separately(max_units),
+    (_, price) => price < value,
+  )
 }
 
 fn cheapest_single(campaign: Campaign, promotion: Promotion, item: Item) -> Money? {

@@ -41,9 +41,10 @@ pub spec fn is_single_price(campaign: Campaign, promotion: Promotion, single: Mo
   sku = promotion.offer.sku
   usual = comparison_price(campaign, promotion, sku) else return single is none
   lowest = single else return false
-  (lowest == usual or (lowest < usual and meanwhile.has_price(campaign, promotion, sku, 1, lowest)))
+  (lowest == usual
+      or (lowest < usual and meanwhile.has_price(campaign, promotion, sku, :separately(1), lowest)))
     and every price: Money {
-      if meanwhile.has_price(campaign, promotion, sku, 1, price) { lowest <= price }
+      if meanwhile.has_price(campaign, promotion, sku, :separately(1), price) { lowest <= price }
     }
 }
 
@@ -70,14 +71,14 @@ spec fn is_lower_price(
 
   :valued(source) = appraisal else return lower is none
   is_real = if lower is some(price) {
-    meanwhile.has_price(campaign, promotion, sku, max_units, price)
+    meanwhile.has_price(campaign, promotion, sku, :separately(max_units), price)
       and price.units < unit_value(source)
   } else {
     true
   }
 
   is_real and every price: Money {
-    if meanwhile.has_price(campaign, promotion, sku, max_units, price) {
+    if meanwhile.has_price(campaign, promotion, sku, :separately(max_units), price) {
       (lower?.units else unit_value(source)) <= price.units
     }
   }

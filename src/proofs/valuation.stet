@@ -74,7 +74,7 @@ pub proof fn a_single_caps_its_item(
 ) {
   require are_right(campaign, promotion, :separately, items)
   require offers_several(campaign, promotion)
-  require meanwhile.has_price(campaign, promotion, sku, 1, price)
+  require meanwhile.has_price(campaign, promotion, sku, :separately(1), price)
 
   claim every item in items {
     if item.sku == sku { item_value(item) <= price.units * item.quantity }
