@@ -1,0 +1,77 @@
+// Cases in which an offer fails for something other than its past prices, and the reports say what.
+import csv
+import ./audit
+import ./campaign { Campaign }
+import ./helpers { prices_header, sales_header }
+import ./report
+import ./shop { finding }
+import ./singles_day { offer, plan, serum_sale, stocked }
+import ./units_and_gifts { several }
+
+// The reasons in the spreadsheet's first row.
+fn csv_reasons(campaign: Campaign) -> Text {
+  csv.rows(report.as_csv(audit.review(campaign)), ',')[1][7]
+}
+
+test "a former price that the records bear out has no dates against it, though it's too low" {
+  campaign = stocked(plan([several(2, 300, ["原价300元"])]))
+  expect finding(campaign) == """
+    OVERSTATED: 原价300元
+    2 x serum-30: comparison price ¥300
+    compared with ¥600
+    the former price isn't above what's paid
+    strongest wording: 原价600元
+    """
+  expect csv_reasons(campaign).ends_with("; the former price isn't above what's paid")
+}
+
+test "a former price that's just what's paid is overstated, or unproven without any sales" {
+  planned = plan([offer("serum-30", 250, ["was ¥250"])])
+  expect finding(stocked(planned)) == """
+    OVERSTATED: was ¥250
+    serum-30: comparison price ¥300
+    compared with ¥300
+    the former price isn't above what's paid
+    strongest wording: was ¥300
+    """
+  expect finding(stocked(planned, sales: "")) == """
+    UNPROVEN: was ¥250
+    serum-30: no value, as it was never sold to an ordinary customer
+    the former price isn't above what's paid
+    strongest wording: none
+    """
+  expect csv_reasons(stocked(planned, sales: each("", serum_sale)))
+    .ends_with("; the former price isn't above what's paid")
+}
+
+test "a former price below what's paid is contradicted only by days that were too low for it" {
+  var campaign = Campaign.new(plan([offer("serum-30", 400, ["was ¥350"])]))
+  campaign.history.read_prices(
+    prices_header + """
+      serum-30,tmall,2027-01-01,2027-11-07,300,,
+      serum-30,tmall,2027-11-08,2027-11-10,380,,
+      """
+  )
+  campaign.history.read_sales(sales_header + serum_sale)
+  expect finding(campaign) == """
+    OVERSTATED: was ¥350
+    serum-30: comparison price ¥300
+    compared with ¥300
+    the former price isn't above what's paid
+    contradicted by 2027-10-12 to 2027-11-07: serum-30 on tmall, as low as ¥300
+    strongest wording: none
+    """
+  expect csv_reasons(campaign).ends_with("; the former price isn't above what's paid")
+}
+
+test "a lower price during the offer is given as a reason against lowest" {
+  campaign = stocked(plan([offer("serum-30", 200, ["lowest this year"]), several(1, 150)]))
+  expect finding(campaign) == """
+    OVERSTATED: lowest this year
+    no price was lower in the 314 days before the offer
+    there's a lower price during the offer
+    contradicted by 2027-11-11 to 2027-11-12: serum-30 on tmall, as low as ¥150
+    strongest wording: 33.3% off
+    """
+  expect csv_reasons(campaign).ends_with("; there's a lower price during the offer")
+}
