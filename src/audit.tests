@@ -243,6 +243,9 @@ test "lowest is supported or suggested exactly when no row is cheaper during the
   }
 
   expected = accepted.filter_map(row => row.against(jd_counts, all_sizes))
+  expect shop.gives_reason(review(campaign), "there's a lower price during the offer")
+    == not expected.is_empty()
+
   for finding in review(campaign)[0].findings {
     found = finding.judgment.contradictions
     expect found.size == expected.size

@@ -1,7 +1,7 @@
 // Checks what the proofs leave out against a plain model: reading the CSV files, the dates that are
 // listed, and that a suggestion is the strongest there is.
 import time { Date }
-import ./audit { Finding }
+import ./audit { Finding, Review }
 import ./campaign { Campaign, Offer }
 import ./comparison { Rule }
 import ./helpers { date, prices_header, sales_header }
@@ -48,7 +48,7 @@ fn World.rows(self, bottle: Bottle, channel: Channel, day: Int) -> List<Row> {
   rows
 }
 
-fn World.finding(self, claim_text: Str) -> Finding {
+fn World.review(self, claim_text: Str) -> List<Review> {
   start = date_of(offer_day)
   var plan = shop.plan(Offer { ..shop.offer("small", 300, [claim_text]), from: start, to: start })
   edit platform = shop.tmall(edit plan)
@@ -82,7 +82,13 @@ fn World.finding(self, claim_text: Str) -> Finding {
   var campaign = Campaign.new(plan)
   campaign.history.read_sales(sales)
   campaign.history.read_prices(prices)
-  audit.review(campaign)[0].findings[0]
+  audit.review(campaign)
+}
+
+fn World.finding(self, claim_text: Str) -> Finding { @review(claim_text)[0].findings[0] }
+
+fn World.gives_reason(self, claim_text: Str, reason: Str) -> Bool {
+  shop.gives_reason(@review(claim_text), reason)
 }
 
 fn World.channels(self) -> List<Channel> {
@@ -193,6 +199,7 @@ test "the verdict, dates and longest period for lowest agree with a model" (
     }
 
   world.expect_dates(finding, against, of_full_sizes(facts))
+  expect not world.gives_reason(lowest_since(since, all_sizes), "during the offer")
 
   for first in 0..offer_day {
     period = world.facts(bottles, offer_day - first)
@@ -213,9 +220,13 @@ fn lowest_since(day: Int, all_sizes: Bool) -> Text {
 test "the verdict, dates and suggestion for a former price agree with a model" (
   world: World,
   per_ml: PerMl,
+  is_modest: Bool,
 ) {
-  former = pay + 10 * per_ml
+  former = if is_modest { 20 * per_ml + 60 } else { pay + 10 * per_ml }
   finding = world.finding("was ¥{former}")
+  expect world.gives_reason("was ¥{former}", "the former price isn't above what's paid")
+    == (former <= pay)
+
   facts = world.facts([:small], lookback)
   if not world.settles(facts) {
     expect finding.judgment.verdict == :unproven and finding.strongest_wording is none
@@ -226,7 +237,7 @@ test "the verdict, dates and suggestion for a former price agree with a model" (
   }
 
   least = facts.filter_map(fact => fact.price).min() else panic("there's a stretch")
-  expect finding.judgment.verdict == if former <= least { :supported } else { :overstated }
+  expect finding.judgment.verdict == if pay < former <= least { :supported } else { :overstated }
   expect finding.strongest_wording == if least > pay { some("was ¥{least}") } else { none }
   world.expect_dates(finding, below(facts, former), [])
 }

@@ -1,6 +1,6 @@
 // A small shop for tests. Its offers start on 11 January 2027, and its platform looks back to New
 // Year's Day for a price that held for three days and five sales.
-import ./audit
+import ./audit { Review }
 import ./campaign { Campaign, Offer, Plan, Platform }
 import ./catalog { Product }
 import ./comparison { Rule }
@@ -56,4 +56,11 @@ pub fn sell(
 pub fn finding(campaign: Campaign) -> Text {
   text = report.as_text(audit.review(campaign)[..1])
   text.lines().filter(line => line.starts_with(" ")).map(line => line.trim()).join("\n")
+}
+
+// Whether the reports give this reason. They have to agree.
+pub fn gives_reason(reviews: [Review], reason: Str) -> Bool {
+  is_given = report.as_text(reviews).contains(reason)
+  expect report.as_csv(reviews).contains(reason) == is_given
+  is_given
 }
