@@ -73,7 +73,10 @@ None.
 - Another sample of the line can only contradict "lowest of all sizes". It never supplies the stretch,
   and its missing days don't matter and aren't listed. A free gift doesn't contradict it, but a sample
   that a coupon made free for everyone does, at ¥0.
-- A claim that understates is supported, but a "was" price has to be above the offer's.
+- A claim that understates is supported, but a "was" price has to be above the offer's. If it isn't, both
+  reports give that as a reason, whatever the verdict. Only days that were too low for the figure itself
+  are listed, and none is if the comparison price bears it out. Missing dates are listed as for any saving.
+- A lower price during the offer is always among the reasons against "lowest", after what its period showed.
 - Under the basis `highest`, a saving is overstated even if missing days might have borne it out, and
   those days aren't listed.
 - An unproven saving lists no missing dates for a full size that was never sold, or for one that it names.

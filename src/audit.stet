@@ -21,8 +21,8 @@ pub type Verdict =
   | unproven    // They don't go far enough to settle it.
 
 pub type Grounds =
-  | compared(items: List<Item>, gifts: List<Item>, total: Money)
-  | searched(Window, Standing)
+  | compared(saving: Saving, items: List<Item>, gifts: List<Item>, total: Money)
+  | searched(window: Window, standing: Standing, is_undercut_meanwhile: Bool)
   | priced(Deal, Bundle)
   | not_understood
 
@@ -110,7 +110,7 @@ fn judge_saving(
   gifts = valuation.counted_gifts(campaign, promotion, saving)
   items = bought + gifts
   total = valuation.total(items)
-  grounds = Grounds.compared(bought, gifts, total)
+  grounds = Grounds.compared(saving, bought, gifts, total)
   if saving.holds(promotion.pay, total) { return Judgment { verdict: :supported, grounds } }
 
   // An item with no value might have made up the difference.
@@ -118,7 +118,8 @@ fn judge_saving(
     return Judgment { verdict: :unproven, grounds, gaps: gaps_behind(campaign, promotion, items) }
   }
 
-  against = prices_against(campaign, promotion, items, value => saving.holds(promotion.pay, value))
+  against =
+    prices_against(campaign, promotion, items, value => saving.is_borne_out(promotion.pay, value))
   Judgment { verdict: :overstated, grounds, contradictions: against }
 }
 
@@ -169,7 +170,8 @@ fn singles_against(
   found
 }
 
-// Here and below, `holds` says whether the claim would be true if the items came to that much.
+// Here and below, `holds` says whether the items would bear the claim out if they came to that
+// much.
 fn prices_against(
   campaign: Campaign,
   promotion: Promotion,
@@ -254,7 +256,7 @@ fn judge_lowest(
   alongside = lowest.cheaper_alongside(campaign, promotion, rivals)
   Judgment {
     verdict: if alongside.is_empty() { verdict } else { :overstated },
-    grounds: :searched(window, standing),
+    grounds: :searched(window, standing, not alongside.is_empty()),
     contradictions: earlier + alongside,
     gaps: rivals
       .filter(rival => rival.needs_records)

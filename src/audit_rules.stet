@@ -45,10 +45,11 @@ spec fn is_right_on_saving(
   benchmark: Benchmark,
   judgment: Judgment,
 ) -> Bool {
-  :compared(items, gifts, total) = judgment.grounds else return false
+  :compared(judged, items, gifts, total) = judgment.grounds else return false
   is_true = savings.is_true(saving, promotion.pay, total)
   are_all_valued = every item in items + gifts { item.appraisal is :valued(_) }
-  valuation.are_right(campaign, promotion, benchmark, items)
+  judged == saving
+    and valuation.are_right(campaign, promotion, benchmark, items)
     and if saving is :worth(_) {
       valuation.are_right_gifts(campaign, promotion, gifts)
     } else {
@@ -66,10 +67,11 @@ spec fn is_right_on_lowest(
   scope: Scope,
   judgment: Judgment,
 ) -> Bool {
-  :searched(window, _) = judgment.grounds else return false
+  :searched(window, _, is_undercut_meanwhile) = judgment.grounds else return false
   is_undercut = lowest.was_undercut(campaign, promotion, scope, window)
     or lowest.is_undercut_meanwhile(campaign, promotion, scope)
   period.is_window(promotion.offer.from, window)
+    and is_undercut_meanwhile == lowest.is_undercut_meanwhile(campaign, promotion, scope)
     and (judgment.verdict is :supported) == lowest.is_true(campaign, promotion, scope, window)
     and (judgment.verdict is :overstated) == is_undercut
 }

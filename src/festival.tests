@@ -145,6 +145,7 @@ test "an offer isn't the lowest while the price list has it cheaper" {
   expect lowest_beside("s30,jd,{row}") == """
     OVERSTATED: lowest this year
     no price was lower in the 314 days before the offer
+    there's a lower price during the offer
     contradicted by {contradiction}
     strongest wording: half price
     """

@@ -45,7 +45,7 @@ pub proof fn nobody_has_a_receipt_below_the_lowest_price(
   claim if entry.price is some(paid) { paid >= promotion.unit_price }
 
   spec evidence = campaign.history.evidence(promotion.offer.sku, promotion.channels)
-  prove if entry.price is some(paid) and finding.judgment.grounds is :searched(window, _) {
+  prove if entry.price is some(paid) and finding.judgment.grounds is :searched(window, _, _) {
     evidence.price(promotion.offer.from.day_number() - days_ago) is some(least)
       and least <= paid
       and evidence.had_price(least, window)
@@ -73,7 +73,7 @@ pub proof fn a_brief_rise_is_never_the_former_price(
 
   spec evidence = campaign.history.evidence(promotion.offer.sku, promotion.channels)
   spec rule = promotion.platform.comparison
-  if finding.judgment.grounds is :compared(items, _, total) {
+  if finding.judgment.grounds is :compared(_, items, _, total) {
     valuation.an_own_price_was_held(campaign, promotion, items, total)
     if items[0].own_price() is some(each) {
       comparison.a_stretch_outlasts_a_rise(evidence, promotion.lookback, each, rule, rise)
@@ -93,7 +93,7 @@ pub proof fn a_brief_rise_is_never_a_period_to_be_lowest_in(
   require campaign.history.has_sale_before(promotion.offer.sku, promotion.offer.from)
 
   spec evidence = campaign.history.evidence(promotion.offer.sku, promotion.channels)
-  claim finding.judgment.grounds is :searched(window, _)
+  claim finding.judgment.grounds is :searched(window, _, _)
     and period.is_window(promotion.offer.from, window)
     and comparison.held_within(evidence, window, 0, promotion.platform.comparison)
 }
@@ -116,12 +116,12 @@ pub proof fn a_giveaway_is_no_bargain_without_a_rule(
   claim if approves(campaign, promotion, finding, :saving(saving, benchmark)) {
     saving is :worth(value)
       and not promotion.offer.gifts.is_empty()
-      and finding.judgment.grounds is :compared(_, gifts, _)
+      and finding.judgment.grounds is :compared(_, _, gifts, _)
       and value.units <= gifts.sum(gift => valuation.item_value(gift))
   }
 
   if is_right_on_saving(campaign, promotion, saving, benchmark, finding.judgment)
-      and finding.judgment.grounds is :compared(items, _, total) {
+      and finding.judgment.grounds is :compared(_, items, _, total) {
     valuation.a_lone_sample_needs_a_rule(campaign, promotion, benchmark, items)
   }
 }
@@ -167,13 +167,13 @@ pub proof fn no_item_of_a_set_counts_for_more_than_it_costs_alone(
   require channel == promotion.offer.platform or promotion.platform.other_channels.has(channel)
   require sells_at(campaign, sku, 1, price, channel, day)
 
-  claim finding.judgment.grounds is :compared(items, _, total)
+  claim finding.judgment.grounds is :compared(_, items, _, total)
     and total.units == items.sum(item => valuation.item_value(item))
     and every item in items {
       if item.sku == sku { valuation.item_value(item) <= price.units * item.quantity }
     }
 
-  if finding.judgment.grounds is :compared(items, _, _) {
+  if finding.judgment.grounds is :compared(_, items, _, _) {
     valuation.a_single_caps_its_item(campaign, promotion, items, sku, price)
   }
 }
@@ -277,7 +277,7 @@ pub proof fn a_gift_never_enlarges_a_discount(
     and worded.meaning is :saving(:percent_off(_) | :amount_off(_) | :was(_), _)
 
   spec offer = promotion.offer
-  claim finding.judgment.grounds is :compared(items, _, total)
+  claim finding.judgment.grounds is :compared(_, items, _, total)
     and total.units == items.sum(item => valuation.item_value(item))
     and every item in items {
       (item.sku == offer.sku and item.quantity == offer.units)

@@ -101,13 +101,21 @@ fn reasons(grounds: Grounds, promotion: Promotion) -> List<Text> {
   rule = promotion.platform.comparison
   match grounds {
     :not_understood => ["this isn't a wording that can be checked"]
-    :searched(window, standing) => [describe_search(window, standing, rule)]
+    :searched(window, standing, is_undercut_meanwhile) => {
+      var lines: List<Text> = [describe_search(window, standing, rule)]
+      if is_undercut_meanwhile { lines.push("there's a lower price during the offer") }
+      lines
+    }
     :priced(deal, bundle) => describe_deal(deal, bundle, rule)
-    :compared(bought, gifts, total) => {
+    :compared(saving, bought, gifts, total) => {
       items = bought + gifts
       var lines = items.map(item => describe_item(item, rule))
       if items.any(item => item.appraisal is :valued(_)) {
         lines.push("compared with ¥{figure(total)}")
+      }
+
+      if saving.is_no_reduction(promotion.pay) {
+        lines.push("the former price isn't above what's paid")
       }
 
       lines

@@ -20,6 +20,16 @@ pub fn Saving.holds(self, pay: Price, reference: Money) -> Bool {
   }
 }
 
+// Whether the figure is right about past prices, which is all that a day's record can dispute.
+pub fn Saving.is_borne_out(self, pay: Price, reference: Money) -> Bool {
+  claim is_true(self, pay, reference) == (result and not @is_no_reduction(pay))
+
+  if self is :was(former) { former <= reference } else { @holds(pay, reference) }
+}
+
+// A former price that isn't above what's paid fails whatever the records say.
+pub fn Saving.is_no_reduction(self, pay: Price) -> Bool { self is :was(former) and former <= pay }
+
 // What a customer takes each saving to mean, in exact arithmetic.
 pub spec fn is_true(saving: Saving, pay: Price, reference: Money) -> Bool {
   match saving {

@@ -202,6 +202,7 @@ test "a sample that's cheaper during the offer contradicts it, in a row or in an
   expect finding(stocked(planned, row)) == """
     OVERSTATED: lowest this year (unit price of all sizes)
     no price was lower in the 314 days before the offer
+    there's a lower price during the offer
     contradicted by 2027-11-12: serum-5 on tmall, as low as ¥9.9
     strongest wording: half price
     """

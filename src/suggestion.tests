@@ -84,7 +84,11 @@ test "a suggestion passes the check, and an overstatement has its dates" (
 ) {
   findings = findings_for(every_kind, sku, pay, terms, steady, spells)
   for finding in findings {
-    expect (finding.judgment.verdict is :overstated) == (finding.judgment.contradictions.size > 0)
+    // No day is to blame for a former price that's true, but isn't above what's paid.
+    is_true_former =
+      finding.judgment.grounds is :compared(:was(former), _, _, total) and former <= total
+    expect (finding.judgment.verdict is :overstated and not is_true_former)
+      == (finding.judgment.contradictions.size > 0)
     if finding.judgment.verdict is :supported { expect finding.strongest_wording is not none }
   }
 

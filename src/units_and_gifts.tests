@@ -28,6 +28,7 @@ test "one unit isn't the lowest beside two that cost less each" {
   expect judged([offer("serum-30", 200, [lowest]), several(2, 300)]) == """
     OVERSTATED: lowest this year
     no price was lower in the 314 days before the offer
+    there's a lower price during the offer
     contradicted by 2027-11-11 to 2027-11-12: serum-30 on tmall, as low as ¥150
     strongest wording: 33.3% off
     """
