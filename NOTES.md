@@ -88,6 +88,10 @@ None.
   only if the set's offer holds at least that many of the item, gifts aside, and then lowers them all.
 - If that saving is overstated, it lists each such price that's below its item's value. It lists earlier
   dates only if past prices alone would make it overstated.
+- Against a claim on several items or gifts, a product's day is listed if the claim fails at that price with
+  the others at their values. It's left out if the items together bear the claim out, each at its price that
+  day, or at its value if it had none. One that's valued by another size goes by that size's price. If that
+  would leave the claim no day before the offer, none is left out.
 - A set that's marked as a sample is still valued by what it holds.
 - Exact percentages go to a tenth. The strongest wording keeps the claim's kind and language, and otherwise
   falls back on a percentage off. For "lowest" it looks back a year, or the claim's period if longer.
@@ -103,7 +107,8 @@ None.
 - A *deal* is a wording such as "buy 1 get 1 free", "second half price" or "free gifts worth ¥200".
   - Its limit is on the whole offer's price, so four for the price of two isn't "buy 1 get 1 free".
   - If it costs too much, the offer's own price isn't listed against it. If its gifts fall short as
-    well, it lists the dates for both, each line once.
+    well, it lists the dates for both, each line once. A day before the offer that's listed for the price
+    counts as a day left, so days on which the gifts together were worth enough then stay out.
   - If it's unproven, it lists the product's missing dates, and the gifts' only if they fall short.
   - Its two amounts have to be in one unit, or it's unproven. A product with no size lacks every amount,
     and one with a size but no line counts just its own units.

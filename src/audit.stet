@@ -1,4 +1,5 @@
 // The library's entry point, which gives a verdict on each claim in a campaign.
+import time { Date }
 import ./bundles { Bundle }
 import ./calendar { Count, Window }
 import ./campaign { Campaign, Offer, Promotion, is_in_history }
@@ -9,7 +10,7 @@ import ./money { Money, Price }
 import ./savings { Saving }
 import ./spans { Contradiction, Gap }
 import ./suggestion
-import ./timeline { Entry }
+import ./timeline { Day, Entry }
 import ./valuation { Benchmark, Item, Sizes }
 import ./wording { Claim }
 
@@ -137,8 +138,16 @@ fn judge_deal(campaign: Campaign, promotion: Promotion, deal: Deal) -> Judgment 
     var against = List<Contradiction>()
     if costs_too_much { against = singles_against(campaign, promotion, deal, bundle) }
     if overstates_gifts {
+      has_other_days = against.any(run => run.from < promotion.offer.from)
+      runs = days_against(
+        campaign,
+        promotion,
+        bundle.gifts,
+        value => deal.allows_gifts(value),
+        has_other_days,
+      )
+
       // A sample may be valued by the product on offer, whose days are then listed already.
-      runs = days_against(campaign, promotion, bundle.gifts, value => deal.allows_gifts(value))
       for run in runs { against.push_unique(run) }
     }
 
@@ -193,33 +202,64 @@ fn gaps_behind(campaign: Campaign, promotion: Promotion, items: [Item]) -> List<
   })
 }
 
-// A day contradicts a claim that fails with that day's price in place of the comparison price.
-// None does if the comparison prices themselves bear the claim out.
+// A day contradicts a claim that fails with that day's price in place of a comparison price, unless
+// that day's prices together bear it out. If that leaves no day, and the claim has no others, each
+// price is taken by itself. None contradicts it if the comparison prices themselves bear it out.
 fn days_against(
   campaign: Campaign,
   promotion: Promotion,
   items: [Item],
   holds: fn(Money) -> Bool,
+  has_other_days: Bool = false,
 ) -> List<Contradiction> {
   if holds(valuation.total(items)) { return [] }
 
-  var skus = Set<Text>(), found = List<Contradiction>()
+  var timelines = Map<Text, List<Day>>()
   for item in items {
-    if item.appraisal is :valued(source) { skus.add(source.sku) }
+    :valued(source) = item.appraisal else continue
+    if timelines.has(source.sku) { continue }
+    timelines[source.sku] = valuation.lookback_days(campaign, promotion, source.sku)
   }
 
-  for sku in skus {
-    days = valuation.lookback_days(campaign, promotion, sku)
-    found += spans.contradictions(sku, days, price => not holds(total_at(items, sku, price)))
+  var borne_out = Set<Date>()
+  for at in 0..promotion.lookback.size() {
+    // A sum that's too large to hold mustn't stop the review, since no verdict rests on it.
+    together = total_at(items, sku => timelines.get(sku)?.get(at)?.price) catch _ { money.most }
+    if holds(together) { borne_out.add(promotion.lookback.date(at)) }
+  }
+
+  found = low_days(items, timelines, borne_out, holds)
+  if found.is_empty() and not has_other_days {
+    low_days(items, timelines, Set(), holds)
+  } else {
+    found
+  }
+}
+
+// Returns the days on which one product's price is too low, with the others at their values.
+fn low_days(
+  items: [Item],
+  timelines: Map<Text, List<Day>>,
+  except: Set<Date>,
+  holds: fn(Money) -> Bool,
+) -> List<Contradiction> {
+  var found = List<Contradiction>()
+  for sku, days in timelines {
+    found += spans.contradictions(sku, days.filter(day => not except.has(day.date)), price => {
+      not holds(total_at(items, other => if other == sku { price } else { none }))
+    })
   }
 
   found
 }
 
-fn total_at(items: [Item], sku: Str, price: Money) -> Money {
+// An item keeps its value if there's no price for the product that it's valued by.
+fn total_at(items: [Item], price_of: fn(Str) -> Money?) -> Money {
   var repriced = copy items
   for edit item in repriced {
-    if edit item.appraisal is :valued(source) and source.sku == sku { source.price = price }
+    if edit item.appraisal is :valued(source) and price_of(source.sku) is some(price) {
+      source.price = price
+    }
   }
 
   valuation.total(repriced)

@@ -72,3 +72,30 @@ test "if that would leave no day, each item's own low days are listed" {
     "2027-10-12 to 2027-10-31: cream-50 on tmall, as low as ¥200",
   ]
 }
+
+test "a price during the offer isn't a day before it" {
+  only = duo("¥250 off (vs. buying separately)")
+  campaign = with_records(only, seesaw + "\nserum-30,tmall,2027-11-11,2027-11-12,250,,", 300)
+  expect contradictions(campaign) == [
+    "2027-11-01 to 2027-11-10: serum-30 on tmall, as low as ¥300",
+    "2027-10-12 to 2027-10-31: cream-50 on tmall, as low as ¥200",
+    "2027-11-11 to 2027-11-12: serum-30 on tmall, as low as ¥250",
+  ]
+}
+
+test "gifts get no dates of their own back if the deal has others, for costing too much" {
+  only = giving_both(offer("duo", 501, ["free gifts worth ¥600"]))
+  var campaign = with_records(only, seesaw + "\nduo,tmall,2027-01-01,2027-11-10,500,,", 300)
+  campaign.history.read_sales(sales_header + "duo,tmall,2027-11-02,500,50,,,,everyone")
+  expect contradictions(campaign) == ["2027-10-12 to 2027-11-10: duo on tmall, as low as ¥500"]
+}
+
+test "a day's prices that are too large to add up bear a claim out" {
+  campaign = with_records(duo("worth ¥700"), """
+    serum-30,tmall,2027-01-01,2027-11-07,300,,
+    serum-30,tmall,2027-11-08,2027-11-10,50000000000000000,,
+    cream-50,tmall,2027-01-01,2027-11-07,200,,
+    cream-50,tmall,2027-11-08,2027-11-10,50000000000000000,,
+    """)
+  expect contradictions(campaign) == both_until("2027-11-07")
+}
