@@ -1,0 +1,42 @@
+#!/bin/sh
+# Checks 900 claims on never-sold samples against a million sales of their line's four full sizes.
+set -eu
+
+awk 'BEGIN {
+  split("31 28 31 30 31 30 31 31 30 31 10", days_in)
+  print "sku,channel,from,to,price,coupon,minimum_spend" > "prices.csv"
+  print "sku,channel,date,price,units,refunded,coupon,minimum_spend,audience" > "sales.csv"
+  for (p = 1; p <= 4; p++) {
+    comma = p > 1 ? "," : ""
+    ml = 10 + 20 * p
+    products = products comma sprintf("\"b%d\": {\"line\": \"serum\", \"size\": \"%dml\"},", ml, ml) \
+      sprintf("\"s%d\": {\"line\": \"serum\", \"size\": \"%dml\", \"sample\": true}", p, p)
+    printf "b%d,tmall,2027-01-01,2027-11-10,300,,\n", ml > "prices.csv"
+    for (m = 1; m <= 11; m++) for (d = 1; d <= days_in[m]; d++) for (k = 1; k <= 800; k++)
+      printf "b%d,tmall,2027-%02d-%02d,300,1,,,,everyone\n", ml, m, d > "sales.csv"
+  }
+  for (o = 0; o < 300; o++)
+    offers = offers (o ? ",\n" : "") sprintf("{\"id\": \"o%d\", \"sku\": \"b%d\", ", o, 30 + 20 * (o % 4)) \
+      "\"platform\": \"tmall\", \"from\": \"2027-11-11\", \"to\": \"2027-11-12\", \"price\": 300, " \
+      "\"gifts\": {\"s1\": 2, \"s2\": 2, \"s3\": 2, \"s4\": 2}, " \
+      "\"claims\": [\"赠品价值900元\", \"价值900元\", \"买30ml送30ml\"]}"
+  print "{\"channels\": [\"tmall\", \"jd\"], \"platforms\": {\"tmall\": {" \
+    "\"unsold_sample_percent\": 50, \"comparison\": {\"lookback_days\": 30, " \
+    "\"minimum_days\": 7, \"minimum_sales\": 20, \"basis\": \"lowest\"}}}, " \
+    "\"products\": {" products "}, \"offers\": [" offers "]}" > "campaign.json"
+}'
+
+# The limit is the time that the owner accepted, counted in seconds of CPU.
+check() {
+  code=0
+  (ulimit -t 25; exec "$PROGRAM" "$1" prices.csv "$2") > out || code=$?
+  test "$code" = 1 || { echo "$1 and $2: exit code $code, so it may have run out of time"; exit 1; }
+  test "$(tail -n 1 out)" = "0 supported, 900 overstated, 0 unproven"
+
+  # Each sample is worth half as much by the ml as the 90ml bottle, rounded down.
+  test "$(grep -c 'strongest wording: 赠品价值33.3元$' out)" = 300
+  test "$(grep -c 'strongest wording: 价值333.3元$' out)" = 300
+}
+
+check campaign.json sales.csv
+test "$(grep -c 'contradicted by 2027-10-12 to 2027-11-10: b90 on tmall, as low as ¥300$' out)" = 600
