@@ -40,3 +40,14 @@ check() {
 
 check campaign.json sales.csv
 test "$(grep -c 'contradicted by 2027-10-12 to 2027-11-10: b90 on tmall, as low as ¥300$' out)" = 600
+
+# Nor may the time depend on how alike the rows or the offers are. Here each row of a day is cheaper
+# than the last, two channels take turns, and the offers look back 270 days from 31 different dates.
+awk -F, -v OFS=, 'NR > 1 {
+  $2 = NR % 2 ? "tmall" : "jd"
+  $4 = sprintf("%.2f", 300 + (799 - (NR - 2) % 800) / 100)
+} 1' sales.csv > falling.csv
+sed -e 's/"lookback_days": 30/"lookback_days": 270/' \
+  -e 's/"unsold_sample_percent"/"other_channels": ["jd"], &/' campaign.json |
+  awk '{ sub(/"from": "2027-11-11"/, sprintf("\"from\": \"2027-10-%02d\"", 1 + NR % 31)) } 1' > varied.json
+check varied.json falling.csv
