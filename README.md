@@ -178,7 +178,7 @@ on a channel that counts.
 - **Records.** Every CSV row is passed on to be recorded, or else the file is refused. Each ordinary sale
   and each price-list row is recorded once, with its own product, channel, dates, price and kept units, and
   is never lost. Private deals, free gifts and fully refunded rows are left out. Price-list rows, offers
-  and units that a coupon made free never count as sales.
+  and units that a coupon made free never count as sales. Merging sales changes no day's price, count or gaps.
 - **Offers.** Each is judged by its own platform's rules. As a past price for a later offer, it counts at
   no more than it charges: its price less its share of each coupon that's open to everyone, divided by its
   units and rounded down. The history holds nothing else until prices and sales are added.
@@ -199,8 +199,9 @@ on a channel that counts.
   [src/suggestion.tests](src/suggestion.tests) and the deals' model compare generated campaigns with
   the setting on and off.
 - The command, its reports and its exit codes, and that nothing panics.
-- Speed: a script checks 900 claims against a million rows of sales, in about a second and 135 MB. Each
-  claim reads all of its product's rows, so that takes about 25 seconds if they're all for one product.
+- Speed: a script checks 900 claims against a million rows of sales, in about a second and 100 MB, and
+  1,200 deals, each with a sample as a gift, in about 3 seconds. Another checks 900 claims on four unsold
+  samples, whose line has all those rows, in about a second, or 3 with a lookback of 270 days.
+  A product's sales are merged by channel and day, so a claim's time grows with the days, channels,
+  sizes and price-list rows that it looks at. Those 900 take about 12 seconds if 40 channels count.
   Time also grows with the square of a run of listed days with too few sales: 5 seconds for a century.
-  The same script checks 1,200 deals, each with a sample as a gift, in about 3 seconds. Unsold samples
-  from a line that has all those rows are much slower: 900 claims took 150 seconds with four in each offer.

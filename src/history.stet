@@ -6,7 +6,7 @@ import ./coupons { Audience, paid_with_coupon }
 import ./day_set { DaySet }
 import ./invalid { Invalid }
 import ./money { Money, Price, per_unit }
-import ./timeline { Day, Entry, Evidence, Units }
+import ./timeline { Day, Entry, Evidence, Ledger, Units }
 
 // The price that anyone could pay on a channel, from one date to another, inclusive.
 pub data Listing {
@@ -91,8 +91,8 @@ data Availability { sku: Text, channel: Text, is_on_sale: Bool }
 
 pub type History {
   channels: Set<Text>,
-  entries: Map<Text, List<Entry>>,  // By SKU.
-  quotes: Map<Text, List<Quote>>,   // By SKU.
+  ledgers: Map<Text, Ledger>,      // By SKU.
+  quotes: Map<Text, List<Quote>>,  // By SKU.
   listed_days: Map<Availability, DaySet> = Map(),
   total_sales: Units = 0,  // While this fits an Int, so does any sum of sales.
 }
@@ -104,7 +104,7 @@ pub type History {
   }
 
 pub spec fn History.records(self, sku: Str) -> [Entry] {
-  if @entries.get(sku) is some(found) { found } else { [] }
+  if @ledgers.get(sku) is some(found) { found.records } else { [] }
 }
 
 pub spec fn History.evidence(self, sku: Str, channels: [Text]) -> Evidence {
@@ -144,7 +144,7 @@ pub fn History.new(skus: [Text], channels: [Text]) -> History {
 
   History {
     channels: Set.of(channels),
-    entries: Map.of(skus, sku => (sku, List<Entry>())),
+    ledgers: Map.of(skus, sku => (sku, Ledger.new())),
     quotes: Map.of(skus, sku => (sku, List<Quote>())),
   }
 }
@@ -200,7 +200,8 @@ pub fn History.add_to_days(edit self, listing: Listing, units: Count = 1) {
   @check_names(listing.sku, listing.channel)
   if listing.to < listing.from { fail Invalid { message: "it ends before it starts" } }
 
-  @record(listing.sku, Entry {
+  edit ledger = @ledgers.get(listing.sku) else panic("a SKU is checked when it's read")
+  ledger.add(Entry {
     channel: listing.channel,
     first: listing.from.day_number(),
     last: listing.to.day_number(),
@@ -284,7 +285,8 @@ pub fn History.add_sale(edit self, sale: Sale) {
   sales: Units = if price == 0 { 0 } else { kept }
   @total_sales = @total_sales.checked_add(sales)
     else fail Invalid { message: "there are too many units to count" }
-  @record(sale.sku, Entry {
+  edit ledger = @ledgers.get(sale.sku) else panic("a SKU is checked when it's read")
+  ledger.merge(Entry {
     channel: sale.channel,
     first: sale.date.day_number(),
     last: sale.date.day_number(),
@@ -294,24 +296,19 @@ pub fn History.add_sale(edit self, sale: Sale) {
 }
 
 spec fn History.knows(self, sku: Str, channel: Str) -> Bool {
-  @entries.has(sku) and @channels.has(channel)
+  @ledgers.has(sku) and @channels.has(channel)
 }
 
 // A misspelled name is refused, because skipping its record could hide a lower price.
 fn History.check_names(self, sku: Str, channel: Str) {
-  if not @entries.has(sku) { fail Invalid { message: "{sku} isn't one of the products" } }
+  if not @ledgers.has(sku) { fail Invalid { message: "{sku} isn't one of the products" } }
   if not @channels.has(channel) {
     fail Invalid { message: "{channel} isn't one of the channels" }
   }
 }
 
-fn History.record(edit self, sku: Str, take entry: Entry) {
-  edit entries = @entries.get(sku) else panic("a SKU is checked when it's read")
-  entries.push(entry)
-}
-
-fn History.entries_of(self, sku: Str) -> read List<Entry> {
-  @entries.get(sku) else panic("a SKU is checked when it's read")
+fn History.ledger(self, sku: Str) -> read Ledger {
+  @ledgers.get(sku) else panic("a SKU is checked when it's read")
 }
 
 // Adds the rows of a CSV price list. If one is refused, those before it stay added.
@@ -366,7 +363,7 @@ fn each_row<Row: csv.Csv + Owned>(source: Str, add: fn(Row) fails Invalid) {
 pub fn History.days(self, sku: Str, channels: [Text], window: Window) -> List<Day> {
   claim @evidence(sku, channels).shows(result, window)
 
-  timeline.reconstruct(@entries_of(sku), channels, window)
+  @ledger(sku).days(channels, window)
 }
 
 pub fn History.price_list(self, sku: Str) -> read List<Quote> {
@@ -379,7 +376,7 @@ pub fn History.price_list(self, sku: Str) -> read List<Quote> {
 pub fn History.was_sold_before(self, sku: Str, date: Date) -> Bool {
   claim result == @has_sale_before(sku, date)
 
-  @entries_of(sku).any(entry => entry.sales > 0 and entry.first < date.day_number())
+  @ledger(sku).has_sale_before(date.day_number())
 }
 
 pub spec fn History.has_sale_before(self, sku: Str, date: Date) -> Bool {

@@ -131,12 +131,13 @@ test "a row is refused exactly when the price list says the opposite of one of i
 ) {
   var records = History.new(["serum", "cream"], ["tmall", "jd"]), accepted = List<Row>()
   for row in rows {
-    before = records.entries
+    before = records.ledgers.map((_, ledger) => ledger.added)
     answer = refusal(() => row.add_to(edit records, as_text))
     days = List.filled_by(31, at => at + 1)
     if days.first_where(day => accepted.any(other => row.contradicts(other, day))) is some(shared) {
       expect answer.contains("{row.sku.name} on {row.channel.name}")
-      expect answer.ends_with("{january(shared)}") and records.entries == before
+      expect answer.ends_with("{january(shared)}")
+      expect records.ledgers.map((_, ledger) => ledger.added) == before
     } else {
       expect answer == "accepted"
       accepted.push(row)

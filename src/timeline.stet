@@ -3,6 +3,8 @@ import time { Date, DayNumber }
 import ./calendar { Window }
 import ./money { Money }
 
+part ledger
+
 pub type Units = Int where it >= 0
 
 // What one record says of a channel, on each day from `first` to `last`.
@@ -12,12 +14,14 @@ pub data Entry {
   last: DayNumber,
   price: Money?,  // This is after coupons, and is none if the product wasn't on sale.
   sales: Units = 0,
+  order: Int = 0,  // When its price was added. Of equal prices, the first gives a day its channel.
 }
 
 pub data Day {
   date: Date,
   price: Money? = none,
   channel: Text = "",  // Where that price was.
+  order: Int = 0,      // When it was added.
   sales: Units = 0,
   unrecorded: List<Text>,  // The channels with no record of this day, where it may have cost less.
 }
@@ -92,6 +96,8 @@ pub fn reconstruct(entries: [Entry], channels: [Text], window: Window) -> List<D
   for done, entry in entries {
     invariant every at, day in days { is_faithful(day, start + at, entries[..done], channels) }
 
+    // Dates are much quicker to compare than names.
+    if entry.last < start or entry.first >= start + days.size { continue }
     if channels.has(entry.channel) { spread(edit days, start, entry) }
   }
 
@@ -129,9 +135,10 @@ fn Day.take_in(edit self, entry: Entry) {
   @unrecorded.retain(channel => channel != entry.channel)
   @sales += entry.sales
   price = entry.price else return
-  if @price is some(lowest) and lowest <= price { return }
+  if @price is some(lowest) and (lowest, @order) <= (price, entry.order) { return }
   @price = price
   @channel = entry.channel
+  @order = entry.order
 }
 
 spec fn covers(entry: Entry, number: Int) -> Bool { entry.first <= number <= entry.last }

@@ -32,3 +32,35 @@ test "a day off sale is recorded, and a day that a channel leaves out isn't" {
   expect days.map(day => day.unrecorded.join(" ")) == ["", "jd", "tmall jd"]
   expect days.all(day => day.price is none)
 }
+
+type Channel = tmall | jd | douyin
+type DayOfMonth = Int where 5 <= it <= 6
+type Few = Int where 0 <= it <= 2
+
+data Row {
+  channel: Channel,
+  first: DayOfMonth,
+  is_long: Bool,
+  price: Few?,
+  sales: Few,
+  is_merged: Bool,
+}
+
+fn Row.entry(self) -> Entry {
+  last = if @is_long { 7 } else { Int(@first) }
+  entry(@channel.name, @first, last, @price.map(price => Money(price)), @sales)
+}
+
+test "merging records changes no day, nor which channel is named for a tied price" (
+  rows: List<Row>,
+) {
+  entries = rows.map(row => row.entry())
+  var ledger = Ledger.new()
+  for row in rows {
+    if row.is_merged { ledger.merge(row.entry()) } else { ledger.add(row.entry()) }
+  }
+
+  days = ledger.days(["tmall", "jd"], Window { first: january(5), end: january(8) })
+  expect days.map(day => Day { ..day, order: 0 }) == fifth_to_seventh(entries)
+  expect ledger.merged.size <= 12 + rows.count(row => not row.is_merged)  // There are 12 slots.
+}
