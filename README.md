@@ -153,11 +153,12 @@ it's proved that:
   than any full size of its line that was sold would make it. If such a size has no comparison price, its
   whole lookback has to be recorded, and it counts at its lowest price there. A suggestion can't get round
   this by naming a size that the claim didn't.
-- **"Lowest" (rules 4, 8 and 13).** It's overstated exactly when a day of its period was cheaper, or a
+- **"Lowest" (rules 4, 8, 13 and 17).** It's overstated exactly when a day of its period was cheaper, or a
   price-list row or another offer is cheaper during the offer. Otherwise it's supported exactly when the
   period has no missing day and has a stretch, which has to be the product's own unless it was never sold.
   Offers are compared by unit price, on just the channels and sizes that count
-  ([src/lowest_rules.stet](src/lowest_rules.stet)).
+  ([src/lowest_rules.stet](src/lowest_rules.stet)). A row of the offer's own product counts at the least
+  that each unit costs in any basket of up to as many as the offer holds.
 - **"Lowest" of all sizes (rule 10).** Another sample's prices count just as a full size's do. Its missing
   days don't, and it never supplies the stretch.
 - **Deals (rule 11).** A deal is supported exactly when it has a single price and meets its row of the
@@ -168,7 +169,7 @@ it's proved that:
   rules above hold of it too, with round figures or without. One link is **checked on every call** and not
   proved: each wording is read back as it's written, and the program panics if its meaning has changed.
 
-[src/harms.stet](src/harms.stet) proves nine consequences of these rules in terms of single records. For
+[src/harms.stet](src/harms.stet) proves ten consequences of these rules in terms of single records. For
 example, if "lowest in 30 days" is supported, no record of that product in those days has a lower price,
 on a channel that counts.
 

@@ -3,6 +3,7 @@
 part of audit
 
 import ./comparison
+import ./history { Quote }
 import ./meanwhile
 
 spec fn approves(
@@ -317,4 +318,29 @@ pub proof fn no_offer_has_a_unit_price_below_the_lowest(
   }
 
   prove other.unit_price >= promotion.unit_price
+}
+
+// Rule 17. No shopper who takes some or all of the offer's units from the price list pays less for
+// each, to the fen.
+pub proof fn no_listed_basket_costs_less_each_than_the_lowest(
+  campaign: Campaign,
+  promotion: Promotion,
+  finding: Finding,
+  period: Period,
+  scope: Scope,
+  row: Quote,
+  count: Count,
+  day: Int,
+) {
+  spec offer = promotion.offer
+
+  require approves(campaign, promotion, finding, :lowest(period, scope))
+  require campaign.history.listed(offer.sku).has(row), count <= offer.units
+  require row.channel == offer.platform or promotion.platform.other_channels.has(row.channel)
+  require offer.from.day_number() <= day <= offer.to.day_number(), row.first <= day <= row.last
+
+  claim row.bill(count) / count >= promotion.pay.units / offer.units
+
+  prove meanwhile.has_price(campaign, promotion, offer.sku, :lowest, row.unit_price(offer.units))
+  prove row.unit_price(offer.units) >= promotion.unit_price
 }
