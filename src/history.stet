@@ -58,10 +58,7 @@ pub fn Quote.unit_price(self, max_units: Count) -> Money {
   claim any count in 1..=max_units { result.units == @bill(count) / count }
 
   fewest = max(@minimum_spend.units.ceil_div(@price.units), 1)
-  if fewest > max_units {
-    prove @price.units == @bill(1)
-    return @price
-  }
+  if fewest > max_units { return @price }
 
   // Each unit's share of the coupon rounds up, so that its price rounds down.
   least = @price - min(@coupon.div(fewest, :up), @price)

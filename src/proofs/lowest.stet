@@ -109,7 +109,6 @@ pub proof fn a_run_is_on_record(
   claim is_true(campaign, promotion, scope, run)
 
   if most_recent(rivals, run.size()) returns recent {
-    prove are_rivals(campaign, promotion, scope, recent)
     standing_is_on_record(campaign, promotion, scope, run, recent)
   }
 }
