@@ -98,7 +98,17 @@ its lowest price alone during the offer, on a channel that counts. Without a com
 | free gifts worth ¥200, 赠品价值200元 | Gifts worth at least that | One single price for each unit |
 
 Any other wording is unproven, and so is a figure with a sign, an extra leading zero or more than two
-decimals. [NOTES.md](NOTES.md) has the finer rules.
+decimals. The size in a qualifier is the exception, since it's read as a product's is: "030ml", "+30ml",
+"30.000ml" and "3e1ml" all mean 30ml there. [NOTES.md](NOTES.md) has the finer rules.
+
+## Limits
+
+- A repeated sales row counts twice, so make sure that your exports don't overlap.
+- Two products of the same line and size don't share prices, except in claims that compare sizes.
+- Past coupons that could be used together have to be combined by hand, since a row has room for one.
+- An unsold sample's own listed price doesn't limit its value.
+- After a refusal, a library caller has to start from a fresh campaign, since the rows before the refused
+  one stay in its history.
 
 ## As a library
 

@@ -1,5 +1,9 @@
 # Reviews
 
+These describe the program as it was then. Their bugs have since been fixed, except for the oddly written
+size, which the owner accepts. "Lowest" now counts the coupon in the first review's first question. The
+owner has settled the other questions as the program answers them.
+
 ## 2027-01-08, of commit 1389887
 
 I found three small bugs, and no wrong price or sum. The cases start from the setup under "Cases" in the

@@ -156,3 +156,9 @@ test "a figure is understood only as we'd write it, or padded to two places, or 
     expect spellings.has(given)
   }
 }
+
+test "an oddly written size in a qualifier is read as its number" {
+  odd = each("030ml", "+30ml", "30.000ml", "3e1ml")
+  form = each("30% off (unit price vs. #)", "7折（按单价对比#）")
+  expect parse(form.replace("#", odd)) is some(found) and found == parse(form.replace("#", "30ml"))
+}
