@@ -111,6 +111,9 @@ pub fn Campaign.new(plan: Plan) -> Campaign {
   var history = History.new(plan.products.keys(), plan.channels)
   var promotions = List<Promotion>(), ids = Set<Text>()
   for offer in plan.offers {
+    // The prover finds this by itself, but only after a long search.
+    invariant every each in promotions { is_in_history(each, history) }
+
     {
       if ids.has(offer.id) { fail Invalid { message: "another offer has that id" } }
       ids.add(offer.id)
