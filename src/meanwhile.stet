@@ -11,11 +11,16 @@ pub type Reach =
   | lowest                        // Any offer, or the price list.
 
 fn Reach.takes_offer_of(self, units: Count) -> Bool {
+  claim result != (self is :separately(most) and units > most)
+
   if self is :separately(max_units) { units <= max_units } else { true }
 }
 
 // How many units may go toward the minimum spend of a coupon on the price list.
 fn Reach.basket(self, promotion: Promotion, sku: Str) -> Count {
+  claim result
+    == if self is :separately(_) or sku != promotion.offer.sku { 1 } else { promotion.offer.units }
+
   if self is :lowest and sku == promotion.offer.sku { promotion.offer.units } else { 1 }
 }
 
