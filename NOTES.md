@@ -9,28 +9,22 @@ None.
 1. A brief price rise never establishes a comparison price unless it meets the required duration and
    sales count.
 2. Advertised savings are never rounded upward.
-3. A sample that was never sold gets a value only under an explicit rule.
-4. Nothing is called the lowest price if an ordinary customer could pay less in that period, or if a
-   day of the period is missing from the records of the product or of a full size that it's compared with.
+3. A sample that was never sold gets a value only under an explicit rule. It's never valued by a dearer
+   size because a cheaper one that we've sold lacks records or sales.
+4. Nothing is called lowest if an ordinary customer could pay less by the unit, on a channel that counts,
+   in the claim's period or during the offer. That takes in offers of several units, the price list during
+   the offer for as many units as the offer holds or fewer, and for "all sizes" the samples of its line.
+   Nor is anything called lowest if a day of the period is missing from the records of the product or of a
+   full size that it's compared with.
 5. A coupon never makes a saving look larger than it is for an ordinary customer.
 6. Any wording that is suggested to us would itself pass the check.
-7. A never-sold sample is never valued by a dearer size because a cheaper one that we've sold lacks
-   records or sales.
-8. Nothing is called lowest while the price list shows it cheaper during the offer, on a channel that
-   counts.
-9. A set's saving against buying separately never counts an item above a price at which everyone can buy
+7. A set's saving against buying separately never counts an item above a price at which everyone can buy
    it alone during the offer, on a channel that counts.
-10. Nothing is called lowest of all sizes if the records show a sample of its line cheaper by unit, in the
-    claim's period or during the offer, on a channel that counts.
-11. Nothing is called free if the customer pays more than the paid units would cost at the single price.
-12. A gift never enlarges a percentage or an amount off, and never makes a price the lowest.
-13. Nothing is called lowest if an offer of several units had a lower unit price, in the claim's period or
-    during the offer, on a channel that counts.
-14. `round_figures` changes nothing but the strongest wording: no verdict, reason, price, date or exit code.
-15. A claim has a strongest wording with `round_figures` on exactly when it has one with it off.
-16. A blank line never makes two products sizes of one thing.
-17. Nothing is called lowest if the price list gives it a lower unit price during the offer, for as many
-    units as the offer holds or fewer, on a channel that counts.
+8. Nothing is called free if the customer pays more than the paid units would cost at the single price.
+9. A gift never enlarges a percentage or an amount off, and never makes a price the lowest.
+10. `round_figures` changes nothing but the strongest wording: no verdict, reason, price, date or exit code.
+    A claim has a strongest wording with it on exactly when it has one with it off.
+11. A blank line never makes two products sizes of one thing.
 
 ## Other rules
 
@@ -65,7 +59,7 @@ None.
 - An earlier offer's coupon shares are added, each from its own smallest basket. So ¥200 with 30 off 300,
   80 off 600 and 150 off 1,000 counts as ¥123.33.
 - A cheaper price-list row contradicts "lowest" on the days that it shares with the offer. On those days
-  its coupon counts only if the item alone meets the minimum spend, apart from rule 17, and a coupon above
+  its coupon counts only if the item alone meets the minimum spend, apart from rule 4, and a coupon above
   the price makes it ¥0. Each row is reported by itself, unless another offer gives the very same line.
 - Sales from an offer's first day on are ignored, and its own days need no price-list rows.
 - A "lowest" claim's period has to meet the platform's duration and sales count too. If it takes in

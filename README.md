@@ -151,7 +151,7 @@ it's proved that:
   offer's units. For a set's "worth" or saving against buying separately, they're its contents, and "worth"
   adds any gifts. Each is at its own comparison price or, where that's allowed, at another size's price,
   scaled and rounded down ([src/value_rules.stet](src/value_rules.stet)).
-- **Buying separately (rule 9).** In this kind of percentage or amount off, for a set or for several units,
+- **Buying separately (rule 7).** In this kind of percentage or amount off, for a set or for several units,
   an item counts at its lowest price during the offer if that's below its value. That takes in every
   price-list row and offer of one unit on those days, on the channels that count. For a set's item, it also
   takes in offers of up to as many units as the set's offer holds. Several sets are compared with their
@@ -159,22 +159,22 @@ it's proved that:
 - **Unsold samples (rule 3).** Every value comes from a product that was sold before the offer, and an
   unsold sample has one only under `unsold_sample_percent`. A set that's marked as a sample is still valued
   by what it holds.
-- **Which size values them (rule 7).** Unless the claim names a size, an unsold sample is worth no more
+- **Which size values them (rule 3).** Unless the claim names a size, an unsold sample is worth no more
   than any full size of its line that was sold would make it. If such a size has no comparison price, its
   whole lookback has to be recorded, and it counts at its lowest price there. A suggestion can't get round
   this by naming a size that the claim didn't.
-- **"Lowest" (rules 4, 8, 13 and 17).** It's overstated exactly when a day of its period was cheaper, or a
+- **"Lowest" (rule 4).** It's overstated exactly when a day of its period was cheaper, or a
   price-list row or another offer is cheaper during the offer. Otherwise it's supported exactly when the
   period has no missing day and has a stretch, which has to be the product's own unless it was never sold.
   Offers are compared by unit price, on just the channels and sizes that count
   ([src/lowest_rules.stet](src/lowest_rules.stet)). A row of the offer's own product counts at the least
   that each unit costs in any basket of up to as many as the offer holds.
-- **"Lowest" of all sizes (rule 10).** Another sample's prices count just as a full size's do. Its missing
+- **"Lowest" of all sizes (rule 4).** Another sample's prices count just as a full size's do. Its missing
   days don't, and it never supplies the stretch.
-- **Deals (rule 11).** A deal is supported exactly when it has a single price and meets its row of the
+- **Deals (rule 8).** A deal is supported exactly when it has a single price and meets its row of the
   table above, without rounding. It's overstated exactly when the offer lacks the units, the amount or any
   gifts, or costs too much, or its gifts all have values and fall short ([src/deals.stet](src/deals.stet)).
-- **Gifts (rule 12).** No gift is counted in a percentage, an amount off, a former price or a unit price.
+- **Gifts (rule 9).** No gift is counted in a percentage, an amount off, a former price or a unit price.
 - **Suggestions (rule 6).** A suggested wording is supported if it's checked for the same offer, so the
   rules above hold of it too, with round figures or without. One link is **checked on every call** and not
   proved: each wording is read back as it's written, and the program panics if its meaning has changed.
@@ -185,7 +185,7 @@ on a channel that counts.
 
 **Of the steps that lead up to those,** it's proved that:
 
-- **Lines (rule 16).** Every line in a catalog has something in it besides ordinary and full-width spaces.
+- **Lines (rule 11).** Every line in a catalog has something in it besides ordinary and full-width spaces.
 - **Records.** Every CSV row is passed on to be recorded, or else the file is refused. Each ordinary sale
   and each price-list row is recorded once, with its own product, channel, dates, price and kept units, and
   is never lost. Private deals, free gifts and fully refunded rows are left out. Price-list rows, offers
@@ -196,7 +196,7 @@ on a channel that counts.
 - **Coupons (rule 5).** An offer is lowered by just the coupons that are open to everyone and whose minimum
   spend it meets by itself, in their order. A past price after a coupon is its share of the smallest basket
   that could use the coupon, rounded down.
-- **Rounding (part of rule 15).** The step that rounds a suggestion never drops one or adds one, and it
+- **Rounding (part of rule 10).** The step that rounds a suggestion never drops one or adds one, and it
   changes nothing unless `round_figures` is on.
 
 **Only tested:**
@@ -206,7 +206,7 @@ on a channel that counts.
 - The contradicting and missing dates, the reasons given, and that a finding has a suggestion and it's
   the strongest of its kind. [src/model.tests](src/model.tests) checks dates and suggestions against a
   plain model, for "lowest" and "was", and [src/deal_model.tests](src/deal_model.tests) does for deals.
-- Rules 14 and 15 from end to end, and that `round_figures` gives the closest round figure.
+- Rule 10 from end to end, and that `round_figures` gives the closest round figure.
   [src/suggestion.tests](src/suggestion.tests) and the deals' model compare generated campaigns with
   the setting on and off.
 - The command, its reports and its exit codes, and that nothing panics.

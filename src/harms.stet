@@ -226,7 +226,7 @@ pub proof fn nothing_in_its_line_is_cheaper_than_the_lowest_of_all_sizes(
   lowest.a_dearer_size_is_no_cheaper(campaign, promotion, sku, seen, price)
 }
 
-// Rule 11. Whoever pays `price` for each unit that isn't called free spends at least as much. That
+// Rule 8. Whoever pays `price` for each unit that isn't called free spends at least as much. That
 // price is the comparison price, or one at which anyone can buy a unit alone during the offer.
 pub proof fn nothing_that_is_called_free_is_paid_for(
   campaign: Campaign,
@@ -267,7 +267,7 @@ pub proof fn nothing_that_is_called_free_is_paid_for(
   }
 }
 
-// Rule 12. Nothing is counted but the product or its contents, and no more of them than is sold.
+// Rule 9. Nothing is counted but the product or its contents, and no more of them than is sold.
 pub proof fn a_gift_never_enlarges_a_discount(
   campaign: Campaign,
   promotion: Promotion,
@@ -286,7 +286,7 @@ pub proof fn a_gift_never_enlarges_a_discount(
     }
 }
 
-// Rules 12 and 13, since neither offer's gifts come into it. `Campaign.new` puts each offer in the
+// Rules 4 and 9, since neither offer's gifts come into it. `Campaign.new` puts each offer in the
 // history, which never loses a record.
 pub proof fn no_offer_has_a_unit_price_below_the_lowest(
   campaign: Campaign,
@@ -320,7 +320,7 @@ pub proof fn no_offer_has_a_unit_price_below_the_lowest(
   prove other.unit_price >= promotion.unit_price
 }
 
-// Rule 17. No shopper who takes some or all of the offer's units from the price list pays less for
+// Rule 4. No shopper who takes some or all of the offer's units from the price list pays less for
 // each, to the fen.
 pub proof fn no_listed_basket_costs_less_each_than_the_lowest(
   campaign: Campaign,

@@ -30,7 +30,7 @@ pub fn strongest(campaign: Campaign, promotion: Promotion, written: Claim) -> Cl
         or (promotion.platform.round_figures and saving.rounded(promotion.pay) == best))
   }
 
-  // Rule 15. Rounding neither loses a suggestion nor adds one, and happens only if it's asked for.
+  // Rule 10. Rounding neither loses a suggestion nor adds one, and happens only if it's asked for.
   claim if succeeds {
     strongest_exact(campaign, promotion, written) returns unrounded
       and (result is none) == (unrounded is none)
