@@ -1,6 +1,7 @@
 #!/bin/sh
 # Checks 900 claims against a year of sales of 300 products on three channels, in a million rows.
 set -eu
+. "$(dirname "$0")/helpers.sh"
 
 awk 'BEGIN {
   split("tmall jd douyin", channel)
@@ -25,9 +26,7 @@ awk 'BEGIN {
     "\"products\": {" products "}, \"offers\": [" offers "]}" > "campaign.json"
 }'
 
-code=0
-"$PROGRAM" campaign.json prices.csv sales.csv > out || code=$?
-test "$code" = 1
+expect_exit 1 "$PROGRAM" campaign.json prices.csv sales.csv
 test "$(tail -n 1 out)" = "600 supported, 300 overstated, 0 unproven"
 
 # The best coupon brought the price to 370, and 190 is 48.64% less.
@@ -35,10 +34,9 @@ test "$(grep -c 'strongest wording: 48.6% off' out)" = 600
 
 # Round figures change nothing else in the report.
 sed 's/"other_channels"/"round_figures": true, &/' campaign.json > round.json
-code=0
-"$PROGRAM" round.json prices.csv sales.csv > round || code=$?
-test "$code" = 1
-sed 's/wording: 48.6% off/wording: 48% off/' out | cmp - round
+sed 's/wording: 48.6% off/wording: 48% off/' out > rounded
+expect_exit 1 "$PROGRAM" round.json prices.csv sales.csv
+cmp rounded out
 
 # The same records, with 1,200 deals on offers of three units and a gift for the price of two.
 deals='"buy 2 get 1 free", "second half price", "buy 100ml get 55ml free", "free gifts worth ¥37"'
@@ -48,7 +46,5 @@ sed -e 's/"price": 190/"price": 740, "units": 3, "gifts": {"sample": 1}/g' \
   -e 's/"other_channels"/"unsold_sample_percent": 100, &/' campaign.json > deals.json
 
 # No second unit is half price, and the sample is in the line of just three products.
-code=0
-"$PROGRAM" deals.json prices.csv sales.csv > out || code=$?
-test "$code" = 1
+expect_exit 1 "$PROGRAM" deals.json prices.csv sales.csv
 test "$(tail -n 1 out)" = "603 supported, 597 overstated, 0 unproven"

@@ -1,6 +1,7 @@
 #!/bin/sh
 # Checks 900 claims on never-sold samples against a million sales of their line's four full sizes.
 set -eu
+. "$(dirname "$0")/helpers.sh"
 
 awk 'BEGIN {
   split("31 28 31 30 31 30 31 31 30 31 10", days_in)
@@ -27,10 +28,13 @@ awk 'BEGIN {
 }'
 
 # The limit is the time that the owner accepted, counted in seconds of CPU.
+in_time() (
+  ulimit -t 25
+  exec "$@"
+)
+
 check() {
-  code=0
-  (ulimit -t 25; exec "$PROGRAM" "$1" prices.csv "$2") > out || code=$?
-  test "$code" = 1 || { echo "$1 and $2: exit code $code, so it may have run out of time"; exit 1; }
+  expect_exit 1 in_time "$PROGRAM" "$1" prices.csv "$2"
   test "$(tail -n 1 out)" = "0 supported, 900 overstated, 0 unproven"
 
   # Each sample is worth half as much by the ml as the 90ml bottle, rounded down.

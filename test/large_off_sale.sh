@@ -2,6 +2,7 @@
 # Checks a set's saving against 600,000 rows for its one bottle, latest first, which put it on sale
 # and off on alternate days. Comparing those rows pair by pair would take minutes.
 set -eu
+. "$(dirname "$0")/helpers.sh"
 
 awk 'BEGIN {
   print "sku,channel,from,to,price,coupon,minimum_spend"
@@ -30,14 +31,10 @@ cat > campaign.json <<END
 }
 END
 
-code=0
-"$PROGRAM" campaign.json prices.csv sales.csv > out || code=$?
-test "$code" = 1
+expect_exit 1 "$PROGRAM" campaign.json prices.csv sales.csv
 grep -qF 'strongest wording: 10% off (vs. buying separately)' out
 
 echo 'serum,tmall,3800-12-28,3801-12-31,,,' >> prices.csv
-code=0
-"$PROGRAM" campaign.json prices.csv sales.csv > out 2> err || code=$?
-test "$code" = 2
+expect_exit 2 "$PROGRAM" campaign.json prices.csv sales.csv
 test ! -s out
 grep -q 'serum on tmall .* 3800-12-28$' err

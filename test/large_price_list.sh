@@ -2,6 +2,7 @@
 # Checks 100 gift sets and 300 "lowest" claims against a price list with a row for every day of a
 # year, for 300 bottles on three channels.
 set -eu
+. "$(dirname "$0")/helpers.sh"
 
 awk 'function offer(sku, claim) {
   return sprintf("{\"id\": \"%s\", \"sku\": \"%s\", \"platform\": \"tmall\", ", sku, sku) \
@@ -36,9 +37,7 @@ BEGIN {
     "\"products\": {" products "}, \"offers\": [" offers "]}" > "campaign.json"
 }'
 
-code=0
-"$PROGRAM" campaign.json prices.csv sales.csv > out || code=$?
-test "$code" = 1
+expect_exit 1 "$PROGRAM" campaign.json prices.csv sales.csv
 test "$(tail -n 1 out)" = "100 supported, 200 overstated, 100 unproven"
 
 # The 75ml bottle sold too few to be called lowest, but still makes each sample worth ¥26.66.
