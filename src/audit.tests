@@ -1,9 +1,10 @@
 import ./campaign { Offer }
 import ./coupons { Coupon }
-import ./helpers { january, prices_header, refusal }
+import ./testing/helpers { january, prices_header, refusal }
 import ./history { Listing }
 import ./money { Yuan }
-import ./shop
+import ./testing/reports
+import ./testing/shop
 
 fn verdicts(campaign: Campaign) -> List<Text> {
   review(campaign)[0].findings.map(finding => {
@@ -243,7 +244,7 @@ test "lowest is supported or suggested exactly when no row is cheaper during the
   }
 
   expected = accepted.filter_map(row => row.against(jd_counts, all_sizes))
-  expect shop.gives_reason(review(campaign), "there's a lower price during the offer")
+  expect reports.gives_reason(review(campaign), "there's a lower price during the offer")
     == not expected.is_empty()
 
   for finding in review(campaign)[0].findings {

@@ -2,11 +2,8 @@
 import ./audit
 import ./campaign { Campaign, Offer }
 import ./money { Yuan }
-import ./shop { finding }
-import ./singles_day { contradictions, lowest_of_all, plan, stocked }
-import ./units_and_gifts { several }
-
-const lowest: Str = "lowest this year"
+import ./testing/november { lowest, lowest_of_all, plan, several, stocked }
+import ./testing/reports { contradictions, finding }
 
 fn beside_coupon(only: Offer, minimum_spend: Int = 500, channel: Str = "tmall") -> Campaign {
   stocked(plan([only]), "serum-30,{channel},2027-11-11,2027-11-12,300,200,{minimum_spend}")

@@ -1,4 +1,4 @@
-import ./helpers { date, january }
+import ./testing/helpers { date, january }
 
 test "a window ends on the day before the offer" {
   window = days_before(january(3), 7) else panic("it fits the calendar")

@@ -1,5 +1,5 @@
-import ./helpers { january, refusal }
-import ./shop
+import ./testing/helpers { january, refusal }
+import ./testing/shop
 
 fn refusal_after(change: fn(edit Plan)) -> Text {
   var plan = shop.plan(shop.offer("small", 100))

@@ -1,4 +1,4 @@
-import ./helpers { refusal, size }
+import ./testing/helpers { refusal, size }
 
 fn catalog(source: Str) -> Catalog { Catalog.new(json.decode_strict<Map<Text, Product>>(source)) }
 

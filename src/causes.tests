@@ -1,17 +1,6 @@
 // Cases in which an offer fails for something other than its past prices, and the reports say what.
-import csv
-import ./audit
-import ./campaign { Campaign }
-import ./helpers { prices_header, sales_header }
-import ./report
-import ./shop { finding }
-import ./singles_day { offer, plan, serum_sale, stocked }
-import ./units_and_gifts { several }
-
-// The reasons in the spreadsheet's first row.
-fn csv_reasons(campaign: Campaign) -> Text {
-  csv.rows(report.as_csv(audit.review(campaign)), ',')[1][7]
-}
+import ./testing/november { after_rise, offer, plan, serum_sale, several, stocked }
+import ./testing/reports { csv_reasons, finding }
 
 test "a former price that the records bear out has no dates against it, though it's too low" {
   campaign = stocked(plan([several(2, 300, ["原价300元"])]))
@@ -45,14 +34,7 @@ test "a former price that's just what's paid is overstated, or unproven without 
 }
 
 test "a former price below what's paid is contradicted only by days that were too low for it" {
-  var campaign = Campaign.new(plan([offer("serum-30", 400, ["was ¥350"])]))
-  campaign.history.read_prices(
-    prices_header + """
-      serum-30,tmall,2027-01-01,2027-11-07,300,,
-      serum-30,tmall,2027-11-08,2027-11-10,380,,
-      """
-  )
-  campaign.history.read_sales(sales_header + serum_sale)
+  campaign = after_rise(offer("serum-30", 400, ["was ¥350"]), 380)
   expect finding(campaign) == """
     OVERSTATED: was ¥350
     serum-30: comparison price ¥300

@@ -1,4 +1,4 @@
-import ./helpers { january }
+import ./testing/helpers { january }
 
 type Record = sold(Money, u8) | off_sale | missing
 

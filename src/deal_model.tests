@@ -2,7 +2,7 @@
 import ./audit { Finding, Verdict }
 import ./campaign { Campaign, Offer }
 import ./money { Price, Yuan }
-import ./shop
+import ./testing/shop
 
 type Few = Int where 0 <= it <= 2
 type Units = Int where 1 <= it <= 4

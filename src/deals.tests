@@ -1,12 +1,13 @@
 // Cases from the Singles' Day campaign, for each kind of deal.
-import ./campaign { Campaign, Offer, Plan }
+import ./campaign { Offer, Plan }
 import ./catalog { Product }
-import ./helpers { prices_header, sales_header, size }
-import ./shop { finding }
-import ./singles_day { contradictions, offer, plan, serum_sale, stocked }
-import ./units_and_gifts {
-  judged, judged_with_samples_at_half, pair_for_300, several, with_gifts, with_six_samples,
+import ./testing/helpers { size }
+import ./testing/november {
+  after_rise, cream_sale, judged, judged_with_samples_at_half, offer, pair_for_300, plan,
+  sample_sold, serum_sale, several, stocked, with_gifts, with_six_samples,
 }
+import ./testing/reports { contradictions, finding }
+import ./testing/shop
 
 test "two for the price of one is buy 1 get 1 free, and no more" {
   expect judged([pair_for_300("买一送一")]) == """
@@ -32,20 +33,8 @@ test "a unit that costs one fen isn't free" {
     """
 }
 
-fn after_a_rise(claim_text: Str) -> Text {
-  var campaign = Campaign.new(plan([several(2, 400, [claim_text])]))
-  campaign.history.read_sales(sales_header + serum_sale)
-  campaign.history.read_prices(
-    prices_header + """
-      serum-30,tmall,2027-01-01,2027-11-07,300,,
-      serum-30,tmall,2027-11-08,2027-11-10,400,,
-      """
-  )
-  finding(campaign)
-}
-
 test "a brief rise doesn't pay for the free unit" {
-  expect after_a_rise("buy 1 get 1 free") == """
+  expect finding(after_rise(several(2, 400, ["buy 1 get 1 free"]))) == """
     OVERSTATED: buy 1 get 1 free
     serum-30: comparison price ¥300
     single price ¥300, at which the offer costs too much
@@ -53,7 +42,7 @@ test "a brief rise doesn't pay for the free unit" {
     strongest wording: 33.3% off
     """
 
-  second = after_a_rise("第二件半价")
+  second = finding(after_rise(several(2, 400, ["第二件半价"])))
   expect second.starts_with("SUPPORTED") and second.ends_with("wording: 第二件3.34折")
 }
 
@@ -166,7 +155,6 @@ test "gifts aren't free if the price has gone up for them" {
 }
 
 test "gifts with a value need a single price to be free, but not to fall short" {
-  cream_sale = "cream-50,tmall,2027-11-02,200,50,,,,everyone"
   planned = with_cream("free gifts worth ¥200")
   expect finding(stocked(planned)).starts_with("SUPPORTED")
   expect finding(stocked(planned, sales: cream_sale)).starts_with("UNPROVEN")
@@ -177,7 +165,7 @@ test "gifts with a value need a single price to be free, but not to fall short" 
 test "a gift with no value matters only if the others fall short" {
   (worth, verdict) = each(("200", "SUPPORTED"), ("200.01", "UNPROVEN"))
   both = with_gifts(with_six_samples("free gifts worth ¥{worth}"), 1, "cream-50")
-  found = finding(stocked(plan([both]), sales: singles_day.sample_sold))
+  found = finding(stocked(plan([both]), sales: sample_sold))
   expect found.starts_with(verdict) and found.ends_with("wording: free gifts worth ¥200")
   expect found.contains("no record for 2027-10-12 to 2027-11-10: serum-5")
     == (verdict == "UNPROVEN")

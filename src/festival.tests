@@ -2,9 +2,10 @@
 import ./campaign { Campaign, Offer, Plan, Platform }
 import ./catalog { Product }
 import ./comparison { Rule }
-import ./helpers { date, prices_header, sales_header, size }
+import ./testing/helpers { date, prices_header, sales_header, size }
 import ./money { Price }
-import ./shop { finding }
+import ./testing/reports { finding }
+import ./testing/shop
 
 fn plan(sku: Str, price: Price, claim_text: Str) -> Plan {
   rule = Rule { lookback_days: 30, minimum_days: 7, minimum_sales: 20, basis: :lowest }

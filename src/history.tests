@@ -1,4 +1,4 @@
-import ./helpers { january, prices_header, refusal, sales_header }
+import ./testing/helpers { january, prices_header, refusal, sales_header }
 
 fn history(prices: Str, sales: Str) -> History {
   var records = History.new(["serum"], ["tmall"])

@@ -5,10 +5,10 @@ import ./calendar { Count }
 import ./campaign { Campaign, Offer }
 import ./catalog { Product }
 import ./comparison { Basis }
-import ./helpers { january }
+import ./testing/helpers { january }
 import ./history { Listing }
 import ./money { Yuan }
-import ./shop
+import ./testing/shop
 import ./valuation { Item }
 
 type Step = Int where 1 <= it <= 4  // A price, in steps of ¥300.

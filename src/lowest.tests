@@ -1,4 +1,4 @@
-import ./helpers { january, size }
+import ./testing/helpers { january, size }
 
 const one_sale = Rule { lookback_days: 7, minimum_days: 1, minimum_sales: 1, basis: :highest }
 

@@ -1,7 +1,7 @@
 // These tests run the real main on a simulated machine.
 import tasks
 import server/scenarios { CommandResult, run_command, start_command, write_file }
-import ./helpers { prices_header, sales_header }
+import ./testing/helpers { prices_header, sales_header }
 
 const example_campaign: [u8] = embed "../example/campaign.json"
 const example_prices: [u8] = embed "../example/prices.csv"

@@ -1,4 +1,4 @@
-import ./helpers { size }
+import ./testing/helpers { size }
 
 test "sizes are read as people write them" {
   expect "{size("1.50 mL")}" == "1.5ml"

@@ -4,8 +4,9 @@ import time { Date }
 import ./audit { Finding, Review }
 import ./campaign { Campaign, Offer }
 import ./comparison { Rule }
-import ./helpers { date, prices_header, sales_header }
-import ./shop
+import ./testing/helpers { date, prices_header, sales_header }
+import ./testing/reports
+import ./testing/shop
 
 // Days count from 28 December. The small bottle is on offer at ¥10 for each ml.
 const new_year = 4
@@ -88,7 +89,7 @@ fn World.review(self, claim_text: Str) -> List<Review> {
 fn World.finding(self, claim_text: Str) -> Finding { @review(claim_text)[0].findings[0] }
 
 fn World.gives_reason(self, claim_text: Str, reason: Str) -> Bool {
-  shop.gives_reason(@review(claim_text), reason)
+  reports.gives_reason(@review(claim_text), reason)
 }
 
 fn World.channels(self) -> List<Channel> {

@@ -1,5 +1,5 @@
 import ./campaign { Campaign }
-import ./shop
+import ./testing/shop
 
 fn reviews() -> List<Review> {
   var plan = shop.plan(shop.offer("set", 200, ["价值400元", "lowest this year", "=1\u{1b}"]))

@@ -3,12 +3,14 @@ import ./audit
 import ./campaign { Offer, Plan, Platform }
 import ./catalog { Product }
 import ./coupons { Coupon }
-import ./helpers { size }
 import ./money { Price }
 import ./report
-import ./shop { finding }
-import ./singles_day { offer, plan, serum_sale, stocked }
-import ./units_and_gifts { several, with_gifts, with_six_samples }
+import ./testing/helpers { size }
+import ./testing/november {
+  offer, plan, serum_sale, several, stocked, with_gifts, with_six_samples,
+}
+import ./testing/reports { finding }
+import ./testing/shop
 
 fn rounding(offers: [Offer]) -> Plan {
   var planned = plan(offers)

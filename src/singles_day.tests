@@ -1,50 +1,12 @@
 // Cases from a campaign in which a set's items, and a sample, can also be bought by themselves.
-import ./campaign { Campaign, Offer, Plan, Platform }
+import ./campaign { Campaign, Offer, Plan }
 import ./catalog { Product }
-import ./comparison { Rule }
-import ./helpers { date, prices_header, refusal, sales_header, size }
-import ./money { Price }
-import ./shop { finding }
-
-pub fn offer(sku: Str, price: Price, claims: [Text] = []) -> Offer {
-  from = date("2027-11-11")
-  to = date("2027-11-12")
-  Offer { id: sku, sku, platform: "tmall", from, to, price, claims }
+import ./testing/helpers { date, refusal, size }
+import ./testing/november {
+  forty_off, lowest_of_all, offer, plan, sample_sold, serum_sale, stocked, usual_sales,
 }
-
-pub fn plan(offers: [Offer]) -> Plan {
-  rule = Rule { lookback_days: 30, minimum_days: 7, minimum_sales: 20, basis: :lowest }
-  Plan {
-    channels: ["tmall", "jd"],
-    platforms: Map.of_pairs([("tmall", Platform { comparison: rule })]),
-    products: Map.of_pairs([
-      ("serum-30", Product { line: "serum", size: size("30ml") }),
-      ("serum-5", Product { line: "serum", size: size("5ml"), is_sample: true }),
-      ("cream-50", Product { line: "cream", size: size("50g") }),
-      ("duo", Product { contents: Map.of_pairs([("serum-30", 1), ("cream-50", 1)]) }),
-      ("twin", Product { contents: Map.of_pairs([("serum-30", 2)]) }),
-    ]),
-    offers,
-  }
-}
-
-pub const serum_sale: Str = "serum-30,tmall,2027-11-02,300,50,,,,everyone\n"
-const usual_sales: Text = serum_sale + "cream-50,tmall,2027-11-02,200,50,,,,everyone\n"
-
-pub fn stocked(planned: Plan, more_prices: Str = "", sales: Str = usual_sales) -> Campaign {
-  var campaign = Campaign.new(planned)
-  campaign.history.read_prices(
-    prices_header + """
-      serum-30,tmall,2027-01-01,2027-11-10,300,,
-      cream-50,tmall,2027-01-01,2027-11-10,200,,
-      {more_prices}
-      """
-  )
-  campaign.history.read_sales(sales_header + sales)
-  campaign
-}
-
-pub const forty_off: Str = "40% off (vs. buying separately)"
+import ./testing/reports { contradictions, finding }
+import ./testing/shop
 
 fn duo_beside_serum(claim_text: Str) -> Plan {
   plan([offer("duo", 300, [claim_text]), offer("serum-30", 150)])
@@ -116,10 +78,6 @@ test "being on offer doesn't give an item a value" {
     """
 }
 
-pub fn contradictions(campaign: Campaign) -> List<Text> {
-  finding(campaign).lines().filter_map(line => "{try line.strip_prefix("contradicted by ")}")
-}
-
 test "a saving that past prices contradict keeps those dates, and gains each cheaper price once" {
   rows = """
     serum-30,tmall,2027-11-11,2027-11-12,150,,
@@ -163,13 +121,9 @@ test "a product that isn't a set is compared with its past price, even against b
     """
 }
 
-pub const lowest_of_all: Str = "lowest this year (unit price of all sizes)"
-
 fn serum_alone(claim_text: Str = lowest_of_all) -> Plan {
   plan([offer("serum-30", 150, [claim_text])])
 }
-
-pub const sample_sold: Text = usual_sales + "serum-5,tmall,2027-10-01,9.90,3,,,,everyone"
 
 test "a bottle isn't the lowest of all sizes if its sample sold for less by unit" {
   expect finding(stocked(serum_alone(), sales: sample_sold)) == """

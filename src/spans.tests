@@ -1,4 +1,4 @@
-import ./helpers { january }
+import ./testing/helpers { january }
 
 fn day(number: Int, price: Money, channel: Str, unrecorded: [Text] = []) -> Day {
   Day { date: january(number), price, channel, unrecorded }

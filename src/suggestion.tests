@@ -1,9 +1,9 @@
 import ./audit
 import ./comparison { Basis }
-import ./helpers { date, january }
+import ./testing/helpers { date, january }
 import ./history { Listing }
 import ./money { Price, Yuan }
-import ./shop
+import ./testing/shop
 
 fn suggestions(campaign: Campaign) -> List<Text> {
   audit.review(campaign)[0].findings.map(finding => finding.strongest_wording else "none")

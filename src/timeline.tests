@@ -1,4 +1,4 @@
-import ./helpers { january }
+import ./testing/helpers { january }
 
 fn entry(channel: Str, first: Int, last: Int, price: Money?, sales: Units = 0) -> Entry {
   Entry {

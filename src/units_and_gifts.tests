@@ -1,23 +1,12 @@
 // Cases from the Singles' Day campaign, with offers of several units and offers with gifts.
-import ./calendar { Count }
 import ./campaign { Offer }
 import ./coupons { Coupon }
-import ./helpers { date, refusal }
-import ./money { Price }
-import ./shop { finding }
-import ./singles_day { contradictions, forty_off, lowest_of_all, offer, plan, stocked }
-
-pub fn several(units: Count, price: Price, claims: [Text] = [], sku: Str = "serum-30") -> Offer {
-  Offer { ..offer(sku, price, claims), id: "{units} of {sku}", units }
+import ./testing/helpers { refusal }
+import ./testing/november {
+  earlier, forty_off, judged, judged_with_samples_at_half, lowest, lowest_of_all, offer,
+  pair_for_300, plan, several, stocked, with_gifts, with_six_samples,
 }
-
-pub fn judged(offers: [Offer]) -> Text { finding(stocked(plan(offers))) }
-
-fn earlier(planned: Offer) -> Offer {
-  Offer { ..planned, id: "earlier", from: date("2027-11-05"), to: date("2027-11-06") }
-}
-
-const lowest: Str = "lowest this year"
+import ./testing/reports { contradictions }
 
 test "several units are the lowest by their unit price" {
   expect judged([several(2, each(300, 600, 600.01), [lowest])]).starts_with("SUPPORTED")
@@ -70,12 +59,6 @@ test "lowest of all sizes goes by the unit prices of both offers" {
     == ["2027-11-11 to 2027-11-12: serum-5 on tmall, as low as ¥24.99"]
 }
 
-// Two for ¥300, with or without a coupon.
-pub fn pair_for_300(claim_text: Str) -> Offer {
-  coupon = Coupon { amount: 30, minimum_spend: 320, audience: :everyone }
-  each(several(2, 300, [claim_text]), Offer { ..several(2, 330, [claim_text]), coupons: [coupon] })
-}
-
 test "a saving speaks of all the units together" {
   claim_text = each("half price", "¥300 off", "was ¥600", "worth ¥600", lowest)
   found = judged([pair_for_300(claim_text)])
@@ -108,23 +91,6 @@ test "two units lower an item of a set only if the set's offer holds at least tw
 test "too many units to value are refused" {
   huge = several(Int.max_value(), 300, [forty_off], each("serum-30", "twin"))
   expect refusal(() => judged([huge])) == "offer {huge.id}: a value is too large to work out"
-}
-
-pub fn with_gifts(planned: Offer, count: Count, sku: Str) -> Offer {
-  var given = planned
-  given.gifts[sku] = count
-  given
-}
-
-pub fn judged_with_samples_at_half(offers: [Offer]) -> Text {
-  var planned = plan(offers)
-  shop.tmall(edit planned).unsold_sample_percent = 50
-  shop.tmall(edit planned).compares_sizes = true
-  finding(stocked(planned))
-}
-
-pub fn with_six_samples(claim_text: Str, price: Price = 300) -> Offer {
-  with_gifts(offer("serum-30", price, [claim_text]), 6, "serum-5")
 }
 
 test "what an offer is worth takes in its gifts, if they have a value" {

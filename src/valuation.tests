@@ -1,10 +1,10 @@
 import ./campaign { Platform }
 import ./comparison { Basis }
-import ./helpers { january, size }
+import ./testing/helpers { january, size }
 import ./history { Listing }
 import ./invalid { Invalid }
 import ./money { Yuan }
-import ./shop
+import ./testing/shop
 
 // The small bottle has sold at ¥10 for each ml, and the large one at ¥8.
 fn offering(sku: Str, rules: fn(edit Platform)) -> Campaign {

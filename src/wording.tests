@@ -1,4 +1,4 @@
-import ./helpers { size }
+import ./testing/helpers { size }
 
 test "each claim has its words in both languages" {
   (meaning, english, chinese) = each(

@@ -1,13 +1,11 @@
 // A small shop for tests. Its offers start on 11 January 2027, and its platform looks back to New
 // Year's Day for a price that held for three days and five sales.
-import ./audit { Review }
-import ./campaign { Campaign, Offer, Plan, Platform }
-import ./catalog { Product }
-import ./comparison { Rule }
+import ../campaign { Campaign, Offer, Plan, Platform }
+import ../catalog { Product }
+import ../comparison { Rule }
+import ../history { Sale }
+import ../money { Price }
 import ./helpers { january, size }
-import ./history { Sale }
-import ./money { Price }
-import ./report
 
 pub fn offer(sku: Str, price: Price, claims: [Text] = []) -> Offer {
   Offer { id: "sale", sku, platform: "tmall", from: january(11), to: january(12), price, claims }
@@ -50,17 +48,4 @@ pub fn sell(
       audience: :everyone,
     })
   }
-}
-
-// What the report says about the first offer's claim.
-pub fn finding(campaign: Campaign) -> Text {
-  text = report.as_text(audit.review(campaign)[..1])
-  text.lines().filter(line => line.starts_with(" ")).map(line => line.trim()).join("\n")
-}
-
-// Whether the reports give this reason. They have to agree.
-pub fn gives_reason(reviews: [Review], reason: Str) -> Bool {
-  is_given = report.as_text(reviews).contains(reason)
-  expect report.as_csv(reviews).contains(reason) == is_given
-  is_given
 }

@@ -1,5 +1,5 @@
 import time { Date }
-import ./measure { Measure }
+import ../measure { Measure }
 
 pub fn date(text: Str) -> Date { Date.read(text) else panic("not a date") }
 
