@@ -1,149 +1,114 @@
 // Cases from a campaign for 11 and 12 November, from its records to its report.
-import ./campaign { Campaign, Offer, Plan, Platform }
-import ./catalog { Product }
-import ./comparison { Rule }
-import ./testing/helpers { date, prices_header, sales_header, size }
-import ./money { Price }
+import ./testing/helpers { prices_header, sales_header }
+import ./testing/november { Bottle, offer, serum_30, serum_75, two_bottle_plan, with_bottles }
 import ./testing/reports { finding }
 import ./testing/shop
 
-fn plan(sku: Str, price: Price, claim_text: Str) -> Plan {
-  rule = Rule { lookback_days: 30, minimum_days: 7, minimum_sales: 20, basis: :lowest }
-  from = date("2027-11-11")
-  to = date("2027-11-12")
-  Plan {
-    channels: ["tmall", "jd"],
-    platforms: Map.of_pairs([("tmall", Platform { comparison: rule, unsold_sample_percent: 100 })]),
-    products: Map.of_pairs([
-      ("s5", Product { line: "serum", size: size("5ml"), is_sample: true }),
-      ("s30", Product { line: "serum", size: size("30ml") }),
-      ("s75", Product { line: "serum", size: size("75ml") }),
-      ("set", Product { contents: Map.of_pairs([("s30", 1), ("s5", 6)]) }),
-    ]),
-    offers: [Offer { id: "sale", sku, platform: "tmall", from, to, price, claims: [claim_text] }],
-  }
+fn gift_set(bottles: [Bottle]) -> Text {
+  finding(with_bottles(two_bottle_plan(offer("sampler", 300, ["worth ¥600"])), bottles))
 }
-
-// A bottle that's listed on tmall from New Year's Day, and sold there on 2 November.
-data Bottle { sku: Text, price: Int, until: Text = "2027-11-10", units: Int = 50 }
-
-const s30 = Bottle { sku: "s30", price: 300 }
-const s75 = Bottle { sku: "s75", price: 450 }
-
-fn stocked(planned: Plan, bottles: [Bottle]) -> Campaign {
-  var campaign = Campaign.new(planned)
-  for each in bottles {
-    listing = "{each.sku},tmall,2027-01-01,{each.until},{each.price},,"
-    sale = "{each.sku},tmall,2027-11-02,{each.price},{each.units},,,,everyone"
-    campaign.history.read_prices(prices_header + listing)
-    campaign.history.read_sales(sales_header + sale)
-  }
-
-  campaign
-}
-
-fn gift_set(bottles: [Bottle]) -> Text { finding(stocked(plan("set", 300, "worth ¥600"), bottles)) }
 
 test "a sample has no value while a bottle that we've sold has a day missing" {
-  expect gift_set([s30, Bottle { ..s75, until: "2027-11-09", units: each(50, 19) }]) == """
-    UNPROVEN: worth ¥600
-    s30: comparison price ¥300
-    6 x s5: no value, as records are missing
-    compared with ¥300
-    no record for 2027-11-10: s75 on tmall
-    strongest wording: worth ¥300
-    """
+  expect gift_set([serum_30, Bottle { ..serum_75, until: "2027-11-09", units: each(50, 19) }])
+    == """
+      UNPROVEN: worth ¥600
+      serum-30: comparison price ¥300
+      6 x serum-5: no value, as records are missing
+      compared with ¥300
+      no record for 2027-11-10: serum-75 on tmall
+      strongest wording: worth ¥300
+      """
 }
 
 test "a cheaper bottle sets a sample's value, however few it sold" {
-  expect gift_set([s30, Bottle { ..s75, units: each(50, 19) }]) == """
+  expect gift_set([serum_30, Bottle { ..serum_75, units: each(50, 19) }]) == """
     OVERSTATED: worth ¥600
-    s30: comparison price ¥300
-    6 x s5: 5ml at the unit price of s75 (¥450 for 75ml)
+    serum-30: comparison price ¥300
+    6 x serum-5: 5ml at the unit price of serum-75 (¥450 for 75ml)
     compared with ¥480
-    contradicted by 2027-10-12 to 2027-11-10: s30 on tmall, as low as ¥300
-    contradicted by 2027-10-12 to 2027-11-10: s75 on tmall, as low as ¥450
+    contradicted by 2027-10-12 to 2027-11-10: serum-30 on tmall, as low as ¥300
+    contradicted by 2027-10-12 to 2027-11-10: serum-75 on tmall, as low as ¥450
     strongest wording: worth ¥480
     """
 }
 
 test "a bottle that's no cheaper, or was never sold, leaves a sample's value alone" {
   others: List<Bottle> = each(
-    [Bottle { ..s75, price: 900, units: 19 }],
-    [Bottle { ..s75, price: 750, units: 19 }],
-    [Bottle { ..s75, units: 0 }],
+    [Bottle { ..serum_75, price: 900, units: 19 }],
+    [Bottle { ..serum_75, price: 750, units: 19 }],
+    [Bottle { ..serum_75, units: 0 }],
     [],
   )
-  expect gift_set(others + [s30]) == """
+  expect gift_set(others + [serum_30]) == """
     SUPPORTED: worth ¥600
-    s30: comparison price ¥300
-    6 x s5: 5ml at the unit price of s30 (¥300 for 30ml)
+    serum-30: comparison price ¥300
+    6 x serum-5: 5ml at the unit price of serum-30 (¥300 for 30ml)
     compared with ¥600
     strongest wording: worth ¥600
     """
 }
 
 test "a sample has no value unless some bottle has a comparison price" {
-  expect gift_set([Bottle { ..s30, units: 19 }, Bottle { ..s75, units: 19 }]) == """
+  expect gift_set([Bottle { ..serum_30, units: 19 }, Bottle { ..serum_75, units: 19 }]) == """
     UNPROVEN: worth ¥600
-    s30: no value, as no price held for 7 days and 20 sales
-    6 x s5: no value, as no full size to compare it with has a comparison price
+    serum-30: no value, as no price held for 7 days and 20 sales
+    6 x serum-5: no value, as no full size to compare it with has a comparison price
     strongest wording: none
     """
 }
 
 test "a bottle's missing days are listed once, however many items they leave without a value" {
-  bottles = [Bottle { ..s30, until: "2027-11-08" }, Bottle { ..s75, until: "2027-11-09" }]
+  bottles = [Bottle { ..serum_30, until: "2027-11-08" }, Bottle { ..serum_75, until: "2027-11-09" }]
   expect gift_set(bottles) == """
     UNPROVEN: worth ¥600
-    s30: no value, as records are missing
-    6 x s5: no value, as records are missing
-    no record for 2027-11-09 to 2027-11-10: s30 on tmall
-    no record for 2027-11-10: s75 on tmall
+    serum-30: no value, as records are missing
+    6 x serum-5: no value, as records are missing
+    no record for 2027-11-09 to 2027-11-10: serum-30 on tmall
+    no record for 2027-11-10: serum-75 on tmall
     strongest wording: none
     """
 }
 
 fn sample_alone(claim_text: Str, large: Bottle) -> Text {
-  var planned = plan("s5", 25, claim_text)
+  var planned = two_bottle_plan(offer("serum-5", 25, [claim_text]))
   shop.tmall(edit planned).compares_sizes = true
-  finding(stocked(planned, [s30, large]))
+  finding(with_bottles(planned, [serum_30, large]))
 }
 
 test "a claim that names a size goes by that size's comparison price alone" {
-  thin = each(Bottle { ..s75, units: 19 }, Bottle { ..s75, until: "2027-11-09" })
+  thin = each(Bottle { ..serum_75, units: 19 }, Bottle { ..serum_75, until: "2027-11-09" })
   expect sample_alone("half price (unit price vs. 30ml)", thin).starts_with("SUPPORTED")
   expect sample_alone("10% off (unit price vs. 75ml)", thin) == """
     UNPROVEN: 10% off (unit price vs. 75ml)
-    s5: no value, as no full size to compare it with has a comparison price
+    serum-5: no value, as no full size to compare it with has a comparison price
     strongest wording: none
     """
 }
 
 test "thin records don't get a dearer size suggested for a sample" {
-  thin = each(Bottle { ..s75, units: 19 }, Bottle { ..s75, until: "2027-11-09" })
+  thin = each(Bottle { ..serum_75, units: 19 }, Bottle { ..serum_75, until: "2027-11-09" })
   text = each("half price", "10% off (unit price vs. 75ml)", "10% off (unit price vs. 1ml)")
-  expect sample_alone(text, s75).ends_with("wording: 16.6% off (unit price vs. 75ml)")
+  expect sample_alone(text, serum_75).ends_with("wording: 16.6% off (unit price vs. 75ml)")
   expect sample_alone(text, thin).ends_with("wording: none")
 }
 
-// s30 is offered at ¥150, and jd counts as well. These rows are added to the price list.
+// serum-30 is offered at ¥150, and jd counts as well. These rows are added to the price list.
 fn lowest_beside(rows: Str) -> Text {
-  var planned = plan("s30", 150, "lowest this year")
+  var planned = two_bottle_plan(offer("serum-30", 150, ["lowest this year"]))
   shop.tmall(edit planned).other_channels = ["jd"]
-  var campaign = stocked(planned, [s30, s75])
-  campaign.history.read_prices("{prices_header}s30,jd,2027-01-01,2027-11-10,300,,\n{rows}")
+  var campaign = with_bottles(planned, [serum_30, serum_75])
+  campaign.history.read_prices("{prices_header}serum-30,jd,2027-01-01,2027-11-10,300,,\n{rows}")
   finding(campaign)
 }
 
 test "an offer isn't the lowest while the price list has it cheaper" {
   (row, contradiction) = each(
-    ("2027-11-12,2027-11-20,99,,", "2027-11-12: s30 on jd, as low as ¥99"),
-    ("2027-11-11,2027-11-12,160,20,", "2027-11-11 to 2027-11-12: s30 on jd, as low as ¥140"),
-    ("2027-11-11,2027-11-11,160,20,160", "2027-11-11: s30 on jd, as low as ¥140"),
-    ("2027-11-11,2027-11-11,160,200,", "2027-11-11: s30 on jd, as low as ¥0"),
+    ("2027-11-12,2027-11-20,99,,", "2027-11-12: serum-30 on jd, as low as ¥99"),
+    ("2027-11-11,2027-11-12,160,20,", "2027-11-11 to 2027-11-12: serum-30 on jd, as low as ¥140"),
+    ("2027-11-11,2027-11-11,160,20,160", "2027-11-11: serum-30 on jd, as low as ¥140"),
+    ("2027-11-11,2027-11-11,160,200,", "2027-11-11: serum-30 on jd, as low as ¥0"),
   )
-  expect lowest_beside("s30,jd,{row}") == """
+  expect lowest_beside("serum-30,jd,{row}") == """
     OVERSTATED: lowest this year
     no price was lower in the 314 days before the offer
     there's a lower price during the offer
@@ -159,7 +124,7 @@ test "a row that's later, no cheaper, off sale or needs a fuller basket doesn't 
     "2027-11-11,2027-11-12,,,",
     "2027-11-11,2027-11-12,160,50,300",
   )
-  expect lowest_beside("s30,jd,{row}") == """
+  expect lowest_beside("serum-30,jd,{row}") == """
     SUPPORTED: lowest this year
     no price was lower in the 314 days before the offer
     strongest wording: lowest this year
@@ -168,25 +133,25 @@ test "a row that's later, no cheaper, off sale or needs a fuller basket doesn't 
 
 test "a sample that a coupon made free hasn't been sold" {
   terms = each("0,1,,,", "9.90,1,,9.90,", "9.90,1,,10,")
-  var planned = plan("s5", 25, "worth ¥50 (unit price vs. 30ml)")
+  var planned = two_bottle_plan(offer("serum-5", 25, ["worth ¥50 (unit price vs. 30ml)"]))
   shop.tmall(edit planned).compares_sizes = true
   shop.tmall(edit planned).unsold_sample_percent = none
-  var campaign = stocked(planned, [s30])
-  campaign.history.read_sales("{sales_header}s5,tmall,2027-03-01,{terms},everyone")
+  var campaign = with_bottles(planned, [serum_30])
+  campaign.history.read_sales("{sales_header}serum-5,tmall,2027-03-01,{terms},everyone")
   expect finding(campaign) == """
     UNPROVEN: worth ¥50 (unit price vs. 30ml)
-    s5: no value, as it's a sample that was never sold, and the platform has no rule for those
+    serum-5: no value, as it's a sample that was never sold, and the platform has no rule for those
     strongest wording: none
     """
 }
 
 test "another bottle's sales don't make a rise that sold nothing a period to be lowest in" {
-  var campaign = stocked(plan("s30", 170, "lowest in 7 days (unit price of all sizes)"), [
-    Bottle { ..s30, price: 150, until: "2027-11-03" },
-    s75,
-  ])
-  campaign.history.read_prices(prices_header + "s30,tmall,2027-11-04,2027-11-10,399,,")
-  campaign.history.read_sales(sales_header + "s75,tmall,2027-11-05,450,50,,,,everyone")
+  var campaign = with_bottles(
+    two_bottle_plan(offer("serum-30", 170, ["lowest in 7 days (unit price of all sizes)"])),
+    [Bottle { ..serum_30, price: 150, until: "2027-11-03" }, serum_75],
+  )
+  campaign.history.read_prices(prices_header + "serum-30,tmall,2027-11-04,2027-11-10,399,,")
+  campaign.history.read_sales(sales_header + "serum-75,tmall,2027-11-05,450,50,,,,everyone")
   expect finding(campaign) == """
     UNPROVEN: lowest in 7 days (unit price of all sizes)
     no price held for 7 days and 20 sales in the 7 days before the offer
@@ -196,6 +161,7 @@ test "another bottle's sales don't make a rise that sold nothing a period to be 
 
 test "only a size that was never sold may rely on another's sales to be lowest of all sizes" {
   (units, verdict) = each((0, "SUPPORTED"), (1, "UNPROVEN"), (19, "UNPROVEN"), (20, "SUPPORTED"))
-  planned = plan("s75", 400, "lowest this year (unit price of all sizes)")
-  expect finding(stocked(planned, [s30, Bottle { ..s75, units }])).starts_with(verdict)
+  planned = two_bottle_plan(offer("serum-75", 400, ["lowest this year (unit price of all sizes)"]))
+  expect finding(with_bottles(planned, [serum_30, Bottle { ..serum_75, units }]))
+    .starts_with(verdict)
 }

@@ -102,3 +102,28 @@ pub fn judged_with_samples_at_half(offers: [Offer]) -> Text {
   shop.tmall(edit planned).compares_sizes = true
   finding(stocked(planned))
 }
+
+// The serum comes in 75ml too, the sampler is serum-30 with six samples, and tmall values unsold
+// samples in full.
+pub fn two_bottle_plan(only: Offer) -> Plan {
+  var planned = plan([only])
+  planned.products["serum-75"] = Product { line: "serum", size: size("75ml") }
+  planned.products["sampler"] = Product {
+    contents: Map.of_pairs([("serum-30", 1), ("serum-5", 6)]),
+  }
+
+  shop.tmall(edit planned).unsold_sample_percent = 100
+  planned
+}
+
+// A bottle that's listed on tmall from New Year's Day, and sold there on 2 November.
+pub data Bottle { sku: Text, price: Int, until: Text = "2027-11-10", units: Int = 50 }
+
+pub const serum_30 = Bottle { sku: "serum-30", price: 300 }
+pub const serum_75 = Bottle { sku: "serum-75", price: 450 }
+
+pub fn with_bottles(planned: Plan, bottles: [Bottle]) -> Campaign {
+  prices = bottles.map(each => "{each.sku},tmall,2027-01-01,{each.until},{each.price},,")
+  sales = bottles.map(each => "{each.sku},tmall,2027-11-02,{each.price},{each.units},,,,everyone")
+  with_records(planned, prices.join("\n"), sales.join("\n"))
+}
