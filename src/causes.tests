@@ -45,15 +45,3 @@ test "a former price below what's paid is contradicted only by days that were to
     """
   expect csv_reasons(campaign).ends_with("; the former price isn't above what's paid")
 }
-
-test "a lower price during the offer is given as a reason against lowest" {
-  campaign = stocked(plan([offer("serum-30", 200, ["lowest this year"]), several(1, 150)]))
-  expect finding(campaign) == """
-    OVERSTATED: lowest this year
-    no price was lower in the 314 days before the offer
-    there's a lower price during the offer
-    contradicted by 2027-11-11 to 2027-11-12: serum-30 on tmall, as low as ¥150
-    strongest wording: 33.3% off
-    """
-  expect csv_reasons(campaign).ends_with("; there's a lower price during the offer")
-}

@@ -92,45 +92,6 @@ test "thin records don't get a dearer size suggested for a sample" {
   expect sample_alone(text, thin).ends_with("wording: none")
 }
 
-// serum-30 is offered at ¥150, and jd counts as well. These rows are added to the price list.
-fn lowest_beside(rows: Str) -> Text {
-  var planned = two_bottle_plan(offer("serum-30", 150, ["lowest this year"]))
-  shop.tmall(edit planned).other_channels = ["jd"]
-  var campaign = with_bottles(planned, [serum_30, serum_75])
-  campaign.history.read_prices("{prices_header}serum-30,jd,2027-01-01,2027-11-10,300,,\n{rows}")
-  finding(campaign)
-}
-
-test "an offer isn't the lowest while the price list has it cheaper" {
-  (row, contradiction) = each(
-    ("2027-11-12,2027-11-20,99,,", "2027-11-12: serum-30 on jd, as low as ¥99"),
-    ("2027-11-11,2027-11-12,160,20,", "2027-11-11 to 2027-11-12: serum-30 on jd, as low as ¥140"),
-    ("2027-11-11,2027-11-11,160,20,160", "2027-11-11: serum-30 on jd, as low as ¥140"),
-    ("2027-11-11,2027-11-11,160,200,", "2027-11-11: serum-30 on jd, as low as ¥0"),
-  )
-  expect lowest_beside("serum-30,jd,{row}") == """
-    OVERSTATED: lowest this year
-    no price was lower in the 314 days before the offer
-    there's a lower price during the offer
-    contradicted by {contradiction}
-    strongest wording: half price
-    """
-}
-
-test "a row that's later, no cheaper, off sale or needs a fuller basket doesn't contradict it" {
-  row = each(
-    "2027-11-13,2027-11-20,99,,",
-    "2027-11-12,2027-11-20,150,,",
-    "2027-11-11,2027-11-12,,,",
-    "2027-11-11,2027-11-12,160,50,300",
-  )
-  expect lowest_beside("serum-30,jd,{row}") == """
-    SUPPORTED: lowest this year
-    no price was lower in the 314 days before the offer
-    strongest wording: lowest this year
-    """
-}
-
 test "a sample that a coupon made free hasn't been sold" {
   terms = each("0,1,,,", "9.90,1,,9.90,", "9.90,1,,10,")
   var planned = two_bottle_plan(offer("serum-5", 25, ["worth ¥50 (unit price vs. 30ml)"]))

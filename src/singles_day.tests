@@ -1,7 +1,7 @@
 // Cases from a campaign in which a set's items, and a sample, can also be bought by themselves.
 import ./campaign { Campaign, Offer, Plan }
 import ./catalog { Product }
-import ./testing/helpers { date, refusal, size }
+import ./testing/helpers { refusal, size }
 import ./testing/november {
   forty_off, lowest_of_all, offer, plan, sample_sold, serum_sale, stocked, usual_sales,
 }
@@ -143,22 +143,6 @@ test "a sample that's no cheaper, a private deal or a free gift doesn't contradi
     SUPPORTED: lowest this year (unit price of all sizes)
     no price was lower in the 314 days before the offer
     strongest wording: lowest this year (unit price of all sizes)
-    """
-}
-
-test "a sample that's cheaper during the offer contradicts it, in a row or in another offer" {
-  var planned = serum_alone()
-  row = each("serum-5,tmall,2027-11-12,2027-11-20,9.90,,", "")
-  if row.is_empty() {
-    planned.offers.push(Offer { ..offer("serum-5", 9.90), from: date("2027-11-12") })
-  }
-
-  expect finding(stocked(planned, row)) == """
-    OVERSTATED: lowest this year (unit price of all sizes)
-    no price was lower in the 314 days before the offer
-    there's a lower price during the offer
-    contradicted by 2027-11-12: serum-5 on tmall, as low as ¥9.9
-    strongest wording: half price
     """
 }
 

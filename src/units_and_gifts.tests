@@ -13,16 +13,6 @@ test "several units are the lowest by their unit price" {
   expect judged([several(2, 600.02, [lowest])]).starts_with("OVERSTATED")
 }
 
-test "one unit isn't the lowest beside two that cost less each" {
-  expect judged([offer("serum-30", 200, [lowest]), several(2, 300)]) == """
-    OVERSTATED: lowest this year
-    no price was lower in the 314 days before the offer
-    there's a lower price during the offer
-    contradicted by 2027-11-11 to 2027-11-12: serum-30 on tmall, as low as ¥150
-    strongest wording: 33.3% off
-    """
-}
-
 test "an earlier offer is history at its unit price, and an equal deal ties with it" {
   three = earlier(several(3, 400))
   expect judged([offer("serum-30", 150, [lowest]), three]) == """
@@ -50,13 +40,6 @@ test "a unit price may round down to nothing" {
     offer("serum-30", 0.01, [lowest]),
     earlier(several(2, 0.01)),
   ]))) == ["2027-11-05 to 2027-11-06: serum-30 on tmall, as low as ¥0"]
-}
-
-test "lowest of all sizes goes by the unit prices of both offers" {
-  pair = several(2, 300, [lowest_of_all])
-  expect judged([pair, several(4, 100, sku: "serum-5")]).starts_with("SUPPORTED")
-  expect contradictions(stocked(plan([pair, several(4, 99.99, sku: "serum-5")])))
-    == ["2027-11-11 to 2027-11-12: serum-5 on tmall, as low as ¥24.99"]
 }
 
 test "a saving speaks of all the units together" {

@@ -25,3 +25,16 @@ pub fn gives_reason(reviews: [Review], reason: Str) -> Bool {
   expect report.as_csv(reviews).contains(reason) == is_given
   is_given
 }
+
+// A line for each of the first offer's claims, with its verdict and its days of the month.
+pub fn verdicts(campaign: Campaign) -> List<Text> {
+  audit.review(campaign)[0].findings.map(finding => {
+    var line: Text = finding.judgment.verdict.name
+    for run in finding.judgment.contradictions {
+      line += ", {run.sku} {run.channel} {run.from.day}-{run.to.day}"
+    }
+
+    for gap in finding.judgment.gaps { line += ", no {gap.channel} {gap.from.day}-{gap.to.day}" }
+    line
+  })
+}
