@@ -204,8 +204,8 @@ on a channel that counts.
 - Turning JSON, CSV cells and a claim's words into values, and which inputs are refused. That includes
   a price list that contradicts itself and a line that's typed in two ways, which have generated cases.
 - The contradicting and missing dates, the reasons given, and that a finding has a suggestion and it's
-  the strongest of its kind. [src/model.tests](src/model.tests) checks dates and suggestions against a
-  plain model, for "lowest" and "was", and [src/deal_model.tests](src/deal_model.tests) does for deals.
+  the strongest of its kind. [src/models/lowest_and_was.tests](src/models/lowest_and_was.tests) checks dates and suggestions against a
+  plain model, for "lowest" and "was", and [src/models/deals.tests](src/models/deals.tests) does for deals.
 - Rule 10 from end to end, and that `round_figures` gives the closest round figure.
   [src/suggestion.tests](src/suggestion.tests) and the deals' model compare generated campaigns with
   the setting on and off.

@@ -1,13 +1,13 @@
-// Cases from the Singles' Day campaign, for each kind of deal.
-import ./campaign { Offer, Plan }
-import ./catalog { Product }
-import ./testing/helpers { size }
-import ./testing/november {
+// Cases for each kind of deal.
+import ../campaign { Offer, Plan }
+import ../catalog { Product }
+import ../testing/helpers { size }
+import ../testing/november {
   after_rise, cream_sale, judged, judged_with_samples_at_half, offer, pair_for_300, plan,
   sample_sold, serum_sale, several, stocked, with_gifts, with_six_samples,
 }
-import ./testing/reports { contradictions, finding }
-import ./testing/shop
+import ../testing/reports { contradictions, finding }
+import ../testing/shop
 
 test "two for the price of one is buy 1 get 1 free, and no more" {
   expect judged([pair_for_300("买一送一")]) == """

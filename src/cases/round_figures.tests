@@ -1,16 +1,16 @@
-// Cases from the Singles' Day campaign, on a platform that asks for round figures.
-import ./audit
-import ./campaign { Offer, Plan, Platform }
-import ./catalog { Product }
-import ./coupons { Coupon }
-import ./money { Price }
-import ./report
-import ./testing/helpers { size }
-import ./testing/november {
+// Cases on a platform that asks for round figures.
+import ../audit
+import ../campaign { Offer, Plan, Platform }
+import ../catalog { Product }
+import ../coupons { Coupon }
+import ../money { Price }
+import ../report
+import ../testing/helpers { size }
+import ../testing/november {
   offer, plan, serum_sale, several, stocked, with_gifts, with_six_samples,
 }
-import ./testing/reports { finding }
-import ./testing/shop
+import ../testing/reports { finding }
+import ../testing/shop
 
 fn rounding(offers: [Offer]) -> Plan {
   var planned = plan(offers)

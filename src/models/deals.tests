@@ -1,8 +1,8 @@
 // Checks deals from end to end against a plain model, which tries every wording to find the best.
-import ./audit { Finding, Verdict }
-import ./campaign { Campaign, Offer }
-import ./money { Price, Yuan }
-import ./testing/shop
+import ../audit { Finding, Verdict }
+import ../campaign { Campaign, Offer }
+import ../money { Price, Yuan }
+import ../testing/shop
 
 type Few = Int where 0 <= it <= 2
 type Units = Int where 1 <= it <= 4

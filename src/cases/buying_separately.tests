@@ -1,12 +1,11 @@
-// Cases from a campaign in which a set's items, and a sample, can also be bought by themselves.
-import ./campaign { Campaign, Offer, Plan }
-import ./catalog { Product }
-import ./testing/helpers { refusal, size }
-import ./testing/november {
-  forty_off, lowest_of_all, offer, plan, sample_sold, serum_sale, stocked, usual_sales,
+// Cases in which a set's items, or one of several units, can also be bought during the offer.
+import ../campaign { Offer, Plan }
+import ../catalog { Product }
+import ../testing/november {
+  forty_off, judged, offer, plan, serum_sale, several, stocked, with_gifts,
 }
-import ./testing/reports { contradictions, finding }
-import ./testing/shop
+import ../testing/reports { contradictions, finding }
+import ../testing/shop
 
 fn duo_beside_serum(claim_text: Str) -> Plan {
   plan([offer("duo", 300, [claim_text]), offer("serum-30", 150)])
@@ -121,68 +120,30 @@ test "a product that isn't a set is compared with its past price, even against b
     """
 }
 
-fn serum_alone(claim_text: Str = lowest_of_all) -> Plan {
-  plan([offer("serum-30", 150, [claim_text])])
-}
-
-test "a bottle isn't the lowest of all sizes if its sample sold for less by unit" {
-  expect finding(stocked(serum_alone(), sales: sample_sold)) == """
-    OVERSTATED: lowest this year (unit price of all sizes)
-    there was a lower price in the 314 days before the offer
-    contradicted by 2027-10-01: serum-5 on tmall, as low as ¥9.9
-    strongest wording: lowest in 40 days (unit price of all sizes)
-    """
-  expect finding(stocked(serum_alone("lowest this year"), sales: sample_sold))
-    .starts_with("SUPPORTED")
-}
-
-test "a sample that's no cheaper, a private deal or a free gift doesn't contradict it" {
-  terms = each("25,3,,,,everyone", "9.90,3,,,,new_customers", "0,3,,,,everyone")
-  sales = "{usual_sales}serum-5,tmall,2027-10-01,{terms}"
-  expect finding(stocked(serum_alone(), sales: sales)) == """
-    SUPPORTED: lowest this year (unit price of all sizes)
-    no price was lower in the 314 days before the offer
-    strongest wording: lowest this year (unit price of all sizes)
+test "against buying separately, several units count at the lowest price of one alone" {
+  pair = several(2, 300, ["half price (vs. buying separately)"])
+  expect judged([pair, offer("serum-30", 200), Offer { ..several(2, 100), id: "rival" }]) == """
+    OVERSTATED: half price (vs. buying separately)
+    2 x serum-30: price during the offer ¥200
+    compared with ¥400
+    contradicted by 2027-11-11 to 2027-11-12: serum-30 on tmall, as low as ¥200
+    strongest wording: 25% off (vs. buying separately)
     """
 }
 
-test "a sample's sales aren't a stretch for a bottle that was never sold" {
-  row = "serum-5,tmall,2027-01-01,2027-11-10,50,,"
-  expect finding(stocked(serum_alone(), row, "serum-5,tmall,2027-11-02,50,50,,,,everyone")) == """
-    UNPROVEN: lowest this year (unit price of all sizes)
-    no price held for 7 days and 20 sales in the 314 days before the offer
-    strongest wording: none
-    """
+test "two units lower an item of a set only if the set's offer holds at least two" {
+  (set, verdict, total, percent) = each(
+    (several(1, 300, [forty_off], "duo"), "SUPPORTED", 500, "40"),
+    (several(2, 600, [forty_off], "duo"), "OVERSTATED", 700, "14.2"),
+    (several(3, 900, [forty_off], "duo"), "OVERSTATED", 1050, "14.2"),
+    (several(1, 270, [forty_off], "twin"), "OVERSTATED", 300, "10"),
+  )
+  found = judged([set, several(2, 300)])
+  expect found.starts_with(verdict) and found.contains("compared with ¥{total}\n")
+  expect found.ends_with("wording: {percent}% off (vs. buying separately)")
 }
 
-test "a sample that's itself on offer still needs a record of every day" {
-  found = finding(stocked(plan([offer("serum-5", 9.90, [lowest_of_all])])))
-  expect found.starts_with("UNPROVEN")
-  expect found.contains("no record for 2027-01-01 to 2027-11-10: serum-5 on tmall")
-}
-
-test "a price list that has a product both on sale and not is refused" {
-  expect refusal(() => stocked(serum_alone(), "serum-30,tmall,2027-11-10,2027-11-15,,,"))
-    == "line 4: serum-30 on tmall is listed both with a price and without one on 2027-11-10"
-}
-
-test "not being on sale later, elsewhere or during an offer is no contradiction" {
-  row = each("tmall,2027-11-13", "jd,2027-11-10", "tmall,2027-11-11")
-  expect finding(stocked(serum_alone(), "serum-30,{row},2027-11-15,,,")).starts_with("SUPPORTED")
-}
-
-fn with_sample_in(line: Str) -> Plan {
-  var planned = serum_alone()
-  planned.products["serum-5"] = Product { line, size: size("5ml"), is_sample: true }
-  planned
-}
-
-test "a line that's typed with a stray space or capital is refused" {
-  line = each("serum ", "Serum")
-  expect refusal(() => Campaign.new(with_sample_in(line)))
-    == "product serum-5: the lines \"{line}\" and \"serum\" differ only in spaces or case"
-}
-
-test "any other name makes a separate line" {
-  expect finding(stocked(with_sample_in("serum2"), sales: sample_sold)).starts_with("SUPPORTED")
+test "a gift doesn't bring a set up to another offer's units" {
+  duo = with_gifts(offer("duo", 300, [forty_off]), 1, "serum-30")
+  expect judged([duo, several(2, 300)]).contains("compared with ¥500\n")
 }

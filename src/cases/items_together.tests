@@ -1,7 +1,7 @@
 // Cases in which the prices of a set's items, or of several gifts, move before the offer.
-import ./campaign { Campaign, Offer }
-import ./testing/november { after_rise, offer, plan, serum_sale, with_gifts, with_records }
-import ./testing/reports { contradictions, finding }
+import ../campaign { Campaign, Offer }
+import ../testing/november { after_rise, offer, plan, serum_sale, with_gifts, with_records }
+import ../testing/reports { contradictions, finding }
 
 fn duo(claim_text: Str) -> Offer { offer("duo", 350, [claim_text]) }
 

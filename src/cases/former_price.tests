@@ -1,6 +1,6 @@
-// Cases in which an offer fails for something other than its past prices, and the reports say what.
-import ./testing/november { after_rise, offer, plan, serum_sale, several, stocked }
-import ./testing/reports { csv_reasons, finding }
+// Cases in which a "was" price isn't above what's paid.
+import ../testing/november { after_rise, offer, plan, serum_sale, several, stocked }
+import ../testing/reports { csv_reasons, finding }
 
 test "a former price that the records bear out has no dates against it, though it's too low" {
   campaign = stocked(plan([several(2, 300, ["原价300元"])]))

@@ -1,12 +1,12 @@
 // Checks what the proofs leave out against a plain model: reading the CSV files, the dates that are
 // listed, and that a suggestion is the strongest there is.
 import time { Date }
-import ./audit { Finding, Review }
-import ./campaign { Campaign, Offer }
-import ./comparison { Rule }
-import ./testing/helpers { date, prices_header, sales_header }
-import ./testing/reports
-import ./testing/shop
+import ../audit { Finding, Review }
+import ../campaign { Campaign, Offer }
+import ../comparison { Rule }
+import ../testing/helpers { date, prices_header, sales_header }
+import ../testing/reports
+import ../testing/shop
 
 // Days count from 28 December. The small bottle is on offer at ¥10 for each ml.
 const new_year = 4

@@ -1,15 +1,15 @@
 // Checks the dates against a claim on several items, by adding up each day's prices. It takes the
 // items' values from the finding, since those are proved.
-import ./audit { Finding }
-import ./calendar { Count }
-import ./campaign { Campaign, Offer }
-import ./catalog { Product }
-import ./comparison { Basis }
-import ./testing/helpers { january }
-import ./history { Listing }
-import ./money { Yuan }
-import ./testing/shop
-import ./valuation { Item }
+import ../audit { Finding }
+import ../calendar { Count }
+import ../campaign { Campaign, Offer }
+import ../catalog { Product }
+import ../comparison { Basis }
+import ../testing/helpers { january }
+import ../history { Listing }
+import ../money { Yuan }
+import ../testing/shop
+import ../valuation { Item }
 
 type Step = Int where 1 <= it <= 4  // A price, in steps of ¥300.
 type Excess = Int where 1 <= it <= 8

@@ -1,8 +1,8 @@
-// Cases from a campaign for 11 and 12 November, from its records to its report.
-import ./testing/helpers { prices_header, sales_header }
-import ./testing/november { Bottle, offer, serum_30, serum_75, two_bottle_plan, with_bottles }
-import ./testing/reports { finding }
-import ./testing/shop
+// Cases in which a sample that was never sold is valued by the bottles of its line.
+import ../testing/helpers { sales_header }
+import ../testing/november { Bottle, offer, serum_30, serum_75, two_bottle_plan, with_bottles }
+import ../testing/reports { finding }
+import ../testing/shop
 
 fn gift_set(bottles: [Bottle]) -> Text {
   finding(with_bottles(two_bottle_plan(offer("sampler", 300, ["worth ¥600"])), bottles))
@@ -104,25 +104,4 @@ test "a sample that a coupon made free hasn't been sold" {
     serum-5: no value, as it's a sample that was never sold, and the platform has no rule for those
     strongest wording: none
     """
-}
-
-test "another bottle's sales don't make a rise that sold nothing a period to be lowest in" {
-  var campaign = with_bottles(
-    two_bottle_plan(offer("serum-30", 170, ["lowest in 7 days (unit price of all sizes)"])),
-    [Bottle { ..serum_30, price: 150, until: "2027-11-03" }, serum_75],
-  )
-  campaign.history.read_prices(prices_header + "serum-30,tmall,2027-11-04,2027-11-10,399,,")
-  campaign.history.read_sales(sales_header + "serum-75,tmall,2027-11-05,450,50,,,,everyone")
-  expect finding(campaign) == """
-    UNPROVEN: lowest in 7 days (unit price of all sizes)
-    no price held for 7 days and 20 sales in the 7 days before the offer
-    strongest wording: none
-    """
-}
-
-test "only a size that was never sold may rely on another's sales to be lowest of all sizes" {
-  (units, verdict) = each((0, "SUPPORTED"), (1, "UNPROVEN"), (19, "UNPROVEN"), (20, "SUPPORTED"))
-  planned = two_bottle_plan(offer("serum-75", 400, ["lowest this year (unit price of all sizes)"]))
-  expect finding(with_bottles(planned, [serum_30, Bottle { ..serum_75, units }]))
-    .starts_with(verdict)
 }
