@@ -132,6 +132,29 @@ test "an offer's own price isn't listed against it" {
     == ["2027-11-11 to 2027-11-12: serum-30 on tmall, as low as ¥200"]
 }
 
+test "nor is a row of the price list that repeats it" {
+  rows = """
+    serum-30,tmall,2027-11-11,2027-11-12,250,,
+    serum-30,tmall,2027-11-11,2027-11-12,200,,
+    """
+  expect contradictions(stocked(plan([with_six_samples(thirty_free, 250)]), rows))
+    == ["2027-11-11 to 2027-11-12: serum-30 on tmall, as low as ¥200"]
+}
+
+test "another offer at the same price is listed, in the offer's own place" {
+  campaign = stocked(plan([
+    with_six_samples(thirty_free, 250),
+    several(1, 200),
+    Offer { ..offer("serum-30", 250), id: "same" },
+  ]))
+  expect finding(campaign).starts_with("OVERSTATED")
+  expect finding(campaign).ends_with("wording: 16.6% off")
+  expect contradictions(campaign) == [
+    "2027-11-11 to 2027-11-12: serum-30 on tmall, as low as ¥250",
+    "2027-11-11 to 2027-11-12: serum-30 on tmall, as low as ¥200",
+  ]
+}
+
 test "gifts that were never sold are worth something only under the platform's rule" {
   samples = with_six_samples("赠品价值300元")
   expect judged([samples]).starts_with("UNPROVEN") and judged([samples]).ends_with("wording: none")

@@ -72,8 +72,30 @@ test "gifts get no dates of their own back if the deal has others, for costing t
   expect contradictions(campaign) == ["2027-10-12 to 2027-11-10: duo on tmall, as low as ¥500"]
 }
 
+test "they do if it costs too much only by a price during the offer" {
+  rows = """
+    duo,tmall,2027-01-01,2027-11-10,500,,
+    duo,tmall,2027-11-11,2027-11-12,450,,
+    """
+  campaign = on_seesaw(giving_both(offer("duo", 500, ["free gifts worth ¥600"])), rows, duo_sale)
+  expect finding(campaign).starts_with("OVERSTATED")
+    and finding(campaign).ends_with("wording: none")
+  expect contradictions(campaign) == [
+    "2027-11-11 to 2027-11-12: duo on tmall, as low as ¥450",
+    "2027-11-01 to 2027-11-10: serum-30 on tmall, as low as ¥300",
+    "2027-10-12 to 2027-10-31: cream-50 on tmall, as low as ¥200",
+  ]
+}
+
+const huge = 50_000_000_000_000_000
+
 test "a day's prices that are too large to add up bear a claim out" {
-  huge = 50_000_000_000_000_000
   campaign = after_rise(duo("worth ¥700"), huge, huge)
   expect contradictions(campaign) == both_until("2027-11-07")
+}
+
+test "unless no amount of money would" {
+  saving = each("100% off", "¥92233720368547758 off")
+  campaign = after_rise(duo("{saving} (vs. buying separately)"), huge, huge)
+  expect contradictions(campaign) == both_until("2027-11-10")
 }

@@ -7,6 +7,7 @@ import ../testing/november {
   several, stocked, two_bottle_plan, usual_sales, with_bottles,
 }
 import ../testing/reports { contradictions, finding }
+import ../testing/shop
 
 test "several units are the lowest by their unit price" {
   expect judged([several(2, each(300, 600, 600.01), [lowest])]).starts_with("SUPPORTED")
@@ -101,4 +102,18 @@ test "only a size that was never sold may rely on another's sales to be lowest o
   planned = two_bottle_plan(offer("serum-75", 400, ["lowest this year (unit price of all sizes)"]))
   expect finding(with_bottles(planned, [serum_30, Bottle { ..serum_75, units }]))
     .starts_with(verdict)
+}
+
+test "of two channels that tie for a day's price, the one whose row came first is named" {
+  (first, second) = each(("jd", "tmall"), ("tmall", "jd"))
+  var planned = plan([offer("serum-30", 255, [lowest])])
+  shop.tmall(edit planned).other_channels = ["jd"]
+  sales = usual_sales + """
+    serum-30,tmall,2027-11-05,260,1,,,,everyone
+    serum-30,{first},2027-11-05,250,1,,,,everyone
+    serum-30,{second},2027-11-05,250,1,,,,everyone
+    """
+  campaign = stocked(planned, "serum-30,jd,2027-01-01,2027-11-10,300,,", sales)
+  expect finding(campaign).starts_with("OVERSTATED")
+  expect contradictions(campaign) == ["2027-11-05: serum-30 on {first}, as low as ¥250"]
 }

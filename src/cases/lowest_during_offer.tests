@@ -5,7 +5,7 @@ import ../money { Yuan }
 import ../testing/helpers { date, january, prices_header }
 import ../testing/november {
   judged, lowest, lowest_of_all, offer, plan, serum_30, serum_75, several, stocked, two_bottle_plan,
-  with_bottles,
+  with_bottles, with_records,
 }
 import ../testing/reports { contradictions, csv_reasons, finding, verdicts }
 import ../testing/shop
@@ -20,6 +20,18 @@ test "a lower price during the offer is given as a reason against lowest" {
     strongest wording: 33.3% off
     """
   expect csv_reasons(campaign).ends_with("; there's a lower price during the offer")
+}
+
+test "that reason follows the one for missing records, which are still listed" {
+  planned = plan([offer("serum-30", 200, [lowest]), several(1, 150)])
+  expect finding(with_records(planned, "serum-30,tmall,2027-01-03,2027-11-10,300,,")) == """
+    OVERSTATED: lowest this year
+    records are missing in the 314 days before the offer
+    there's a lower price during the offer
+    contradicted by 2027-11-11 to 2027-11-12: serum-30 on tmall, as low as ¥150
+    no record for 2027-01-01 to 2027-01-02: serum-30 on tmall
+    strongest wording: 33.3% off
+    """
 }
 
 test "an offer isn't the lowest while a cheaper one runs beside it" {
