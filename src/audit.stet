@@ -23,7 +23,7 @@ pub type Verdict =
 
 pub type Grounds =
   | compared(saving: Saving, items: List<Item>, gifts: List<Item>, total: Money)
-  | searched(window: Window, standing: Standing, is_undercut_meanwhile: Bool)
+  | searched(window: Window, standing: Standing, is_undercut_during_offer: Bool)
   | priced(Deal, Bundle)
   | not_understood
 
@@ -189,10 +189,10 @@ fn prices_against(
 ) -> List<Contradiction> {
   by_past_prices = items.map(item => Item { ..item, lower_price: none })
   earlier = days_against(campaign, promotion, by_past_prices, holds)
-  alongside = items
+  during = items
     .filter(item => item.lower_price is not none)
-    .flat_map(item => valuation.cheaper_singles(campaign, promotion, item))
-  earlier + alongside
+    .flat_map(item => valuation.prices_below_value(campaign, promotion, item))
+  earlier + during
 }
 
 fn gaps_behind(campaign: Campaign, promotion: Promotion, items: [Item]) -> List<Gap> {
@@ -293,11 +293,11 @@ fn judge_lowest(
     )
   })
 
-  alongside = lowest.cheaper_alongside(campaign, promotion, rivals)
+  during = lowest.cheaper_during_offer(campaign, promotion, rivals)
   Judgment {
-    verdict: if alongside.is_empty() { verdict } else { :overstated },
-    grounds: :searched(window, standing, not alongside.is_empty()),
-    contradictions: earlier + alongside,
+    verdict: if during.is_empty() { verdict } else { :overstated },
+    grounds: :searched(window, standing, not during.is_empty()),
+    contradictions: earlier + during,
     gaps: rivals
       .filter(rival => rival.needs_records)
       .flat_map(rival => spans.gaps(rival.sku, rival.days, promotion.channels)),

@@ -67,11 +67,11 @@ spec fn is_right_on_lowest(
   scope: Scope,
   judgment: Judgment,
 ) -> Bool {
-  :searched(window, _, is_undercut_meanwhile) = judgment.grounds else return false
+  :searched(window, _, is_undercut_during_offer) = judgment.grounds else return false
   is_undercut = lowest.was_undercut(campaign, promotion, scope, window)
-    or lowest.is_undercut_meanwhile(campaign, promotion, scope)
+    or lowest.is_undercut_during_offer(campaign, promotion, scope)
   period.is_window(promotion.offer.from, window)
-    and is_undercut_meanwhile == lowest.is_undercut_meanwhile(campaign, promotion, scope)
+    and is_undercut_during_offer == lowest.is_undercut_during_offer(campaign, promotion, scope)
     and (judgment.verdict is :supported) == lowest.is_true(campaign, promotion, scope, window)
     and (judgment.verdict is :overstated) == is_undercut
 }

@@ -42,7 +42,7 @@ pub spec fn is_right(campaign: Campaign, promotion: Promotion, bundle: Bundle) -
     and bundle.gifts_value.units == bundle.gifts.sum(gift => valuation.item_value(gift))
 }
 
-pub fn Bundle.single_price(self) -> Money? { @single.own_price() }
+pub fn Bundle.single_price(self) -> Money? { @single.counted_price() }
 
 fn line_amount(catalog: Catalog, offer: Offer) -> Hundredths {
   claim if succeeds { result.units == exact_line_amount(catalog, offer) }

@@ -62,7 +62,7 @@ pub fn establish(days: [Day], rule: Rule) -> Outcome {
   }
 }
 
-// Ordinary customers paid at least this price for long enough, and bought enough meanwhile.
+// Ordinary customers paid at least this price for long enough, and bought enough in that time.
 pub spec fn was_held(days: [Day], from: Int, to: Int, price: Money, rule: Rule) -> Bool {
   0 <= from <= to <= days.size
     and to - from >= rule.minimum_days

@@ -4,7 +4,7 @@ part of audit
 
 import ./comparison
 import ./history { Quote }
-import ./meanwhile
+import ./during_offer
 
 spec fn approves(
   campaign: Campaign,
@@ -76,7 +76,7 @@ pub proof fn a_brief_rise_is_never_the_former_price(
   spec rule = promotion.platform.comparison
   if finding.judgment.grounds is :compared(_, items, _, total) {
     valuation.an_own_price_was_held(campaign, promotion, items, total)
-    if items[0].own_price() is some(each) {
+    if items[0].counted_price() is some(each) {
       comparison.a_stretch_outlasts_a_rise(evidence, promotion.lookback, each, rule, rise)
     }
   }
@@ -214,7 +214,7 @@ pub proof fn nothing_in_its_line_is_cheaper_than_the_lowest_of_all_sizes(
   prove if day < promotion.offer.from.day_number() {
     evidence.price(day) is some(least) and least <= price and evidence.had_price(least, window)
   } else {
-    meanwhile.has_price(campaign, promotion, sku, :lowest, price)
+    during_offer.has_price(campaign, promotion, sku, :lowest, price)
   }
 
   spec seen = if day < promotion.offer.from.day_number() {
@@ -259,7 +259,7 @@ pub proof fn nothing_that_is_called_free_is_paid_for(
   }
 
   prove if sells_at(campaign, offer.sku, 1, price, channel, day) {
-    meanwhile.has_price(campaign, promotion, offer.sku, :separately(1), price)
+    during_offer.has_price(campaign, promotion, offer.sku, :separately(1), price)
   }
 
   if finding.judgment.grounds is :priced(_, bundle) and deal is :free_amount(paid, free) {
@@ -314,7 +314,7 @@ pub proof fn no_offer_has_a_unit_price_below_the_lowest(
       and least <= other.unit_price
       and evidence.had_price(least, window)
   } else {
-    meanwhile.has_price(campaign, promotion, sku, :lowest, other.unit_price)
+    during_offer.has_price(campaign, promotion, sku, :lowest, other.unit_price)
   }
 
   prove other.unit_price >= promotion.unit_price
@@ -341,6 +341,6 @@ pub proof fn no_listed_basket_costs_less_each_than_the_lowest(
 
   claim row.bill(count) / count >= promotion.pay.units / offer.units
 
-  prove meanwhile.has_price(campaign, promotion, offer.sku, :lowest, row.unit_price(offer.units))
+  prove during_offer.has_price(campaign, promotion, offer.sku, :lowest, row.unit_price(offer.units))
   prove row.unit_price(offer.units) >= promotion.unit_price
 }

@@ -1,11 +1,10 @@
-// Looks for anything that stands against calling an offer the lowest price of a period. Here `pay`
-// is the offer's unit price.
+// Looks for anything that stands against calling an offer the lowest price of a period.
 import time { Date }
 import ./calendar { Count, Window }
 import ./campaign { Campaign, Promotion }
 import ./comparison { Rule }
 import ./invalid { Invalid }
-import ./meanwhile
+import ./during_offer
 import ./money { Money }
 import ./spans { Contradiction }
 import ./timeline { Day }
@@ -108,31 +107,31 @@ pub spec fn have_days(
 }
 
 // Returns the days on which another offer or the price list is cheaper while this offer runs.
-pub fn cheaper_alongside(
+pub fn cheaper_during_offer(
   campaign: Campaign,
   promotion: Promotion,
   rivals: [Rival],
 ) -> List<Contradiction> {
   claim every scope: Scope {
     if are_rivals(campaign, promotion, scope, rivals) {
-      result.is_empty() == not is_undercut_meanwhile(campaign, promotion, scope)
+      result.is_empty() == not is_undercut_during_offer(campaign, promotion, scope)
     }
   } by {
     rivals_compare_rightly(campaign, promotion, scope, rivals)
   }
 
   skus = rivals.map(rival => rival.sku)
-  meanwhile.low_prices(campaign, promotion, skus, :lowest, (sku, price) => {
+  during_offer.low_prices(campaign, promotion, skus, :lowest, (sku, price) => {
     rivals.any(rival => rival.sku == sku and rival.is_cheaper_at(price, promotion.unit_price))
   })
 }
 
 pub type Standing = lowest | undercut | unrecorded | not_held
 
-pub fn standing(rivals: [Rival], pay: Money, rule: Rule) -> Standing {
+pub fn standing(rivals: [Rival], unit_price: Money, rule: Rule) -> Standing {
   spec was_cheaper = any rival in rivals {
     any day in rival.days {
-      day.price is some(price) and is_cheaper(price, rival.sizes, pay)
+      day.price is some(price) and is_cheaper(price, rival.sizes, unit_price)
     }
   }
 
@@ -147,7 +146,10 @@ pub fn standing(rivals: [Rival], pay: Money, rule: Rule) -> Standing {
   claim (result is :undercut) == was_cheaper
   claim (result is :lowest) == (has_stretch and not was_cheaper and not has_gap)
 
-  if rivals.any(rival => rival.days.any(day => rival.undercuts(day, pay))) { return :undercut }
+  if rivals.any(rival => rival.days.any(day => rival.undercuts(day, unit_price))) {
+    return :undercut
+  }
+
   if rivals.any(rival => rival.days.any(day => rival.lacks(day))) { return :unrecorded }
 
   // Without this, a two-day rise would be enough for "lowest in 2 days".
@@ -160,46 +162,46 @@ fn Rival.vouches(self, rule: Rule) -> Bool {
 
 fn Rival.lacks(self, day: Day) -> Bool { @needs_records and not day.is_recorded() }
 
-fn Rival.undercuts(self, day: Day, pay: Money) -> Bool {
-  day.price is some(price) and @is_cheaper_at(price, pay)
+fn Rival.undercuts(self, day: Day, unit_price: Money) -> Bool {
+  day.price is some(price) and @is_cheaper_at(price, unit_price)
 }
 
 // Unit prices are compared by cross-multiplying, so that nothing is rounded.
-pub fn Rival.is_cheaper_at(self, price: Money, pay: Money) -> Bool {
-  claim result == is_cheaper(price, @sizes, pay)
+pub fn Rival.is_cheaper_at(self, price: Money, unit_price: Money) -> Bool {
+  claim result == is_cheaper(price, @sizes, unit_price)
 
-  sizes = @sizes else return price < pay
-  i128(price.units) * sizes.wanted.amount.units < i128(pay.units) * sizes.sold.amount.units
+  sizes = @sizes else return price < unit_price
+  i128(price.units) * sizes.wanted.amount.units < i128(unit_price.units) * sizes.sold.amount.units
 }
 
-spec fn is_cheaper(price: Money, sizes: Sizes?, pay: Money) -> Bool {
+spec fn is_cheaper(price: Money, sizes: Sizes?, unit_price: Money) -> Bool {
   if sizes is some(both) {
-    price.units * both.wanted.amount.units / both.sold.amount.units < pay.units
+    price.units * both.wanted.amount.units / both.sold.amount.units < unit_price.units
   } else {
-    price < pay
+    price < unit_price
   }
 }
 
 // Returns the most days, counting back from the end, in which this is the lowest price.
-pub fn longest_run(rivals: [Rival], pay: Money, rule: Rule) -> Count? {
-  claim if result is some(count) { is_lowest_run(rivals, count, pay, rule) }
+pub fn longest_run(rivals: [Rival], unit_price: Money, rule: Rule) -> Count? {
+  claim if result is some(count) { is_lowest_run(rivals, count, unit_price, rule) }
 
-  count = try Count.of(try rivals.map(rival => rival.clear_days(pay)).min())
-  if standing(most_recent(rivals, count), pay, rule) is :lowest { count } else { none }
+  count = try Count.of(try rivals.map(rival => rival.clear_days(unit_price)).min())
+  if standing(most_recent(rivals, count), unit_price, rule) is :lowest { count } else { none }
 }
 
-pub spec fn is_lowest_run(rivals: [Rival], count: Size, pay: Money, rule: Rule) -> Bool {
+pub spec fn is_lowest_run(rivals: [Rival], count: Size, unit_price: Money, rule: Rule) -> Bool {
   (every rival in rivals { count <= rival.days.size })
     and most_recent(rivals, count) returns _
-    and standing(most_recent(rivals, count), pay, rule) returns _
-    and standing(most_recent(rivals, count), pay, rule) is :lowest
+    and standing(most_recent(rivals, count), unit_price, rule) returns _
+    and standing(most_recent(rivals, count), unit_price, rule) is :lowest
 }
 
 fn most_recent(rivals: [Rival], count: Size) -> List<Rival> {
   rivals.map(rival => Rival { ..rival, days: rival.days.last_items(count) })
 }
 
-fn Rival.clear_days(self, pay: Money) -> Size {
-  obstacle = @days.find_last_where(day => @undercuts(day, pay) or @lacks(day))
+fn Rival.clear_days(self, unit_price: Money) -> Size {
+  obstacle = @days.find_last_where(day => @undercuts(day, unit_price) or @lacks(day))
   if obstacle is some(at) { @days.size - at - 1 } else { @days.size }
 }

@@ -17,7 +17,7 @@ pub spec fn is_true(
   window: Window,
 ) -> Bool {
   not was_undercut(campaign, promotion, scope, window)
-    and not is_undercut_meanwhile(campaign, promotion, scope)
+    and not is_undercut_during_offer(campaign, promotion, scope)
     and not lacks_records(campaign, promotion, scope, window)
     and has_a_stretch(campaign, promotion, scope, window)
 }
@@ -40,12 +40,16 @@ pub spec fn was_undercut(
 }
 
 // The price list or another offer is cheaper while this one runs, on a channel that counts.
-pub spec fn is_undercut_meanwhile(campaign: Campaign, promotion: Promotion, scope: Scope) -> Bool {
+pub spec fn is_undercut_during_offer(
+  campaign: Campaign,
+  promotion: Promotion,
+  scope: Scope,
+) -> Bool {
   opaque
 
   any sku: Text {
     counts(campaign, promotion, scope, sku) and any price: Money {
-      meanwhile.has_price(campaign, promotion, sku, :lowest, price)
+      during_offer.has_price(campaign, promotion, sku, :lowest, price)
         and costs_less(campaign, promotion, sku, price)
     }
   }

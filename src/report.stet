@@ -101,9 +101,9 @@ fn reasons(grounds: Grounds, promotion: Promotion) -> List<Text> {
   rule = promotion.platform.comparison
   match grounds {
     :not_understood => ["this isn't a wording that can be checked"]
-    :searched(window, standing, is_undercut_meanwhile) => {
+    :searched(window, standing, is_undercut_during_offer) => {
       var lines: List<Text> = [describe_search(window, standing, rule)]
-      if is_undercut_meanwhile { lines.push("there's a lower price during the offer") }
+      if is_undercut_during_offer { lines.push("there's a lower price during the offer") }
       lines
     }
     :priced(deal, bundle) => describe_deal(deal, bundle, rule)

@@ -134,7 +134,7 @@ fn longest_lowest(
   }
 
   rivals = lowest.find_rivals(campaign, promotion, scope, window)
-  if not lowest.cheaper_alongside(campaign, promotion, rivals).is_empty() { return none }
+  if not lowest.cheaper_during_offer(campaign, promotion, rivals).is_empty() { return none }
   count = try lowest.longest_run(rivals, promotion.unit_price, promotion.platform.comparison)
   spec run = Window { first: window.date(window.size() - count), end: start }
   proof lowest.a_run_is_on_record(campaign, promotion, scope, window, run, rivals)

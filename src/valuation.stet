@@ -4,7 +4,7 @@ import ./campaign { Campaign, Offer, Promotion }
 import ./catalog { Sibling }
 import ./comparison
 import ./invalid { too_large }
-import ./meanwhile
+import ./during_offer
 import ./measure { Measure }
 import ./money { Money, Price }
 import ./savings { Percent, Saving }
@@ -17,7 +17,7 @@ part value_rules, proofs/valuation
 pub type Benchmark =
   | own_price
   | contents    // What its items are worth, by their past prices.
-  | separately  // The same, unless a set's item or one of several units costs less meanwhile.
+  | separately  // The same, or what a set's item or one of several units costs during the offer.
   | size(Measure)
 
 // Why the records give an item no value.
@@ -61,7 +61,7 @@ pub fn appraise(campaign: Campaign, promotion: Promotion, benchmark: Benchmark) 
     :own_price => [Item { sku, quantity: units, appraisal: by_own_sales(campaign, promotion, sku) }]
     :size(size) => [Item { sku, quantity: units, appraisal: by_size(campaign, promotion, size) }]
     :contents | :separately => {
-      counts_singles = benchmark is :separately and (units > 1 or campaign.catalog.is_set(sku))
+      counts_offer_days = benchmark is :separately and (units > 1 or campaign.catalog.is_set(sku))
       var items = List<Item>()
       contents = campaign.catalog.contents(sku)
       for held, count in contents {
@@ -73,8 +73,8 @@ pub fn appraise(campaign: Campaign, promotion: Promotion, benchmark: Benchmark) 
 
         quantity = count.checked_mul(units) else fail too_large()
         var item = Item { sku: held, quantity, appraisal: as_content(campaign, promotion, held) }
-        if counts_singles {
-          item.lower_price = cheapest_single(campaign, promotion, item)
+        if counts_offer_days {
+          item.lower_price = lowest_below_value(campaign, promotion, item)
         }
 
         items.push(item)
@@ -87,15 +87,16 @@ pub fn appraise(campaign: Campaign, promotion: Promotion, benchmark: Benchmark) 
 
 // Values one unit of the product on offer at its single price.
 pub fn appraise_single(campaign: Campaign, promotion: Promotion) -> Item {
-  claim if succeeds { is_single_price(campaign, promotion, result.own_price()) }
+  claim if succeeds { is_single_price(campaign, promotion, result.counted_price()) }
 
   sku = promotion.offer.sku
   item = Item { sku, quantity: 1, appraisal: by_own_sales(campaign, promotion, sku) }
-  Item { ..item, lower_price: cheapest_single(campaign, promotion, item) }
+  Item { ..item, lower_price: lowest_below_value(campaign, promotion, item) }
 }
 
-// The price of one, for an item that's valued by its own sales.
-pub fn Item.own_price(self) -> Money? {
+// What one counts at, for an item that's valued by its own sales. That's its comparison price, or
+// else a lower one during the offer.
+pub fn Item.counted_price(self) -> Money? {
   :valued(source) = @appraisal else return none
   @lower_price else source.price
 }
@@ -123,7 +124,7 @@ pub fn counted_gifts(campaign: Campaign, promotion: Promotion, saving: Saving) -
 
 // Returns the item's prices during the offer that are below its value, if it has a value. An offer
 // of several units counts only for an item of a set, of which there are at least that many.
-pub fn cheaper_singles(
+pub fn prices_below_value(
   campaign: Campaign,
   promotion: Promotion,
   item: Item,
@@ -133,7 +134,7 @@ pub fn cheaper_singles(
       (any run in result { run.lowest_price == price })
         == (item.appraisal is :valued(source)
           and price.units < unit_value(source)
-          and meanwhile.has_price(
+          and during_offer.has_price(
             campaign,
             promotion,
             item.sku,
@@ -146,7 +147,7 @@ pub fn cheaper_singles(
   :valued(source) = item.appraisal else return []
   value = source.value()
   max_units = if item.sku == promotion.offer.sku { 1 } else { item.quantity }
-  meanwhile.low_prices(
+  during_offer.low_prices(
     campaign,
     promotion,
     [item.sku],
@@ -155,7 +156,7 @@ pub fn cheaper_singles(
   )
 }
 
-fn cheapest_single(campaign: Campaign, promotion: Promotion, item: Item) -> Money? {
+fn lowest_below_value(campaign: Campaign, promotion: Promotion, item: Item) -> Money? {
   claim if succeeds {
     is_lower_price(
       campaign,
@@ -167,7 +168,7 @@ fn cheapest_single(campaign: Campaign, promotion: Promotion, item: Item) -> Mone
     )
   }
 
-  cheaper_singles(campaign, promotion, item).map(run => run.lowest_price).min()
+  prices_below_value(campaign, promotion, item).map(run => run.lowest_price).min()
 }
 
 // The amount that a saving is compared with.

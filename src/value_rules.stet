@@ -42,9 +42,10 @@ pub spec fn is_single_price(campaign: Campaign, promotion: Promotion, single: Mo
   usual = comparison_price(campaign, promotion, sku) else return single is none
   lowest = single else return false
   (lowest == usual
-      or (lowest < usual and meanwhile.has_price(campaign, promotion, sku, :separately(1), lowest)))
+      or (lowest < usual
+        and during_offer.has_price(campaign, promotion, sku, :separately(1), lowest)))
     and every price: Money {
-      if meanwhile.has_price(campaign, promotion, sku, :separately(1), price) { lowest <= price }
+      if during_offer.has_price(campaign, promotion, sku, :separately(1), price) { lowest <= price }
     }
 }
 
@@ -71,14 +72,14 @@ spec fn is_lower_price(
 
   :valued(source) = appraisal else return lower is none
   is_real = if lower is some(price) {
-    meanwhile.has_price(campaign, promotion, sku, :separately(max_units), price)
+    during_offer.has_price(campaign, promotion, sku, :separately(max_units), price)
       and price.units < unit_value(source)
   } else {
     true
   }
 
   is_real and every price: Money {
-    if meanwhile.has_price(campaign, promotion, sku, :separately(max_units), price) {
+    if during_offer.has_price(campaign, promotion, sku, :separately(max_units), price) {
       (lower?.units else unit_value(source)) <= price.units
     }
   }

@@ -7,12 +7,12 @@ import ../testing/november {
 import ../testing/reports { contradictions, finding }
 import ../testing/shop
 
-fn duo_beside_serum(claim_text: Str) -> Plan {
+fn duo_and_serum(claim_text: Str) -> Plan {
   plan([offer("duo", 300, [claim_text]), offer("serum-30", 150)])
 }
 
 test "a set's saving is overstated while one of its items is on offer too" {
-  expect finding(stocked(duo_beside_serum(forty_off))) == """
+  expect finding(stocked(duo_and_serum(forty_off))) == """
     OVERSTATED: 40% off (vs. buying separately)
     serum-30: price during the offer ¥150
     cream-50: comparison price ¥200
@@ -32,14 +32,14 @@ test "every saving against buying separately goes by that price, but what it's w
     ("worth ¥500 (vs. buying separately)", "SUPPORTED", "worth ¥500"),
     ("价值501元（对比单买）", "OVERSTATED", "价值500元"),
   )
-  found = finding(stocked(duo_beside_serum(claim_text)))
+  found = finding(stocked(duo_and_serum(claim_text)))
   expect found.starts_with(verdict) and found.ends_with("wording: {strongest}")
   if strongest.contains("500") { expect not found.contains("¥150") }
 }
 
 test "each item counts at its own lowest price, whichever day that's on" {
   row = "cream-50,tmall,2027-11-12,2027-11-20,160,20,"
-  expect finding(stocked(duo_beside_serum(forty_off), row)) == """
+  expect finding(stocked(duo_and_serum(forty_off), row)) == """
     OVERSTATED: 40% off (vs. buying separately)
     serum-30: price during the offer ¥150
     cream-50: price during the offer ¥140
@@ -66,7 +66,7 @@ test "a row that needs a fuller basket, is elsewhere or is later leaves a set's 
 }
 
 test "being on offer doesn't give an item a value" {
-  var planned = duo_beside_serum(forty_off)
+  var planned = duo_and_serum(forty_off)
   planned.offers.push(offer("cream-50", 100))
   expect finding(stocked(planned, sales: serum_sale)) == """
     UNPROVEN: 40% off (vs. buying separately)
@@ -83,7 +83,7 @@ test "a saving that past prices contradict keeps those dates, and gains each che
     serum-30,tmall,2027-11-11,2027-11-11,299.99,,
     serum-30,tmall,2027-11-12,2027-11-12,300,,
     """
-  expect contradictions(stocked(duo_beside_serum("41% off (vs. buying separately)"), rows)) == [
+  expect contradictions(stocked(duo_and_serum("41% off (vs. buying separately)"), rows)) == [
     "2027-10-12 to 2027-11-10: serum-30 on tmall, as low as ¥300",
     "2027-10-12 to 2027-11-10: cream-50 on tmall, as low as ¥200",
     "2027-11-11 to 2027-11-12: serum-30 on tmall, as low as ¥150",
@@ -92,7 +92,7 @@ test "a saving that past prices contradict keeps those dates, and gains each che
 }
 
 test "a past low that the platform overlooks isn't listed against a set's saving" {
-  var planned = duo_beside_serum(forty_off)
+  var planned = duo_and_serum(forty_off)
   shop.tmall(edit planned).comparison.basis = each(:highest, :latest)
   expect contradictions(stocked(planned, "serum-30,tmall,2027-10-15,2027-10-15,99,,"))
     == ["2027-11-11 to 2027-11-12: serum-30 on tmall, as low as ¥150"]
@@ -103,7 +103,7 @@ test "an unsold sample in a set is lowered by its own price, and not by its bott
     ("9.90", "price during the offer ¥9.9", "169.8"),
     ("50", "5ml at the unit price of serum-30 (¥300 for 30ml)", "250"),
   )
-  var planned = duo_beside_serum(forty_off)
+  var planned = duo_and_serum(forty_off)
   planned.products["duo"] = Product { contents: Map.of_pairs([("serum-30", 1), ("serum-5", 2)]) }
   shop.tmall(edit planned).unsold_sample_percent = 100
   expect finding(stocked(planned, "serum-5,tmall,2027-11-11,2027-11-11,{price},,"))

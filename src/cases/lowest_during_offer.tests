@@ -34,7 +34,7 @@ test "that reason follows the one for missing records, which are still listed" {
     """
 }
 
-test "an offer isn't the lowest while a cheaper one runs beside it" {
+test "an offer isn't the lowest if a cheaper one runs during it" {
   (platform, from, price, expected) = each(
     ("tmall", 12, 199, "overstated, small tmall 12-12"),
     ("tmall", 11, 200, "supported"),
@@ -58,7 +58,7 @@ test "an offer isn't the lowest while a cheaper one runs beside it" {
     == if expected == "supported" { "lowest this year" } else { "half price" }
 }
 
-test "one unit isn't the lowest beside two that cost less each" {
+test "one unit isn't the lowest if two cost less each during its offer" {
   expect judged([offer("serum-30", 200, [lowest]), several(2, 300)]) == """
     OVERSTATED: lowest this year
     no price was lower in the 314 days before the offer
@@ -92,7 +92,7 @@ test "a sample that's cheaper during the offer contradicts it, in a row or in an
 }
 
 // serum-30 is offered at ¥150, and jd counts as well. These rows are added to the price list.
-fn lowest_beside(rows: Str) -> Text {
+fn lowest_with_rows(rows: Str) -> Text {
   var planned = two_bottle_plan(offer("serum-30", 150, ["lowest this year"]))
   shop.tmall(edit planned).other_channels = ["jd"]
   var campaign = with_bottles(planned, [serum_30, serum_75])
@@ -107,7 +107,7 @@ test "an offer isn't the lowest while the price list has it cheaper" {
     ("2027-11-11,2027-11-11,160,20,160", "2027-11-11: serum-30 on jd, as low as ¥140"),
     ("2027-11-11,2027-11-11,160,200,", "2027-11-11: serum-30 on jd, as low as ¥0"),
   )
-  expect lowest_beside("serum-30,jd,{row}") == """
+  expect lowest_with_rows("serum-30,jd,{row}") == """
     OVERSTATED: lowest this year
     no price was lower in the 314 days before the offer
     there's a lower price during the offer
@@ -123,7 +123,7 @@ test "a row that's later, no cheaper, off sale or needs a fuller basket doesn't 
     "2027-11-11,2027-11-12,,,",
     "2027-11-11,2027-11-12,160,50,300",
   )
-  expect lowest_beside("serum-30,jd,{row}") == """
+  expect lowest_with_rows("serum-30,jd,{row}") == """
     SUPPORTED: lowest this year
     no price was lower in the 314 days before the offer
     strongest wording: lowest this year
@@ -140,14 +140,14 @@ test "a cheaper offer that's on the price list too is reported once" {
 }
 
 // The price list has ¥300 with ¥200 off during the offer, and one unit may be too few for that.
-fn beside_coupon(only: Offer, minimum_spend: Int = 500, channel: Str = "tmall") -> Campaign {
+fn with_listed_coupon(only: Offer, minimum_spend: Int = 500, channel: Str = "tmall") -> Campaign {
   stocked(plan([only]), "serum-30,{channel},2027-11-11,2027-11-12,300,200,{minimum_spend}")
 }
 
 test "an offer isn't the lowest if some of its units cost less each with a listed coupon" {
   (planned, percent) = each((several(2, 540), "10"), (several(3, 690), "23.3"))
   claim_text = each(lowest, lowest_of_all)
-  campaign = beside_coupon(Offer { ..planned, claims: [claim_text] })
+  campaign = with_listed_coupon(Offer { ..planned, claims: [claim_text] })
   expect finding(campaign).starts_with("OVERSTATED")
   expect finding(campaign).ends_with("strongest wording: {percent}% off")
   expect contradictions(campaign) == ["2027-11-11 to 2027-11-12: serum-30 on tmall, as low as ¥200"]
@@ -155,22 +155,22 @@ test "an offer isn't the lowest if some of its units cost less each with a liste
 
 test "such a coupon lowers neither the single price nor the price of buying separately" {
   claim_text = each("10% off (vs. buying separately)", "second 20% off")
-  expect finding(beside_coupon(several(2, 540, [claim_text]))).starts_with("SUPPORTED")
+  expect finding(with_listed_coupon(several(2, 540, [claim_text]))).starts_with("SUPPORTED")
 }
 
 test "it's the lowest if it ties, holds too few units, or the coupon's channel doesn't count" {
   campaign = each(
-    beside_coupon(several(2, 400, [lowest])),
-    beside_coupon(several(1, 250, [lowest])),
-    beside_coupon(several(2, 540, [lowest]), channel: "jd"),
-    beside_coupon(several(2, 540, [lowest]), 601),
-    beside_coupon(several(3, 700, [lowest]), 601),
+    with_listed_coupon(several(2, 400, [lowest])),
+    with_listed_coupon(several(1, 250, [lowest])),
+    with_listed_coupon(several(2, 540, [lowest]), channel: "jd"),
+    with_listed_coupon(several(2, 540, [lowest]), 601),
+    with_listed_coupon(several(3, 700, [lowest]), 601),
   )
   expect finding(campaign).starts_with("SUPPORTED")
 }
 
 test "the coupon is taken off once, and the unit price is rounded down" {
-  campaign = beside_coupon(several(3, 720, [lowest]), 601)
+  campaign = with_listed_coupon(several(3, 720, [lowest]), 601)
   expect finding(campaign).starts_with("OVERSTATED")
   expect contradictions(campaign)
     == ["2027-11-11 to 2027-11-12: serum-30 on tmall, as low as ¥233.33"]

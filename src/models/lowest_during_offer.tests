@@ -52,11 +52,11 @@ fn Row.disagrees_with(self, other: Row) -> Bool {
 fn Row.against(self, jd_counts: Bool, all_sizes: Bool) -> Contradiction? {
   if @starts_after > 1 or (@channel is :jd and not jd_counts) { return none }
   price = try @price
-  pay = if price >= (@minimum_spend else 0) { max(price - @coupon, 0) } else { price }
+  unit_price = if price >= (@minimum_spend else 0) { max(price - @coupon, 0) } else { price }
   is_cheaper = match @sku {
-    :small => pay < 3
-    :large => all_sizes and pay < 5
-    :sample => all_sizes and pay == 0
+    :small => unit_price < 3
+    :large => all_sizes and unit_price < 5
+    :sample => all_sizes and unit_price == 0
   }
 
   if not is_cheaper { return none }
@@ -65,7 +65,7 @@ fn Row.against(self, jd_counts: Bool, all_sizes: Bool) -> Contradiction? {
     channel: @channel.name,
     from: january(11 + @starts_after),
     to: january(if @starts_after + @more_days == 0 { 11 } else { 12 }),
-    lowest_price: Yuan(100 * pay),
+    lowest_price: Yuan(100 * unit_price),
   }
 }
 

@@ -104,7 +104,7 @@ pub proof fn a_run_is_on_record(
     have_days(campaign, promotion, window, rivals)
   require run.end == window.end
   require is_lowest_run(rivals, run.size(), promotion.unit_price, promotion.platform.comparison)
-  require not is_undercut_meanwhile(campaign, promotion, scope)
+  require not is_undercut_during_offer(campaign, promotion, scope)
 
   claim is_true(campaign, promotion, scope, run)
 

@@ -41,7 +41,7 @@ pub proof fn an_own_price_was_held(
 
   spec evidence = campaign.history.evidence(promotion.offer.sku, promotion.channels)
   claim items is [only]
-    and only.own_price() is some(each)
+    and only.counted_price() is some(each)
     and sum.units == each.units * promotion.offer.units
     and comparison.held_within(evidence, promotion.lookback, each, promotion.platform.comparison)
 
@@ -74,7 +74,7 @@ pub proof fn a_single_caps_its_item(
 ) {
   require are_right(campaign, promotion, :separately, items)
   require offers_several(campaign, promotion)
-  require meanwhile.has_price(campaign, promotion, sku, :separately(1), price)
+  require during_offer.has_price(campaign, promotion, sku, :separately(1), price)
 
   claim every item in items {
     if item.sku == sku { item_value(item) <= price.units * item.quantity }

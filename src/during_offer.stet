@@ -49,7 +49,7 @@ spec fn is_listed(
 
   any row in campaign.history.listed(sku) {
     row.unit_price(reach.basket(promotion, sku)) == price
-      and runs_beside(promotion, row.channel, row.first, row.last)
+      and runs_during_offer(promotion, row.channel, row.first, row.last)
   }
 }
 
@@ -67,11 +67,16 @@ spec fn is_offered(
     offer.sku == sku
       and reach.takes_offer_of(offer.units)
       and other.unit_price == price
-      and runs_beside(promotion, offer.platform, offer.from.day_number(), offer.to.day_number())
+      and runs_during_offer(
+        promotion,
+        offer.platform,
+        offer.from.day_number(),
+        offer.to.day_number(),
+      )
   }
 }
 
-spec fn runs_beside(promotion: Promotion, channel: Str, first: Int, last: Int) -> Bool {
+spec fn runs_during_offer(promotion: Promotion, channel: Str, first: Int, last: Int) -> Bool {
   promotion.channels.has(channel)
     and max(first, promotion.offer.from.day_number()) <= min(last, promotion.offer.to.day_number())
 }
