@@ -45,8 +45,18 @@ pub fn Deal.allows_pay(self, bundle: Bundle, single: Money) -> Bool {
   }
 }
 
-pub fn Deal.allows_gifts(self, value: Money) -> Bool {
-  if self is :free_gifts(worth) { worth <= value } else { true }
+pub fn Deal.costs_too_much(self, bundle: Bundle) -> Bool {
+  bundle.single_price() is some(single) and not @allows_pay(bundle, single)
+}
+
+// Whether the gifts that have a value are worth as much as the deal says, if it says.
+pub fn Deal.allows_gifts(self, bundle: Bundle) -> Bool {
+  if self is :free_gifts(worth) { worth <= bundle.gifts_value } else { true }
+}
+
+// A gift with no value might have made up the difference.
+pub fn Deal.overstates_gifts(self, bundle: Bundle) -> Bool {
+  not @allows_gifts(bundle) and bundle.gifts.all(gift => gift.appraisal is :valued(_))
 }
 
 fn pays_for_at_most(limit: Count, bundle: Bundle, single: Money) -> Bool {

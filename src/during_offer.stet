@@ -1,7 +1,7 @@
 // What everyone can pay for a unit of a product while an offer runs, on the channels that count.
 import time { Date, DayNumber }
 import ./calendar { Count }
-import ./campaign { Campaign, Promotion }
+import ./campaign { Campaign, Offer, Promotion }
 import ./money { Money }
 import ./spans { Contradiction }
 
@@ -127,6 +127,19 @@ pub fn low_prices(
   }
 
   found
+}
+
+// Takes the offer's own price out of what `low_prices` returned for one unit at a time. The offer
+// can't just be skipped there, because a price-list row that repeats its line has to go with it,
+// and of several offers with that line, it's the last that goes.
+pub fn without_own_price(
+  take runs: List<Contradiction>,
+  promotion: Promotion,
+) -> List<Contradiction> {
+  Offer { sku, platform, from, to, units, .. } = promotion.offer
+  own = Contradiction { sku, channel: platform, from, to, lowest_price: promotion.pay }
+  if units == 1 and runs.find_last_where(run => run == own) is some(at) { _ = runs.remove(at) }
+  runs
 }
 
 pub spec fn shows(runs: [Contradiction], sku: Str, price: Money) -> Bool {

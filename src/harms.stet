@@ -3,8 +3,8 @@
 part of audit
 
 import ./comparison
-import ./history { Quote }
 import ./during_offer
+import ./history { Quote }
 
 spec fn approves(
   campaign: Campaign,

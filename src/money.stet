@@ -5,8 +5,6 @@ pub type Yuan = Decimal(2)
 pub type Money = Yuan where it >= 0
 pub type Price = Yuan where it > 0
 
-pub const most: Money = Yuan.units(Int.max_value())
-
 // Rounds down to the fen, so that equal deals tie.
 pub fn per_unit(total: Money, count: Count) -> Money {
   claim result.units == total.units / count

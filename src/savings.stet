@@ -20,11 +20,20 @@ pub fn Saving.holds(self, pay: Price, reference: Money) -> Bool {
   }
 }
 
-// Whether the figure is right about past prices, which is all that a day's record can dispute.
-pub fn Saving.is_borne_out(self, pay: Price, reference: Money) -> Bool {
-  claim is_true(self, pay, reference) == (result and not @is_no_reduction(pay))
+// The least reference that makes the figure right, which is all that a day's record can dispute.
+// Returns none if no amount of money would.
+pub fn Saving.least_reference(self, pay: Price) -> Money? {
+  claim every reference: Money {
+    is_true(self, pay, reference)
+      == (result is some(least) and least <= reference and not @is_no_reduction(pay))
+  }
 
-  if self is :was(former) { former <= reference } else { @holds(pay, reference) }
+  match self {
+    :percent_off(percent) if percent == 100 => none
+    :percent_off(percent) => try pay.mul_div(1000, 1000 - percent.units, :up)
+    :amount_off(amount) => try pay.checked_add(amount)
+    :was(figure) | :worth(figure) => figure
+  }
 }
 
 // A former price that isn't above what's paid fails whatever the records say.

@@ -28,3 +28,12 @@ test "a value can be true without being a saving" {
 test "the largest amounts don't overflow" {
   expect Saving.percent_off(100).strongest(0.01, 92_233_720_368_547_758.07) == :percent_off(99.9)
 }
+
+test "a saving holds from its least reference, and not a fen below" (saving: Saving, pay: Price) {
+  if saving.is_no_reduction(pay) { return }
+  if saving.least_reference(pay) is some(least) {
+    expect saving.holds(pay, least) and not saving.holds(pay, least - 0.01)
+  } else {
+    expect not saving.holds(pay, 92_233_720_368_547_758.07)
+  }
+}
