@@ -162,6 +162,7 @@ pub fn History.add_listing(edit self, listing: Listing) {
   }
 
   claim if succeeds { gains_listing(old self, self, listing, 1) }
+  claim if fails { identical(self, old self) }
 
   stated = Availability {
     sku: listing.sku,

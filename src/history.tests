@@ -125,19 +125,29 @@ fn Row.add_to(self, edit records: History, as_text: Bool) {
   }
 }
 
+// All that the history says of January.
+fn contents(records: History) -> List<(List<Day>, List<Quote>)> {
+  month = Window { first: january(1), end: january(31) }
+  Sku.all.flat_map(sku => {
+    Channel.all.map(channel => {
+      (records.days(sku.name, [channel.name], month), records.price_list(sku.name))
+    })
+  })
+}
+
 test "a row is refused exactly when the price list says the opposite of one of its days" (
   rows: List<Row>,
   as_text: Bool,
 ) {
   var records = History.new(["serum", "cream"], ["tmall", "jd"]), accepted = List<Row>()
   for row in rows {
-    before = records.ledgers.map((_, ledger) => ledger.added)
+    before = contents(records)
     answer = refusal(() => row.add_to(edit records, as_text))
     days = List.filled_by(31, at => at + 1)
     if days.first_where(day => accepted.any(other => row.contradicts(other, day))) is some(shared) {
       expect answer.contains("{row.sku.name} on {row.channel.name}")
       expect answer.ends_with("{january(shared)}")
-      expect records.ledgers.map((_, ledger) => ledger.added) == before
+      expect contents(records) == before
     } else {
       expect answer == "accepted"
       accepted.push(row)

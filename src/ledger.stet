@@ -7,7 +7,11 @@ pub type Ledger {
   pub readonly records: ProofOnly<List<Entry>> = proof_only([]),  // Each one, as it was added.
   merged: List<Entry> = [],  // Each has the lowest price and the total sales of its records.
   positions: Map<Slot, Size> = Map(),
-  pub readonly added: Int = 0,
+
+  // If two channels tie for a day's price, the one whose record came first is named. Merging loses
+  // that order, so this has, for each of `merged`, the `record_count` at which its price arrived.
+  arrivals: List<Int> = [],
+  record_count: Int = 0,
 }
   claim every slot, at in @positions { at < @merged.size and slot.holds(@merged[at]) }
   // Merging overlooks no price, day or sale, and makes none up.
@@ -23,9 +27,7 @@ pub fn Ledger.new() -> Ledger {
 pub fn Ledger.add(edit self, entry: Entry) {
   claim @records == old @records + [entry]
 
-  @records = proof_only(@records + [entry])
-  @added += 1
-  @merged.push(Entry { ..entry, order: @added })
+  @record(entry, none)
 }
 
 // Adds a record that's likely to share its channel and days with many others, as a sale does.
@@ -33,26 +35,36 @@ pub fn Ledger.merge(edit self, entry: Entry) {
   claim @records == old @records + [entry]
 
   slot = Slot { channel: entry.channel, first: entry.first, last: entry.last }
-  at = @positions.get(slot) else {
-    @add(entry)
-    @positions[slot] = @merged.size - 1
+  position = @positions.get(slot)
+  @record(entry, position)
+  if position is none { @positions[slot] = @merged.size - 1 }
+}
+
+// Merges the entry into the one at this position, or else puts it at the end.
+fn Ledger.record(edit self, entry: Entry, position: Size?) {
+  proved require if position is some(at) { at < @merged.size and share_slot(@merged[at], entry) }
+  claim @records == old @records + [entry]
+
+  @records = proof_only(@records + [entry])
+  @record_count += 1
+  at = position else {
+    @merged.push(entry)
+    @arrivals.push(@record_count)
     return
   }
 
-  @records = proof_only(@records + [entry])
-  @added += 1
   edit kept = @merged[at]
   kept.sales += entry.sales
   price = entry.price else return
   if kept.price is some(lowest) and lowest <= price { return }
   kept.price = price
-  kept.order = @added
+  @arrivals[at] = @record_count
 }
 
 pub fn Ledger.days(self, channels: [Text], window: Window) -> List<Day> {
   claim Evidence { entries: @records, channels }.shows(result, window)
 
-  reconstruct(@merged, channels, window)
+  reconstruct(@merged, @arrivals, channels, window)
 }
 
 pub fn Ledger.has_sale_before(self, day: DayNumber) -> Bool {

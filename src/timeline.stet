@@ -14,14 +14,12 @@ pub data Entry {
   last: DayNumber,
   price: Money?,  // This is after coupons, and is none if the product wasn't on sale.
   sales: Units = 0,
-  order: Int = 0,  // When its price was added. Of equal prices, the first gives a day its channel.
 }
 
 pub data Day {
   date: Date,
   price: Money? = none,
-  channel: Text = "",  // Where that price was.
-  order: Int = 0,      // When it was added.
+  channel: Text = "",  // Where that price was. Of equal prices, it's the one recorded first.
   sales: Units = 0,
   unrecorded: List<Text>,  // The channels with no record of this day, where it may have cost less.
 }
@@ -80,7 +78,9 @@ pub spec fn Evidence.shows(self, days: [Day], window: Window) -> Bool {
   }
 }
 
-pub fn reconstruct(entries: [Entry], channels: [Text], window: Window) -> List<Day> {
+// `arrivals` says when each entry's price was recorded.
+fn reconstruct(entries: [Entry], arrivals: [Int], channels: [Text], window: Window) -> List<Day> {
+  require arrivals.size == entries.size
   claim result.size == window.size()
 
   // No record of a lower price is overlooked, and no price, sale or record is made up.
@@ -93,12 +93,15 @@ pub fn reconstruct(entries: [Entry], channels: [Text], window: Window) -> List<D
   start = window.first.day_number()
   var days =
     List.filled_by(window.size(), at => Day { date: window.date(at), unrecorded: channels })
+  var day_arrivals = List.filled(days.size, 0)
   for done, entry in entries {
     invariant every at, day in days { is_faithful(day, start + at, entries[..done], channels) }
 
     // Dates are much quicker to compare than names.
     if entry.last < start or entry.first >= start + days.size { continue }
-    if channels.has(entry.channel) { spread(edit days, start, entry) }
+    if channels.has(entry.channel) {
+      spread(edit days, edit day_arrivals, start, entry, arrivals[done])
+    }
   }
 
   spec evidence = Evidence { entries, channels }
@@ -113,7 +116,13 @@ pub fn reconstruct(entries: [Entry], channels: [Text], window: Window) -> List<D
   days
 }
 
-fn spread(edit days: List<Day>, start: DayNumber, entry: Entry) {
+fn spread(
+  edit days: List<Day>,
+  edit day_arrivals: [Int],
+  start: DayNumber,
+  entry: Entry,
+  arrival: Int,
+) {
   claim days.size == (old days).size
   claim every at, day in days {
     if covers(entry, start + at) {
@@ -126,19 +135,19 @@ fn spread(edit days: List<Day>, start: DayNumber, entry: Entry) {
   from = max(entry.first - start, 0)
   to = min(entry.last - start + 1, days.size)
   if from >= to { return }
-  for next in from..to { days[next].take_in(entry) }
+  for next in from..to { days[next].take_in(edit day_arrivals[next], entry, arrival) }
 }
 
-fn Day.take_in(edit self, entry: Entry) {
+fn Day.take_in(edit self, edit day_arrival: Int, entry: Entry, arrival: Int) {
   claim has_taken_in(old self, self, entry)
 
   @unrecorded.retain(channel => channel != entry.channel)
   @sales += entry.sales
   price = entry.price else return
-  if @price is some(lowest) and (lowest, @order) <= (price, entry.order) { return }
+  if @price is some(lowest) and (lowest, day_arrival) <= (price, arrival) { return }
   @price = price
   @channel = entry.channel
-  @order = entry.order
+  day_arrival = arrival
 }
 
 spec fn covers(entry: Entry, number: Int) -> Bool { entry.first <= number <= entry.last }

@@ -11,7 +11,8 @@ fn entry(channel: Str, first: Int, last: Int, price: Money?, sales: Units = 0) -
 }
 
 fn fifth_to_seventh(entries: [Entry]) -> List<Day> {
-  reconstruct(entries, ["tmall", "jd"], Window { first: january(5), end: january(8) })
+  arrivals = List.filled_by(entries.size, at => Int(at))
+  reconstruct(entries, arrivals, ["tmall", "jd"], Window { first: january(5), end: january(8) })
 }
 
 test "a day has the lowest price and the total sales of the channels that count" {
@@ -61,6 +62,6 @@ test "merging records changes no day, nor which channel is named for a tied pric
   }
 
   days = ledger.days(["tmall", "jd"], Window { first: january(5), end: january(8) })
-  expect days.map(day => Day { ..day, order: 0 }) == fifth_to_seventh(entries)
+  expect days == fifth_to_seventh(entries)
   expect ledger.merged.size <= 12 + rows.count(row => not row.is_merged)  // There are 12 slots.
 }
