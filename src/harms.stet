@@ -4,7 +4,7 @@ part of audit
 
 import ./comparison
 import ./during_offer
-import ./history { Quote }
+import ./quote { Quote }
 
 spec fn approves(
   campaign: Campaign,

@@ -3,90 +3,14 @@ import csv
 import time { Date, DayNumber }
 import ./calendar { Count, Window }
 import ./coupons { Audience, paid_with_coupon }
+import ./csv_rows { each_row, has_read_all }
 import ./day_set { DaySet }
 import ./invalid { Invalid }
 import ./money { Money, Price, per_unit }
+import ./quote { Quote }
 import ./timeline { Day, Entry, Evidence, Ledger, Units }
 
-// The price that anyone could pay on a channel, from one date to another, inclusive.
-pub data Listing {
-  sku: Text,
-  channel: Text,
-  from: Date,
-  to: Date,
-  price: Price?,  // This is none if the product wasn't on sale.
-  coupon: Money? = none,
-  minimum_spend: Money? = none,
-}
-
-// A row of the price list that has a price.
-pub data Quote {
-  channel: Text,
-  first: DayNumber,
-  last: DayNumber,
-  price: Price,
-  coupon: Money,
-  minimum_spend: Money,
-}
-
-fn Listing.quote(self) -> Quote? {
-  claim if @price is some(listed) {
-    result is some(quote)
-      and quote.channel == @channel
-      and quote.first == @from.day_number()
-      and quote.last == @to.day_number()
-      and quote.price == listed
-      and quote.coupon == (@coupon else 0)
-      and quote.minimum_spend == (@minimum_spend else 0)
-  } else {
-    result is none
-  }
-
-  Quote {
-    channel: @channel,
-    first: @from.day_number(),
-    last: @to.day_number(),
-    price: try @price,
-    coupon: @coupon else 0,
-    minimum_spend: @minimum_spend else 0,
-  }
-}
-
-// The least that each costs someone who buys up to this many, and nothing else.
-pub fn Quote.unit_price(self, max_units: Count) -> Money {
-  claim every count in 1..=max_units { result.units <= @bill(count) / count }
-  claim any count in 1..=max_units { result.units == @bill(count) / count }
-
-  fewest = max(@minimum_spend.units.ceil_div(@price.units), 1)
-  if fewest > max_units { return @price }
-
-  // Each unit's share of the coupon rounds up, so that its price rounds down.
-  least = @price - min(@coupon.div(fewest, :up), @price)
-  prove least.units == @bill(fewest) / fewest
-  least
-}
-
-// In fen, what this many cost together. A coupon is used once, and gives no change.
-pub spec fn Quote.bill(self, count: Int) -> Int {
-  whole = @price.units * count
-  if whole < @minimum_spend.units { whole } else { max(whole - @coupon.units, 0) }
-}
-
-// Units that were sold on one day on the same terms.
-pub data Sale {
-  sku: Text,
-  channel: Text,
-  date: Date,
-  price: Money,  // This is for one unit, before the coupon.
-  units: Units,
-  refunded: Units? = none,
-  coupon: Money? = none,
-  minimum_spend: Money? = none,
-  audience: Audience,
-}
-
-Listing is csv.Csv
-Sale is csv.Csv
+part history_rules, rows
 
 // What a row of the price list says about whether anyone could buy.
 data Availability { sku: Text, channel: Text, is_on_sale: Bool }
@@ -104,40 +28,6 @@ pub type History {
   claim every pub method {
     if (old self).has_only_paid_sales() { @has_only_paid_sales() }
   }
-
-pub spec fn History.records(self, sku: Str) -> [Entry] {
-  if @ledgers.get(sku) is some(found) { found.records } else { [] }
-}
-
-pub spec fn History.evidence(self, sku: Str, channels: [Text]) -> Evidence {
-  Evidence { entries: @records(sku), channels }
-}
-
-pub spec fn History.listed(self, sku: Str) -> [Quote] {
-  if @quotes.get(sku) is some(found) { found } else { [] }
-}
-
-spec fn keeps_all(before: History, after: History) -> Bool {
-  every sku: Text {
-    before.records(sku).is_prefix_of(after.records(sku))
-      and before.listed(sku).is_prefix_of(after.listed(sku))
-  }
-}
-
-spec fn History.has_only_paid_sales(self) -> Bool {
-  every sku: Text {
-    every entry in @records(sku) { entry.sales == 0 or (entry.price else 0) > 0 }
-  }
-}
-
-// One entry has been added to this product's records, and none to any other's.
-spec fn gains_entry(before: History, after: History, sku: Str) -> Bool {
-  after.records(sku).last() is some(entry)
-    and after.records(sku) == before.records(sku) + [entry]
-    and every other: Text {
-      other == sku or after.records(other) == before.records(other)
-    }
-}
 
 pub fn History.new(skus: [Text], channels: [Text]) -> History {
   claim every sku: Text {
@@ -214,40 +104,6 @@ pub fn History.add_to_days(edit self, listing: Listing, units: Count = 1) {
   })
 }
 
-// A listing gives its own days a price, and is never taken for a sale.
-spec fn gains_listing(before: History, after: History, listing: Listing, count: Count) -> Bool {
-  gains_entry(before, after, listing.sku)
-    and after.records(listing.sku).last() is some(entry)
-    and entry.channel == listing.channel
-    and entry.first == listing.from.day_number()
-    and entry.last == listing.to.day_number()
-    and entry.sales == 0
-    and if listing.price is some(price) {
-      paid = paid_with_coupon(price, listing.coupon else 0, listing.minimum_spend else 0)
-      entry.price is some(each) and each.units == paid.units / count
-    } else {
-      entry.price is none
-    }
-}
-
-spec fn Sale.kept(self) -> Int { @units - (@refunded else 0) }
-
-fn Sale.paid(self) -> Money {
-  paid_with_coupon(@price, @coupon else 0, @minimum_spend else 0)
-}
-
-spec fn Sale.is_ordinary(self) -> Bool { @audience is :everyone and @price > 0 and @kept() > 0 }
-
-spec fn gains_sale(before: History, after: History, sale: Sale) -> Bool {
-  gains_entry(before, after, sale.sku)
-    and after.records(sale.sku).last() is some(entry)
-    and entry.channel == sale.channel
-    and entry.first == sale.date.day_number()
-    and entry.last == sale.date.day_number()
-    and entry.price == paid_with_coupon(sale.price, sale.coupon else 0, sale.minimum_spend else 0)
-    and entry.sales == if (entry.price else 0) > 0 { sale.kept() } else { 0 }
-}
-
 pub fn History.add_sale(edit self, sale: Sale) {
   // Every ordinary sale is recorded, once, since dropping it could hide a lower price.
   claim if succeeds and sale.is_ordinary() { gains_sale(old self, self, sale) }
@@ -298,10 +154,6 @@ pub fn History.add_sale(edit self, sale: Sale) {
   })
 }
 
-spec fn History.knows(self, sku: Str, channel: Str) -> Bool {
-  @ledgers.has(sku) and @channels.has(channel)
-}
-
 // A misspelled name is refused, because skipping its record could hide a lower price.
 fn History.check_names(self, sku: Str, channel: Str) {
   if not @ledgers.has(sku) { fail Invalid { message: "{sku} isn't one of the products" } }
@@ -339,29 +191,6 @@ pub fn History.read_sales(edit self, source: Str) {
   each_row<Sale>(source, sale => @add_sale(sale))
 }
 
-// The reader got to the end of its text, after the header and this many rows.
-spec fn has_read_all(rows: Int) -> Bool {
-  last csv.Reader.next returned false and csv.Reader.next.calls.size == rows + 2
-}
-
-fn each_row<Row: csv.Csv + Owned>(source: Str, add: fn(Row) fails Invalid) {
-  var reader = csv.named_reader(source, ',') catch e { fail Invalid { message: "{e}" } }
-  while reader.next() catch e { fail Invalid { message: "{e}" } } {
-    row = reader.decode<Row>(csv.RecordOptions { trim_cells: true }) catch e {
-      fail Invalid { message: "{e}" }
-    }
-
-    add(row) catch e { fail Invalid { message: "line {reader.line}: {e}" } }
-  }
-
-  // Decoding a row checks the header, but a failed export has no rows.
-  for column in csv.column_names<Row>() {
-    if not reader.names.any(name => name.trim() == column) {
-      fail Invalid { message: "there's no column named {column}" }
-    }
-  }
-}
-
 // The SKU has to be one that the history was made with, here and in the functions below.
 pub fn History.days(self, sku: Str, channels: [Text], window: Window) -> List<Day> {
   claim @evidence(sku, channels).shows(result, window)
@@ -380,8 +209,4 @@ pub fn History.was_sold_before(self, sku: Str, date: Date) -> Bool {
   claim result == @has_sale_before(sku, date)
 
   @ledger(sku).has_sale_before(date.day_number())
-}
-
-pub spec fn History.has_sale_before(self, sku: Str, date: Date) -> Bool {
-  any entry in @records(sku) { entry.sales >= 1 and entry.first < date.day_number() }
 }

@@ -1,0 +1,74 @@
+// What a history holds, and what adding to it has to do. None of this runs.
+part of history
+
+pub spec fn History.records(self, sku: Str) -> [Entry] {
+  if @ledgers.get(sku) is some(found) { found.records } else { [] }
+}
+
+pub spec fn History.evidence(self, sku: Str, channels: [Text]) -> Evidence {
+  Evidence { entries: @records(sku), channels }
+}
+
+pub spec fn History.listed(self, sku: Str) -> [Quote] {
+  if @quotes.get(sku) is some(found) { found } else { [] }
+}
+
+pub spec fn History.has_sale_before(self, sku: Str, date: Date) -> Bool {
+  any entry in @records(sku) { entry.sales >= 1 and entry.first < date.day_number() }
+}
+
+spec fn History.knows(self, sku: Str, channel: Str) -> Bool {
+  @ledgers.has(sku) and @channels.has(channel)
+}
+
+spec fn keeps_all(before: History, after: History) -> Bool {
+  every sku: Text {
+    before.records(sku).is_prefix_of(after.records(sku))
+      and before.listed(sku).is_prefix_of(after.listed(sku))
+  }
+}
+
+spec fn History.has_only_paid_sales(self) -> Bool {
+  every sku: Text {
+    every entry in @records(sku) { entry.sales == 0 or (entry.price else 0) > 0 }
+  }
+}
+
+// One entry has been added to this product's records, and none to any other's.
+spec fn gains_entry(before: History, after: History, sku: Str) -> Bool {
+  after.records(sku).last() is some(entry)
+    and after.records(sku) == before.records(sku) + [entry]
+    and every other: Text {
+      other == sku or after.records(other) == before.records(other)
+    }
+}
+
+// A listing gives its own days a price, and is never taken for a sale.
+spec fn gains_listing(before: History, after: History, listing: Listing, count: Count) -> Bool {
+  gains_entry(before, after, listing.sku)
+    and after.records(listing.sku).last() is some(entry)
+    and entry.channel == listing.channel
+    and entry.first == listing.from.day_number()
+    and entry.last == listing.to.day_number()
+    and entry.sales == 0
+    and if listing.price is some(price) {
+      paid = paid_with_coupon(price, listing.coupon else 0, listing.minimum_spend else 0)
+      entry.price is some(each) and each.units == paid.units / count
+    } else {
+      entry.price is none
+    }
+}
+
+spec fn Sale.kept(self) -> Int { @units - (@refunded else 0) }
+
+spec fn Sale.is_ordinary(self) -> Bool { @audience is :everyone and @price > 0 and @kept() > 0 }
+
+spec fn gains_sale(before: History, after: History, sale: Sale) -> Bool {
+  gains_entry(before, after, sale.sku)
+    and after.records(sale.sku).last() is some(entry)
+    and entry.channel == sale.channel
+    and entry.first == sale.date.day_number()
+    and entry.last == sale.date.day_number()
+    and entry.price == paid_with_coupon(sale.price, sale.coupon else 0, sale.minimum_spend else 0)
+    and entry.sales == if (entry.price else 0) > 0 { sale.kept() } else { 0 }
+}
