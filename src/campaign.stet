@@ -5,7 +5,7 @@ import ./calendar { Count, Window }
 import ./catalog { Catalog, Product }
 import ./comparison { Rule }
 import ./coupons { Coupon }
-import ./history { History, Listing }
+import ./history { History }
 import ./invalid { Invalid }
 import ./money { Money, Price }
 import ./savings { Percent }
@@ -118,7 +118,7 @@ pub fn Campaign.new(plan: Plan) -> Campaign {
       if ids.has(offer.id) { fail Invalid { message: "another offer has that id" } }
       ids.add(offer.id)
       check_gifts(offer, catalog)
-      history.add_to_days(as_listing(offer), offer.units)
+      history.add_offer(offer.sku, offer.platform, offer.from, offer.to, past_unit_price(offer))
       promotions.push(promotion(offer, plan.platforms))
     } catch e {
       fail Invalid { message: "offer {offer.id}: {e}" }
@@ -198,12 +198,9 @@ fn promotion(offer: Offer, platforms: Map<Text, Platform>) -> Promotion {
 
 // By the time that a later offer starts, this one is history, and its customers may have filled a
 // basket to get every coupon that was open to them.
-fn as_listing(offer: Offer) -> Listing {
-  claim result.sku == offer.sku and result.channel == offer.platform
-  claim result.from == offer.from and result.to == offer.to
-  claim result.price == offer.price and result.minimum_spend is none
-  claim open_total(offer.coupons, offer.price) <= (result.coupon else 0).units <= offer.price.units
-  claim (result.coupon else 0).units == basket_total(offer.coupons, offer.price)
+fn past_unit_price(offer: Offer) -> Money {
+  claim open_total(offer.coupons, offer.price) <= basket_total(offer.coupons, offer.price)
+  claim result.units == (offer.price.units - basket_total(offer.coupons, offer.price)) / offer.units
 
   var left: Money = offer.price
   for coupon in offer.coupons {
@@ -212,14 +209,7 @@ fn as_listing(offer: Offer) -> Listing {
     left -= min(saved, left)  // A coupon gives no change.
   }
 
-  Listing {
-    sku: offer.sku,
-    channel: offer.platform,
-    from: offer.from,
-    to: offer.to,
-    price: offer.price,
-    coupon: offer.price - left,
-  }
+  money.per_unit(left, offer.units)
 }
 
 // In fen, the most that these coupons can take off the item by itself.

@@ -1,12 +1,12 @@
 // The price list and the sales, reduced to what they say about ordinary customers.
 import csv
 import time { Date, DayNumber }
-import ./calendar { Count, Window }
+import ./calendar { Window }
 import ./coupons { Audience, paid_with_coupon }
 import ./csv_rows { each_row, has_read_all }
 import ./day_set { DaySet }
 import ./invalid { Invalid }
-import ./money { Money, Price, per_unit }
+import ./money { Money, Price }
 import ./quote { Quote }
 import ./timeline { Day, Entry, Evidence, Ledger, Units }
 
@@ -51,9 +51,15 @@ pub fn History.add_listing(edit self, listing: Listing) {
       or @listed(other) == (old self).listed(other)
   }
 
-  claim if succeeds { gains_listing(old self, self, listing, 1) }
+  claim if succeeds { gains_listing(old self, self, listing) }
+  claim if succeeds {
+    (old self).knows(listing.sku, listing.channel) and listing.from <= listing.to
+  }
+
   claim if fails { identical(self, old self) }
 
+  @check_names(listing.sku, listing.channel)
+  check_dates(listing.from, listing.to)
   stated = Availability {
     sku: listing.sku,
     channel: listing.channel,
@@ -62,7 +68,8 @@ pub fn History.add_listing(edit self, listing: Listing) {
 
   (first, last) = (listing.from.day_number(), listing.to.day_number())
   @check_agrees(stated, first, last)
-  @add_to_days(listing)
+  edit ledger = @ledgers.get(listing.sku) else panic("a SKU is checked when it's read")
+  ledger.add(listing.entry())
   @listed_days.get_or_insert(stated, DaySet.new()).add(first, last)
   edit rows = @quotes.get(listing.sku) else panic("a SKU is checked when it's read")
   if listing.quote() is some(quote) { rows.push(quote) }
@@ -78,30 +85,28 @@ fn History.check_agrees(self, stated: Availability, first: DayNumber, last: DayN
   }
 }
 
-// Makes a price part of its days' history without putting it on the price list, as for an offer.
-// The price and the coupon cover this many units.
-pub fn History.add_to_days(edit self, listing: Listing, units: Count = 1) {
-  claim succeeds == ((old self).knows(listing.sku, listing.channel) and listing.from <= listing.to)
+// Makes a planned offer part of its days' history. It isn't a sale, or a row of the price list.
+pub fn History.add_offer(
+  edit self,
+  sku: Str,
+  channel: Str,
+  from: Date,
+  to: Date,
+  unit_price: Money,
+) {
+  claim succeeds == ((old self).knows(sku, channel) and from <= to)
   claim if succeeds {
-    gains_listing(old self, self, listing, units)
+    gains_price(old self, self, sku, channel, from, to, unit_price)
   } else {
     identical(self, old self)
   }
 
   claim identical(@quotes, old @quotes)
 
-  @check_names(listing.sku, listing.channel)
-  if listing.to < listing.from { fail Invalid { message: "it ends before it starts" } }
-
-  edit ledger = @ledgers.get(listing.sku) else panic("a SKU is checked when it's read")
-  ledger.add(Entry {
-    channel: listing.channel,
-    first: listing.from.day_number(),
-    last: listing.to.day_number(),
-    price: listing.price.map(price => {
-      per_unit(paid_with_coupon(price, listing.coupon else 0, listing.minimum_spend else 0), units)
-    }),
-  })
+  @check_names(sku, channel)
+  check_dates(from, to)
+  edit ledger = @ledgers.get(sku) else panic("a SKU is checked when it's read")
+  ledger.add(Entry { channel, first: from.day_number(), last: to.day_number(), price: unit_price })
 }
 
 pub fn History.add_sale(edit self, sale: Sale) {
@@ -135,23 +140,11 @@ pub fn History.add_sale(edit self, sale: Sale) {
   claim identical(@quotes, old @quotes)
 
   @check_names(sale.sku, sale.channel)
-  kept = Units.of(sale.units - (sale.refunded else 0))
-    else fail Invalid { message: "more units were refunded than sold" }
-  if kept == 0 or sale.price == 0 or sale.audience is not :everyone { return }
-
-  // If a coupon covered it all, anyone could have it for nothing that day, but none was sold.
-  price = sale.paid()
-  sales: Units = if price == 0 { 0 } else { kept }
-  @total_sales = @total_sales.checked_add(sales)
+  entry = sale.entry() else return
+  @total_sales = @total_sales.checked_add(entry.sales)
     else fail Invalid { message: "there are too many units to count" }
   edit ledger = @ledgers.get(sale.sku) else panic("a SKU is checked when it's read")
-  ledger.merge(Entry {
-    channel: sale.channel,
-    first: sale.date.day_number(),
-    last: sale.date.day_number(),
-    price,
-    sales,
-  })
+  ledger.merge(entry)
 }
 
 // A misspelled name is refused, because skipping its record could hide a lower price.
@@ -160,6 +153,10 @@ fn History.check_names(self, sku: Str, channel: Str) {
   if not @channels.has(channel) {
     fail Invalid { message: "{channel} isn't one of the channels" }
   }
+}
+
+fn check_dates(from: Date, to: Date) {
+  if to < from { fail Invalid { message: "it ends before it starts" } }
 }
 
 fn History.ledger(self, sku: Str) -> read Ledger {

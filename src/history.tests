@@ -118,7 +118,7 @@ fn Row.add_to(self, edit records: History, as_text: Bool) {
   match @kind {
     :sale =>
       records.add_sale(Sale { sku, channel, date: from, price: 9, units: 1, audience: :everyone })
-    :offer => records.add_to_days(listing)
+    :offer => records.add_offer(sku, channel, from, to, 9)
     :priced if as_text => records.read_prices("{prices_header}{sku},{channel},{from},{to},9,,")
     :off_sale if as_text => records.read_prices("{prices_header}{sku},{channel},{from},{to},,,")
     :priced | :off_sale => records.add_listing(listing)

@@ -43,20 +43,33 @@ spec fn gains_entry(before: History, after: History, sku: Str) -> Bool {
     }
 }
 
-// A listing gives its own days a price, and is never taken for a sale.
-spec fn gains_listing(before: History, after: History, listing: Listing, count: Count) -> Bool {
-  gains_entry(before, after, listing.sku)
-    and after.records(listing.sku).last() is some(entry)
-    and entry.channel == listing.channel
-    and entry.first == listing.from.day_number()
-    and entry.last == listing.to.day_number()
+// These days get this price, which is never taken for a sale.
+spec fn gains_price(
+  before: History,
+  after: History,
+  sku: Str,
+  channel: Str,
+  from: Date,
+  to: Date,
+  price: Money?,
+) -> Bool {
+  gains_entry(before, after, sku)
+    and after.records(sku).last() is some(entry)
+    and entry.channel == channel
+    and entry.first == from.day_number()
+    and entry.last == to.day_number()
     and entry.sales == 0
-    and if listing.price is some(price) {
-      paid = paid_with_coupon(price, listing.coupon else 0, listing.minimum_spend else 0)
-      entry.price is some(each) and each.units == paid.units / count
-    } else {
-      entry.price is none
-    }
+    and entry.price == price
+}
+
+spec fn gains_listing(before: History, after: History, listing: Listing) -> Bool {
+  paid: Money? = if listing.price is some(price) {
+    paid_with_coupon(price, listing.coupon else 0, listing.minimum_spend else 0)
+  } else {
+    none
+  }
+
+  gains_price(before, after, listing.sku, listing.channel, listing.from, listing.to, paid)
 }
 
 spec fn Sale.kept(self) -> Int { @units - (@refunded else 0) }

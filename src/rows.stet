@@ -1,4 +1,5 @@
-// The rows of the price list and of the sales, as they're supplied.
+// The rows of the price list and of the sales, as they're supplied, and what each says about
+// ordinary customers.
 part of history
 
 // The price that anyone could pay on a channel, from one date to another, inclusive.
@@ -48,6 +49,33 @@ fn Listing.quote(self) -> Quote? {
     price: try @price,
     coupon: @coupon else 0,
     minimum_spend: @minimum_spend else 0,
+  }
+}
+
+fn Listing.entry(self) -> Entry {
+  Entry {
+    channel: @channel,
+    first: @from.day_number(),
+    last: @to.day_number(),
+    price: @price.map(price => paid_with_coupon(price, @coupon else 0, @minimum_spend else 0)),
+  }
+}
+
+// Returns none for a private deal, a free gift or an order that was all refunded.
+fn Sale.entry(self) -> Entry? {
+  kept = Units.of(@units - (@refunded else 0))
+    else fail Invalid { message: "more units were refunded than sold" }
+  if kept == 0 or @price == 0 or @audience is not :everyone { return none }
+
+  // If a coupon covered it all, anyone could have it for nothing that day, but none was sold.
+  price = @paid()
+  day = @date.day_number()
+  Entry {
+    channel: @channel,
+    first: day,
+    last: day,
+    price,
+    sales: if price == 0 { 0 } else { kept },
   }
 }
 
