@@ -1,10 +1,10 @@
 // The price list and the sales, reduced to what they say about ordinary customers.
 import csv
-import time { Date, DayNumber }
+import time { Date }
+import ./availability { Availability, Status }
 import ./calendar { Window }
 import ./coupons { Audience, paid_with_coupon }
 import ./csv_rows { each_row, has_read_all }
-import ./day_set { DaySet }
 import ./invalid { Invalid }
 import ./money { Money, Price }
 import ./quote { Quote }
@@ -12,18 +12,28 @@ import ./timeline { Day, Entry, Evidence, Ledger, Units }
 
 part history_rules, rows
 
-// What a row of the price list says about whether anyone could buy.
-data Availability { sku: Text, channel: Text, is_on_sale: Bool }
+// One product's records. A row of the price list goes into all three parts, because each answers a
+// question that the others can't.
+data Records {
+  // What did it cost on a past day? This mixes the rows with sales and offers, and shares out their
+  // coupons once and for all.
+  ledger: Ledger,
+
+  // What does it cost during an offer? That depends on the basket, so these keep the rows' terms.
+  quotes: List<Quote>,
+
+  // Does a new row contradict an earlier one? This finds out without going through them all.
+  availability: Availability,
+}
 
 pub type History {
   channels: Set<Text>,
-  ledgers: Map<Text, Ledger>,      // By SKU.
-  quotes: Map<Text, List<Quote>>,  // By SKU.
-  listed_days: Map<Availability, DaySet> = Map(),
-  total_sales: Units = 0,  // While this fits an Int, so does any sum of sales.
+  products: Map<Text, Records>,  // By SKU.
+  total_sales: Units = 0,        // While this fits an Int, so does any sum of sales.
 }
-  // Nothing that has been recorded is ever changed or lost.
-  claim every method { keeps_all(old self, self) }
+  // Nothing that has been recorded is ever changed or lost. `product` only lends a part to the
+  // other methods.
+  claim every method except [product] { keeps_all(old self, self) }
   // Nothing counts as sold unless its customer paid something for it.
   claim every pub method {
     if (old self).has_only_paid_sales() { @has_only_paid_sales() }
@@ -34,11 +44,8 @@ pub fn History.new(skus: [Text], channels: [Text]) -> History {
     result.records(sku).is_empty() and result.listed(sku).is_empty()
   }
 
-  History {
-    channels: Set.of(channels),
-    ledgers: Map.of(skus, sku => (sku, Ledger.new())),
-    quotes: Map.of(skus, sku => (sku, List<Quote>())),
-  }
+  empty = Records { ledger: Ledger.new(), quotes: [], availability: Availability.new() }
+  History { channels: Set.of(channels), products: Map.of(skus, sku => (sku, empty)) }
 }
 
 pub fn History.add_listing(edit self, listing: Listing) {
@@ -60,29 +67,19 @@ pub fn History.add_listing(edit self, listing: Listing) {
 
   @check_names(listing.sku, listing.channel)
   check_dates(listing.from, listing.to)
-  stated = Availability {
-    sku: listing.sku,
-    channel: listing.channel,
-    is_on_sale: listing.price is not none,
+  entry = listing.entry()
+  status = Status { channel: listing.channel, is_on_sale: listing.price is not none }
+  edit product = @product(listing.sku)
+
+  // If two rows disagree about whether a product was on sale, we can't tell which is right.
+  if product.availability.first_clash(status, entry.first, entry.last) is some(date) {
+    place = "{listing.sku} on {listing.channel}"
+    fail Invalid { message: "{place} is listed both with a price and without one on {date}" }
   }
 
-  (first, last) = (listing.from.day_number(), listing.to.day_number())
-  @check_agrees(stated, first, last)
-  edit ledger = @ledgers.get(listing.sku) else panic("a SKU is checked when it's read")
-  ledger.add(listing.entry())
-  @listed_days.get_or_insert(stated, DaySet.new()).add(first, last)
-  edit rows = @quotes.get(listing.sku) else panic("a SKU is checked when it's read")
-  if listing.quote() is some(quote) { rows.push(quote) }
-}
-
-// If two rows disagree about whether a product was on sale, we can't tell which is right.
-fn History.check_agrees(self, stated: Availability, first: DayNumber, last: DayNumber) {
-  opposite = Availability { ..stated, is_on_sale: not stated.is_on_sale }
-  day = @listed_days.get(opposite)?.earliest_in(first, last) else return
-  place = "{stated.sku} on {stated.channel}"
-  fail Invalid {
-    message: "{place} is listed both with a price and without one on {Date.from_day_number(day)}",
-  }
+  product.availability.add(status, entry.first, entry.last)
+  product.ledger.add(entry)
+  if listing.quote() is some(quote) { product.quotes.push(quote) }
 }
 
 // Makes a planned offer part of its days' history. It isn't a sale, or a row of the price list.
@@ -101,12 +98,12 @@ pub fn History.add_offer(
     identical(self, old self)
   }
 
-  claim identical(@quotes, old @quotes)
+  claim has_same_price_list(old self, self)
 
   @check_names(sku, channel)
   check_dates(from, to)
-  edit ledger = @ledgers.get(sku) else panic("a SKU is checked when it's read")
-  ledger.add(Entry { channel, first: from.day_number(), last: to.day_number(), price: unit_price })
+  @product(sku).ledger
+    .add(Entry { channel, first: from.day_number(), last: to.day_number(), price: unit_price })
 }
 
 pub fn History.add_sale(edit self, sale: Sale) {
@@ -137,30 +134,13 @@ pub fn History.add_sale(edit self, sale: Sale) {
         or @total_sales + sale.kept() > Int.max_value())
   }
 
-  claim identical(@quotes, old @quotes)
+  claim has_same_price_list(old self, self)
 
   @check_names(sale.sku, sale.channel)
   entry = sale.entry() else return
   @total_sales = @total_sales.checked_add(entry.sales)
     else fail Invalid { message: "there are too many units to count" }
-  edit ledger = @ledgers.get(sale.sku) else panic("a SKU is checked when it's read")
-  ledger.merge(entry)
-}
-
-// A misspelled name is refused, because skipping its record could hide a lower price.
-fn History.check_names(self, sku: Str, channel: Str) {
-  if not @ledgers.has(sku) { fail Invalid { message: "{sku} isn't one of the products" } }
-  if not @channels.has(channel) {
-    fail Invalid { message: "{channel} isn't one of the channels" }
-  }
-}
-
-fn check_dates(from: Date, to: Date) {
-  if to < from { fail Invalid { message: "it ends before it starts" } }
-}
-
-fn History.ledger(self, sku: Str) -> read Ledger {
-  @ledgers.get(sku) else panic("a SKU is checked when it's read")
+  @product(sale.sku).ledger.merge(entry)
 }
 
 // Adds the rows of a CSV price list. If one is refused, those before it stay added.
@@ -192,18 +172,34 @@ pub fn History.read_sales(edit self, source: Str) {
 pub fn History.days(self, sku: Str, channels: [Text], window: Window) -> List<Day> {
   claim @evidence(sku, channels).shows(result, window)
 
-  @ledger(sku).days(channels, window)
+  @product(sku).ledger.days(channels, window)
 }
 
 pub fn History.price_list(self, sku: Str) -> read List<Quote> {
   claim result == @listed(sku)
 
-  @quotes.get(sku) else panic("a SKU is checked when it's read")
+  @product(sku).quotes
 }
 
 // Whether an ordinary customer had bought and kept one, on any channel.
 pub fn History.was_sold_before(self, sku: Str, date: Date) -> Bool {
   claim result == @has_sale_before(sku, date)
 
-  @ledger(sku).has_sale_before(date.day_number())
+  @product(sku).ledger.has_sale_before(date.day_number())
+}
+
+fn History.product(self, sku: Str) -> edit Records {
+  @products.get(sku) else panic("a SKU is checked when it's read")
+}
+
+// A misspelled name is refused, because skipping its record could hide a lower price.
+fn History.check_names(self, sku: Str, channel: Str) {
+  if not @products.has(sku) { fail Invalid { message: "{sku} isn't one of the products" } }
+  if not @channels.has(channel) {
+    fail Invalid { message: "{channel} isn't one of the channels" }
+  }
+}
+
+fn check_dates(from: Date, to: Date) {
+  if to < from { fail Invalid { message: "it ends before it starts" } }
 }

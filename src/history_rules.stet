@@ -2,7 +2,7 @@
 part of history
 
 pub spec fn History.records(self, sku: Str) -> [Entry] {
-  if @ledgers.get(sku) is some(found) { found.records } else { [] }
+  if @products.get(sku) is some(found) { found.ledger.records } else { [] }
 }
 
 pub spec fn History.evidence(self, sku: Str, channels: [Text]) -> Evidence {
@@ -10,7 +10,7 @@ pub spec fn History.evidence(self, sku: Str, channels: [Text]) -> Evidence {
 }
 
 pub spec fn History.listed(self, sku: Str) -> [Quote] {
-  if @quotes.get(sku) is some(found) { found } else { [] }
+  if @products.get(sku) is some(found) { found.quotes } else { [] }
 }
 
 pub spec fn History.has_sale_before(self, sku: Str, date: Date) -> Bool {
@@ -18,7 +18,7 @@ pub spec fn History.has_sale_before(self, sku: Str, date: Date) -> Bool {
 }
 
 spec fn History.knows(self, sku: Str, channel: Str) -> Bool {
-  @ledgers.has(sku) and @channels.has(channel)
+  @products.has(sku) and @channels.has(channel)
 }
 
 spec fn keeps_all(before: History, after: History) -> Bool {
@@ -26,6 +26,10 @@ spec fn keeps_all(before: History, after: History) -> Bool {
     before.records(sku).is_prefix_of(after.records(sku))
       and before.listed(sku).is_prefix_of(after.listed(sku))
   }
+}
+
+spec fn has_same_price_list(before: History, after: History) -> Bool {
+  every sku: Text { after.listed(sku) == before.listed(sku) }
 }
 
 spec fn History.has_only_paid_sales(self) -> Bool {
