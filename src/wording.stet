@@ -36,24 +36,30 @@ fn Language.template(self, phrase: Phrase) -> Str {
   }
 }
 
-fn Language.fill(self, phrase: Phrase, value: Str = "") -> Text {
-  @template(phrase).replace("#", value)
+// Takes a figure for each # in the phrase.
+fn Language.fill(self, phrase: Phrase, figures: [Str]) -> Text {
+  var text = ""
+  for at, words in @template(phrase).split('#').list() {
+    if at > 0 { text += figures[at - 1] }
+    text += words
+  }
+
+  text
 }
 
-fn Language.figure_in(self, phrase: Phrase, text: Str) -> Str? {
-  (before, after) = @template(phrase).cut('#')
-  (try text.strip_prefix(before)).strip_suffix(try after)
-}
+// Returns what stands for each # in the phrase, or nothing if the text isn't that phrase.
+fn Language.figures_in(self, phrase: Phrase, text: Str) -> List<Str> {
+  (opening, some(after)) = @template(phrase).cut('#') else return []
+  var template = after, rest = text.strip_prefix(opening) else return []
+  var figures = List<Str>()
+  while template.cut('#') is (between, some(later)) {
+    (given, some(remainder)) = rest.cut_text(between) else return []
+    figures.push(given)
+    (template, rest) = (later, remainder)
+  }
 
-fn Language.fill_buy_get(self, paid: Str, free: Str) -> Text {
-  parts = @template(:buy_get).split('#').list()
-  "{parts[0]}{paid}{parts[1]}{free}{parts[2]}"
-}
-
-fn Language.figures_in_buy_get(self, text: Str) -> (Str, Str)? {
-  parts = @template(:buy_get).split('#').list()
-  (paid, free) = (try text.strip_prefix(parts[0])?.strip_suffix(parts[2])).cut_text(parts[1])
-  (paid, try free)
+  figures.push(rest.strip_suffix(template) else return [])
+  figures
 }
 
 // Returns none unless the whole text is understood, since any other word could change its meaning.
@@ -91,7 +97,8 @@ fn Language.read_claim(self, headline: Str, qualifier: Str) -> Claim? {
     return :saving(saving, if saving is :worth(_) { :contents } else { :separately })
   }
 
-  :saving(saving, :size(try Measure.read(try @figure_in(:other_size, qualifier))))
+  [size] = @figures_in(:other_size, qualifier) else return none
+  :saving(saving, :size(try Measure.read(size)))
 }
 
 fn implied_benchmark(saving: Saving) -> Benchmark {
@@ -100,17 +107,17 @@ fn implied_benchmark(saving: Saving) -> Benchmark {
 
 fn Language.read_period(self, text: Str) -> Period? {
   if text == @template(:lowest_this_year) { return :this_year }
-  digits = try plain_figure(try @figure_in(:lowest_in_days, text))
-  :days(try Count.of(try digits.to_int()))
+  [digits] = @figures_in(:lowest_in_days, text) else return none
+  :days(try Count.of(try plain_figure(digits)?.to_int()))
 }
 
 fn Language.read_saving(self, text: Str) -> Saving? {
   if text == @template(:half_price) { return :percent_off(50) }
-  if @figure_in(:amount_off, text) is some(digits) { return :amount_off(try read_price(digits)) }
-  if @figure_in(:was, text) is some(digits) { return :was(try read_price(digits)) }
-  if @figure_in(:worth, text) is some(digits) { return :worth(try read_price(digits)) }
+  if @figures_in(:amount_off, text) is [digits] { return :amount_off(try read_price(digits)) }
+  if @figures_in(:was, text) is [digits] { return :was(try read_price(digits)) }
+  if @figures_in(:worth, text) is [digits] { return :worth(try read_price(digits)) }
 
-  rate = try @figure_in(:percent_off, text)
+  [rate] = @figures_in(:percent_off, text) else return none
   percent = match self {
     :english => Tenths.read(try plain_figure(rate))
     :chinese => read_zhe(rate)
@@ -120,13 +127,13 @@ fn Language.read_saving(self, text: Str) -> Saving? {
 }
 
 fn Language.read_deal(self, text: Str) -> Deal? {
-  if @figure_in(:free_gifts, text) is some(digits) { return :free_gifts(try read_price(digits)) }
-  if @figure_in(:second, text) is some(discount) {
+  if @figures_in(:free_gifts, text) is [digits] { return :free_gifts(try read_price(digits)) }
+  if @figures_in(:second, text) is [discount] {
     some(:percent_off(percent)) = @read_saving(discount) else return none
     return :second_off(percent)
   }
 
-  (paid, free) = try @figures_in_buy_get(text)
+  [paid, free] = @figures_in(:buy_get, text) else return none
   if @read_count(paid) is some(count) { return :free_units(count, try @read_count(free)) }
 
   (bought, given) = (try read_measure(paid), try read_measure(free))
@@ -204,7 +211,7 @@ fn Language.compose(self, meaning: Claim) -> Text {
   match meaning {
     :lowest(period, :this_size) => @write_period(period)
     :lowest(period, :all_sizes) => @qualify(@write_period(period), @template(:all_sizes))
-    :saving(saving, :size(size)) => @qualify(@write_saving(saving), @fill(:other_size, "{size}"))
+    :saving(saving, :size(size)) => @qualify(@write_saving(saving), @fill(:other_size, ["{size}"]))
     :saving(saving, :separately) => @qualify(@write_saving(saving), @template(:separately))
     :saving(saving, _) => @write_saving(saving)
     :deal(deal) => @write_deal(deal)
@@ -220,33 +227,33 @@ fn Language.qualify(self, headline: Str, qualifier: Str) -> Text {
 
 fn Language.write_period(self, period: Period) -> Text {
   match period {
-    :this_year => @fill(:lowest_this_year)
-    :days(count) => @fill(:lowest_in_days, "{count}")
+    :this_year => @template(:lowest_this_year)
+    :days(count) => @fill(:lowest_in_days, ["{count}"])
   }
 }
 
 fn Language.write_saving(self, saving: Saving) -> Text {
   match saving {
-    :percent_off(percent) if percent == 50 => @fill(:half_price)
+    :percent_off(percent) if percent == 50 => @template(:half_price)
     :percent_off(percent) => {
       rate = match self {
         :english => percent.text()
         :chinese => Zhe.units(1000 - percent.units).text()
       }
 
-      @fill(:percent_off, rate.without_trailing_zeros())
+      @fill(:percent_off, [rate.without_trailing_zeros()])
     }
-    :amount_off(amount) => @fill(:amount_off, figure(amount))
-    :was(former) => @fill(:was, figure(former))
-    :worth(value) => @fill(:worth, figure(value))
+    :amount_off(amount) => @fill(:amount_off, [figure(amount)])
+    :was(former) => @fill(:was, [figure(former)])
+    :worth(value) => @fill(:worth, [figure(value)])
   }
 }
 
 fn Language.write_deal(self, deal: Deal) -> Text {
   match deal {
-    :free_units(paid, free) => @fill_buy_get("{paid}", "{free}")
-    :second_off(percent) => @fill(:second, @write_saving(:percent_off(percent)))
-    :free_amount(paid, free) => @fill_buy_get("{paid}", "{Measure { ..paid, amount: free }}")
-    :free_gifts(worth) => @fill(:free_gifts, figure(worth))
+    :free_units(paid, free) => @fill(:buy_get, ["{paid}", "{free}"])
+    :second_off(percent) => @fill(:second, [@write_saving(:percent_off(percent))])
+    :free_amount(paid, free) => @fill(:buy_get, ["{paid}", "{Measure { ..paid, amount: free }}"])
+    :free_gifts(worth) => @fill(:free_gifts, [figure(worth)])
   }
 }

@@ -106,7 +106,7 @@ test "whatever is understood means the same once it's rewritten" (
   phrase: Phrase,
   language: Language,
 ) {
-  if parse(language.fill(phrase, value)) is some(wording) {
+  if parse(language.fill(phrase, [value, value])) is some(wording) {
     expect parse(wording.language.write(wording.meaning)) == wording
   }
 }
@@ -147,9 +147,9 @@ fn short_figures() -> List<Text> {
 test "a figure is understood only as we'd write it, or padded to two places, or as in 85折" {
   (phrase, language) = (each(Phrase.all), each(Language.all))
   for given in short_figures() {
-    found = parse(language.fill(phrase, given)) else continue
+    found = parse(language.fill(phrase, [given, given])) else continue
     words = language.write(found.meaning).replace("half price", "50% off").replace("半价", "5折")
-    ours = language.figure_in(phrase, words) else continue
+    [ours, ..] = language.figures_in(phrase, words) else continue
     padded = (Yuan.read(ours) else panic("it's a number")).text()
     var spellings: List<Text> = [ours, padded, padded.trim_suffix("0")]
     if words == "5.5折" { spellings.push("55") }
