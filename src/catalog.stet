@@ -39,7 +39,7 @@ fn check_spellings(products: Map<Text, Product>) {
   var spellings = Map<Text, Text>()
   for sku, product in products {
     line = product.line else continue
-    bare = line.replace(" ", "").replace(full_width_space, "").lower_ascii()
+    bare = without_spaces(line).lower_ascii()
     first = spellings.get_or_insert(bare, line)
     if first != line {
       fail Invalid {
@@ -49,13 +49,19 @@ fn check_spellings(products: Map<Text, Product>) {
   }
 }
 
-const full_width_space: Str = "\u{3000}"
+// Spaces are the ordinary one and the full-width one.
+fn without_spaces(line: Str) -> Text {
+  var kept = ""
+  for c in line.char_list() {
+    if c is not ' ' | '\u{3000}' { kept.push_char(c) }
+  }
+
+  kept
+}
 
 fn flaw(product: Product, products: Map<Text, Product>) -> Text? {
   if product.line is some(line) {
-    if line.char_list().all(c => c is ' ' | '\u{3000}') {
-      return "its line is blank, so name it or leave it out"
-    }
+    if without_spaces(line).is_empty() { return "its line is blank, so name it or leave it out" }
 
     size = product.size else return "it has a line, so it needs a size"
     if not product.contents.is_empty() { return "a gift set can't have a line" }
