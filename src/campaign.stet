@@ -72,17 +72,26 @@ pub fn Campaign.from_json(source: Str) -> Campaign {
   Campaign.new(json.decode_strict<Plan>(source) catch e { fail unreadable(source, e) })
 }
 
+// Every refusal of an offer's units or gifts has to name the offer. `check_gifts` has the offer at
+// hand, but a bad count stops the decoding before there is one, so its id is looked up in the text.
+// Other faults in the JSON are given by their place alone.
 fn unreadable(source: Str, fault: json.Error) -> Invalid {
-  id = miscounted_offer(source, fault.path) else return Invalid { message: "{fault}" }
-  Invalid { message: "offer {id}: {fault}" }
+  if position_of_bad_count(fault.path) is some(at) and offer_id(source, at) is some(id) {
+    return Invalid { message: "offer {id}: {fault}" }
+  }
+
+  Invalid { message: "{fault}" }
 }
 
-// Returns the id of the offer whose units or gifts are at a path such as offers[2].units.
-fn miscounted_offer(source: Str, path: Str) -> Text? {
+// A JSON error says where it is only as text. Returns 2 for offers[2].units or offers[2].gifts.
+fn position_of_bad_count(path: Str) -> Int? {
   (position, some(field)) = (try path.strip_prefix("offers[")).cut(']') else return none
-  if field != ".units" and not field.starts_with(".gifts") { return none }
+  if field == ".units" or field.starts_with(".gifts") { position.to_int() } else { none }
+}
+
+fn offer_id(source: Str, position: Int) -> Text? {
   document = json.parse(source) catch _ { return none }
-  try document.at("offers").item(try position.to_int()).at("id").as_text()
+  try document.at("offers").item(position).at("id").as_text()
 }
 
 pub fn Campaign.new(plan: Plan) -> Campaign {

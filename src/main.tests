@@ -151,6 +151,14 @@ test "a count that isn't a positive whole number gives no report, and names its 
   })
 }
 
+test "any other fault in an offer's JSON is given by its place alone" with scenarios {
+  with_example(() => {
+    result = run_with_cream_offer(`"coupons": 5`)
+    expect result.exit_code == 2 and result.stdout == ""
+    expect result.stderr.starts_with(`claims: campaign: "offers[1].coupons`)
+  })
+}
+
 test "a gift that's unknown, a set or the offer's own product gives no report" with scenarios {
   (sku, reason) = each(
     ("serum-9", "isn't one of the products"),
