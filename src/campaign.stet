@@ -212,7 +212,9 @@ fn past_unit_price(offer: Offer) -> Money {
   claim result.units == (offer.price.units - basket_total(offer.coupons, offer.price)) / offer.units
 
   var left: Money = offer.price
-  for coupon in offer.coupons {
+  for done, coupon in offer.coupons {
+    invariant left.units == offer.price.units - basket_total(offer.coupons[..done], offer.price)
+
     if coupon.audience is not :everyone { continue }
     saved = offer.price - coupons.paid_with_coupon(offer.price, coupon.amount, coupon.minimum_spend)
     left -= min(saved, left)  // A coupon gives no change.

@@ -36,10 +36,10 @@ pub fn Catalog.new(take products: Map<Text, Product>) -> Catalog {
 
 // A stray space or capital would make a separate line, whose sizes drop out of comparisons.
 fn check_spellings(products: Map<Text, Product>) {
-  var spellings = Map<Text, Text>()
+  var spellings = Map<List<Char>, Text>()
   for sku, product in products {
     line = product.line else continue
-    bare = without_spaces(line).lower_ascii()
+    bare = line.char_list().filter(c => not is_space(c)).map(c => c.lower_ascii())
     first = spellings.get_or_insert(bare, line)
     if first != line {
       fail Invalid {
@@ -49,19 +49,11 @@ fn check_spellings(products: Map<Text, Product>) {
   }
 }
 
-// Spaces are the ordinary one and the full-width one.
-fn without_spaces(line: Str) -> Text {
-  var kept = ""
-  for c in line.char_list() {
-    if c is not ' ' | '\u{3000}' { kept.push_char(c) }
-  }
-
-  kept
-}
+fn is_space(c: Char) -> Bool { c is ' ' | '\u{3000}' }  // The second is the full-width space.
 
 fn flaw(product: Product, products: Map<Text, Product>) -> Text? {
   if product.line is some(line) {
-    if without_spaces(line).is_empty() { return "its line is blank, so name it or leave it out" }
+    if line.char_list().all(is_space) { return "its line is blank, so name it or leave it out" }
 
     size = product.size else return "it has a line, so it needs a size"
     if not product.contents.is_empty() { return "a gift set can't have a line" }
