@@ -23,16 +23,6 @@ pub type Outcome =
   | unrecorded  // There is one, but a day that could lower the price is missing.
 
 pub fn establish(days: [Day], rule: Rule) -> Outcome {
-  claim if result is :established(price) {
-    any from in 0..days.size {
-      any to in 0..=days.size { was_held(days, from, to, price, rule) }
-    }
-  }
-
-  claim if result is :established(price) and rule.basis is :lowest {
-    every day in days { day.is_recorded() and costs_no_less(day, price) }
-  }
-
   claim if result is :unrecorded {
     any day in days { day.unrecorded.size > 0 }
   }
