@@ -1,14 +1,24 @@
 # Honest Discount Claims
 
-A Stet library, with a small command, that checks claims such as "half price" or "今年最低价" against
-what ordinary customers really paid. Each claim comes back **supported**, **overstated** (with the
-dates that contradict it) or **unproven**, along with the strongest wording that the records support.
+Before a shopping festival, a cosmetics team writes hundreds of price claims, such as "half price" or
+"今年最低价". This Stet library and its small command check each one against what ordinary customers
+really paid, after coupons, and across gift sets and bottle sizes. Each claim gets one of three verdicts:
+
+- It's **supported** if the records bear it out.
+- It's **overstated** if they contradict it, and the report lists the dates that do.
+- It's **unproven** if they don't settle it, and the report lists the dates that are missing.
+
+The report also suggests the strongest wording that the records support.
+
+## Run it
+
+Build the command, and give it a campaign, a price list and the sales:
 
     stet build
     tmp/main example/campaign.json example/prices.csv example/sales.csv
 
-The example's serum went up to ¥399 three days before its sale, so its
-[report](example/report.txt) begins:
+The example's serum went up to ¥399 just three days before its sale, so it isn't really at half price.
+The [report](example/report.txt) begins:
 
     serum: serum-30 on tmall for ¥199 from 2027-01-20
       OVERSTATED: half price
@@ -17,50 +27,59 @@ The example's serum went up to ¥399 three days before its sale, so its
         contradicted by 2027-01-05 to 2027-01-16: serum-30 on tmall, as low as ¥299
         strongest wording: 33.4% off
 
-Add `--csv` for a spreadsheet. The command exits with 0 if every claim is supported, 1 if any isn't,
-2 for input that it can't use, and 3 if the report couldn't be written (141 for a closed pipe).
+Add `--csv` to get a spreadsheet. The command exits with 0 if every claim is supported, and with 1 if any
+isn't, as here. It exits with 2 for input that it can't use, and with 3 if it couldn't write the report
+(or 141 for a closed pipe).
 
-## What you supply
+## The three files
 
-Files are UTF-8, amounts are yuan with up to two decimals, and date ranges include both ends.
+The easiest start is to copy the files in [example/](example). All three are UTF-8, amounts are yuan with
+up to two decimals, and date ranges include both ends.
 
-**The [campaign](example/campaign.json)** lists the `channels`, the `products`, the `offers` with
-their claims, and the `platforms`, which are the channels that offers run on. Products that share a
-`line` are sizes of one thing, in `ml`, `g` or `pcs`. For a product with no line, leave it out or
-make it `null`. A line that's empty or only spaces, ordinary or full-width, is refused. So are two line
-names that differ only in such spaces, or in the case of A to Z. **Any other misspelling still makes a
-separate line,** whose sizes drop out of comparisons. A gift set has `contents`. A platform has:
+### The campaign
+
+[campaign.json](example/campaign.json) lists your `channels`, `products`, `platforms` and `offers`.
+
+Products that share a `line` are sizes of one thing, and each has a `size` in `ml`, `g` or `pcs`. For a
+product with no line, leave it out or make it `null`. A sample has `"sample": true`, and a gift set has
+`contents`.
+
+An offer has an `id`, a `sku`, a `platform`, the dates `from` and `to`, a `price` and its `claims`. It may
+also have `coupons`, `units` (1 by default) and `gifts`, such as `{"serum-5": 6}`. Its price and coupons
+cover everything together. A gift can't be a set or the offer's own product.
+
+A platform is a channel that offers run on. Its settings say which past price a claim may be compared
+with, which is called the *comparison price*.
 
 | Setting | Meaning |
 |-|-|
-| `comparison.lookback_days` | How many days before the offer are looked at. |
-| `comparison.minimum_days`, `.minimum_sales` | What it takes to make a *stretch*: at least that many consecutive recorded days on sale, with that many units sold and kept. Without a stretch there's no comparison price. |
-| `comparison.basis` | `lowest` price in the lookback, lowest since the `latest` stretch began, or `highest` that held throughout any stretch. |
-| `other_channels` | Channels whose records count as well. Optional. |
-| `compares_sizes` | Whether a saving may be measured against another size. Off unless set. |
-| `unsold_sample_percent` | Values a sample that was never sold at this share of the cheapest full size's unit price. Every full size that was sold is accounted for, even one with no comparison price. Without this setting, such a sample has no value. |
-| `round_figures` | `true` or `false`, and off unless set. Rounds the strongest wording's saving or worth down to a whole percent or yuan, so 6.67折 becomes 6.7折 and 价值400.2元 becomes 价值400元. Where no round figure will do, as for "0.1% off", the exact wording stays. Days, counts and sizes aren't rounded, and your own claims can still have exact figures. |
+| `comparison.lookback_days` | This many days before the offer are looked at. |
+| `comparison.minimum_days`, `.minimum_sales` | A *stretch* is at least that many consecutive recorded days on sale, with that many units sold and kept. Without a stretch there's no comparison price. |
+| `comparison.basis` | The comparison price is the `lowest` in the lookback, the lowest since the `latest` stretch began, or the `highest` that held throughout any stretch. |
+| `other_channels` | These channels' records count as well. It's optional. |
+| `compares_sizes` | A saving may be measured against another size. It's off unless set. |
+| `unsold_sample_percent` | A sample that was never sold is valued at this share of the cheapest full size's unit price. Without this setting, it has no value. |
+| `round_figures` | If this is `true`, the strongest wording's saving or worth is rounded down to a whole percent or yuan, so 6.67折 becomes 6.7折 and 价值400.2元 becomes 价值400元. It's off unless set, and your own claims can still have exact figures. |
 
-An offer may have `units`, which is 1 by default, and `gifts`, such as `{"serum-5": 6}`. Its price and
-coupons cover everything together. A gift can't be a set or the offer's own product. For "lowest", and in
-other offers' history, an offer counts at its *unit price*: its price after coupons, divided by its units
-and rounded down to the fen. Gifts change no product's price or records.
+### The price list
 
-**The [price list](example/prices.csv)** has the price, and any coupon, that was open to everyone. A
-blank price means "not on sale". It should run to the eve of each offer, since a day with no price
-row, ordinary sale or planned offer is a gap in the records. The offer's own days need no rows, but a
-cheaper one there contradicts "lowest", and lowers a set's saving against buying separately. The list
-is refused if a row with a price and a row without one share a day, for the same product and channel.
-Other rows may overlap, and a sale or an offer may fall on a "not on sale" day.
+[prices.csv](example/prices.csv) has the price, and any coupon, that was open to everyone. A blank price
+means "not on sale". The list should run to the eve of each offer, since a day with no price row, ordinary
+sale or planned offer is a gap in the records. The offer's own days need no rows, but a cheaper one there
+counts against it.
 
-**The [sales](example/sales.csv)** have the price of one unit before its coupon. The `audience` is who
-could get those terms: `everyone`, `members`, `new_customers`, `staff` or `wholesale`. Only `everyone`
-counts. The file is trusted to have every sale for the days that the price list covers.
+Rows may overlap, but the list is refused if one with a price and one without share a day, for the same
+product and channel. A sale or an offer may fall on a "not on sale" day.
 
-**Enter past deals at their unit price,** in both files. Two for ¥300 is a price of ¥150, and each such
+### The sales
+
+[sales.csv](example/sales.csv) has the price of one unit before its coupon. The `audience` is who could
+get those terms: `everyone`, `members`, `new_customers`, `staff` or `wholesale`. Only `everyone` counts.
+
+**Enter past deals at their unit price,** in both CSV files. Two for ¥300 is a price of ¥150, and each such
 order is two units sold. Take any coupon off first, round down to the fen, and leave the coupon's columns
-blank. Enter a planned deal only as an offer, since the price in a price-list row during it is taken for
-that of one unit alone.
+blank. Enter a planned deal only as an offer, since a price-list row during it is taken for the price of
+one unit alone.
 
 ## Claims that it understands
 
@@ -74,21 +93,9 @@ that of one unit alone.
 | 30% off (unit price vs. 30ml) | 7折（按单价对比30ml） |
 | lowest this year (unit price of all sizes) | 今年最低价（所有规格单价） |
 
-A set's percentage or amount off against buying separately counts each item at the lower of its value
-by past prices and its lowest price during the offer, in another offer or the price list. So does that
-of several units of one product. "Worth" goes by past prices alone, however it's worded, and so does any
-saving for one unit of a product that isn't a set. A saving speaks of all the units together, and only
-"worth" adds the gifts, which are valued as a set's items are.
-"All sizes" takes in the prices of the line's samples, but their records needn't be complete.
-
-For "lowest", a price-list row of the offer's own product during the offer counts at the unit price of the
-fewest units that meet its coupon's minimum spend, if the offer holds that many. The coupon is taken off
-once, and the price is rounded down to the fen, never below ¥0. So ¥300 with ¥200 off ¥500 counts as ¥200
-against two units or more, and as ¥300 against one. For other sizes, single prices and buying separately,
-a row's coupon counts only if one unit meets its minimum spend.
-
-The *deals* below take no qualifier. The *single price* is the lower of the product's comparison price and
-its lowest price alone during the offer, on a channel that counts. Without a comparison price there's none.
+It also understands the *deals* below, which take no qualifier in parentheses. They're measured by the
+*single price*, which is the lower of the product's comparison price and its lowest price alone during the
+offer, on a channel that counts. Without a comparison price there's none.
 
 | Deal | The offer must hold | The customer pays at most |
 |-|-|-|
@@ -97,22 +104,12 @@ its lowest price alone during the offer, on a channel that counts. Without a com
 | buy 30ml get 15ml free, 买30ml送15ml (also g, pcs) | At least 45ml of the product's line, gifts included. Some or all of its units make exactly 30ml | One single price for each of those |
 | free gifts worth ¥200, 赠品价值200元 | Gifts worth at least that | One single price for each unit |
 
-Any other wording is unproven, and so is a figure with a sign, an extra leading zero or more than two
-decimals. The size in a qualifier is the exception, since it's read as a product's is: "030ml", "+30ml",
-"30.000ml" and "3e1ml" all mean 30ml there. [NOTES.md](NOTES.md) has the finer rules.
-
-## Limits
-
-- A repeated sales row counts twice, so make sure that your exports don't overlap.
-- Two products of the same line and size don't share prices, except in claims that compare sizes.
-- Past coupons that could be used together have to be combined by hand, since a row has room for one.
-- An unsold sample's own listed price doesn't limit its value.
-- After a refusal, a library caller has to start from a fresh campaign, since the rows before the refused
-  one stay in its history.
+Any other wording is unproven. [NOTES.md](NOTES.md) has the finer rules on how each kind of claim is
+measured, and on which dates are listed.
 
 ## As a library
 
-Only src/main.stet touches files. From another module in src/:
+Only src/main.stet touches files. Another module in src/ can check a campaign like this:
 
 ```stet
 import ./audit
@@ -129,90 +126,80 @@ pub fn check_claims(plan: Str, prices: Str, sales: Str) -> List<audit.Review> {
 `Campaign.new`, `History.add_listing` and `History.add_sale` take values in place of text. All of
 these fail with an `Invalid`, whose message says what's wrong.
 
-## What's proved, and what's tested
+## What's proved, and what's only tested
 
-The rule numbers are those of [NOTES.md](NOTES.md). The proofs cover every call that succeeds, and have
-two limits:
+The compiler proves these statements for every call that succeeds. The rule numbers are those of
+[NOTES.md](NOTES.md).
 
-- **They go by the meaning that a claim's words were read to have.** Reading the words is only tested.
-- **They go by the prices that count, which may not be all that a shopper could find.** These never count
-  against a claim: a fully refunded sale, a sale from the offer's first day on, and a set's price taken as
-  a price of its items. During the offer, nor does a coupon whose minimum spend takes more than its own
-  offer or the one listed unit, except that "lowest" tries its own product's rows with up to as many units
-  as the offer holds. [REVIEWS.md](REVIEWS.md) has examples.
+- **The records are kept faithfully.** Every CSV row is passed on to be recorded, or else the file is
+  refused. Each price-list row and ordinary sale is recorded once and never lost, and nothing else counts
+  as a sale. Each offer is part of later offers' history, at no more than it charges, and is lowered only
+  by coupons that anyone can use on it alone (rule 5). No product has a blank line (rule 11).
+- **A comparison price is the highest that the offer's own platform allows,** and the product cost at
+  least that much throughout a stretch (rule 1).
+- **Items are valued from products that were really sold.** An unsold sample has a value only under the
+  platform's setting. Unless the claim names a size, it's worth no more than any full size that was sold
+  would make it (rule 3). Against buying separately, a set's item counts for no more than it costs alone
+  during the offer (rule 7).
+- **A saving or a deal is supported exactly when it's true** of those values, without rounding (rules 2
+  and 8). It's overstated exactly when it's false and no missing value could change that. No gift counts
+  in a percentage, an amount off, a former price or a unit price (rule 9).
+- **"Lowest" is overstated exactly when something was cheaper** by the unit, in its period or during the
+  offer. Otherwise it's supported exactly when the period has a stretch and no missing day (rule 4).
+- **A suggested wording passes the check** (rule 6). Rounding it never drops or adds one, and happens only
+  under `round_figures` (part of rule 10). One link is checked on every call and not proved: each wording
+  is read back as it's written, and the program panics if its meaning has changed.
 
-**Of every verdict and suggestion from `audit.review`** ([src/audit_rules.stet](src/audit_rules.stet)),
-it's proved that:
+[src/audit_rules.stet](src/audit_rules.stet) states the verdicts exactly, and
+[src/harms.stet](src/harms.stet) proves what follows for single records. For example, if "lowest in 30
+days" is supported, no record of that product in those days has a lower price, on a channel that counts.
 
-- **Comparison prices (rule 1).** Each is the highest that the platform's basis allows, on the offer's own
-  lookback days and channels. The product cost at least that much throughout a stretch.
-- **Savings (rule 2).** A saving is supported exactly when it's true, without rounding, of the sum of its
-  items' values. It's overstated exactly when it isn't true and every item has a value. The items are the
-  offer's units. For a set's "worth" or saving against buying separately, they're its contents, and "worth"
-  adds any gifts. Each is at its own comparison price or, where that's allowed, at another size's price,
-  scaled and rounded down ([src/value_rules.stet](src/value_rules.stet)).
-- **Buying separately (rule 7).** In this kind of percentage or amount off, for a set or for several units,
-  an item counts at its lowest price during the offer if that's below its value. That takes in every
-  price-list row and offer of one unit on those days, on the channels that count. For a set's item, it also
-  takes in offers of up to as many units as the set's offer holds. Several sets are compared with their
-  contents, and not with the price of one set.
-- **Unsold samples (rule 3).** Every value comes from a product that was sold before the offer, and an
-  unsold sample has one only under `unsold_sample_percent`. A set that's marked as a sample is still valued
-  by what it holds.
-- **Which size values them (rule 3).** Unless the claim names a size, an unsold sample is worth no more
-  than any full size of its line that was sold would make it. If such a size has no comparison price, its
-  whole lookback has to be recorded, and it counts at its lowest price there. A suggestion can't get round
-  this by naming a size that the claim didn't.
-- **"Lowest" (rule 4).** It's overstated exactly when a day of its period was cheaper, or a
-  price-list row or another offer is cheaper during the offer. Otherwise it's supported exactly when the
-  period has no missing day and has a stretch, which has to be the product's own unless it was never sold.
-  Offers are compared by unit price, on just the channels and sizes that count
-  ([src/lowest_rules.stet](src/lowest_rules.stet)). A row of the offer's own product counts at the least
-  that each unit costs in any basket of up to as many as the offer holds.
-- **"Lowest" of all sizes (rule 4).** Another sample's prices count just as a full size's do. Its missing
-  days don't, and it never supplies the stretch.
-- **Deals (rule 8).** A deal is supported exactly when it has a single price and meets its row of the
-  table above, without rounding. It's overstated exactly when the offer lacks the units, the amount or any
-  gifts, or costs too much, or its gifts all have values and fall short ([src/deals.stet](src/deals.stet)).
-- **Gifts (rule 9).** No gift is counted in a percentage, an amount off, a former price or a unit price.
-- **Suggestions (rule 6).** A suggested wording is supported if it's checked for the same offer, so the
-  rules above hold of it too, with round figures or without. One link is **checked on every call** and not
-  proved: each wording is read back as it's written, and the program panics if its meaning has changed.
+The proofs go by the meaning that a claim's words were read to have, and by the prices that count, which
+[may not be all](#limits) that a shopper could find. These things are **only tested:**
 
-[src/harms.stet](src/harms.stet) proves ten consequences of these rules in terms of single records. For
-example, if "lowest in 30 days" is supported, no record of that product in those days has a lower price,
-on a channel that counts.
+- The tests cover how JSON, CSV cells and a claim's words are read, and which inputs are refused.
+- They cover the dates and reasons in a report, and that a suggestion is given and is the strongest of its
+  kind. The dates and suggestions are also compared with plain models, on generated campaigns.
+- They check that `round_figures` gives the closest round figure, and changes nothing else (rule 10).
+- They cover the command, its two reports, its exit codes and its speed, and that nothing panics.
 
-**Of the steps that lead up to those,** it's proved that:
+Run `stet prove` for the proofs, and `stet test --scripts` for the tests. A module's own tests are beside it
+in src/. Whole campaigns are in src/cases/ by subject, the models are in src/models/, and the helpers that
+they share are in src/testing/. The scripts in test/ run the built command.
 
-- **Lines (rule 11).** Every line in a catalog has something in it besides ordinary and full-width spaces.
-- **Records.** Every CSV row is passed on to be recorded, or else the file is refused. Each ordinary sale
-  and each price-list row is recorded once, with its own product, channel, dates, price and kept units, and
-  is never lost. Private deals, free gifts and fully refunded rows are left out. Price-list rows, offers
-  and units that a coupon made free never count as sales. Merging sales changes no day's price, count or gaps.
-- **Offers.** Each is judged by its own platform's rules. As a past price for a later offer, it counts at
-  no more than it charges: its price less its share of each coupon that's open to everyone, divided by its
-  units and rounded down. The history holds nothing else until prices and sales are added.
-- **Coupons (rule 5).** An offer is lowered by just the coupons that are open to everyone and whose minimum
-  spend it meets by itself, in their order. A past price after a coupon is its share of the smallest basket
-  that could use the coupon, rounded down.
-- **Rounding (part of rule 10).** The step that rounds a suggestion never drops one or adds one, and it
-  changes nothing unless `round_figures` is on.
+## Limits
 
-**Only tested:**
+**Your records are trusted.**
 
-- Turning JSON, CSV cells and a claim's words into values, and which inputs are refused. That includes
-  a price list that contradicts itself and a line that's typed in two ways, which have generated cases.
-- The contradicting and missing dates, the reasons given, and that a finding has a suggestion and it's
-  the strongest of its kind. [src/models/lowest_and_was.tests](src/models/lowest_and_was.tests) checks dates and suggestions against a
-  plain model, for "lowest" and "was", and [src/models/deals.tests](src/models/deals.tests) does for deals.
-- Rule 10 from end to end, and that `round_figures` gives the closest round figure.
-  [src/suggestion.tests](src/suggestion.tests) and the deals' model compare generated campaigns with
-  the setting on and off.
-- The command, its reports and its exit codes, and that nothing panics.
-- Speed: a script checks 900 claims against a million rows of sales, in about a second and 100 MB, and
-  1,200 deals, each with a sample as a gift, in about 3 seconds. Another checks 900 claims on four unsold
-  samples, whose line has all those rows, in about a second, or 3 with a lookback of 270 days.
-  A product's sales are merged by channel and day, so a claim's time grows with the days, channels,
-  sizes and price-list rows that it looks at. Those 900 take about 12 seconds if 40 channels count.
-  Time also grows with the square of a run of listed days with too few sales: 5 seconds for a century.
+- The sales file is taken to have every sale for the days that the price list covers.
+- A repeated sales row counts twice, so make sure that your exports don't overlap.
+- A line that's empty or only spaces, ordinary or full-width, is refused. So are two line names that differ
+  only in such spaces, or in the case of A to Z. Any other misspelling still makes a separate line, whose
+  sizes drop out of comparisons.
+- Past coupons that could be used together have to be combined by hand, since a row has room for one.
+- After a refusal, a library caller has to start from a fresh campaign, since the rows before the refused
+  one stay in its history.
+
+**Some prices that a shopper could find never count against a claim.**
+
+- A fully refunded sale doesn't count, and nor does a sale from the offer's first day on.
+- A set's price is never taken for a price of its items. Several sets, against buying separately, are
+  compared with their contents and not with the price of one set.
+- During the offer, a coupon doesn't count if its minimum spend takes more than its own offer or the one
+  listed unit. The exception is "lowest", which tries its own product's rows with up to as many units as
+  the offer holds.
+- "Worth" goes by past prices alone, however it's worded, and so does any saving for one unit of a product
+  that isn't a set.
+- Two products of the same line and size don't share prices, except in claims that compare sizes.
+- An unsold sample's own listed price doesn't limit its value.
+- "All sizes" takes in the prices of the line's samples, but their records needn't be complete.
+
+**Figures have to be plain.** A claim is unproven if its figure has a sign, an extra leading zero or more
+than two decimals. The size in a qualifier is the exception, since it's read as a product's is: "030ml",
+"+30ml", "30.000ml" and "3e1ml" all mean 30ml there.
+
+**Large campaigns take seconds.** Against a million rows of sales, 900 claims take about a second and
+125 MB, and 1,200 deals that each have a sample as a gift take about 3 seconds. A claim's time grows with the
+days, channels, sizes and price-list rows that it looks at. So 900 claims on four unsold samples, whose line
+has all those rows, take about a second, or 3 with a lookback of 270 days, or 12 if 40 channels count. Time
+also grows with the square of a run of listed days with too few sales, to 5 seconds for a century.
