@@ -199,7 +199,7 @@ than two decimals. The size in a qualifier is the exception, since it's read as 
 "+30ml", "30.000ml" and "3e1ml" all mean 30ml there.
 
 **Large campaigns take seconds.** Against a million rows of sales, 900 claims take about a second and
-125 MB, and 1,200 deals that each have a sample as a gift take about 3 seconds. A claim's time grows with the
+100 MB, and 1,200 deals that each have a sample as a gift take about 3 seconds. A claim's time grows with the
 days, channels, sizes and price-list rows that it looks at. So 900 claims on four unsold samples, whose line
 has all those rows, take about a second, or 3 with a lookback of 270 days, or 12 if 40 channels count. Time
 also grows with the square of a run of listed days with too few sales, to 5 seconds for a century.

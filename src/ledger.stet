@@ -3,20 +3,23 @@ part of timeline
 
 data Slot { channel: Text, first: DayNumber, last: DayNumber }
 
+// The entry has the lowest price and the total sales of its records. If two channels tie for a
+// day's price, the one whose record came first is named. Merging loses that order, so `arrival` has
+// the number of the record that gave this price.
+data Merged { entry: Entry, arrival: Int }
+
+spec fn entries_of(merged: [Merged]) -> [Entry] { merged.map(each => each.entry) }
+
 pub type Ledger {
   pub readonly records: ProofOnly<List<Entry>> = proof_only([]),  // Each one, as it was added.
-  merged: List<Entry> = [],  // Each has the lowest price and the total sales of its records.
+  merged: List<Merged> = [],
   positions: Map<Slot, Size> = Map(),
-
-  // If two channels tie for a day's price, the one whose record came first is named. Merging loses
-  // that order, so this has, for each of `merged`, the `record_count` at which its price arrived.
-  arrivals: List<Int> = [],
-  record_count: Int = 0,
+  record_count: Int = 0,  // It numbers the arrivals.
 }
-  claim every slot, at in @positions { at < @merged.size and slot.holds(@merged[at]) }
+  claim every slot, at in @positions { at < @merged.size and slot.holds(@merged[at].entry) }
   // Merging overlooks no price, day or sale, and makes none up.
-  claim has_same_prices(@merged, @records)
-  claim has_same_sales(@merged, @records)
+  claim has_same_prices(entries_of(@merged), @records)
+  claim has_same_sales(entries_of(@merged), @records)
 
 pub fn Ledger.new() -> Ledger {
   claim result.records.is_empty()
@@ -42,35 +45,37 @@ pub fn Ledger.merge(edit self, entry: Entry) {
 
 // Merges the entry into the one at this position, or else puts it at the end.
 fn Ledger.record(edit self, entry: Entry, position: Size?) {
-  proved require if position is some(at) { at < @merged.size and share_slot(@merged[at], entry) }
+  proved require if position is some(at) {
+    at < @merged.size and share_slot(@merged[at].entry, entry)
+  }
+
   claim @records == old @records + [entry]
 
   @records = proof_only(@records + [entry])
   @record_count += 1
   at = position else {
-    @merged.push(entry)
-    @arrivals.push(@record_count)
+    @merged.push(Merged { entry, arrival: @record_count })
     return
   }
 
   edit kept = @merged[at]
-  kept.sales += entry.sales
+  kept.entry.sales += entry.sales
   price = entry.price else return
-  if kept.price is some(lowest) and lowest <= price { return }
-  kept.price = price
-  @arrivals[at] = @record_count
+  if kept.entry.price is some(lowest) and lowest <= price { return }
+  kept.entry.price = price
+  kept.arrival = @record_count
 }
 
 pub fn Ledger.days(self, channels: [Text], window: Window) -> List<Day> {
   claim Evidence { entries: @records, channels }.shows(result, window)
 
-  reconstruct(@merged, @arrivals, channels, window)
+  reconstruct(@merged, channels, window)
 }
 
 pub fn Ledger.has_sale_before(self, day: DayNumber) -> Bool {
   claim result == was_sold_before(@records, day)
 
-  @merged.any(entry => entry.sales > 0 and entry.first < day)
+  @merged.any(each => each.entry.sales > 0 and each.entry.first < day)
 }
 
 spec fn Slot.holds(self, entry: Entry) -> Bool {

@@ -78,9 +78,8 @@ pub spec fn Evidence.shows(self, days: [Day], window: Window) -> Bool {
   }
 }
 
-// `arrivals` says when each entry's price was recorded.
-fn reconstruct(entries: [Entry], arrivals: [Int], channels: [Text], window: Window) -> List<Day> {
-  require arrivals.size == entries.size
+fn reconstruct(merged: [Merged], channels: [Text], window: Window) -> List<Day> {
+  spec entries = entries_of(merged)
   claim result.size == window.size()
 
   // No record of a lower price is overlooked, and no price, sale or record is made up.
@@ -94,13 +93,15 @@ fn reconstruct(entries: [Entry], arrivals: [Int], channels: [Text], window: Wind
   var days =
     List.filled_by(window.size(), at => Day { date: window.date(at), unrecorded: channels })
   var day_arrivals = List.filled(days.size, 0)
-  for done, entry in entries {
+  for done, each in merged {
     invariant every at, day in days { is_faithful(day, start + at, entries[..done], channels) }
+
+    entry = each.entry
 
     // Dates are much quicker to compare than names.
     if entry.last < start or entry.first >= start + days.size { continue }
     if channels.has(entry.channel) {
-      spread(edit days, edit day_arrivals, start, entry, arrivals[done])
+      spread(edit days, edit day_arrivals, start, entry, each.arrival)
     }
   }
 

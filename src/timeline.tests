@@ -11,8 +11,8 @@ fn entry(channel: Str, first: Int, last: Int, price: Money?, sales: Units = 0) -
 }
 
 fn fifth_to_seventh(entries: [Entry]) -> List<Day> {
-  arrivals = List.filled_by(entries.size, at => Int(at))
-  reconstruct(entries, arrivals, ["tmall", "jd"], Window { first: january(5), end: january(8) })
+  unmerged = List.filled_by(entries.size, at => Merged { entry: entries[at], arrival: at })
+  reconstruct(unmerged, ["tmall", "jd"], Window { first: january(5), end: january(8) })
 }
 
 test "a day has the lowest price and the total sales of the channels that count" {
