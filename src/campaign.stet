@@ -188,10 +188,13 @@ fn counted_channels(name: Str, platform: Platform) -> List<Text> {
 
 fn promotion(offer: Offer, platforms: Map<Text, Platform>) -> Promotion {
   claim if succeeds {
-    result.offer == offer
+    identical(result.offer, offer)
       and platforms.get(offer.platform) == result.platform
       and result.pay.units >= offer.price.units - open_total(offer.coupons, offer.price)
   }
+
+  // So as history, it counts at no more than it charges.
+  claim if succeeds and past_unit_price(offer) returns past { past <= result.unit_price }
 
   platform = platforms.get(offer.platform)
     else fail Invalid { message: "{offer.platform} isn't one of the platforms" }
