@@ -46,7 +46,7 @@ None.
 - A past coupon such as "50 off 300" is shared out pro rata if the item cost less than 300, rounding down.
   An earlier offer's shares are added, each from its own smallest basket, so ¥200 with 30 off 300, 80 off
   600 and 150 off 1,000 counts as ¥123.33. An offer can't advertise such a coupon, and its other coupons
-  apply in the order that they're listed.
+  apply in the order that they're listed. A row's coupon never takes its price below ¥0.
 - A record with an unknown SKU or channel stops the run, and so does a set that holds another set. Every
   CSV column has to be there, even if it's blank or the file has no rows. Extra ones are ignored.
 - A price list that contradicts itself is refused at the first row that does, whether or not any claim

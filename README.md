@@ -56,7 +56,7 @@ with, which is called the *comparison price*.
 | `comparison.lookback_days` | This many days before the offer are looked at. |
 | `comparison.minimum_days`, `.minimum_sales` | A *stretch* is at least that many consecutive recorded days on sale, with that many units sold and kept. Without a stretch there's no comparison price. |
 | `comparison.basis` | The comparison price is the `lowest` in the lookback, the lowest since the `latest` stretch began, or the `highest` that held throughout any stretch. |
-| `other_channels` | These channels' records count as well. It's optional. |
+| `other_channels` | The *channels that count* are the platform's own and these. It's optional. |
 | `compares_sizes` | A saving may be measured against another size. It's off unless set. |
 | `unsold_sample_percent` | A sample that was never sold is valued at this share of the cheapest full size's unit price. Without this setting, it has no value. |
 | `round_figures` | If this is `true`, the strongest wording's saving or worth is rounded down to a whole percent or yuan, so 6.67折 becomes 6.7折 and 价值400.2元 becomes 价值400元. It's off unless set, and your own claims can still have exact figures. |
@@ -128,27 +128,30 @@ these fail with an `Invalid`, whose message says what's wrong.
 
 ## What's proved, and what's only tested
 
-The compiler proves these statements for every call that succeeds. The rule numbers are those of
-[NOTES.md](NOTES.md).
+The compiler proves these statements for every call that succeeds. They speak of the channels that count,
+and the rule numbers are those of [NOTES.md](NOTES.md).
 
 - **The records are kept faithfully.** Every CSV row is passed on to be recorded, or else the file is
   refused. Each price-list row and ordinary sale is recorded once and never lost, and nothing else counts
-  as a sale. Each offer is part of later offers' history, at no more than it charges, and is lowered only
-  by coupons that anyone can use on it alone (rule 5). No product has a blank line (rule 11).
+  as a sale. Each offer is part of later offers' history, at no more than it charges. The price that it
+  advertises is lowered only by coupons that anyone can use on it alone (rule 5). No product has a blank
+  line (rule 11).
 - **A comparison price is the highest that the offer's own platform allows,** and the product cost at
   least that much throughout a stretch (rule 1).
 - **Items are valued from products that were really sold.** An unsold sample has a value only under the
   platform's setting. Unless the claim names a size, it's worth no more than any full size that was sold
-  would make it (rule 3). Against buying separately, a set's item counts for no more than it costs alone
-  during the offer (rule 7).
+  would make it (rule 3). In a percentage or amount off against buying separately, a set's item counts for
+  no more than it costs alone during the offer (rule 7).
 - **A saving or a deal is supported exactly when it's true** of those values, without rounding (rules 2
-  and 8). It's overstated exactly when it's false and no missing value could change that. No gift counts
-  in a percentage, an amount off, a former price or a unit price (rule 9).
-- **"Lowest" is overstated exactly when something was cheaper** by the unit, in its period or during the
-  offer. Otherwise it's supported exactly when the period has a stretch and no missing day (rule 4).
-- **A suggested wording passes the check** (rule 6). Rounding it never drops or adds one, and happens only
-  under `round_figures` (part of rule 10). One link is checked on every call and not proved: each wording
-  is read back as it's written, and the program panics if its meaning has changed.
+  and 8). Otherwise a saving is overstated if every item has a value, and a deal if the offer lacks the
+  goods, costs too much, or has gifts that all have values and fall short. No gift counts in a percentage,
+  an amount off, a former price or a unit price (rule 9).
+- **"Lowest" is overstated exactly when the sizes that it takes in were cheaper** by the unit, in its period
+  or during the offer. Otherwise it's supported exactly when the period has a stretch, and no day is missing
+  for the product or for a full size that it's compared with (rule 4).
+- **A suggested wording passes the check** for the same offer (rule 6). Rounding never drops or adds one, and
+  happens only under `round_figures` (part of rule 10). One link is checked on every call and not proved:
+  each wording is read back as it's written, and the program panics if its meaning has changed.
 
 [src/audit_rules.stet](src/audit_rules.stet) states the verdicts exactly, and
 [src/harms.stet](src/harms.stet) proves what follows for single records. For example, if "lowest in 30

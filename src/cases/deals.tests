@@ -132,7 +132,7 @@ test "an offer's own price isn't listed against it" {
     == ["2027-11-11 to 2027-11-12: serum-30 on tmall, as low as ¥200"]
 }
 
-test "nor is a row of the price list that repeats it" {
+test "a row of the price list that repeats an offer's own price isn't listed against it" {
   rows = """
     serum-30,tmall,2027-11-11,2027-11-12,250,,
     serum-30,tmall,2027-11-11,2027-11-12,200,,

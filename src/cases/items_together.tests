@@ -72,7 +72,7 @@ test "gifts get no dates of their own back if the deal has others, for costing t
   expect contradictions(campaign) == ["2027-10-12 to 2027-11-10: duo on tmall, as low as ¥500"]
 }
 
-test "they do if it costs too much only by a price during the offer" {
+test "gifts get their own dates back if the deal's only others are during the offer" {
   rows = """
     duo,tmall,2027-01-01,2027-11-10,500,,
     duo,tmall,2027-11-11,2027-11-12,450,,
@@ -94,7 +94,7 @@ test "a day's prices that are too large to add up bear a claim out" {
   expect contradictions(campaign) == both_until("2027-11-07")
 }
 
-test "unless no amount of money would" {
+test "prices too large to add up don't bear out a claim that no amount of money would" {
   saving = each("100% off", "¥92233720368547758 off")
   campaign = after_rise(duo("{saving} (vs. buying separately)"), huge, huge)
   expect contradictions(campaign) == both_until("2027-11-10")
