@@ -151,12 +151,14 @@ fn Shortfall.days_together(self) -> List<Contradiction> {
 fn Shortfall.days_one_by_one(self, except: Set<Date> = Set()) -> List<Contradiction> {
   var found = List<Contradiction>()
   for sku, days in @timelines {
-    found += spans.contradictions(sku, days.filter(day => not except.has(day.date)), price => {
-      not reaches(@total_at(other => if other == sku { price } else { none }), @needed)
-    })
+    found += spans.contradictions(sku, days, price => @is_too_low(sku, price), except)
   }
 
   found
+}
+
+fn Shortfall.is_too_low(self, sku: Str, price: Money) -> Bool {
+  not reaches(@total_at(other => if other == sku { price } else { none }), @needed)
 }
 
 fn Shortfall.was_enough_on(self, at: Size) -> Bool {

@@ -13,11 +13,12 @@ pub fn contradictions<E>(
   sku: Str,
   days: [Day],
   contradicts: fn(Money) -> Bool fails E,
+  except: Set<Date> = Set(),
 ) -> List<Contradiction> {
   var found = List<Contradiction>()
   for day in days {
     price = day.price else continue
-    if not contradicts(price) { continue }
+    if except.has(day.date) or not contradicts(price) { continue }
     if edit found.last() is some(run) and run.channel == day.channel and follows(run.to, day) {
       run.to = day.date
       run.lowest_price = min(run.lowest_price, price)

@@ -124,6 +124,7 @@ fn spread(
   entry: Entry,
   arrival: Int,
 ) {
+  require day_arrivals.size == days.size
   claim days.size == (old days).size
   claim every at, day in days {
     if covers(entry, start + at) {
